@@ -1,0 +1,83 @@
+// One side's scans, put in the stock list's order and seen from the front.
+import ./batches { Batch, KnownPair }
+import ./sheets { Flip, Scan, Side }
+
+pub table Order | description: Str {
+  same          | "in the same order"
+  reversed      | "in reverse order"
+}
+
+// How the collector got from the fronts to the backs.
+pub data Turn { flip: Flip, order: Order }
+
+pub fn all_turns() -> List<Turn> {
+  Flip.all.flat_map(flip => Order.all.map(order => Turn { flip, order }))
+}
+
+// The faults that one side's scans may have.
+pub data Faults { skips: Bool, repeats: Bool }
+
+// A scan in a stack. `index` is its position among the batch's own scans of that side.
+pub data Layer {
+  index: Size,
+  crops: List<Text>,
+  pattern: Int,
+  known: List<KnownPair>,
+  may_be_spare: Bool,
+}
+
+pub type Stack {
+  pub readonly layers: List<Layer>,
+  pub readonly may_skip: Bool,
+  // These count the crops before each layer, and before the end: all of them, and those that can't
+  // be spare.
+  crops_before: List<Int>,
+  needed_before: List<Int>,
+}
+
+pub fn of_fronts(batch: Batch, faults: Faults) -> Stack {
+  stacked(layers_of(batch, :front, batch.fronts, faults), faults)
+}
+
+pub fn of_backs(batch: Batch, turn: Turn, faults: Faults) -> Stack {
+  scans = batch.backs.map(scan => scan.seen_from_front(turn.flip))
+  var layers = layers_of(batch, :back, scans, faults)
+  if turn.order is :reversed { layers.reverse() }
+  stacked(layers, faults)
+}
+
+fn layers_of(batch: Batch, side: Side, scans: [Scan], faults: Faults) -> List<Layer> {
+  known = batch.known_by_scan(side)
+  possible_repeats = batch.possible_repeats(side)
+  List.filled_by(scans.size, index => Layer {
+    index,
+    crops: scans[index].crops(),
+    pattern: scans[index].pattern(),
+    known: known[index],
+    may_be_spare: faults.repeats and possible_repeats[index],
+  })
+}
+
+fn stacked(take layers: List<Layer>, faults: Faults) -> Stack {
+  var crops_before: List<Int> = [0], needed_before: List<Int> = [0]
+  for at, layer in layers {
+    crops_before.push(crops_before[at] + layer.crops.size)
+    needed_before.push(needed_before[at] + if layer.may_be_spare { 0 } else { layer.crops.size })
+  }
+
+  Stack { layers, may_skip: faults.skips, crops_before, needed_before }
+}
+
+pub fn Stack.may_pass_over(self, at: Size) -> Bool {
+  at < @layers.size and @layers[at].may_be_spare
+}
+
+// Returns the lowest and highest place in the stock list that this stack alone allows, once the
+// layers before `at` have been used or passed over.
+pub fn Stack.place_bounds(self, at: Size, stock_size: Size) -> (Int, Int) {
+  low = @needed_before[at]
+  high = stock_size - (@needed_before[@layers.size] - low)
+  if @may_skip { return (low, high) }
+  crops_after = @crops_before[@layers.size] - @crops_before[at]
+  (max(low, stock_size - crops_after), min(high, @crops_before[at]))
+}
