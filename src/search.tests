@@ -1,3 +1,6 @@
+import random
+import ./collector { Care }
+import ./model
 import ./drawings { batch, spelled }
 
 const faultless = Faults { skips: false, repeats: false }
@@ -32,4 +35,45 @@ test "a sheet that's missing from both sides leaves a gap" {
   expect ends(batch(3, "a../.../...", "..A/.../...", "?aA"), skips, skips)
     == ["aA -- --", "-- -- aA"]
   expect ends(batch(2, "a../.../...", "..A/.../...", "?aA 0--"), skips, skips) == ["-- aA", "-- aA"]
+}
+
+// Some of the known pairs are true, some have no stock number, and some have the wrong one.
+fn with_some_pairs(take session: collector.Session, seed: u64) -> Batch {
+  var rng = random.new(seed)
+  for _ in 0..rng.below(4) {
+    card_at = rng.below(session.truth.size)
+    card = session.truth[card_at]
+    place: Size? = match rng.below(6) {
+      0 if card != unscanned => none
+      1 => rng.below(session.truth.size)
+      else => card_at
+    }
+
+    session.batch.known.push(KnownPair { place, card })
+  }
+
+  session.batch
+}
+
+test "the search agrees with brute force" {
+  set_time_limit(120s)
+  var counts = [0; 3]
+  for seed in 0..720 {
+    session =
+      collector.scan_batch(u64(seed), 1 + seed % 3, Care.all[seed % 4], Care.all[seed / 4 % 4])
+    drawn = with_some_pairs(session, u64(seed + 1000))
+    faults = [faultless, skips, repeats, Faults { skips: true, repeats: true }]
+    for allowed in faults.flat_map(fronts => faults.map(backs => Allowed { fronts, backs })) {
+      for turn in stacks.all_turns() {
+        all = model.arrangements(drawn, turn, allowed)
+        found = extremes(drawn, turn, allowed)
+        expect found.all(arrangement => all.has(arrangement.cards))
+        expect Set.of(found.map(arrangement => arrangement.cards)).size == min(all.size, 2)
+        counts[min(all.size, 2)] += 1
+      }
+    }
+  }
+
+  // Batches with no arrangement, with one and with several are all well covered.
+  expect counts.all(count => count > 500)
 }
