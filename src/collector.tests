@@ -15,10 +15,6 @@ pub type Care = careful | skips | repeats | skips_and_repeats
 pub data Session { batch: Batch, truth: List<Card> }
 
 // A crop is named after its side and its card's place. A repeat's name has a + on the end.
-pub fn place_of(crop: Str) -> Int {
-  crop[1..].trim_suffix("+").to_int() else panic("the collector named this crop")
-}
-
 pub fn scan_batch(seed: u64, sheet_count: Size, fronts_care: Care, backs_care: Care) -> Session {
   var rng = random.new(seed)
   is_sideways = rng.below(2) == 0

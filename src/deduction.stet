@@ -1,0 +1,109 @@
+// Decides whether a batch is settled, and if not, what to ask the collector.
+import ./batches { Batch, Card, KnownPair }
+import ./search { Allowed, Arrangement, Sheet }
+import ./sheets { Side }
+import ./stacks { Faults, Turn }
+
+// Whether to assume that a repeated sheet isn't hiding a skipped one, as long as something fits.
+pub type Caution = trust_counts | strict
+
+pub type Verdict = settled(Settled) | waiting(Question) | impossible(blamed: KnownPair?)
+
+// `turns` are all the turns that give this arrangement's cards. `trusted` are the sheets that only
+// the counts show not to be repeats.
+pub data Settled { arrangement: Arrangement, turns: List<Turn>, trusted: List<Sheet> }
+
+// A card that the arrangements disagree about, and some of the things that it could be.
+pub data Question { place: Size, guesses: List<Card> }
+
+// `is_unusual` means that nothing fits unless one side has both a skip and a repeat, which is more
+// often a sign of a mistake in the lists.
+pub data Deduction { verdict: Verdict, is_unusual: Bool }
+
+pub fn deduce(batch: Batch, caution: Caution) -> Deduction {
+  likely = fitting(batch, shown_by_counts(batch))
+  trusts_counts = caution is :trust_counts and not likely.is_empty()
+  found = if trusts_counts { likely } else { fitting(batch, any_faults) }
+  if found.is_empty() {
+    return Deduction { verdict: :impossible(blame(batch)), is_unusual: false }
+  }
+
+  trusted = if trusts_counts { sheets_on_trust(batch, found[0]) } else { [] }
+  Deduction { verdict: judge(found, trusted), is_unusual: likely.is_empty() }
+}
+
+const any_faults = Allowed {
+  fronts: Faults { skips: true, repeats: true },
+  backs: Faults { skips: true, repeats: true },
+}
+
+// Unless faults cancel out, too few crops mean skips, and too many mean repeats.
+fn shown_by_counts(batch: Batch) -> Allowed {
+  Allowed { fronts: faults_by_count(batch, :front), backs: faults_by_count(batch, :back) }
+}
+
+fn faults_by_count(batch: Batch, side: Side) -> Faults {
+  count = batch.crop_count(side)
+  Faults { skips: count < batch.stock.size, repeats: count > batch.stock.size }
+}
+
+// Returns a few of the arrangements that fit. If any two that fit differ, then two of these do.
+fn fitting(batch: Batch, allowed: Allowed) -> List<Arrangement> {
+  stacks.all_turns().flat_map(turn => search.extremes(batch, turn, allowed))
+}
+
+fn judge(found: [Arrangement], trusted: [Sheet]) -> Verdict {
+  require not found.is_empty(), every each in found { each.cards.size == found[0].cards.size }
+
+  // A batch is settled just when the arrangements that were found agree on every card.
+  claim (result is :settled(_)) == every each in found { each.cards == found[0].cards }
+  claim if result is :settled(settled) {
+    every each in found { each.cards == settled.arrangement.cards }
+  }
+
+  claim result is not :impossible(_)
+
+  if found.any(each => each.cards != found[0].cards) { return :waiting(best_question(found)) }
+  var turns = found.map(each => each.turn)
+  turns.dedup()
+  :settled(Settled { arrangement: found[0], turns, trusted })
+}
+
+// Asks about a card with as many different guesses as any has. Taking the middle one of those
+// halves the range that a skip or a repeat could be in.
+fn best_question(found: [Arrangement]) -> Question {
+  questions = List.filled_by(found[0].cards.size, place => Question {
+    place,
+    guesses: Set.of(found.map(each => each.cards[place])).keys(),
+  })
+
+  most = questions.map(question => question.guesses.size).max() else panic("the cards differ")
+  best = questions.filter(question => question.guesses.size == most)
+  best[best.size / 2]
+}
+
+fn sheets_on_trust(batch: Batch, arrangement: Arrangement) -> List<Sheet> {
+  fronts = batch.possible_repeats(:front)
+  backs = batch.possible_repeats(:back)
+  arrangement.sheets.filter(sheet => {
+    (sheet.front is some(front) and fronts[front]) or (sheet.back is some(back) and backs[back])
+  })
+}
+
+// Given a batch that nothing fits, finds a known pair such that something fits the pairs before it,
+// but not with it as well. Returns none if the scans don't fit even with no pairs.
+fn blame(batch: Batch) -> KnownPair? {
+  if not fits_first_pairs(batch, 0) { return none }
+  var fits: Size = 0, fits_not = batch.known.size
+  while fits + 1 < fits_not {
+    middle = (fits + fits_not) / 2
+    if fits_first_pairs(batch, middle) { fits = middle } else { fits_not = middle }
+  }
+
+  batch.known[fits]
+}
+
+fn fits_first_pairs(batch: Batch, count: Size) -> Bool {
+  fewer = Batch { ..batch, known: batch.known[..count] }
+  not fitting(fewer, shown_by_counts(fewer)).is_empty() or not fitting(fewer, any_faults).is_empty()
+}

@@ -1,0 +1,120 @@
+import ./collector { Care, Session }
+import ./drawings { batch, spelled }
+
+fn outcome(drawn: Batch, caution: Caution = :trust_counts) -> Text {
+  match deduce(drawn, caution).verdict {
+    :settled(settled) => spelled(settled.arrangement.cards)
+    :waiting(question) => "is {question.place} {spelled(question.guesses)}?"
+    :impossible(blamed) => "impossible {blamed?.origin else "scans"}"
+  }
+}
+
+test "empty pockets alone can settle the flip and the order" {
+  drawn = batch(3, "ab./.../... c../.../...", ".../.../C.. .../.../AB.")
+  :settled(settled) = deduce(drawn, :strict).verdict else panic("it's settled")
+  expect spelled(settled.arrangement.cards) == "aA bB cC"
+  expect settled.turns == [Turn { flip: :end_over_end, order: :reversed }]
+}
+
+test "a full sheet waits for a known pair, and the center card doesn't help" {
+  expect outcome(batch(9, "abc/def/ghi", "CBA/FED/IHG")) == "is 5 fF fD?"
+  expect outcome(batch(9, "abc/def/ghi", "CBA/FED/IHG", "4eE")) == "is 5 fF fD?"
+  expect outcome(batch(9, "abc/def/ghi", "CBA/FED/IHG", "?aA")) == "aA bB cC dD eE fF gG hH iI"
+}
+
+test "turns that give the same cards are one arrangement" {
+  expect outcome(batch(1, ".../.a./...", ".../.A./...")) == "aA"
+}
+
+test "a sheet that was never scanned doesn't shift the next one" {
+  fronts = "ab./.../... e../.../..."
+  backs = ".BA/.../... ..E/.../..."
+  expect outcome(batch(5, fronts, backs, "0aA")) == "is 4 -- eE?"
+  expect outcome(batch(5, fronts, backs, "0aA 4eE")) == "aA bB -- -- eE"
+}
+
+test "a repeat that hides a skip is taken on trust, or waits if we're strict" {
+  fronts = "a../.../... x../.../... c../.../..."
+  backs = "..A/.../... ..B/.../... ..C/.../..."
+  :settled(settled) =
+    deduce(batch(3, fronts, backs, "0aA 2cC"), :trust_counts).verdict else panic("it's settled")
+  expect settled.trusted.map(sheet => sheet.start) == [1]
+  expect outcome(batch(3, fronts, backs, "0aA 2cC"), :strict).starts_with("is 1 ")
+
+  told = batch(3, fronts, backs, "0aA 2cC 1-B")
+  expect outcome(told) == "aA -B cC" and deduce(told, :trust_counts).is_unusual
+}
+
+test "a known pair that can't be true is blamed" {
+  expect outcome(batch(9, "abc/def/ghi", "CBA/FED/IHG", "0aA 1bH 2cC")) == "impossible 1bH"
+  expect outcome(batch(9, "abc/def/ghi", "CBA/FED/IHG", "1aA")) == "impossible 1aA"
+}
+
+test "a stock list that's too short fits nothing" {
+  expect outcome(batch(1, "ab./.../...", ".BA/.../...", "0aA")) == "impossible scans"
+  expect outcome(batch(0, "ab./.../...", ".BA/.../...")) == "impossible scans"
+}
+
+// Answers each question truthfully, until the batch is settled.
+fn answer_all(edit session: Session, caution: Caution) -> Settled {
+  loop {
+    match deduce(session.batch, caution).verdict {
+      :settled(settled) => return settled
+      :impossible(_) => panic("the truth always fits")
+      :waiting(question) => {
+        expect not session.batch.known.any(pair => pair.place == question.place)
+        session.identify(question.place)
+      }
+    }
+  }
+}
+
+type SheetCount = Int where 1 <= it <= 8
+
+test "when we're strict, no mix of faults puts a picture on the wrong stock number" (
+  seed: u64,
+  sheet_count: SheetCount,
+  fronts: Care,
+  backs: Care,
+) {
+  var session = collector.scan_batch(seed, sheet_count, fronts, backs)
+  expect answer_all(edit session, :strict).arrangement.cards == session.truth
+}
+
+test "by default, a batch is only wrong if a repeat hid a skip, and then the repeat is named" {
+  var wrong = 0
+  for seed in 0..1600 {
+    fronts = Care.all[seed % 4]
+    backs = Care.all[seed / 4 % 4]
+    var session = collector.scan_batch(u64(seed), 1 + seed % 7, fronts, backs)
+    settled = answer_all(edit session, :trust_counts)
+    cards = settled.arrangement.cards
+    if cards == session.truth { continue }
+
+    wrong += 1
+    expect fronts is :skips_and_repeats or backs is :skips_and_repeats
+    expect settled.trusted.any(sheet => spelled([cards[sheet.start]]).contains("+"))
+  }
+
+  expect wrong > 0
+}
+
+test "a skipped back among 64 like sheets is found in a few questions" {
+  letters = List.filled_by(64, at => "{Char.of(u32(0x100 + at)) else panic("it's a letter")}")
+  for skipped in [0, 21, 63] {
+    var session = Session {
+      batch: batch(64, letters.map(letter => "{letter}........").join(" "), ""),
+      truth: letters.map(letter => Card { front: letter, back: "back of {letter}" }),
+    }
+
+    session.truth[skipped].back = none
+    for at, scan in copy session.batch.fronts {
+      if at == skipped { continue }
+      session.batch.backs.push(scan.seen_from_front(:sideways))
+      session.batch.backs[session.batch.backs.size - 1].pockets[2] = session.truth[at].back
+    }
+
+    expect answer_all(edit session, :trust_counts).arrangement.cards == session.truth
+    expect session.batch.known.size <= 8
+  }
+}
