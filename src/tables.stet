@@ -1,0 +1,39 @@
+// Reads CSV files that people may have written, and says where a mistake is.
+import csv
+import system
+
+// A mistake in one of the job's lists. `origin` is the file, and the line if there is one.
+pub data Mistake { origin: Text, message: Text }
+
+pub Mistake is Shown {
+  fn text(self) -> LogLine {
+    "{system.unquoted_line(@origin)}: {system.unquoted_line(@message)}"
+  }
+}
+
+pub data Row<T> { origin: Text, cells: T }
+
+// Columns are found by name, and those in `optional` may be left out. Blank rows are skipped.
+pub fn read<T: csv.Csv + Owned>(file: Str, text: Str, optional: [Str] = []) -> List<Row<T>> {
+  if text.is_blank() { return [] }
+  var reader = csv.named_reader(text, ',') catch e { fail Mistake { origin: file, message: "{e}" } }
+  reader.rename_columns(name => name.trim().lower_ascii())
+  for column in csv.column_names<T>() {
+    if not reader.names.has(column) and not optional.has(column) {
+      fail Mistake { origin: file, message: "its first line has to name the column \"{column}\"" }
+    }
+  }
+
+  options = csv.RecordOptions { allow_missing: optional, trim_cells: true }
+  var rows = List<Row<T>>()
+  {
+    while reader.next() {
+      if reader.row.all(cell => cell.is_blank()) { continue }
+      rows.push(Row { origin: "{file} line {reader.line}", cells: reader.decode<T>(options) })
+    }
+  } catch e {
+    fail Mistake { origin: file, message: "{e}" }
+  }
+
+  rows
+}
