@@ -22,14 +22,16 @@ pub data Deduction { verdict: Verdict, is_unusual: Bool }
 
 pub fn deduce(batch: Batch, caution: Caution) -> Deduction {
   likely = fitting(batch, shown_by_counts(batch))
-  trusts_counts = caution is :trust_counts and not likely.is_empty()
-  found = if trusts_counts { likely } else { fitting(batch, any_faults) }
+  if caution is :trust_counts and likely.first() is some(first) {
+    return Deduction { verdict: judge(likely, sheets_on_trust(batch, first)), is_unusual: false }
+  }
+
+  found = fitting(batch, any_faults)
   if found.is_empty() {
     return Deduction { verdict: :impossible(blame(batch)), is_unusual: false }
   }
 
-  trusted = if trusts_counts { sheets_on_trust(batch, found[0]) } else { [] }
-  Deduction { verdict: judge(found, trusted), is_unusual: likely.is_empty() }
+  Deduction { verdict: judge(found, trusted: []), is_unusual: likely.is_empty() }
 }
 
 const any_faults = Allowed {
