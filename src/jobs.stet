@@ -2,6 +2,7 @@
 import csv
 import unicode
 import ./batches { Batch, Card, KnownPair, StockItem }
+import ./listings { Ledger }
 import ./names
 import ./sheets { Scan, ScanNumber, Side }
 import ./tables { Mistake }
@@ -136,8 +137,19 @@ fn crop_or_none(cell: Str) -> Text? {
   if cell == names.no_scan { none } else { Text(cell) }
 }
 
+// Filed cards count as known pairs, so that nothing can be arranged in a way that contradicts them.
+// A card that has been taken out of the lists altogether no longer matters.
+pub fn Job.add_filed(edit self, ledger: Ledger) {
+  for listing in ledger.listings {
+    if @stock.has(listing.stock) or @crops.has(listing.front) or @crops.has(listing.back) {
+      origin = "{listings.ledger_file}'s {listing.stock} ({listing.front} and {listing.back})"
+      @add_known(listing.stock, listing.card(), origin)
+    }
+  }
+}
+
 // Whatever it names has to be in the lists, on the right side, and in a single batch.
-pub fn Job.add_known(edit self, stock: Str?, card: Card, origin: Str) {
+fn Job.add_known(edit self, stock: Str?, card: Card, origin: Str) {
   var batches_named = List<Size>(), place: Size? = none
   if stock is some(number) {
     entry = @stock.get(number) else fail Mistake { origin, message: "{stock_file} has no {number}" }

@@ -81,3 +81,15 @@ test "damaged lists are refused or read, and never crash" (position: u16, new_by
   if new_byte is some(byte) { damaged[index] = byte } else { damaged.truncate(index) }
   _ = read(stock, damaged.utf8_lossy()) catch _ { return }
 }
+
+test "filed cards are known pairs for as long as they're in the lists" {
+  var job = read(stock, crops)
+  job.add_filed(listings.read_ledger("stock,front,back\nOLD,8.jpg,9.jpg\nS1,2.jpg,3.jpg\n"))
+  expect job.batches[0].known.map(pair => pair.origin) == ["filed.csv's S1 (2.jpg and 3.jpg)"]
+}
+
+test "a filed crop's name can't be given to another card" {
+  var job = read(stock, crops)
+  ledger = listings.read_ledger("stock,front,back\nOLD,1.jpg,9.jpg\n")
+  expect job.add_filed(ledger) fails Mistake { message: "stock.csv has no OLD", .. }
+}
