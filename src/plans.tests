@@ -1,0 +1,19 @@
+import ./drawings { batch }
+
+test "only the complete cards of a settled batch are ready" {
+  plan = make([batch(3, "ab./.../... c../.../...", ".BA/.../...")], Ledger(), :trust_counts)
+  expect listings.to_csv(plan.ready()) == "stock,front,back\nS0,a,A\nS1,b,B\n"
+  expect plan.ledger.listings == plan.ready() and plan.outcomes[0].needs_attention()
+}
+
+test "a batch that waits has nothing ready, not even its known pair" {
+  plan = make([batch(9, "abc/def/ghi", "CBA/FED/IHG", "4eE")], Ledger(), :trust_counts)
+  expect plan.ready() == [] and plan.outcomes[0].needs_attention()
+}
+
+test "a filed card isn't ready again" {
+  filed = listings.read_ledger("stock,front,back\nS0,a,A\n")
+  plan = make([batch(2, "ab./.../...", ".BA/.../...", "0aA")], filed, :trust_counts)
+  expect plan.ready() == [Listing { stock: "S1", front: "b", back: "B" }]
+  expect plan.ledger.listings.size == 2 and not plan.outcomes[0].needs_attention()
+}
