@@ -6,12 +6,20 @@
 // positions can still be finished, and then walk forward to the first arrangement and the last.
 // There's only one if those two are the same.
 import ./batches { Batch, Card, KnownPair }
+import ./sheets { Side }
 import ./stacks { Faults, Stack, Turn }
 
 pub data Allowed { fronts: Faults, backs: Faults }
 
 // A sheet's scans, as indexes into the batch's, and the part of the stock list that it holds.
 pub data Sheet { front: Size?, back: Size?, start: Size, size: Size }
+
+pub fn Sheet.scan(self, side: Side) -> Size? {
+  match side {
+    :front => @front
+    :back => @back
+  }
+}
 
 // There's a card for each stock number. A scan that's on none of the sheets is a repeat.
 pub data Arrangement { turn: Turn, cards: List<Card>, sheets: List<Sheet> }
@@ -185,11 +193,11 @@ fn Search.can_finish(self, at: Position, place: Int) -> Bool {
 // Walking forward
 
 fn Search.walk(self, end: End) -> Arrangement {
-  var cards = List<Card>(), sheets = List<Sheet>(), at = Position { front: 0, back: 0 }
+  var cards = List<Card>(), laid = List<Sheet>(), at = Position { front: 0, back: 0 }
   while cards.size < @stock_size {
     step = @next_step(at, cards.size, end)
     if step.front is not none or step.back is not none {
-      sheets.push(Sheet {
+      laid.push(Sheet {
         front: step.front.map(front => @fronts.layers[front].index),
         back: step.back.map(back => @backs.layers[back].index),
         start: cards.size,
@@ -201,7 +209,7 @@ fn Search.walk(self, end: End) -> Arrangement {
     at = at.after(step)
   }
 
-  Arrangement { turn: @turn, cards, sheets }
+  Arrangement { turn: @turn, cards, sheets: laid }
 }
 
 // Spare scans are only passed over on the way to one that's used. So different steps always give
