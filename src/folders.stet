@@ -1,0 +1,39 @@
+// Reads a job's folder.
+import io
+import ./deduction { Caution }
+import ./jobs
+import ./listings { Ledger }
+import ./plans { Plan }
+
+pub const crops_folder = "crops"
+pub const listings_folder = "listings"
+
+pub fn read_ledger(folder: io.Folder) -> Ledger {
+  listings.read_ledger(read_if_present(folder, listings.ledger_file))
+}
+
+pub fn read_plan(folder: io.Folder, caution: Caution) -> Plan {
+  ledger = read_ledger(folder)
+  var job = jobs.read(folder.read_text(jobs.stock_file), folder.read_text(jobs.crops_file))
+  job.add_filed(ledger)
+  job.add_pairs(read_if_present(folder, jobs.pairs_file))
+  plan = plans.make(job.batches, ledger, caution)
+  for listing in plan.ready() { check_can_be_filed(folder, listing) }
+  plan
+}
+
+// Finds what would otherwise stop the filing halfway.
+fn check_can_be_filed(folder: io.Folder, listing: listings.Listing) {
+  for crop in [listing.front, listing.back] {
+    path = "{crops_folder}/{crop}"
+    stat = folder.stat(path) else fail folder.error(path, :missing)
+    if stat.kind is not :file { fail folder.error(path, :not_file) }
+  }
+
+  destination = "{listings_folder}/{listing.stock}"
+  if folder.exists(destination) { fail folder.error(destination, :exists) }
+}
+
+pub fn read_if_present(folder: io.Folder, name: Str) -> Text {
+  folder.read_text(name) catch io.Error { reason: :missing, .. } { "" }
+}
