@@ -5,6 +5,7 @@ import io
 import ./deduction { Caution }
 import ./folders
 import ./plans { Plan }
+import ./previews
 import ./reports
 
 // Pairs the scanned fronts and backs of trading cards, and files them under their stock numbers.
@@ -14,7 +15,7 @@ data Options {
 }
 
 type Command =
-  | preview(folder: cli.File)  // work out the pairs and show them
+  | preview(folder: cli.File)  // work out the pairs and show them in preview.html
 
 Options is cli.Cli { command as "COMMAND" }
 
@@ -27,7 +28,9 @@ fn run(options: Options) -> Plan {
 
 fn preview(folder: io.Folder, caution: Caution) -> Plan {
   plan = folders.read_plan(folder, caution)
+  folder.save(previews.file, previews.page(plan))
   io.write_stdout(reports.for_terminal(plan.outcomes))
+  io.write_stdout("The pictures are in {folder.name_of(previews.file)}\n")
   plan
 }
 

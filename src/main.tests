@@ -1,5 +1,5 @@
 // These tests run the real main on a simulated machine.
-import server/scenarios { CommandResult, run_command, write_file }
+import server/scenarios { CommandResult, read_file, run_command, write_file }
 
 // Two sheets, turned left to right, whose backs were scanned in reverse order.
 const stock = "stock,batch,title\nA1,box,Ace\nA2,box,<Two>\nA3,box,\n"
@@ -43,6 +43,7 @@ const box_report = """
       A1: 1.jpg + 6.png
       A2: 2.jpg + 5.png
       A3: 3.jpg + 4.png
+  The pictures are in job/preview.html
 
   """
 
@@ -50,6 +51,7 @@ test "the preview reports the pairs" with scenarios {
   with_job(() => {
     expect run_command("preview job") == CommandResult { stdout: box_report }
     expect run_command("preview job --strict") == CommandResult { stdout: box_report }
+    expect (read_file("job/preview.html") else "").contains(`<img src="./crops/6.png"`)
   })
 }
 

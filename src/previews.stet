@@ -1,0 +1,105 @@
+// The page that shows each card's two pictures before they're filed.
+import codec
+import markup
+import sha256
+import ./batches { Batch, Card }
+import ./deduction { Question, Settled }
+import ./listings { Ledger, Listing }
+import ./plans { Outcome, Plan }
+import ./reports
+import ./sheets { Scan, Side }
+
+pub const file = "preview.html"
+
+const style: Html = embed "style.html"
+
+pub fn page(plan: Plan) -> Text {
+  sections = plan.outcomes.map(outcome => section(outcome))
+  shown = markup.attribute_text(fingerprint(plan.ready()))
+  html: Html = """
+    <!doctype html>
+    <html lang="en"><meta charset="utf-8"><title>Card preview</title>
+    {style}<body data-listings="{shown}"><h1>Card preview</h1>
+    {sections}</body></html>
+
+    """
+  html.into_text()
+}
+
+// Whether this page was made to show exactly these listings.
+pub fn shows(page_text: Str, ready: [Listing]) -> Bool {
+  page_text.contains("<body data-listings=\"{fingerprint(ready)}\">")
+}
+
+fn fingerprint(ready: [Listing]) -> Text { codec.hex(sha256.sha256(listings.to_csv(ready))) }
+
+fn section(outcome: Outcome) -> Html {
+  notes = reports.notes(outcome).map(note => list_item(note))
+  pictures = match outcome.deduction.verdict {
+    :settled(settled) => settled_sheets(outcome, settled)
+    :waiting(question) => [guesses(outcome.batch, question), all_scans(outcome.batch)]
+    :impossible(_) => [all_scans(outcome.batch)]
+  }
+
+  kind = if outcome.needs_attention() { "attention" } else { "fine" }
+  "<h2 class=\"{kind}\">{reports.headline(outcome)}</h2>\n<ul>{notes}</ul>\n{pictures}"
+}
+
+fn list_item(text: Str) -> Html { "<li>{text}</li>" }
+
+// Filed cards are left out, since their pictures have moved.
+fn settled_sheets(outcome: Outcome, settled: Settled) -> List<Html> {
+  batch = outcome.batch
+  ready = Set.of(outcome.ready.map(listing => Text(listing.stock)))
+  trusted = Set.of(settled.trusted)
+  var shown = List<Html>()
+  for sheet in settled.arrangement.sheets {
+    is_complete = sheet.front is not none and sheet.back is not none
+    var cards = List<Html>()
+    for place in sheet.start..sheet.start + sheet.size {
+      if is_complete and not ready.has(batch.stock[place].number) { continue }
+      cards.push(card_pictures(batch, place, settled.arrangement.cards[place]))
+    }
+
+    if cards.is_empty() { continue }
+    warning: Html = if trusted.has(sheet) {
+      " <mark>Check that this isn't a repeat</mark>"
+    } else {
+      ""
+    }
+
+    shown.push(
+      "<h3>Sheet with {reports.scans_text(batch, sheet)}{warning}</h3>\n<div class=\"cards\">{cards}</div>\n"
+    )
+  }
+
+  shown
+}
+
+fn guesses(batch: Batch, question: Question) -> Html {
+  cards = question.guesses.map(card => card_pictures(batch, question.place, card))
+  "<h3>Is it one of these?</h3>\n<div class=\"cards\">{cards}</div>\n"
+}
+
+fn card_pictures(batch: Batch, place: Size, card: Card) -> Html {
+  item = batch.stock[place]
+  sides = Side.all.map(side => picture(card.crop(side), "no {side.name}"))
+  "<div class=\"card\"><p><b>{item.number}</b> {item.title}</p><div class=\"pair\">{sides}</div></div>\n"
+}
+
+// Lays out each scan as it was made, so that the collector can look up a card's crops.
+fn all_scans(batch: Batch) -> Html {
+  scans = Side.all.flat_map(side => batch.scans(side).map(scan => scan_pictures(side, scan)))
+  "<div class=\"scans\">{scans}</div>\n"
+}
+
+fn scan_pictures(side: Side, scan: Scan) -> Html {
+  pockets = scan.pockets.map(crop => picture(crop, "empty"))
+  "<div><h3>Scan {scan.label()} of the {side.name}s</h3><div class=\"scan\">{pockets}</div></div>\n"
+}
+
+fn picture(crop: Str?, if_absent: Str) -> Html {
+  name = crop else return "<figure><div class=\"blank\">{if_absent}</div></figure>"
+  source = Href.append_path("./crops", name)
+  "<figure><img src=\"{source}\" alt=\"{name}\" loading=\"lazy\"><figcaption>{name}</figcaption></figure>"
+}

@@ -1,0 +1,51 @@
+import ./drawings { batch }
+
+fn plan_of(drawn: Batch) -> Plan { plans.make([drawn], Ledger(), :trust_counts) }
+
+// Lists the page's stock numbers and pictures, in order.
+fn contents(plan: Plan) -> Text {
+  var found = List<Text>()
+  for tag in page(plan).split('<') {
+    if tag.strip_prefix("b>") is some(number) { found.push(number) }
+    if tag.strip_prefix("img src=\"./crops/") is some(rest) { found.push(rest.cut('"').0) }
+  }
+
+  found.join(" ")
+}
+
+test "each card's front and back follow its stock number" {
+  expect contents(plan_of(batch(3, "ab./.../... c../.../...", ".BA/.../...")))
+    == "S0 a A S1 b B S2 c"
+}
+
+test "a waiting batch shows the guesses, and then every scan" {
+  drawn = batch(2, ".a./.../.b.", ".X./.../.Y.")
+  expect contents(plan_of(drawn)) == "S1 b Y S1 b X a b X Y"
+}
+
+test "filed cards are left out" {
+  filed = listings.read_ledger("stock,front,back\nS0,a,A\n")
+  plan = plans.make([batch(2, "ab./.../...", ".BA/.../...", "0aA")], filed, :trust_counts)
+  expect contents(plan) == "S1 b B"
+}
+
+test "a sheet that's taken on trust is marked" {
+  alike = batch(2, "a../.../... b../.../...", "..A/.../... ..B/.../...", "0aA")
+  expect page(plan_of(alike)).count("<mark>") == 1
+  expect page(plan_of(alike)).contains("front scan 2, back scan 2 <mark>")
+}
+
+test "names and titles are escaped" {
+  var drawn = batch(1, "a../.../...", "..A/.../...")
+  drawn.stock[0].title = "<script>"
+  drawn.fronts[0].pockets[0] = "box 1/#1.jpg"
+  expect contents(plan_of(drawn)) == "S0 box%201/%231.jpg A"
+  expect page(plan_of(drawn)).contains("&lt;script&gt;")
+}
+
+test "a page only vouches for the listings that it shows" {
+  plan = plan_of(batch(2, "ab./.../...", ".BA/.../..."))
+  swapped = plan_of(batch(2, "ab./.../...", ".AB/.../..."))
+  expect shows(page(plan), plan.ready())
+  expect not shows(page(plan), swapped.ready()) and not shows("", plan.ready())
+}
