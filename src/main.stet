@@ -1,8 +1,10 @@
 // The command line. It exits with 1 if a batch needs the collector's attention, and with 2 if the
 // command couldn't be carried out.
 import cli
+import error
 import io
 import ./deduction { Caution }
+import ./filing
 import ./folders
 import ./plans { Plan }
 import ./previews
@@ -15,22 +17,51 @@ data Options {
 }
 
 type Command =
-  | preview(folder: cli.File)  // work out the pairs and show them in preview.html
+  | preview(folder: cli.File)  // work out the pairs, and show them in preview.html
+  | file(folder: cli.File)     // rename the previewed cards' crops into listing folders
 
 Options is cli.Cli { command as "COMMAND" }
 
 fn run(options: Options) -> Plan {
   caution: Caution = if options.strict { :strict } else { :trust_counts }
+  :preview(path) | :file(path) = options.command
+  folder = io.Folder.open_to_edit(path.path())
+  _lock = folder.lock()
   match options.command {
-    :preview(folder) => preview(io.Folder.open_to_edit(folder.path()), caution)
+    :preview(_) => preview(folder, caution)
+    :file(_) => file(folder, caution)
   }
 }
 
 fn preview(folder: io.Folder, caution: Caution) -> Plan {
+  if filing.is_unfinished(folder) {
+    io.print_error("cardpair: a filing was interrupted, so run the file command to finish it")
+  }
+
   plan = folders.read_plan(folder, caution)
   folder.save(previews.file, previews.page(plan))
   io.write_stdout(reports.for_terminal(plan.outcomes))
   io.write_stdout("The pictures are in {folder.name_of(previews.file)}\n")
+  plan
+}
+
+// Returns the plan for what's left.
+fn file(folder: io.Folder, caution: Caution) -> Plan {
+  filing.finish(folder, folders.read_ledger(folder))
+  var plan = folders.read_plan(folder, caution)
+  ready = plan.ready()
+  if not ready.is_empty() {
+    if not previews.shows(folders.read_if_present(folder, previews.file), ready) {
+      fail error.other("these cards haven't been previewed: run preview, with the same options")
+    }
+
+    filing.file(folder, plan)
+    folder.remove(previews.file)  // Its pictures have moved.
+    plan = folders.read_plan(folder, caution)
+  }
+
+  io.write_stdout(reports.for_terminal(plan.outcomes))
+  io.write_stdout("Filed {ready.size.with_noun("new card", "new cards")}.\n")
   plan
 }
 

@@ -1,0 +1,49 @@
+// Renames crops into their listing folders, in a way that a crash can't leave half done.
+//
+// Each listing is put together in a staging folder, which is renamed into the listings once it has
+// both pictures. The staging folders are made first, and then saving the ledger commits us to the
+// whole filing. So a staging folder that's in the ledger has to be finished, and one that isn't is
+// an empty leftover.
+import io
+import ./folders { crops_folder, listings_folder }
+import ./listings { Ledger, Listing }
+import ./names
+import ./plans { Plan }
+import ./sheets { Side }
+
+const staging_folder = ".filing"
+
+pub fn is_unfinished(folder: io.Folder) -> Bool { folder.exists(staging_folder) }
+
+// Any earlier filing has to be finished first.
+pub fn file(folder: io.Folder, plan: Plan) {
+  folder.make_folders(listings_folder)
+  folder.make_folders(staging_folder)
+  for listing in plan.ready() { folder.make_folders("{staging_folder}/{listing.stock}") }
+  folder.save(listings.ledger_file, listings.to_csv(plan.ledger.listings))
+  finish(folder, plan.ledger)
+}
+
+pub fn finish(folder: io.Folder, ledger: Ledger) {
+  if not is_unfinished(folder) { return }
+  staged = Set.of(folder.list_names(staging_folder))
+  for listing in ledger.listings {
+    if staged.has(listing.stock) { publish(folder, listing) }
+  }
+
+  // These fail, rather than lose a picture, if a folder isn't empty.
+  for name in folder.list_names(staging_folder) { folder.remove("{staging_folder}/{name}") }
+  folder.remove(staging_folder)
+}
+
+fn publish(folder: io.Folder, listing: Listing) {
+  staged = "{staging_folder}/{listing.stock}"
+  stage(folder, listing.front, :front, staged)
+  stage(folder, listing.back, :back, staged)
+  folder.rename_new(staged, "{listings_folder}/{listing.stock}")
+}
+
+fn stage(folder: io.Folder, crop: Str, side: Side, staged: Str) {
+  destination = "{staged}/{side.name}{names.extension(crop)}"
+  if not folder.exists(destination) { folder.rename_new("{crops_folder}/{crop}", destination) }
+}
