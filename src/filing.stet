@@ -26,6 +26,9 @@ pub fn file(folder: io.Folder, plan: Plan) {
 
 pub fn finish(folder: io.Folder, ledger: Ledger) {
   if not is_unfinished(folder) { return }
+
+  // A run that was killed may have saved the ledger, or published a listing, without syncing it.
+  folder.sync_all(["", listings_folder])
   staged = Set.of(folder.list_names(staging_folder))
   for listing in ledger.listings {
     if staged.has(listing.stock) { publish(folder, listing) }
@@ -44,6 +47,19 @@ fn publish(folder: io.Folder, listing: Listing) {
 }
 
 fn stage(folder: io.Folder, crop: Str, side: Side, staged: Str) {
+  source = "{crops_folder}/{crop}"
   destination = "{staged}/{side.name}{names.extension(crop)}"
-  if not folder.exists(destination) { folder.rename_new("{crops_folder}/{crop}", destination) }
+  if not folder.exists(destination) {
+    folder.rename_new(source, destination)
+    return
+  }
+
+  // An earlier run began this rename, and may not have made it durable. A power cut can even leave
+  // the picture under both names.
+  folder.sync(staged)
+  if folder.exists(source) and folder.read(source) == folder.read(destination) {
+    folder.remove(source)
+  }
+
+  folder.sync(source.cut_last('/').0)
 }

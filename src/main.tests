@@ -174,3 +174,19 @@ test "a change to the lists can't move a filed crop to another card" with scenar
     expect run_command("file job").exit_code == 1 and pictures("listings") == box_listings
   })
 }
+
+test "whatever fails, filing again finishes the job" with scenarios {
+  set_time_limit(120s)
+  with_job(() => {
+    _ = run_command("preview job")
+    check_all_or_nothing("file job", reads: ["preview job"], ignored_files: ["job/preview.html"])
+  })
+}
+
+test "two commands at once act as if one ran after the other" with scenarios {
+  set_time_limit(120s)
+  with_job(() => {
+    _ = run_command("preview job")
+    check_concurrent(each("file job", "preview job"), each("file job", "preview job"))
+  })
+}
