@@ -40,10 +40,21 @@ pub fn finish(folder: io.Folder, ledger: Ledger) {
 }
 
 fn publish(folder: io.Folder, listing: Listing) {
+  // A folder only becomes a listing once this listing's front and back have been put in it.
+  claim before reveal_listing(_, revealed, stock) {
+    stock == listing.stock
+      and stage(crop: listing.front, side: :front, staged: revealed) returned _
+      and stage(crop: listing.back, side: :back, staged: revealed) returned _
+  }
+
   staged = "{staging_folder}/{listing.stock}"
   stage(folder, listing.front, :front, staged)
   stage(folder, listing.back, :back, staged)
-  folder.rename_new(staged, "{listings_folder}/{listing.stock}")
+  reveal_listing(folder, staged, listing.stock)
+}
+
+fn reveal_listing(folder: io.Folder, staged: Str, stock: Str) {
+  folder.rename_new(staged, "{listings_folder}/{stock}")
 }
 
 fn stage(folder: io.Folder, crop: Str, side: Side, staged: Str) {

@@ -10,6 +10,19 @@ import ./plans { Plan }
 import ./previews
 import ./reports
 
+// Files are only changed in these ways, so no rename can replace a picture.
+claim never uses files except [
+  files.read,
+  io.Folder.open_to_edit,
+  io.Folder.lock,
+  io.Folder.save,
+  io.Folder.make_folders,
+  io.Folder.rename_new,
+  io.Folder.remove,
+  io.Folder.sync,
+  io.Folder.sync_all,
+]
+
 // Pairs the scanned fronts and backs of trading cards, and files them under their stock numbers.
 data Options {
   strict: Bool,  // wait for a known pair wherever a repeated sheet could hide a skipped one
@@ -34,6 +47,9 @@ fn run(options: Options) -> Plan {
 }
 
 fn preview(folder: io.Folder, caution: Caution) -> Plan {
+  // A preview renames and removes nothing.
+  claim io.Folder.rename_new never called and io.Folder.remove never called
+
   if filing.is_unfinished(folder) {
     io.print_error("cardpair: a filing was interrupted, so run the file command to finish it")
   }
@@ -47,6 +63,9 @@ fn preview(folder: io.Folder, caution: Caution) -> Plan {
 
 // Returns the plan for what's left.
 fn file(folder: io.Folder, caution: Caution) -> Plan {
+  // A filing only begins if the preview was made for just the listings that it files.
+  claim before filing.file(_, filed) { previews.shows(ready: filed.ready()) returned true }
+
   filing.finish(folder, folders.read_ledger(folder))
   var plan = folders.read_plan(folder, caution)
   ready = plan.ready()
