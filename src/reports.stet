@@ -39,7 +39,7 @@ pub fn notes(outcome: Outcome) -> List<Text> {
 
   match outcome.deduction.verdict {
     :settled(settled) => lines.append(settled_notes(batch, settled))
-    :waiting(question) => lines.append(question_notes(batch, question))
+    :waiting(question) => lines.append(miscount_notes(batch) + question_notes(batch, question))
     :impossible(some(pair)) =>
       lines.push("Check {pair.origin}, which contradicts the scans or an earlier pair.")
     :impossible(none) =>
@@ -54,6 +54,23 @@ fn count_note(batch: Batch) -> Text {
   fronts = batch.crop_count(:front).with_noun("front", "fronts")
   backs = batch.crop_count(:back).with_noun("back", "backs")
   "It has {stock}, {fronts} and {backs}."
+}
+
+// The counts show a skip or a repeat before we know where it is.
+fn miscount_notes(batch: Batch) -> List<Text> {
+  var lines = List<Text>()
+  for side in Side.all {
+    count = batch.crop_count(side)
+    if count < batch.stock.size {
+      lines.push("There are too few {side.name}s, so a sheet was skipped.")
+    }
+
+    if count > batch.stock.size {
+      lines.push("There are too many {side.name}s, so a sheet was repeated.")
+    }
+  }
+
+  lines
 }
 
 fn question_notes(batch: Batch, question: Question) -> List<Text> {

@@ -58,3 +58,13 @@ test "a batch that can't be arranged says what to check" {
   expect report(batch(2, "ab./.../...", ".BA/.../...", "0aB")).last()
     == "Check 0aB, which contradicts the scans or an earlier pair."
 }
+
+test "a skip or a repeat is reported while the batch still waits" {
+  lines = report(batch(2, "a../.../... b../.../... c../.../...", "..A/.../..."))
+  expect lines[..4] == [
+    "Batch box: waiting for a known pair",
+    "It has 2 stock numbers, 3 fronts and 1 back.",
+    "There are too many fronts, so a sheet was repeated.",
+    "There are too few backs, so a sheet was skipped.",
+  ]
+}
