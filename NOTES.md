@@ -17,3 +17,23 @@
 4. A batch that fits several arrangements waits for another known pair.
 5. Nothing is renamed until the preview has shown it.
 6. No picture is ever lost or overwritten.
+
+## Other rules
+- All the sheets of a batch are turned the same way: left to right, or top to bottom.
+- Scan numbers only give an order, and have up to three decimal places. A gap isn't taken for a skip.
+- A repeat may come at any time after the sheet's first scan. The first scan is used, unless a known
+  pair names another. The unused crops stay in `crops/`.
+- Arrangements that give every card the same two pictures count as one.
+- If nothing fits without both a skip and a repeat on one side, the batch is treated as `--strict`
+  would treat it, and the report says to check the lists.
+- A waiting batch files nothing, not even its known pairs, but it doesn't hold up other batches.
+- Once a skipped sheet has been located, the batch's other cards can be filed.
+- Filed cards count as known pairs. A card may be taken out of the lists once it's filed, but only
+  with both its crops, and those three names can't be used again while they're in `filed.csv`.
+- To unfile a card, move its pictures back, and remove its folder and its row of `filed.csv`.
+- Stock numbers, and crops' names, have to differ by more than case. A stock number has to be usable
+  as a folder's name, and can't start with a dot. A crop can't be called `none`.
+- A mistake in a list, a missing picture of a ready card, or a listing folder that's already there
+  stops the whole command before any new card is filed.
+- Links inside a job's folder aren't followed, and `crops/` has to be on the same disk as the job.
+- Filing removes `preview.html`, whose pictures have moved.
