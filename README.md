@@ -37,7 +37,7 @@ repeat, for you to check against its titles. With `--strict`, on both commands, 
 enough known pairs to rule that out, which is about one for each full sheet.
 
 A batch of 1,000 sheets takes up to 3 seconds to preview, and about 15 to file. If such a batch has
-hundreds of repeats on both sides, it takes minutes and gigabytes, so split it.
+hundreds of repeats on both sides, it can take over 40 seconds and 4 GB, so split it.
 
 ## What's proved, and what's tested
 
@@ -50,7 +50,8 @@ Proved:
   What those steps do on disk is only tested.
 - A new filing only starts after `preview.html` has passed the check that it was made for those same
   listings. That check is only tested.
-- A preview renames and removes nothing, and the program never uses a rename that replaces a file.
+- A preview moves and removes nothing, and files are only ever moved by a rename that refuses to
+  replace another.
 
 Checked on every run: the cards about to be filed share no crop with each other or with filed ones.
 
