@@ -7,7 +7,7 @@
 // There's only one if those two are the same.
 import ./batches { Batch, Card, KnownPair }
 import ./sheets { Side }
-import ./stacks { Faults, Stack, Turn }
+import ./stacks { Faults, Stack, Step, Turn }
 
 pub data Allowed { fronts: Faults, backs: Faults }
 
@@ -45,9 +45,6 @@ const unscanned = Card { front: none, back: none }
 
 // The next layer of each stack.
 data Position { front: Size, back: Size }
-
-// The layers that a step uses. A step with neither leaves one card unscanned.
-data Step { front: Size?, back: Size? }
 
 type End = first | last
 

@@ -26,6 +26,18 @@ pub data Layer {
   may_be_spare: Bool,
 }
 
+// A layer of each stack, or none for a side that has no scan.
+pub data Step { front: Size?, back: Size? }
+
+pub const no_layers = Step { front: none, back: none }
+
+pub fn Step.layer(self, side: Side) -> Size? {
+  match side {
+    :front => @front
+    :back => @back
+  }
+}
+
 pub type Stack {
   pub readonly layers: List<Layer>,
   pub readonly may_skip: Bool,
