@@ -5,7 +5,8 @@
 // scans on the way. There can be exponentially many arrangements, so we work out backward which
 // positions can still be finished, and then walk forward to the first arrangement and the last.
 // There's only one if those two are the same.
-import ./batches { Batch, Card, KnownPair }
+import ./batches { Batch, Card }
+import ./clues { Clues, Pin }
 import ./sheets { Side }
 import ./stacks { Faults, Stack, Step, Turn }
 
@@ -26,25 +27,28 @@ pub data Arrangement { turn: Turn, cards: List<Card>, sheets: List<Sheet> }
 
 // Returns the first and last arrangements that fit, or nothing if none does.
 pub fn extremes(batch: Batch, turn: Turn, allowed: Allowed) -> List<Arrangement> {
-  unscanned_pairs = batch.known.filter(pair => pair.card == unscanned)
-  var search = Search {
-    turn,
-    fronts: stacks.of_fronts(batch, allowed.fronts),
-    backs: stacks.of_backs(batch, turn, allowed.backs),
-    stock_size: batch.stock.size,
-    unscanned_places: Set.of(unscanned_pairs.filter_map(pair => pair.place)),
-  }
-
-  if not search.unscanned_places.is_empty() and not search.allows_gaps() { return [] }
+  fronts = stacks.of_fronts(batch, allowed.fronts)
+  backs = stacks.of_backs(batch, turn, allowed.backs)
+  known = clues.gather(batch, fronts, backs) else return []
+  var search = Search { turn, fronts, backs, known, stock_size: batch.stock.size }
   search.find_finishes()
-  if not search.can_finish(Position { front: 0, back: 0 }, 0) { return [] }
-  [search.walk(:first), search.walk(:last)]
+  if not search.can_finish(beginning) { return [] }
+  [search.walk(:first), search.walk(:last)].map(laid => search.arrangement_of(laid))
 }
 
 const unscanned = Card { front: none, back: none }
 
-// The next layer of each stack.
-data Position { front: Size, back: Size }
+// The next layer of each stack, and the next place in the stock list.
+data Position { front: Size, back: Size, place: Size }
+
+const beginning = Position { front: 0, back: 0, place: 0 }
+
+// The positions of one stretch only differ by spare layers, and by cards that may be left
+// unscanned. So if the batch can be finished from one, it can from any that's no further on.
+data Stretch { needed_fronts: Int, needed_backs: Int, part_of_stock: Size }
+
+// The layers whose crops are the cards from `start` on.
+data Laid { used: Step, start: Size }
 
 type End = first | last
 
@@ -52,21 +56,35 @@ type Search {
   turn: Turn,
   fronts: Stack,
   backs: Stack,
+  known: Clues,
   stock_size: Size,
-  unscanned_places: Set<Size>,
-  // For each position, the places in the stock list from which the batch can be finished, sorted.
-  // If gaps are allowed, any earlier place will do as well, so only the latest is kept.
-  finishes: Map<Position, List<Int>> = Map(),
+  // For each stretch, the furthest positions from which the batch can be finished.
+  finishes: Map<Stretch, List<Position>> = Map(),
+}
+
+fn Search.stack(self, side: Side) -> read Stack {
+  match side {
+    :front => @fronts
+    :back => @backs
+  }
 }
 
 // Whether cards may be missing from both sides' scans.
 fn Search.allows_gaps(self) -> Bool { @fronts.may_skip and @backs.may_skip }
 
-fn Position.after(self, step: Step) -> Position {
-  Position {
-    front: if step.front is some(front) { front + 1 } else { @front },
-    back: if step.back is some(back) { back + 1 } else { @back },
+fn Search.stretch_of(self, at: Position) -> Stretch {
+  Stretch {
+    needed_fronts: @fronts.needed_before[at.front],
+    needed_backs: @backs.needed_before[at.back],
+    part_of_stock: if @allows_gaps() { @known.pins_before(at.place) } else { at.place },
   }
+}
+
+fn Search.can_finish(self, at: Position) -> Bool {
+  furthest = @finishes.get(@stretch_of(at)) else return false
+  furthest.any(
+    other => at.front <= other.front and at.back <= other.back and at.place <= other.place
+  )
 }
 
 // The rules for one step
@@ -74,13 +92,6 @@ fn Position.after(self, step: Step) -> Position {
 fn Search.size_of(self, step: Step) -> Size {
   if step.front is some(front) { return @fronts.layers[front].crops.size }
   if step.back is some(back) { @backs.layers[back].crops.size } else { 1 }
-}
-
-fn Search.cards_of(self, step: Step) -> List<Card> {
-  List.filled_by(@size_of(step), nth => Card {
-    front: step.front.map(front => Text(@fronts.layers[front].crops[nth])),
-    back: step.back.map(back => Text(@backs.layers[back].crops[nth])),
-  })
 }
 
 // Two scans are of one sheet only if their empty pockets line up, and a sheet only lacks a scan if
@@ -93,134 +104,128 @@ fn Search.scans_match(self, step: Step) -> Bool {
   (step.front is not none or @fronts.may_skip) and (step.back is not none or @backs.may_skip)
 }
 
-// The known pairs that name a crop of the step's scans.
-fn Search.known_on(self, step: Step) -> List<KnownPair> {
-  var known = List<KnownPair>()
-  if step.front is some(front) { known.extend(@fronts.layers[front].known) }
-  if step.back is some(back) { known.extend(@backs.layers[back].known) }
-  known
-}
-
-// Returns the latest place, up to `limit`, at which the step agrees with the known pairs.
-fn Search.latest_start(self, step: Step, limit: Int) -> Int? {
-  if not @scans_match(step) { return none }
-  var pinned: Int? = none
-  for pair in @known_on(step) {
-    nth = try @cards_of(step).find(pair.card)
-    place = pair.place else continue
-    if pinned is not none and pinned != place - nth { return none }
-    pinned = place - nth
+// Whether the step can be taken at this place, and agrees with the known pairs.
+fn Search.can_lay(self, step: Step, start: Size) -> Bool {
+  if not @scans_match(step) { return false }
+  if @known.pins.get(@known.pins_before(start)) is some(pin)
+      and pin.start < start + @size_of(step) {
+    return pin.start == start and step == pin.named
   }
 
-  if pinned is some(start) {
-    return if 0 <= start <= limit and not @covers_unscanned(step, start) { start } else { none }
-  }
-
-  for start in reverse 0..=limit {
-    if not @covers_unscanned(step, start) { return start }
-  }
-
-  none
-}
-
-// Whether the step gives a picture to a card that's known to have none.
-fn Search.covers_unscanned(self, step: Step, start: Size) -> Bool {
-  if step.front is none and step.back is none { return false }
-  any place in start..start + @size_of(step) { @unscanned_places.has(place) }
+  Side.all.all(side => {
+    layer = step.layer(side) else return true
+    match @stack(side).layers[layer].naming {
+      :unnamed => true
+      :loose => step == @known.sheet_with(side, layer)
+      :pinned => false
+    }
+  })
 }
 
 // Working backward
 
 fn Search.find_finishes(edit self) {
-  for front in reverse 0..=@fronts.layers.size {
-    (front_low, front_high) = @fronts.place_bounds(front, @stock_size)
-    if front_low > front_high { return }
-    for back in reverse 0..=@backs.layers.size {
-      (back_low, back_high) = @backs.place_bounds(back, @stock_size)
-      low = max(front_low, back_low)
-      high = min(front_high, back_high)
-      if low > high { continue }
+  var pending = List.filled(@stock_size + 1, List<Position>())
+  pending[@stock_size].push(Position {
+    front: @fronts.layers.size,
+    back: @backs.layers.size,
+    place: @stock_size,
+  })
 
-      at = Position { front, back }
-      var places = @finishes_from(at).filter(place => low <= place <= high)
-      places.sort()
-      places.dedup()
-      if @allows_gaps() { places = copy places.last_items(1) }
-      if not places.is_empty() { @finishes[at] = places }
+  // Further positions come first, so none is kept that another already stands for.
+  for place in reverse 0..=@stock_size {
+    var found = replace(edit pending[place], [])
+    found.sort_by(at => (-at.front, -at.back))
+    for at in found {
+      if not @is_in_bounds(at) or @can_finish(at) { continue }
+      @finishes.get_or_insert(@stretch_of(at), []).push(at)
+      for before in @positions_before(at) { pending[before.place].push(before) }
     }
   }
 }
 
-// Works out a position's places from those of the positions that follow it.
-fn Search.finishes_from(self, at: Position) -> List<Int> {
-  has_front = at.front < @fronts.layers.size
-  has_back = at.back < @backs.layers.size
-  if not has_front and not has_back { return [@stock_size] }
-
-  front_alone = Step { front: at.front, back: none }
-  back_alone = Step { front: none, back: at.back }
-  var places = List<Int>()
-  if has_front and has_back {
-    @add_starts(edit places, at, Step { front: at.front, back: at.back })
-  }
-
-  if has_front { @add_starts(edit places, at, front_alone) }
-  if has_back { @add_starts(edit places, at, back_alone) }
-  if @fronts.may_pass_over(at.front) { places.extend(@finishes_at(at.after(front_alone))) }
-  if @backs.may_pass_over(at.back) { places.extend(@finishes_at(at.after(back_alone))) }
-  places
+fn Search.is_in_bounds(self, at: Position) -> Bool {
+  (front_low, front_high) = @fronts.place_bounds(at.front, @stock_size)
+  (back_low, back_high) = @backs.place_bounds(at.back, @stock_size)
+  max(front_low, back_low) <= at.place <= min(front_high, back_high)
 }
 
-// Adds the places at which the step can start, if the batch is to be finished after it.
-fn Search.add_starts(self, edit places: List<Int>, at: Position, step: Step) {
-  for next in @finishes_at(at.after(step)) {
-    limit = next - @size_of(step)
-    start = @latest_start(step, limit) else continue
-    if start == limit or @allows_gaps() { places.push(start) }
+// Lists the furthest positions from which one step leads to this one.
+fn Search.positions_before(self, at: Position) -> List<Position> {
+  pin = @known.pins.get(@known.pins_before(at.place) - 1)
+  backs = @choices_before(:back, at.back, at.place, pin)
+  var found = List<Position>()
+  for front in @choices_before(:front, at.front, at.place, pin) {
+    for back in backs {
+      step = Step { front, back }
+      latest = Size.of(at.place - @size_of(step)) else continue
+      before = Position { front: front else at.front, back: back else at.back, place: latest }
+      if @can_lay(step, latest) { found.push(before) }
+
+      // The cards after the last pin may all be unscanned.
+      if @allows_gaps()
+          and pin is some(last)
+          and last.start < latest
+          and @can_lay(step, last.start) {
+        found.push(Position { ..before, place: last.start })
+      }
+    }
   }
+
+  found
 }
 
-fn Search.finishes_at(self, at: Position) -> [Int] { @finishes.get(at) else [] }
+// Lists none for a skip, and the layers that could be the last one used before `end`. Of spares
+// that would serve equally well, only the nearest is listed. `pin` is the last one before `place`.
+fn Search.choices_before(self, side: Side, end: Size, place: Size, pin: Pin?) -> List<Size?> {
+  stack = @stack(side)
+  var found: List<Size?> = [none], patterns = Set<Int>()
+  for at in reverse 0..end {
+    if stack.place_bounds(at + 1, @stock_size).1 < place { break }
+    layer = stack.layers[at]
+    is_choice = match layer.naming {
+      :unnamed => patterns.add(layer.pattern) or not layer.may_be_spare
+      :loose => true
+      :pinned => pin is some(last) and last.named.layer(side) == at
+    }
 
-fn Search.can_finish(self, at: Position, place: Int) -> Bool {
-  places = @finishes_at(at)
-  if @allows_gaps() { places.any(latest => place <= latest) } else { places.has(place) }
+    if is_choice { found.push(at) }
+    if not layer.may_be_spare { break }
+  }
+
+  found
 }
 
 // Walking forward
 
-fn Search.walk(self, end: End) -> Arrangement {
-  var cards = List<Card>(), laid = List<Sheet>(), at = Position { front: 0, back: 0 }
-  while cards.size < @stock_size {
-    step = @next_step(at, cards.size, end)
-    if step.front is not none or step.back is not none {
-      laid.push(Sheet {
-        front: step.front.map(front => @fronts.layers[front].index),
-        back: step.back.map(back => @backs.layers[back].index),
-        start: cards.size,
-        size: @size_of(step),
-      })
-    }
-
-    cards.append(@cards_of(step))
-    at = at.after(step)
+fn Search.walk(self, end: End) -> List<Laid> {
+  var laid = List<Laid>(), at = beginning
+  while at.place < @stock_size {
+    step = @next_step(at, end)
+    if step != stacks.no_layers { laid.push(Laid { used: step, start: at.place }) }
+    at = @after(at, step)
   }
 
-  Arrangement { turn: @turn, cards, sheets: laid }
+  laid
+}
+
+fn Search.after(self, at: Position, step: Step) -> Position {
+  Position {
+    front: if step.front is some(front) { front + 1 } else { at.front },
+    back: if step.back is some(back) { back + 1 } else { at.back },
+    place: at.place + @size_of(step),
+  }
 }
 
 // Spare scans are only passed over on the way to one that's used. So different steps always give
 // different cards, which is what lets the two ends of the order stand for every arrangement.
-fn Search.next_step(self, at: Position, place: Size, end: End) -> Step {
-  fronts = choices(@fronts, at.front, end, front => @can_finish(Position { ..at, front }, place))
-  backs = choices(@backs, at.back, end, back => @can_finish(Position { ..at, back }, place))
+fn Search.next_step(self, at: Position, end: End) -> Step {
+  fronts = choices(@fronts, at.front, end, front => @can_finish(Position { ..at, front }))
+  backs = choices(@backs, at.back, end, back => @can_finish(Position { ..at, back }))
   for front in fronts {
     for back in backs {
       step = Step { front, back }
-      if @can_finish(at.after(step), place + @size_of(step))
-          and @latest_start(step, place) == place {
-        return step
-      }
+      if @can_lay(step, at.place) and @can_finish(@after(at, step)) { return step }
     }
   }
 
@@ -239,4 +244,26 @@ fn choices(stack: Stack, from: Size, end: End, can_finish: fn(Size) -> Bool) -> 
   found.push(none)
   if end is :last { found.reverse() }
   found
+}
+
+fn Search.arrangement_of(self, laid: [Laid]) -> Arrangement {
+  var cards = List.filled(@stock_size, unscanned), found = List<Sheet>()
+  for Laid { used, start } in laid {
+    size = @size_of(used)
+    for nth in 0..size {
+      cards[start + nth] = Card {
+        front: used.front.map(front => Text(@fronts.layers[front].crops[nth])),
+        back: used.back.map(back => Text(@backs.layers[back].crops[nth])),
+      }
+    }
+
+    found.push(Sheet {
+      front: used.front.map(front => @fronts.layers[front].index),
+      back: used.back.map(back => @backs.layers[back].index),
+      start,
+      size,
+    })
+  }
+
+  Arrangement { turn: @turn, cards, sheets: found }
 }

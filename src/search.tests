@@ -1,4 +1,5 @@
 import random
+import ./batches { KnownPair }
 import ./collector { Care }
 import ./model
 import ./drawings { batch, spelled }

@@ -17,14 +17,11 @@ pub fn all_turns() -> List<Turn> {
 // The faults that one side's scans may have.
 pub data Faults { skips: Bool, repeats: Bool }
 
+// Whether any known pair names a scan, and if so, whether one of them has a stock number.
+pub type Naming = unnamed | loose | pinned
+
 // A scan in a stack. `index` is its position among the batch's own scans of that side.
-pub data Layer {
-  index: Size,
-  crops: List<Text>,
-  pattern: Int,
-  known: List<KnownPair>,
-  may_be_spare: Bool,
-}
+pub data Layer { index: Size, crops: List<Text>, pattern: Int, naming: Naming, may_be_spare: Bool }
 
 // A layer of each stack, or none for a side that has no scan.
 pub data Step { front: Size?, back: Size? }
@@ -44,7 +41,7 @@ pub type Stack {
   // These count the crops before each layer, and before the end: all of them, and those that can't
   // be spare.
   crops_before: List<Int>,
-  needed_before: List<Int>,
+  pub readonly needed_before: List<Int>,
 }
 
 pub fn of_fronts(batch: Batch, faults: Faults) -> Stack {
@@ -65,9 +62,14 @@ fn layers_of(batch: Batch, side: Side, scans: [Scan], faults: Faults) -> List<La
     index,
     crops: scans[index].crops(),
     pattern: scans[index].pattern(),
-    known: known[index],
+    naming: naming_by(known[index]),
     may_be_spare: faults.repeats and possible_repeats[index],
   })
+}
+
+fn naming_by(pairs: [KnownPair]) -> Naming {
+  if pairs.is_empty() { return :unnamed }
+  if pairs.all(pair => pair.place is none) { :loose } else { :pinned }
 }
 
 fn stacked(take layers: List<Layer>, faults: Faults) -> Stack {
