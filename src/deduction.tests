@@ -55,6 +55,16 @@ test "a stock list that's too short fits nothing" {
   expect outcome(batch(0, "ab./.../...", ".BA/.../...")) == "impossible scans"
 }
 
+test "a sheet's place is that of its first scan, whichever scan a pair names" {
+  caution = each(Caution.all)
+  fronts = "ab./.../... cd./.../... ef./.../..."
+  backs = ".BA/.../... .DC/.../... .FE/.../... .YX/.../..."
+  expect outcome(batch(6, fronts, backs, "0aX 2cC"), caution).starts_with("is 5 ")
+  expect outcome(batch(6, fronts, backs, "0aX 2cC 4eE"), caution) == "aX bY cC dD eE fF"
+  expect outcome(batch(6, fronts, backs, "0aX 2cC 4eA"), caution) == "aX bY cC dD eA fB"
+  expect outcome(batch(6, fronts, backs, "0aX 1bB"), caution) == "impossible 1bB"
+}
+
 // Answers each question truthfully, until the batch is settled.
 fn answer_all(edit session: Session, caution: Caution) -> Settled {
   loop {

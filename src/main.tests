@@ -190,3 +190,121 @@ test "two commands at once act as if one ran after the other" with scenarios {
     check_concurrent(each("file job", "preview job"), each("file job", "preview job"))
   })
 }
+
+// Makes a job of one batch, whose cards are numbered from S1. Each scan lists its pockets in
+// reading order, with a dot for an empty one, and a bar comes between scans.
+fn with_box(stock_size: Size, fronts: Str, backs: Str, pairs: Str, scene: fn()) {
+  scenarios.run(main, autostart: false, () => {
+    numbers = List.filled_by(stock_size, at => "S{at + 1},box\n")
+    write_file("job/stock.csv", "stock,batch\n{numbers.join("")}")
+    write_file(
+      "job/crops.csv",
+      "crop,batch,side,scan,row,column\n{add_scans("front", fronts)}{add_scans("back", backs)}",
+    )
+    write_pairs(pairs)
+    scene()
+  })
+}
+
+// Writes the pictures, and returns their rows of crops.csv.
+fn add_scans(side: Str, scans: Str) -> Text {
+  var rows = ""
+  for at, scan in scans.split('|').list() {
+    for pocket, crop in scan.words().list() {
+      if crop == "." { continue }
+      write_file("job/crops/{crop}", crop)
+      rows.add("{crop},box,{side},{at + 1},{pocket / 3 + 1},{pocket % 3 + 1}\n")
+    }
+  }
+
+  rows
+}
+
+fn write_pairs(pairs: Str) {
+  write_file("job/pairs.csv", "stock,front,back\n{pairs.replace(" ", "\n")}\n")
+}
+
+// The first sheet's back was scanned again at the end.
+fn with_late_rescan(scene: fn()) {
+  backs = ". b2 b1 | . b4 b3 | . . b5 | . r2 r1"
+  with_box(5, "f1 f2 | f3 f4 | f5", backs, "S1,f1,r1", scene)
+}
+
+test "a pair that names a later rescan chooses the pictures of its whole sheet" with scenarios {
+  with_late_rescan(() => {
+    stdout = """
+      Batch box: 5 ready
+        It has 5 stock numbers, 5 fronts and 7 backs.
+        The sheets were turned left to right.
+        The backs were scanned in the same order.
+        Repeated: back scan 1, which isn't used.
+        Taken on trust: the sheets starting at S3.
+        Check those in the preview. A repeat could hide a skipped sheet there.
+          S1: f1 + r1
+          S2: f2 + r2
+          S3: f3 + b3
+          S4: f4 + b4
+          S5: f5 + b5
+      The pictures are in job/preview.html
+
+      """
+    expect run_command("preview job") == CommandResult { stdout }
+  })
+}
+
+test "a rescan is filed, and its sheet's first scan is left" with scenarios {
+  fronts = "f1 f2 | f3 f4 | f5 f6 | f7 f8"
+  backs = ". b2 b1 | . b4 b3 | . b6 b5 | . b8 b7 | . r2 r1"
+  with_box(8, fronts, backs, "S1,f1,r1 S3,f3,b3 S5,f5,b5 S7,f7,b7", () => {
+    notes = """
+        It has 8 stock numbers, 8 fronts and 10 backs.
+        The sheets were turned left to right.
+        The backs were scanned in the same order.
+        Repeated: back scan 1, which isn't used.
+      """
+    cards = """
+          S1: f1 + r1
+          S2: f2 + r2
+          S3: f3 + b3
+          S4: f4 + b4
+          S5: f5 + b5
+          S6: f6 + b6
+          S7: f7 + b7
+          S8: f8 + b8
+      The pictures are in job/preview.html
+      """
+    expect run_command("preview job")
+      == CommandResult { stdout: "Batch box: 8 ready\n{notes}\n{cards}\n" }
+
+    filed = "Batch box: 8 filed\n{notes}\n"
+    expect run_command("file job") == CommandResult { stdout: "{filed}Filed 8 new cards.\n" }
+    expect pictures("listings/S2") == ["back=r2", "front=f2"]
+    expect pictures("crops") == ["b1=b1", "b2=b2"]
+
+    // The filed cards name the rescan just as the pair did.
+    write_pairs("")
+    expect run_command("file job") == CommandResult { stdout: "{filed}Filed 0 new cards.\n" }
+  })
+}
+
+test "a front can be rescanned too, with the backs in reverse order" with scenarios {
+  backs = ". . . . . . b4 b5 b6 | . . . . . . b3 | . . . . . . b1 b2"
+  with_box(6, "f1 f2 | f3 | f4 f5 f6 | r1 r2", backs, "S2,r2,b2", () => {
+    stdout = """
+      Batch box: 6 ready
+        It has 6 stock numbers, 8 fronts and 6 backs.
+        The sheets were turned top to bottom.
+        The backs were scanned in reverse order.
+        Repeated: front scan 1, which isn't used.
+          S1: r1 + b1
+          S2: r2 + b2
+          S3: f3 + b3
+          S4: f4 + b4
+          S5: f5 + b5
+          S6: f6 + b6
+      The pictures are in job/preview.html
+
+      """
+    expect run_command("--strict preview job") == CommandResult { stdout }
+  })
+}
