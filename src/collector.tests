@@ -51,6 +51,31 @@ pub fn Session.identify(edit self, place: Size) {
   @batch.known.push(KnownPair { place, card: @truth[place], origin: "card {place}" })
 }
 
+// Takes some repeats for the better pictures, and names each in a pair, with or without its stock
+// number. They become the truth for all of their sheets' cards.
+pub fn Session.prefer_rescans(edit self, seed: u64) {
+  var rng = random.new(seed), to_name = List<Size>()
+  for scan in @batch.fronts + @batch.backs {
+    crops = scan.pockets.filter_map(crop => crop)
+    if not crops[0].ends_with("+") or rng.below(3) == 0 { continue }
+    for crop in crops {
+      edit card = @truth[place_of(crop)]
+      if crop.starts_with("f") { card.front = crop } else { card.back = crop }
+    }
+
+    to_name.push(place_of(crops[rng.below(crops.size)]))
+  }
+
+  for at in to_name {
+    place: Size? = if rng.below(4) == 0 { none } else { at }
+    @batch.known.push(KnownPair { place, card: @truth[at], origin: "rescan of {at}" })
+  }
+}
+
+fn place_of(crop: Str) -> Size {
+  Size(crop[1..].trim_suffix("+").to_int() else panic("a crop is named after its place"))
+}
+
 fn slips(edit rng: random.Rng, is_prone: Bool) -> Bool { is_prone and rng.below(4) == 0 }
 
 // A sheet may be scanned again at any later time.

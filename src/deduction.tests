@@ -91,6 +91,22 @@ test "when we're strict, no mix of faults puts a picture on the wrong stock numb
   expect answer_all(edit session, :strict).arrangement.cards == session.truth
 }
 
+test "true pairs are never refused and end in the right cards, whenever a rescan was made" {
+  set_time_limit(120s)
+  for seed in 0..1600 {
+    fronts = Care.all[seed % 4]
+    backs = Care.all[seed / 4 % 4]
+    can_hide_skip = fronts is :skips_and_repeats or backs is :skips_and_repeats
+    for caution in Caution.all {
+      var session = collector.scan_batch(u64(seed), 1 + seed % 9, fronts, backs)
+      session.prefer_rescans(u64(seed + 2000))
+      settled = answer_all(edit session, caution)
+      if caution is :trust_counts and can_hide_skip and not settled.trusted.is_empty() { continue }
+      expect settled.arrangement.cards == session.truth
+    }
+  }
+}
+
 test "by default, a batch is only wrong if a repeat hid a skip, and then the repeat is named" {
   var wrong = 0
   for seed in 0..1600 {

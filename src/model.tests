@@ -1,15 +1,14 @@
 // Lists every arrangement of a small batch by brute force, with none of the program's logic.
-import ./batches { Batch, Card }
+import ./batches { Batch, Card, KnownPair }
 import ./search { Allowed }
 import ./sheets { Scan }
 import ./stacks { Turn }
 
 pub fn arrangements(batch: Batch, turn: Turn, allowed: Allowed) -> List<List<Card>> {
-  named: List<Text> =
-    batch.known.flat_map(pair => [pair.card.front else "", pair.card.back else ""])
+  named = crops_in(batch.known)
   var found = Set<List<Card>>()
-  for fronts in without_spares(batch.fronts, named, allowed.fronts.repeats) {
-    for kept in without_spares(batch.backs, named, allowed.backs.repeats) {
+  for fronts in stacks_of(batch.fronts, named, allowed.fronts.repeats) {
+    for kept in stacks_of(batch.backs, named, allowed.backs.repeats) {
       var backs = kept.map(scan => turned(scan, turn))
       if turn.order is :reversed { backs.reverse() }
       lay_out(batch, allowed, fronts, backs, [], edit found)
@@ -39,23 +38,45 @@ fn crops_of(scan: Scan) -> List<Text> { scan.pockets.filter_map(crop => crop) }
 
 fn is_named(scan: Scan, named: [Text]) -> Bool { crops_of(scan).any(crop => named.has(crop)) }
 
-// Every way to leave out scans that could be repeats.
-fn without_spares(scans: [Scan], named: [Text], may_repeat: Bool) -> List<List<Scan>> {
+fn crops_in(pairs: [KnownPair]) -> List<Text> {
+  pairs.flat_map(pair => [pair.card.front else "", pair.card.back else ""])
+}
+
+// Every stack of sheets that could have given these scans, with the scan that each sheet uses. A
+// scan is of the next sheet, or of one that has been scanned already.
+fn stacks_of(scans: [Scan], named: [Text], may_repeat: Bool) -> List<List<Scan>> {
   var ways: List<List<Scan>> = [[]]
-  for at, scan in scans {
-    has_original = any other in 0..scans.size {
-      is_alike(scans[other], scan) and (other < at or is_named(scans[other], named))
+  for scan in scans {
+    var longer = Set<List<Scan>>()
+    for way in ways {
+      longer.add(way + [scan])
+      for at, used in way {
+        if not may_repeat or not is_alike(used, scan) { continue }
+        if is_named(used, named) and is_named(scan, named) { continue }
+        var again = copy way
+        if is_named(scan, named) { again[at] = scan }
+        longer.add(again)
+      }
     }
 
-    kept = ways.map(way => way + [scan])
-    ways = if may_repeat and has_original and not is_named(scan, named) {
-      ways + kept
-    } else {
-      kept
-    }
+    ways = longer.keys()
   }
 
   ways
+}
+
+// Whether a scan that's only named by pairs with no stock number could be a rescan.
+pub fn has_unnumbered_rescan(batch: Batch, allowed: Allowed) -> Bool {
+  named = crops_in(batch.known)
+  numbered = crops_in(batch.known.filter(pair => pair.place is not none))
+  sides = [(batch.fronts, allowed.fronts.repeats), (batch.backs, allowed.backs.repeats)]
+  sides.any(((scans, may_repeat)) => {
+    may_repeat and any at in 0..scans.size {
+      is_named(scans[at], named)
+        and not is_named(scans[at], numbered)
+        and scans[..at].any(first => is_alike(first, scans[at]) and not is_named(first, named))
+    }
+  })
 }
 
 fn lay_out(

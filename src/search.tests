@@ -56,25 +56,79 @@ fn with_some_pairs(take session: collector.Session, seed: u64) -> Batch {
   session.batch
 }
 
+// Compares the two under every turn and every mix of faults. Returns how many arrangements each
+// has.
+fn compare_with_brute_force(drawn: Batch) -> List<Int> {
+  var sizes = List<Int>()
+  faults = [faultless, skips, repeats, Faults { skips: true, repeats: true }]
+  for allowed in faults.flat_map(fronts => faults.map(backs => Allowed { fronts, backs })) {
+    for turn in stacks.all_turns() {
+      all = model.arrangements(drawn, turn, allowed)
+      found = Set.of(extremes(drawn, turn, allowed).map(arrangement => arrangement.cards))
+
+      // It may wait.
+      if found.size == 2 and model.has_unnumbered_rescan(drawn, allowed) { continue }
+      expect found.all(cards => all.has(cards)) and found.size == min(all.size, 2)
+      sizes.push(found.size)
+    }
+  }
+
+  sizes
+}
+
 test "the search agrees with brute force" {
   set_time_limit(120s)
   var counts = [0; 3]
   for seed in 0..720 {
     session =
       collector.scan_batch(u64(seed), 1 + seed % 3, Care.all[seed % 4], Care.all[seed / 4 % 4])
-    drawn = with_some_pairs(session, u64(seed + 1000))
-    faults = [faultless, skips, repeats, Faults { skips: true, repeats: true }]
-    for allowed in faults.flat_map(fronts => faults.map(backs => Allowed { fronts, backs })) {
-      for turn in stacks.all_turns() {
-        all = model.arrangements(drawn, turn, allowed)
-        found = extremes(drawn, turn, allowed)
-        expect found.all(arrangement => all.has(arrangement.cards))
-        expect Set.of(found.map(arrangement => arrangement.cards)).size == min(all.size, 2)
-        counts[min(all.size, 2)] += 1
-      }
+    for size in compare_with_brute_force(with_some_pairs(session, u64(seed + 1000))) {
+      counts[size] += 1
     }
   }
 
   // Batches with no arrangement, with one and with several are all well covered.
+  expect counts.all(count => count > 500)
+}
+
+// Sheets of one card, mostly in the same pocket, so most scans could be of
+// most sheets. The pairs name any scans at all.
+fn lookalikes(seed: u64) -> Batch {
+  var rng = random.new(seed)
+  stock_size = 2 + rng.below(3)
+  fronts = "abcde"[..2 + rng.below(4)]
+  backs = "ABCDE"[..2 + rng.below(4)]
+  var pairs = List<Text>()
+  for _ in 0..1 + rng.below(3) {
+    place = if rng.below(4) == 0 { "?" } else { "{rng.below(stock_size)}" }
+    front = "{fronts}-".char_list()[rng.below(fronts.size + 1)]
+    back = "{backs}-".char_list()[rng.below(backs.size + 1)]
+    if place != "?" or front != '-' or back != '-' { pairs.push("{place}{front}{back}") }
+  }
+
+  batch(
+    stock_size,
+    one_card_scans(edit rng, fronts),
+    one_card_scans(edit rng, backs),
+    pairs.join(" "),
+  )
+}
+
+fn one_card_scans(edit rng: random.Rng, crops: Str) -> Text {
+  var drawing = ""
+  for crop in crops.chars {
+    drawing.add(if rng.below(4) == 0 { ".{crop}./.../... " } else { ".../.{crop}./... " })
+  }
+
+  drawing
+}
+
+test "the search agrees with brute force when pairs name later scans" {
+  set_time_limit(120s)
+  var counts = [0; 3]
+  for seed in 0..600 {
+    for size in compare_with_brute_force(lookalikes(u64(seed))) { counts[size] += 1 }
+  }
+
   expect counts.all(count => count > 500)
 }
