@@ -17,12 +17,18 @@
 4. A batch that fits several arrangements waits for another known pair.
 5. Nothing is renamed until the preview has shown it.
 6. No picture is ever lost or overwritten.
+7. True known pairs that name one scan of each side of a sheet are never refused, whenever the
+   rescan was made.
 
 ## Other rules
 - All the sheets of a batch are turned the same way: left to right, or top to bottom.
 - Scan numbers only give an order, and have up to three decimal places. A gap isn't taken for a skip.
-- A repeat may come at any time after the sheet's first scan. The first scan is used, unless a known
-  pair names another. The unused crops stay in `crops/`.
+- A repeat may come at any time after the sheet's first scan, which gives the sheet its place in the
+  stack. That scan's pictures are used, unless a known pair or a filed card names a later one, which
+  all of the sheet's cards then use. The other scans are reported as repeated, and stay in `crops/`.
+- Pairs that name two scans of the same side of one sheet don't fit.
+- If a pair with no stock number could be naming a rescan, the batch may wait for a pair that has
+  one. The report's guesses may then include another scan of that pair's card.
 - Arrangements that give every card the same two pictures count as one.
 - If nothing fits without both a skip and a repeat on one side, the batch is treated as `--strict`
   would treat it, and the report says to check the lists.

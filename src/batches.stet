@@ -53,9 +53,9 @@ pub fn Batch.known_by_scan(self, side: Side) -> List<List<KnownPair>> {
   by_scan
 }
 
-// Says, for each of a side's scans, whether it could be a spare copy of another. Of a sheet's
-// scans we use the one that a known pair names, or else the first, so a spare is in no known pair
-// and has the pattern of a scan that comes earlier or is in one.
+// Says, for each of a side's scans, whether it could be an unused copy of another. Of a sheet's
+// scans we use the one that a known pair names, or else the first, so such a copy is in no known
+// pair and has the pattern of a scan that comes earlier or is in one.
 pub fn Batch.possible_repeats(self, side: Side) -> List<Bool> {
   known = @known_by_scan(side)
   var originals = Set<Int>()

@@ -71,8 +71,10 @@ fn can_all_be_laid(pins: [Pin], stock_size: Size) -> Bool {
   end <= stock_size
 }
 
-// Returns the layers that are named by the pairs on this one, if it has any.
-pub fn Clues.sheet_with(self, side: Side, layer: Size) -> Step? { @sheet_of.get((side, layer)) }
+// Given a layer that's named, returns both the layers that its pairs name.
+pub fn Clues.sheet_with(self, side: Side, layer: Size) -> Step {
+  @sheet_of.get((side, layer)) else panic("a named layer is on a known sheet")
+}
 
 // Counts the pins that are over by this place in the stock list.
 pub fn Clues.pins_before(self, place: Size) -> Size {

@@ -26,7 +26,8 @@ test "the pairs on one sheet make one pin, and pins are in the stock list's orde
 test "a sheet is loose if none of its pairs has a stock number" {
   found = clues_of("?aC ?bD") else panic("they fit")
   expect found.pins == [] and found.loose == [Step { front: 0, back: 1 }]
-  expect found.sheet_with(:back, 1) == found.loose[0] and found.sheet_with(:back, 0) is none
+  expect found.sheet_with(:back, 1) == found.loose[0]
+    and found.sheet_with(:front, 0) == found.loose[0]
 }
 
 test "a pair's pockets have to line up" { expect clues_of(each("0aB", "?aB", "?aE")) is none }

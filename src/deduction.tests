@@ -65,6 +65,21 @@ test "a sheet's place is that of its first scan, whichever scan a pair names" {
   expect outcome(batch(6, fronts, backs, "0aX 1bB"), caution) == "impossible 1bB"
 }
 
+test "a sheet's other scans are all left unused" {
+  backs = "..A/.../... ..X/.../... .CB/.../... ..Y/.../... ..Z/.../..."
+  expect outcome(batch(3, "a../.../... bc./.../...", backs, "0aY"), each(Caution.all)) == "aY bB cC"
+}
+
+test "a pair with no stock number can name a rescan, and waits if it's unclear whose" {
+  fronts = "a../.../... b../.../... x../.../..."
+  backs = "..A/.../... ..B/.../... ..X/.../..."
+  expect outcome(batch(3, fronts, backs, "?bB 0aA")) == "aA bB xX"
+  expect outcome(batch(2, fronts, backs, "?xX 1bB")) == "xX bB"
+  expect outcome(batch(2, fronts, backs, "?xX")).starts_with("is ")
+  expect outcome(batch(2, fronts, backs, "?xX 1xX 0aA")) == "aA xX"
+  expect outcome(batch(2, fronts, backs, "?xX 0aA 1bB")) == "impossible 1bB"
+}
+
 // Answers each question truthfully, until the batch is settled.
 fn answer_all(edit session: Session, caution: Caution) -> Settled {
   loop {

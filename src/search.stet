@@ -5,6 +5,8 @@
 // scans on the way. There can be exponentially many arrangements, so we work out backward which
 // positions can still be finished, and then walk forward to the first arrangement and the last.
 // There's only one if those two are the same.
+//
+// A step's layers are its sheet's first scans. A known pair may choose a later scan's pictures.
 import ./batches { Batch, Card }
 import ./clues { Clues, Pin }
 import ./sheets { Side }
@@ -25,7 +27,9 @@ pub fn Sheet.scan(self, side: Side) -> Size? {
 // There's a card for each stock number. A scan that's on none of the sheets is a repeat.
 pub data Arrangement { turn: Turn, cards: List<Card>, sheets: List<Sheet> }
 
-// Returns the first and last arrangements that fit, or nothing if none does.
+// Returns the first and last arrangements that fit, or nothing if none does. If a pair with no
+// stock number could be naming a rescan, it may return two that differ, and that don't keep that
+// pair.
 pub fn extremes(batch: Batch, turn: Turn, allowed: Allowed) -> List<Arrangement> {
   fronts = stacks.of_fronts(batch, allowed.fronts)
   backs = stacks.of_backs(batch, turn, allowed.backs)
@@ -33,7 +37,16 @@ pub fn extremes(batch: Batch, turn: Turn, allowed: Allowed) -> List<Arrangement>
   var search = Search { turn, fronts, backs, known, stock_size: batch.stock.size }
   search.find_finishes()
   if not search.can_finish(beginning) { return [] }
-  [search.walk(:first), search.walk(:last)].map(laid => search.arrangement_of(laid))
+
+  var first = search.walk(:first), last = search.walk(:last)
+  if first == last {
+    search.place_loose_sheets(edit first, :first)
+    search.place_loose_sheets(edit last, :last)
+    used = Set.of(first.map(laid => laid.used))
+    if first == last and not search.known.loose.all(named => used.has(named)) { return [] }
+  }
+
+  [search.arrangement_of(first), search.arrangement_of(last)]
 }
 
 const unscanned = Card { front: none, back: none }
@@ -104,19 +117,33 @@ fn Search.scans_match(self, step: Step) -> Bool {
   (step.front is not none or @fronts.may_skip) and (step.back is not none or @backs.may_skip)
 }
 
+// Whether these could be the first scans of the sheet whose pairs name those layers.
+fn Search.may_be_first(self, step: Step, named: Step) -> Bool {
+  Side.all.all(side => {
+    (some(at), some(rescan)) =
+      (step.layer(side), named.layer(side)) else return step.layer(side) == named.layer(side)
+    @stack(side).may_be_first(at, rescan)
+  })
+}
+
+// Returns the first pin that holds any of these stock numbers.
+fn Search.pin_within(self, start: Size, size: Size) -> Pin? {
+  pin = try @known.pins.get(@known.pins_before(start))
+  if pin.start < start + size { pin } else { none }
+}
+
 // Whether the step can be taken at this place, and agrees with the known pairs.
 fn Search.can_lay(self, step: Step, start: Size) -> Bool {
   if not @scans_match(step) { return false }
-  if @known.pins.get(@known.pins_before(start)) is some(pin)
-      and pin.start < start + @size_of(step) {
-    return pin.start == start and step == pin.named
+  if @pin_within(start, @size_of(step)) is some(pin) {
+    return pin.start == start and @may_be_first(step, pin.named)
   }
 
   Side.all.all(side => {
     layer = step.layer(side) else return true
     match @stack(side).layers[layer].naming {
       :unnamed => true
-      :loose => step == @known.sheet_with(side, layer)
+      :loose => @may_be_first(step, @known.sheet_with(side, layer))
       :pinned => false
     }
   })
@@ -190,6 +217,9 @@ fn Search.choices_before(self, side: Side, end: Size, place: Size, pin: Pin?) ->
     }
 
     if is_choice { found.push(at) }
+
+    // A named scan's first may be further back than the nearest scan that's like it.
+    if is_choice and layer.naming is not :unnamed { _ = patterns.swap_remove(layer.pattern) }
     if not layer.may_be_spare { break }
   }
 
@@ -202,7 +232,8 @@ fn Search.walk(self, end: End) -> List<Laid> {
   var laid = List<Laid>(), at = beginning
   while at.place < @stock_size {
     step = @next_step(at, end)
-    if step != stacks.no_layers { laid.push(Laid { used: step, start: at.place }) }
+    used = @pin_within(at.place, 1)?.named else step
+    if used != stacks.no_layers { laid.push(Laid { used, start: at.place }) }
     at = @after(at, step)
   }
 
@@ -217,11 +248,13 @@ fn Search.after(self, at: Position, step: Step) -> Position {
   }
 }
 
-// Spare scans are only passed over on the way to one that's used. So different steps always give
+// Spare scans are only passed over on the way to one that's used. So different steps always lead to
 // different cards, which is what lets the two ends of the order stand for every arrangement.
 fn Search.next_step(self, at: Position, end: End) -> Step {
-  fronts = choices(@fronts, at.front, end, front => @can_finish(Position { ..at, front }))
-  backs = choices(@backs, at.back, end, back => @can_finish(Position { ..at, back }))
+  pinned = @pin_within(at.place, 1)?.named else stacks.no_layers
+  fronts =
+    choices(@fronts, at.front, pinned.front, end, front => @can_finish(Position { ..at, front }))
+  backs = choices(@backs, at.back, pinned.back, end, back => @can_finish(Position { ..at, back }))
   for front in fronts {
     for back in backs {
       step = Step { front, back }
@@ -233,17 +266,46 @@ fn Search.next_step(self, at: Position, end: End) -> Step {
 }
 
 // Lists the layers that could be used next, and none for a skip, in the order to try them.
-fn choices(stack: Stack, from: Size, end: End, can_finish: fn(Size) -> Bool) -> List<Size?> {
+//
+// If the sheet is pinned to the layer `named`, its cards are the same whichever is its first scan.
+// The nearest leaves open all that a later spare would. A layer that can't be spare is a real
+// choice, since otherwise another sheet has to use it.
+fn choices(
+  stack: Stack,
+  from: Size,
+  named: Size?,
+  end: End,
+  can_finish: fn(Size) -> Bool,
+) -> List<Size?> {
   var found = List<Size?>()
   for at in from..stack.layers.size {
     if not can_finish(at) { break }
-    found.push(at)
-    if not stack.may_pass_over(at) { break }
+    is_spare = stack.may_pass_over(at)
+    is_choice = match named {
+      none => true
+      some(rescan) => stack.may_be_first(at, rescan) and (found.is_empty() or not is_spare)
+    }
+
+    if is_choice { found.push(at) }
+    if not is_spare { break }
   }
 
   found.push(none)
   if end is :last { found.reverse() }
   found
+}
+
+// A walk shows a loose sheet by its first scans, and doesn't know which sheet it is if both of its
+// named scans were passed over. This gives its pictures to the first or last sheet that it could
+// be.
+fn Search.place_loose_sheets(self, edit laid: List<Laid>, end: End) {
+  for named in @known.loose {
+    var able = List.filled_by(laid.size, at => at).filter(at => @may_be_first(laid[at].used, named))
+    holders = able.filter(at => laid[at].used.shares_layer_with(named))
+    if not holders.is_empty() { able = holders }
+    if end is :last { able.reverse() }
+    if able.first() is some(at) { laid[at].used = named }
+  }
 }
 
 fn Search.arrangement_of(self, laid: [Laid]) -> Arrangement {

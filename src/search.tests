@@ -126,7 +126,7 @@ fn one_card_scans(edit rng: random.Rng, crops: Str) -> Text {
 test "the search agrees with brute force when pairs name later scans" {
   set_time_limit(120s)
   var counts = [0; 3]
-  for seed in 0..600 {
+  for seed in 0..3000 {
     for size in compare_with_brute_force(lookalikes(u64(seed))) { counts[size] += 1 }
   }
 

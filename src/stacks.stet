@@ -20,7 +20,8 @@ pub data Faults { skips: Bool, repeats: Bool }
 // Whether any known pair names a scan, and if so, whether one of them has a stock number.
 pub type Naming = unnamed | loose | pinned
 
-// A scan in a stack. `index` is its position among the batch's own scans of that side.
+// A scan in a stack. `index` is its position among the batch's own scans of that side. A spare
+// has no place of its own in the stack, though a known pair may choose its pictures.
 pub data Layer { index: Size, crops: List<Text>, pattern: Int, naming: Naming, may_be_spare: Bool }
 
 // A layer of each stack, or none for a side that has no scan.
@@ -33,6 +34,10 @@ pub fn Step.layer(self, side: Side) -> Size? {
     :front => @front
     :back => @back
   }
+}
+
+pub fn Step.shares_layer_with(self, other: Step) -> Bool {
+  Side.all.any(side => @layer(side) is not none and @layer(side) == other.layer(side))
 }
 
 pub type Stack {
@@ -55,16 +60,22 @@ pub fn of_backs(batch: Batch, turn: Turn, faults: Faults) -> Stack {
   stacked(layers, faults)
 }
 
+// A spare isn't its sheet's first scan, so a like scan came before it. If a pair names the spare,
+// then none names that first scan.
 fn layers_of(batch: Batch, side: Side, scans: [Scan], faults: Faults) -> List<Layer> {
   known = batch.known_by_scan(side)
-  possible_repeats = batch.possible_repeats(side)
-  List.filled_by(scans.size, index => Layer {
-    index,
-    crops: scans[index].crops(),
-    pattern: scans[index].pattern(),
-    naming: naming_by(known[index]),
-    may_be_spare: faults.repeats and possible_repeats[index],
-  })
+  var layers = List<Layer>(), seen = Set<Int>(), seen_unnamed = Set<Int>()
+  for index, scan in scans {
+    pattern = scan.pattern()
+    naming = naming_by(known[index])
+    has_first = if naming is :unnamed { seen.has(pattern) } else { seen_unnamed.has(pattern) }
+    may_be_spare = faults.repeats and has_first
+    layers.push(Layer { index, crops: scan.crops(), pattern, naming, may_be_spare })
+    seen.add(pattern)
+    if naming is :unnamed { seen_unnamed.add(pattern) }
+  }
+
+  layers
 }
 
 fn naming_by(pairs: [KnownPair]) -> Naming {
@@ -84,6 +95,15 @@ fn stacked(take layers: List<Layer>, faults: Faults) -> Stack {
 
 pub fn Stack.may_pass_over(self, at: Size) -> Bool {
   at < @layers.size and @layers[at].may_be_spare
+}
+
+// Whether the layer at `at` could be the first scan of the sheet whose pairs name the one at
+// `named`.
+pub fn Stack.may_be_first(self, at: Size, named: Size) -> Bool {
+  first = @layers[at]
+  rescan = @layers[named]
+  is_earlier_and_alike = first.index < rescan.index and first.pattern == rescan.pattern
+  at == named or (rescan.may_be_spare and first.naming is :unnamed and is_earlier_and_alike)
 }
 
 // Returns the lowest and highest place in the stock list that this stack alone allows, once the
