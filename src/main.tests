@@ -308,3 +308,57 @@ test "a front can be rescanned too, with the backs in reverse order" with scenar
     expect run_command("--strict preview job") == CommandResult { stdout }
   })
 }
+
+// The first sheet's back was scanned twice, and the third's was missed.
+fn with_hidden_skip(scene: fn()) {
+  backs = ". b2 b1 | . r2 r1 | . b4 b3 | . . b7"
+  with_box(7, "f1 f2 | f3 f4 | f5 f6 | f7", backs, "S1,f1,b1", scene)
+}
+
+fn trust_refusal(names: Str) -> CommandResult {
+  refusal(
+    "sheets were taken on trust in {names}: check the marked sheets in preview.html and then use --checked, or add known pairs"
+  )
+}
+
+test "a repeat that hides a skip is previewed, but isn't filed" with scenarios {
+  with_hidden_skip(() => {
+    stdout = """
+      Batch box: 7 ready
+        It has 7 stock numbers, 7 fronts and 7 backs.
+        The sheets were turned left to right.
+        The backs were scanned in the same order.
+        Taken on trust: the sheets starting at S3, S5.
+        Check those in the preview. A repeat could hide a skipped sheet there.
+          S1: f1 + b1
+          S2: f2 + b2
+          S3: f3 + r1
+          S4: f4 + r2
+          S5: f5 + b3
+          S6: f6 + b4
+          S7: f7 + b7
+      The pictures are in job/preview.html
+
+      """
+    expect run_command("preview job") == CommandResult { stdout }
+    expect run_command("file job") == trust_refusal("batch box")
+    expect pictures("listings") == [] and read_file("job/filed.csv") is none
+  })
+}
+
+test "sheets that were taken on trust are filed once they've been checked" with scenarios {
+  with_late_rescan(() => {
+    _ = run_command("preview job")
+    expect run_command("file job") == trust_refusal("batch box")
+    stdout = """
+      Batch box: 5 filed
+        It has 5 stock numbers, 5 fronts and 7 backs.
+        The sheets were turned left to right.
+        The backs were scanned in the same order.
+        Repeated: back scan 1, which isn't used.
+      Filed 5 new cards.
+
+      """
+    expect run_command(each("--checked file job", "file job --checked")) == CommandResult { stdout }
+  })
+}
