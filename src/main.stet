@@ -26,6 +26,8 @@ claim never uses files except [
 // Pairs the scanned fronts and backs of trading cards, and files them under their stock numbers.
 data Options {
   strict: Bool,  // wait for a known pair wherever a repeated sheet could hide a skipped one
+  // file the sheets that were taken on trust too, having checked them in the preview
+  checked: Bool,
   command: Command,
 }
 
@@ -36,6 +38,15 @@ type Command =
 Options is cli.Cli { command as "COMMAND" }
 
 fn run(options: Options) -> Plan {
+  // Without --checked, no card is filed from a batch that has a sheet taken on trust.
+  claim before filing.file(_, plan) {
+    options.checked or every outcome in plan.outcomes {
+      if outcome.deduction.verdict is :settled(settled) {
+        settled.trusted.is_empty() or outcome.ready.is_empty()
+      }
+    }
+  }
+
   caution: Caution = if options.strict { :strict } else { :trust_counts }
   :preview(path) | :file(path) = options.command
   folder = io.Folder.open_to_edit(path.path())

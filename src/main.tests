@@ -3,6 +3,8 @@ import server/scenarios {
   CommandResult, check_all_or_nothing, check_concurrent, main_host, read_file, run_command,
   write_file,
 }
+import ./collector { Care, Session }
+import ./sheets { Side }
 
 // Two sheets, turned left to right, whose backs were scanned in reverse order.
 const stock = "stock,batch,title\nA1,box,Ace\nA2,box,<Two>\nA3,box,\n"
@@ -360,5 +362,60 @@ test "sheets that were taken on trust are filed once they've been checked" with 
 
       """
     expect run_command(each("--checked file job", "file job --checked")) == CommandResult { stdout }
+  })
+}
+
+// Writes a simulated collector's lists and pictures.
+fn write_session(folder: Str, session: Session) {
+  numbers = session.batch.stock.map(item => "{item.number},box\n")
+  write_file("{folder}/stock.csv", "stock,batch\n{numbers.join("")}")
+
+  var rows = "crop,batch,side,scan,row,column\n"
+  for side in Side.all {
+    for at, scan in session.batch.scans(side) {
+      for pocket in 0..9 {
+        crop = scan.pockets[pocket] else continue
+        write_file("{folder}/crops/{crop}", crop)
+        rows.add("{crop},box,{side.name},{at},{pocket / 3 + 1},{pocket % 3 + 1}\n")
+      }
+    }
+  }
+
+  write_file("{folder}/crops.csv", rows)
+  pairs = session.batch.known.map(pair => {
+    number = pair.place.map(place => "S{place}") else ""
+    "{number},{pair.card.front else "none"},{pair.card.back else "none"}\n"
+  })
+
+  write_file("{folder}/pairs.csv", "stock,front,back\n{pairs.join("")}")
+}
+
+test "without --checked, no mix of faults files a picture under another card" with scenarios {
+  set_time_limit(120s)
+  scenarios.run(main, autostart: false, () => {
+    var filed = 0, refused = 0
+    for seed in 0..120 {
+      folder = "job{seed}"
+      fronts = Care.all[seed % 4]
+      var session = collector.scan_batch(u64(seed), 2 + seed % 5, fronts, :skips_and_repeats)
+      if seed % 3 == 0 { session.prefer_rescans(u64(seed + 1000)) }
+      while deduction.deduce(session.batch, :trust_counts).verdict is :waiting(question) {
+        session.identify(question.place)
+      }
+
+      write_session(folder, session)
+      expect run_command("preview {folder}").exit_code != 2
+      is_refused = run_command("file {folder}").exit_code == 2
+      if is_refused { refused += 1 } else { filed += 1 }
+      for place, card in session.truth {
+        is_due = not is_refused and card.front is not none and card.back is not none
+        for side in Side.all {
+          expected = if is_due { card.crop(side) } else { none }
+          expect read_file("{folder}/listings/S{place}/{side.name}") == expected
+        }
+      }
+    }
+
+    expect filed > 20 and refused > 20
   })
 }
