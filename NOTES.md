@@ -1,14 +1,7 @@
 # Notes
 
 ## Open questions
-- **What if one side of a batch has both a skipped sheet and a repeated one?** If the two hold as
-  many cards, and the same pockets are filled, the positions are exactly those of a faultless batch.
-  Only a known pair on every such sheet can tell, and the spec speaks of "a few". So by default such
-  a batch is ready, but the report and the preview name the sheets that were taken on trust.
-  `--strict` makes it wait instead. Should that be the default?
-- **Is the stock list in the order that the fronts were scanned?** The spec doesn't say how it's
-  ordered. It's taken to be so, and "reversed" is about the backs.
-- **Are a crop's positions pockets or pixels?** They're taken to be a row and a column.
+None.
 
 ## Rules that must always hold
 1. Every finished listing has exactly one front and one back, even after a crash.
@@ -19,6 +12,8 @@
 6. No picture is ever lost or overwritten.
 7. True known pairs that name one scan of each side of a sheet are never refused, whenever the
    rescan was made.
+8. Given a true stock list and such pairs, no mix of skipped and repeated sheets gets a picture
+   filed under another card's stock number, unless the collector said `--checked`.
 
 ## Other rules
 - All the sheets of a batch are turned the same way: left to right, or top to bottom.
@@ -35,7 +30,13 @@
 - A waiting batch files nothing, not even its known pairs, but it doesn't hold up other batches.
 - Once a skipped sheet has been located, the batch's other cards can be filed.
 - Filed cards count as known pairs. A card may be taken out of the lists once it's filed, but only
-  with both its crops, and those three names can't be used again while they're in `filed.csv`.
+  with both its crops, and those three names can't be used again while they're in `filed.csv`. Its
+  crops on unused scans have to go too, or they're taken for another card's.
+- The refusal to file sheets on trust prints nothing on standard output, names the batches, and
+  leaves the preview valid. A batch with no card ready doesn't cause it.
+- `--checked` doesn't excuse a missing preview or settle a waiting batch, and `preview` ignores it.
+- An interrupted filing is finished without `--checked`. One that stopped before it saved
+  `filed.csv` has moved nothing, and counts as not begun.
 - To unfile a card, move its pictures back, and remove its folder and its row of `filed.csv`.
 - Stock numbers, and crops' names, have to differ by more than case. A stock number has to be usable
   as a folder's name, and can't start with a dot. A crop can't be called `none`.

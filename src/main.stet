@@ -3,6 +3,7 @@
 import cli
 import error
 import io
+import system
 import ./deduction { Caution }
 import ./filing
 import ./folders
@@ -25,9 +26,8 @@ claim never uses files except [
 
 // Pairs the scanned fronts and backs of trading cards, and files them under their stock numbers.
 data Options {
-  strict: Bool,  // wait for a known pair wherever a repeated sheet could hide a skipped one
-  // file the sheets that were taken on trust too, having checked them in the preview
-  checked: Bool,
+  strict: Bool,   // wait for a known pair wherever a repeated sheet could hide a skipped one
+  checked: Bool,  // file sheets that were taken on trust, once you've checked them in the preview
   command: Command,
 }
 
@@ -53,7 +53,7 @@ fn run(options: Options) -> Plan {
   _lock = folder.lock()
   match options.command {
     :preview(_) => preview(folder, caution)
-    :file(_) => file(folder, caution)
+    :file(_) => file(folder, caution, options.checked)
   }
 }
 
@@ -73,7 +73,7 @@ fn preview(folder: io.Folder, caution: Caution) -> Plan {
 }
 
 // Returns the plan for what's left.
-fn file(folder: io.Folder, caution: Caution) -> Plan {
+fn file(folder: io.Folder, caution: Caution, is_checked: Bool) -> Plan {
   // A filing only begins if the preview was made for just the listings that it files.
   claim before filing.file(_, filed) { previews.shows(ready: filed.ready()) returned true }
 
@@ -81,9 +81,14 @@ fn file(folder: io.Folder, caution: Caution) -> Plan {
   var plan = folders.read_plan(folder, caution)
   ready = plan.ready()
   if not ready.is_empty() {
+    var refusals = List<Text>()
     if not previews.shows(folders.read_if_present(folder, previews.file), ready) {
-      fail error.other("these cards haven't been previewed: run preview, with the same options")
+      refusals.push("these cards haven't been previewed: run preview, with the same options")
     }
+
+    unchecked = plan.outcomes.filter(outcome => not is_checked and outcome.needs_checking())
+    if not unchecked.is_empty() { refusals.push(reports.trust_refusal(unchecked)) }
+    if not refusals.is_empty() { fail error.other(system.unquoted_line(refusals.join("; "))) }
 
     filing.file(folder, plan)
     folder.remove(previews.file)  // Its pictures have moved.

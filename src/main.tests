@@ -319,7 +319,7 @@ fn with_hidden_skip(scene: fn()) {
 
 fn trust_refusal(names: Str) -> CommandResult {
   refusal(
-    "sheets were taken on trust in {names}: check the marked sheets in preview.html and then use --checked, or add known pairs"
+    "sheets were taken on trust in {names}: check the marked sheets in the preview and then use --checked, or add known pairs"
   )
 }
 
@@ -362,6 +362,75 @@ test "sheets that were taken on trust are filed once they've been checked" with 
 
       """
     expect run_command(each("--checked file job", "file job --checked")) == CommandResult { stdout }
+  })
+}
+
+// Adds a batch of two like sheets. Its second is taken on trust, unless a pair names it.
+fn add_lookalike_batch(name: Str) {
+  append("job/stock.csv", "{name}1,{name},\n{name}2,{name},\n")
+  for sheet in 1..=2 {
+    for (side, column) in [("front", 1), ("back", 3)] {
+      crop = "{name}-{side}{sheet}"
+      append("job/crops.csv", "{crop},{name},{side},{sheet},1,{column}\n")
+      write_file("job/crops/{crop}", crop)
+    }
+  }
+
+  append("job/pairs.csv", "{name}1,{name}-front1,{name}-back1\n")
+}
+
+fn append(path: Str, rows: Str) { write_file(path, "{read_file(path) else ""}{rows}") }
+
+test "a sheet on trust holds up every batch, until it has a known pair" with scenarios {
+  with_job(() => {
+    write_pairs("A1,1.jpg,6.png")
+    add_lookalike_batch("tin")
+    add_lookalike_batch("bag")
+    expect run_command("preview job --checked") == run_command("preview job")
+    expect run_command("file job") == trust_refusal("batch tin, batch bag")
+    append("job/pairs.csv", "tin2,tin-front2,tin-back2\n")
+    expect run_command("file job") == trust_refusal("batch bag")
+    expect pictures("listings") == []
+
+    append("job/pairs.csv", "bag2,bag-front2,bag-back2\n")
+    expect run_command("file job").stdout.ends_with("Filed 7 new cards.\n")
+  })
+}
+
+test "a sheet on trust holds up nothing if its batch has no card ready" with scenarios {
+  with_job(() => {
+    append("job/stock.csv", "T1,tin,\nT2,tin,\n")
+    append("job/crops.csv", "t1,tin,front,1,1,1\nt2,tin,front,2,1,1\n")
+    expect run_command("preview job").stdout.contains("Taken on trust: the sheets starting at T2.")
+    expect run_command("file job").exit_code == 1 and pictures("listings") == box_listings
+  })
+}
+
+test "--checked doesn't excuse a missing preview, or settle a waiting batch" with scenarios {
+  with_hidden_skip(() => {
+    unseen = "these cards haven't been previewed: run preview, with the same options"
+    expect run_command("file job --checked") == refusal(unseen)
+    expect run_command("file job").stderr
+      .starts_with("cardpair: {unseen}; sheets were taken on trust")
+
+    _ = run_command("preview job")
+    waiting = run_command("file job --strict --checked")
+    expect waiting.exit_code == 1 and waiting.stdout.starts_with("Batch box: waiting")
+    expect pictures("listings") == []
+  })
+}
+
+test "an interrupted filing is finished without --checked" with scenarios {
+  with_box(2, "f1 | f2", ". . b1 | . . b2", "S1,f1,b1", () => {
+    _ = run_command("preview job")
+    expect run_command("file job") == trust_refusal("batch box")
+
+    // A checked filing was stopped as it moved the fronts, which a power cut left under both names.
+    write_file("job/filed.csv", "stock,front,back\nS1,f1,b1\nS2,f2,b2\n")
+    write_file("job/listings/older/front", "mine")
+    for card in 1..=2 { write_file("job/.filing/S{card}/front", "f{card}") }
+    expect run_command("file job").exit_code == 0
+    expect pictures("listings/S2") == ["back=b2", "front=f2"] and pictures("crops") == []
   })
 }
 

@@ -43,4 +43,11 @@ pub fn Outcome.needs_attention(self) -> Bool {
   @deduction.verdict is not :settled(_) or @ready.size + @filed_count < @batch.stock.size
 }
 
+// Whether the batch has cards ready, and a sheet that was taken on trust.
+pub fn Outcome.needs_checking(self) -> Bool {
+  @deduction.verdict is :settled(settled)
+    and not settled.trusted.is_empty()
+    and not @ready.is_empty()
+}
+
 pub fn Plan.ready(self) -> List<Listing> { @outcomes.flat_map(outcome => outcome.ready) }

@@ -161,6 +161,13 @@ pub fn scans_text(batch: Batch, sheet: Sheet) -> Text {
     .join(", ")
 }
 
+// Says why nothing is filed, and what to do about it.
+pub fn trust_refusal(unchecked: [Outcome]) -> Text {
+  batches = unchecked.map(outcome => "batch {outcome.batch.name}").join(", ")
+  advice = "check the marked sheets in the preview and then use --checked, or add known pairs"
+  "sheets were taken on trust in {batches}: {advice}"
+}
+
 // Gives each batch's headline and notes, and its ready cards.
 pub fn for_terminal(outcomes: [Outcome]) -> Text {
   var report = ""

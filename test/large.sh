@@ -32,7 +32,12 @@ while :; do
 done
 
 grep -qF 'Skipped: the back of the sheet with 999 to 1007' ../out
-"$PROGRAM" file . > ../out || [ $? -eq 1 ]
+
+# Most of the sheets were taken on trust.
+"$PROGRAM" file . > ../out 2> ../err || [ $? -eq 2 ]
+grep -qF -- --checked ../err
+[ ! -e listings ]
+"$PROGRAM" file --checked . > ../out || [ $? -eq 1 ]
 grep -qF 'Batch box: 2691 filed, 9 missing a picture' ../out
 
 # Each picture holds its own stock number.
