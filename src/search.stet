@@ -28,8 +28,7 @@ pub fn Sheet.scan(self, side: Side) -> Size? {
 pub data Arrangement { turn: Turn, cards: List<Card>, sheets: List<Sheet> }
 
 // Returns the first and last arrangements that fit, or nothing if none does. If a pair with no
-// stock number could be naming a rescan, it may return two that differ, and that don't keep that
-// pair.
+// stock number could be naming a rescan, two that differ needn't agree with that pair.
 pub fn extremes(batch: Batch, turn: Turn, allowed: Allowed) -> List<Arrangement> {
   fronts = stacks.of_fronts(batch, allowed.fronts)
   backs = stacks.of_backs(batch, turn, allowed.backs)
@@ -180,50 +179,70 @@ fn Search.is_in_bounds(self, at: Position) -> Bool {
 // Lists the furthest positions from which one step leads to this one.
 fn Search.positions_before(self, at: Position) -> List<Position> {
   pin = @known.pins.get(@known.pins_before(at.place) - 1)
-  backs = @choices_before(:back, at.back, at.place, pin)
   var found = List<Position>()
-  for front in @choices_before(:front, at.front, at.place, pin) {
-    for back in backs {
-      step = Step { front, back }
-      latest = Size.of(at.place - @size_of(step)) else continue
-      before = Position { front: front else at.front, back: back else at.back, place: latest }
-      if @can_lay(step, latest) { found.push(before) }
+  for step in @steps_before(at, pin) {
+    latest = Size.of(at.place - @size_of(step)) else continue
+    before = Position {
+      front: step.front else at.front,
+      back: step.back else at.back,
+      place: latest,
+    }
 
-      // The cards after the last pin may all be unscanned.
-      if @allows_gaps()
-          and pin is some(last)
-          and last.start < latest
-          and @can_lay(step, last.start) {
-        found.push(Position { ..before, place: last.start })
-      }
+    if @can_lay(step, latest) { found.push(before) }
+
+    // The cards after the last pin may all be unscanned.
+    if @allows_gaps() and pin is some(last) and last.start < latest and @can_lay(step, last.start) {
+      found.push(Position { ..before, place: last.start })
     }
   }
 
   found
 }
 
-// Lists none for a skip, and the layers that could be the last one used before `end`. Of spares
-// that would serve equally well, only the nearest is listed. `pin` is the last one before `place`.
-fn Search.choices_before(self, side: Side, end: Size, place: Size, pin: Pin?) -> List<Size?> {
-  stack = @stack(side)
+// Lists the steps that might lead here, less any that a nearer one stands for. `pin` is the last
+// one before this position.
+fn Search.steps_before(self, at: Position, pin: Pin?) -> List<Step> {
+  fronts = @fronts.reach_before(at.front, at.place, @stock_size)
+  backs = @backs.reach_before(at.back, at.place, @stock_size)
+  var known = Set<Step>()
+  if pin is some(last) { known.add(last.named) }
+  var steps = combinations(
+    @unnamed_choices(:front, fronts, edit known),
+    @unnamed_choices(:back, backs, edit known),
+  )
+
+  for named in known {
+    steps.append(
+      combinations(
+        @fronts.firsts_among(fronts, named.front),
+        @backs.firsts_among(backs, named.back),
+      )
+    )
+  }
+
+  steps
+}
+
+// Lists none for a skip, and the unnamed layers that are worth trying. A spare isn't, if a nearer
+// unnamed layer is like it. If a loose layer is worth trying, its sheet is added to `known`.
+fn Search.unnamed_choices(self, side: Side, reached: [Size], edit known: Set<Step>) -> List<Size?> {
   var found: List<Size?> = [none], patterns = Set<Int>()
-  for at in reverse 0..end {
-    if stack.place_bounds(at + 1, @stock_size).1 < place { break }
-    layer = stack.layers[at]
-    is_choice = match layer.naming {
-      :unnamed => patterns.add(layer.pattern) or not layer.may_be_spare
-      :loose => true
-      :pinned => pin is some(last) and last.named.layer(side) == at
+  for at in reached {
+    layer = @stack(side).layers[at]
+    if layer.naming is :pinned or (layer.may_be_spare and patterns.has(layer.pattern)) { continue }
+    if layer.naming is :loose {
+      known.add(@known.sheet_with(side, at))
+    } else {
+      found.push(at)
+      patterns.add(layer.pattern)
     }
-
-    if is_choice { found.push(at) }
-
-    // A named scan's first may be further back than the nearest scan that's like it.
-    if is_choice and layer.naming is not :unnamed { _ = patterns.swap_remove(layer.pattern) }
-    if not layer.may_be_spare { break }
   }
 
   found
+}
+
+fn combinations(fronts: [Size?], backs: [Size?]) -> List<Step> {
+  fronts.flat_map(front => backs.map(back => Step { front, back }))
 }
 
 // Walking forward
@@ -251,10 +270,8 @@ fn Search.after(self, at: Position, step: Step) -> Position {
 // Spare scans are only passed over on the way to one that's used. So different steps always lead to
 // different cards, which is what lets the two ends of the order stand for every arrangement.
 fn Search.next_step(self, at: Position, end: End) -> Step {
-  pinned = @pin_within(at.place, 1)?.named else stacks.no_layers
-  fronts =
-    choices(@fronts, at.front, pinned.front, end, front => @can_finish(Position { ..at, front }))
-  backs = choices(@backs, at.back, pinned.back, end, back => @can_finish(Position { ..at, back }))
+  fronts = @choices(:front, at, end)
+  backs = @choices(:back, at, end)
   for front in fronts {
     for back in backs {
       step = Step { front, back }
@@ -266,38 +283,32 @@ fn Search.next_step(self, at: Position, end: End) -> Step {
 }
 
 // Lists the layers that could be used next, and none for a skip, in the order to try them.
-//
-// If the sheet is pinned to the layer `named`, its cards are the same whichever is its first scan.
-// The nearest leaves open all that a later spare would. A layer that can't be spare is a real
-// choice, since otherwise another sheet has to use it.
-fn choices(
-  stack: Stack,
-  from: Size,
-  named: Size?,
-  end: End,
-  can_finish: fn(Size) -> Bool,
-) -> List<Size?> {
-  var found = List<Size?>()
-  for at in from..stack.layers.size {
-    if not can_finish(at) { break }
-    is_spare = stack.may_pass_over(at)
-    is_choice = match named {
-      none => true
-      some(rescan) => stack.may_be_first(at, rescan) and (found.is_empty() or not is_spare)
+fn Search.choices(self, side: Side, from: Position, end: End) -> List<Size?> {
+  stack = @stack(side)
+  var reached = List<Size>()
+  for at in (if side is :front { from.front } else { from.back })..stack.layers.size {
+    passed = if side is :front {
+      Position { ..from, front: at }
+    } else {
+      Position { ..from, back: at }
     }
 
-    if is_choice { found.push(at) }
-    if not is_spare { break }
+    if not @can_finish(passed) { break }
+    reached.push(at)
+    if not stack.may_pass_over(at) { break }
   }
 
-  found.push(none)
+  var found = match @pin_within(from.place, 1) {
+    some(pin) => stack.firsts_among(reached, pin.named.layer(side))
+    none => reached.map(at => some(at)) + [none]
+  }
+
   if end is :last { found.reverse() }
   found
 }
 
-// A walk shows a loose sheet by its first scans, and doesn't know which sheet it is if both of its
-// named scans were passed over. This gives its pictures to the first or last sheet that it could
-// be.
+// A walk shows a loose sheet by its first scans, and can't tell which it is if both its named scans
+// were passed over. This gives its pictures to the first or last sheet that it could be.
 fn Search.place_loose_sheets(self, edit laid: List<Laid>, end: End) {
   for named in @known.loose {
     var able = List.filled_by(laid.size, at => at).filter(at => @may_be_first(laid[at].used, named))

@@ -106,6 +106,31 @@ pub fn Stack.may_be_first(self, at: Size, named: Size) -> Bool {
   at == named or (rescan.may_be_spare and first.naming is :unnamed and is_earlier_and_alike)
 }
 
+// Given layers in the order that they're reached, lists those worth trying as the first scan of a
+// known sheet. Its cards are the same with any, and the nearest leaves open all that a further
+// spare would. But a layer that can't be spare is a real choice, since otherwise another sheet uses
+// it.
+pub fn Stack.firsts_among(self, reached: [Size], named: Size?) -> List<Size?> {
+  rescan = named else return [none]
+  nearest = reached.first_where(at => @may_be_first(at, rescan)) else return []
+  last = reached[reached.size - 1]
+  is_choice = last != nearest and not @may_pass_over(last) and @may_be_first(last, rescan)
+  if is_choice { [nearest, last] } else { [nearest] }
+}
+
+// Lists the layers that could be the last one used, nearest first, once the layers before `end`
+// have brought the stock list as far as `place`.
+pub fn Stack.reach_before(self, end: Size, place: Size, stock_size: Size) -> List<Size> {
+  var reached = List<Size>()
+  for at in reverse 0..end {
+    if @place_bounds(at + 1, stock_size).1 < place { break }
+    reached.push(at)
+    if not @may_pass_over(at) { break }
+  }
+
+  reached
+}
+
 // Returns the lowest and highest place in the stock list that this stack alone allows, once the
 // layers before `at` have been used or passed over.
 pub fn Stack.place_bounds(self, at: Size, stock_size: Size) -> (Int, Int) {

@@ -22,3 +22,18 @@ test "skips move a scan later in the stock list, and repeats move it earlier" {
   expect of_fronts(drawn, Faults { skips: true, repeats: false }).place_bounds(2, 9) == (4, 7)
   expect of_fronts(drawn, Faults { skips: false, repeats: true }).place_bounds(2, 4) == (2, 4)
 }
+
+test "a named scan can only be a rescan of an earlier, unnamed one that's like it" {
+  drawn = batch(0, "a........ bc....... d........ e........ f........", "", "0a- 1e-")
+  fronts = of_fronts(drawn, Faults { skips: true, repeats: true })
+  expect [0, 1, 2, 3, 4].map(at => fronts.may_be_first(Size(at), 3))
+    == [false, false, true, true, false]
+  expect not of_fronts(drawn, faultless).may_be_first(2, 3)
+}
+
+test "of a known sheet's possible first scans, a further one is only tried if it can't be spare" {
+  drawn = batch(0, "a........ b........ c........ d........", "", "0d-")
+  fronts = of_fronts(drawn, Faults { skips: true, repeats: true })
+  expect fronts.firsts_among([1, 2, 3], 3) == [1]
+  expect fronts.firsts_among([3, 2, 1, 0], 3) == [3, 0]
+}
