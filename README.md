@@ -42,8 +42,8 @@ exits with 2. Either add known pairs, or check the marked sheets against their t
 `--strict`, on both commands, the batch waits for enough known pairs to rule that out, which is about
 one for each full sheet.
 
-A batch of 1,000 sheets takes up to 3 seconds to preview, and about 15 to file. If such a batch has
-hundreds of repeats on both sides, it can take over 40 seconds and 4 GB, so split it.
+A batch of 1,000 sheets takes up to about a second to preview, even with hundreds of repeats on both
+sides, and 10 to 15 seconds to file.
 
 ## What's proved, and what's tested
 

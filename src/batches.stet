@@ -17,7 +17,7 @@ pub data StockItem { number: Text, title: Text = "" }
 // that's known too, and `origin` says where it was written down.
 pub data KnownPair { place: Size?, card: Card, origin: Text = "" }
 
-// The stock list is in the order that the fronts were scanned. Each side's scans are in the order
+// The stock list is in the order of the fronts' first scans. Each side's scans are in the order
 // that they were made, and no crop is in two pockets.
 pub data Batch {
   name: Text,
