@@ -10,6 +10,7 @@ import ./folders
 import ./plans { Plan }
 import ./previews
 import ./reports
+import ./sightings
 
 // Files are only changed in these ways, so no rename can replace a picture.
 claim never uses files except [
@@ -66,7 +67,7 @@ fn preview(folder: io.Folder, caution: Caution) -> Plan {
   }
 
   plan = folders.read_plan(folder, caution)
-  folder.save(previews.file, previews.page(plan))
+  folder.save(previews.file, previews.page(plan, sightings.read(folder, plan.ready())))
   io.write_stdout(reports.for_terminal(plan.outcomes))
   io.write_stdout("The pictures are in {folder.name_of(previews.file)}\n")
   plan
@@ -74,15 +75,21 @@ fn preview(folder: io.Folder, caution: Caution) -> Plan {
 
 // Returns the plan for what's left.
 fn file(folder: io.Folder, caution: Caution, is_checked: Bool) -> Plan {
-  // A filing only begins if the preview was made for just the listings that it files.
-  claim before filing.file(_, filed) { previews.shows(ready: filed.ready()) returned true }
+  // A filing only begins if the preview recorded just the listings that it files, and just what
+  // their pictures hold now.
+  claim before filing.file(_, filed) {
+    last sightings.read(ready: filed.ready()) returned seen
+      and last previews.record_in returned recorded
+      and recorded == seen
+  }
 
   filing.finish(folder, folders.read_ledger(folder))
   var plan = folders.read_plan(folder, caution)
   ready = plan.ready()
   if not ready.is_empty() {
     var refusals = List<Text>()
-    if not previews.shows(folders.read_if_present(folder, previews.file), ready) {
+    seen = sightings.read(folder, ready)
+    if previews.record_in(folders.read_if_present(folder, previews.file)) != seen {
       refusals.push("these cards haven't been previewed: run preview, with the same options")
     }
 

@@ -119,14 +119,40 @@ test "previewed cards are filed, once" with scenarios {
   })
 }
 
+const unseen = "these cards haven't been previewed: run preview, with the same options"
+
 test "nothing is filed without a preview, or after the pairs have changed" with scenarios {
   with_job(() => {
-    refused = refusal("these cards haven't been previewed: run preview, with the same options")
+    refused = refusal(unseen)
     expect run_command("file job") == refused
     _ = run_command("preview job")
     write_file("job/stock.csv", "stock,batch\nA2,box\nA1,box\nA3,box\n")
     expect run_command("file job") == refused
     expect pictures("crops").size == 6
+  })
+}
+
+test "nothing is filed if two pictures were swapped after the preview" with scenarios {
+  with_job(() => {
+    (one, other) = each(("1.jpg", "2.jpg"), ("4.png", "5.png"), ("3.jpg", "4.png"))
+    _ = run_command("preview job")
+    write_file("job/crops/{one}", other)
+    write_file("job/crops/{other}", one)
+    expect run_command("file job --checked") == refusal(unseen)
+    expect pictures("crops").size == 6 and read_file("job/filed.csv") is none
+
+    _ = run_command("preview job")
+    expect run_command("file job").exit_code == 0
+  })
+}
+
+test "only what the ready cards' pictures hold has to stay as it was previewed" with scenarios {
+  with_job(() => {
+    add_unclear_batch()
+    _ = run_command("preview job")
+    write_file("job/crops/1.jpg", "1.jpg")
+    write_file("job/crops/7.jpg", "a better scan")
+    expect run_command("file job").exit_code == 1 and pictures("listings") == box_listings
   })
 }
 
@@ -408,7 +434,6 @@ test "a sheet on trust holds up nothing if its batch has no card ready" with sce
 
 test "--checked doesn't excuse a missing preview, or settle a waiting batch" with scenarios {
   with_hidden_skip(() => {
-    unseen = "these cards haven't been previewed: run preview, with the same options"
     expect run_command("file job --checked") == refusal(unseen)
     expect run_command("file job").stderr
       .starts_with("cardpair: {unseen}; sheets were taken on trust")

@@ -1,37 +1,42 @@
 // The page that shows each card's two pictures before they're filed.
+import bytes
 import codec
 import markup
-import sha256
 import ./batches { Batch, Card }
 import ./deduction { Question, Settled }
-import ./listings { Ledger, Listing }
 import ./plans { Outcome, Plan }
 import ./reports
 import ./sheets { Scan, Side }
+import ./sightings { Sightings }
 
 pub const file = "preview.html"
 
 const style: Html = embed "style.html"
 
-pub fn page(plan: Plan) -> Text {
+// The page ends with a comment that records the ready cards, and what their pictures held.
+pub fn page(plan: Plan, seen: Sightings) -> Text {
   sections = plan.outcomes.map(outcome => section(outcome))
-  shown = markup.attribute_text(fingerprint(plan.ready()))
   html: Html = """
     <!doctype html>
     <html lang="en"><meta charset="utf-8"><title>Card preview</title>
-    {style}<body data-listings="{shown}"><h1>Card preview</h1>
+    {style}<body><h1>Card preview</h1>
     {sections}</body></html>
 
     """
-  html.into_text()
+  with_record(html.into_text(), seen)
 }
 
-// Whether this page was made to show exactly these listings.
-pub fn shows(page_text: Str, ready: [Listing]) -> Bool {
-  page_text.contains("<body data-listings=\"{fingerprint(ready)}\">")
+const record_end = " -->\n"
+
+fn with_record(html: Str, seen: Sightings) -> Text {
+  "{html}<!-- {codec.hex(bytes.encode(seen))}{record_end}"
 }
 
-fn fingerprint(ready: [Listing]) -> Text { codec.hex(sha256.sha256(listings.to_csv(ready))) }
+// Returns none if the page is missing, was cut short, or is from an earlier version.
+pub fn record_in(page_text: Str) -> Sightings? {
+  (_, digits) = (try page_text.strip_suffix(record_end)).cut_last(' ')
+  bytes.try_decode<Sightings>(try codec.from_hex(try digits))
+}
 
 fn section(outcome: Outcome) -> Html {
   notes = reports.notes(outcome).map(note => list_item(note))

@@ -1,11 +1,14 @@
 import ./drawings { batch }
+import ./listings { Ledger }
 
 fn plan_of(drawn: Batch) -> Plan { plans.make([drawn], Ledger(), :trust_counts) }
+
+fn page_of(plan: Plan) -> Text { page(plan, Sightings { cards: [] }) }
 
 // Lists the page's stock numbers and pictures, in order.
 fn contents(plan: Plan) -> Text {
   var found = List<Text>()
-  for tag in page(plan).split('<') {
+  for tag in page_of(plan).split('<') {
     if tag.strip_prefix("b>") is some(number) { found.push(number) }
     if tag.strip_prefix("img src=\"./crops/") is some(rest) { found.push(rest.cut('"').0) }
   }
@@ -31,8 +34,8 @@ test "filed cards are left out" {
 
 test "a sheet that's taken on trust is marked" {
   alike = batch(2, "a../.../... b../.../...", "..A/.../... ..B/.../...", "0aA")
-  expect page(plan_of(alike)).count("<mark>") == 1
-  expect page(plan_of(alike)).contains("front scan 2, back scan 2 <mark>")
+  expect page_of(plan_of(alike)).count("<mark>") == 1
+  expect page_of(plan_of(alike)).contains("front scan 2, back scan 2 <mark>")
 }
 
 test "names and titles are escaped" {
@@ -40,12 +43,11 @@ test "names and titles are escaped" {
   drawn.stock[0].title = "<script>"
   drawn.fronts[0].pockets[0] = "box 1/#1.jpg"
   expect contents(plan_of(drawn)) == "S0 box%201/%231.jpg A"
-  expect page(plan_of(drawn)).contains("&lt;script&gt;")
+  expect page_of(plan_of(drawn)).contains("&lt;script&gt;")
 }
 
-test "a page only vouches for the listings that it shows" {
-  plan = plan_of(batch(2, "ab./.../...", ".BA/.../..."))
-  swapped = plan_of(batch(2, "ab./.../...", ".AB/.../..."))
-  expect shows(page(plan), plan.ready())
-  expect not shows(page(plan), swapped.ready()) and not shows("", plan.ready())
+test "a page only vouches for what it was made with" (seen: Sightings) {
+  text = page(plan_of(batch(2, "ab./.../...", ".BA/.../...")), seen)
+  expect record_in(text) == seen
+  expect record_in(text[..text.size - 1]) is none and record_in("") is none
 }

@@ -1,0 +1,26 @@
+// What a listing's two pictures held when they were read, so that a later change can be noticed.
+import bytes { Bytes }
+import cores
+import io
+import sha256
+import ./folders { crops_folder }
+import ./listings { Listing }
+
+pub type Digest = [u8; 32]
+
+pub data Sighting { listing: Listing, front: Digest, back: Digest }
+
+pub data Sightings { cards: List<Sighting> }
+pub Sightings is Bytes { is_saved = true }
+
+pub fn read(folder: io.Folder, ready: [Listing]) -> Sightings {
+  Sightings { cards: cores.map(ready, listing => read_card(folder, listing)) }
+}
+
+fn read_card(folder: io.Folder, listing: Listing) -> Sighting {
+  Sighting { listing, front: digest(folder, listing.front), back: digest(folder, listing.back) }
+}
+
+fn digest(folder: io.Folder, crop: Str) -> Digest {
+  sha256.sha256(folder.read("{crops_folder}/{crop}"))
+}
