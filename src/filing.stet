@@ -9,6 +9,7 @@ import ./folders { crops_folder, listings_folder }
 import ./listings { Ledger, Listing }
 import ./names
 import ./plans { Plan }
+import ./previews
 import ./sheets { Side }
 
 const staging_folder = ".filing"
@@ -21,22 +22,32 @@ pub fn file(folder: io.Folder, plan: Plan) {
   folder.make_folders(staging_folder)
   for listing in plan.ready() { folder.make_folders("{staging_folder}/{listing.stock}") }
   folder.save(listings.ledger_file, listings.to_csv(plan.ledger.listings))
-  finish(folder, plan.ledger)
+  _ = finish(folder, plan.ledger)
 }
 
-pub fn finish(folder: io.Folder, ledger: Ledger) {
-  if not is_unfinished(folder) { return }
+// Returns how many listings it published.
+pub fn finish(folder: io.Folder, ledger: Ledger) -> Size {
+  if not is_unfinished(folder) { return 0 }
 
   // A run that was killed may have saved the ledger, or published a listing, without syncing it.
   folder.sync_all(["", listings_folder])
+  remove_outdated_preview(folder, ledger)
   staged = Set.of(folder.list_names(staging_folder))
-  for listing in ledger.listings {
-    if staged.has(listing.stock) { publish(folder, listing) }
-  }
+  pending = ledger.listings.filter(listing => staged.has(listing.stock))
+  for listing in pending { publish(folder, listing) }
 
   // These fail, rather than lose a picture, if a folder isn't empty.
   for name in folder.list_names(staging_folder) { folder.remove("{staging_folder}/{name}") }
   folder.remove(staging_folder)
+  pending.size
+}
+
+// The preview goes before its pictures do. One that was made for other cards since the filing was
+// interrupted is still good.
+fn remove_outdated_preview(folder: io.Folder, ledger: Ledger) {
+  is_current = previews.read_record(folder) is some(seen)
+    and not seen.cards.any(card => ledger.has(card.listing.stock))
+  if not is_current { folder.remove(previews.file) }
 }
 
 fn publish(folder: io.Folder, listing: Listing) {

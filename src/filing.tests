@@ -7,6 +7,7 @@ const crops: List<Text> = ["a", "b", "A", "B"]
 fn disk_with_crops() -> FakeDisk {
   var disk = FakeDisk.new()
   for crop in crops { disk.files["job/crops/{crop}"] = copy crop.bytes }
+  disk.files["job/preview.html"] = copy "the preview".bytes
   disk
 }
 
@@ -15,7 +16,7 @@ with Fs, Disk, FileInfo, FileControl = disk_with_crops()
 fn file_both_cards() {
   folder = io.Folder.open_to_edit("job")
   ledger = folders.read_ledger(folder)
-  finish(folder, ledger)
+  _ = finish(folder, ledger)
   file(folder, plans.make([batch(2, "ab./.../...", ".BA/.../...")], ledger, :trust_counts))
 }
 
@@ -41,11 +42,13 @@ test "after a power cut at any point, each listing is whole and no picture is lo
   Disk.restart(each(0..10))
   expect_listings_whole()
   expect crops.all(crop => copies_of(crop) >= 1)  // A rename that was cut may leave both names.
+  if io.exists("job/preview.html") { expect crops.all(crop => io.exists("job/crops/{crop}")) }
 
   file_both_cards()
   expect_listings_whole()
   expect crops.all(crop => copies_of(crop) == 1)
   expect io.list_names("job/listings") == ["S0", "S1"] and not io.exists("job/.filing")
+  expect not io.exists("job/preview.html")
 }
 
 test "a picture in a staging folder that the ledger doesn't know is kept" {

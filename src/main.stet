@@ -79,17 +79,17 @@ fn file(folder: io.Folder, caution: Caution, is_checked: Bool) -> Plan {
   // their pictures hold now.
   claim before filing.file(_, filed) {
     last sightings.read(ready: filed.ready()) returned seen
-      and last previews.record_in returned recorded
+      and last previews.read_record returned recorded
       and recorded == seen
   }
 
-  filing.finish(folder, folders.read_ledger(folder))
+  finished_count = filing.finish(folder, folders.read_ledger(folder))
   var plan = folders.read_plan(folder, caution)
   ready = plan.ready()
   if not ready.is_empty() {
     var refusals = List<Text>()
     seen = sightings.read(folder, ready)
-    if previews.record_in(folders.read_if_present(folder, previews.file)) != seen {
+    if previews.read_record(folder) != seen {
       refusals.push("these cards haven't been previewed: run preview, with the same options")
     }
 
@@ -98,12 +98,12 @@ fn file(folder: io.Folder, caution: Caution, is_checked: Bool) -> Plan {
     if not refusals.is_empty() { fail error.other(system.unquoted_line(refusals.join("; "))) }
 
     filing.file(folder, plan)
-    folder.remove(previews.file)  // Its pictures have moved.
     plan = folders.read_plan(folder, caution)
   }
 
   io.write_stdout(reports.for_terminal(plan.outcomes))
-  io.write_stdout("Filed {ready.size.with_noun("new card", "new cards")}.\n")
+  filed_count = finished_count + ready.size
+  io.write_stdout("Filed {filed_count.with_noun("new card", "new cards")}.\n")
   plan
 }
 

@@ -211,6 +211,50 @@ test "whatever fails, filing again finishes the job" with scenarios {
   })
 }
 
+// Leaves the job as a filing does that's killed once it has published A1 and moved A2's front.
+fn interrupt_filing() {
+  _ = run_command("preview job")
+  write_file("job/filed.csv", "stock,front,back\nA1,1.jpg,6.png\nA2,2.jpg,5.png\nA3,3.jpg,4.png\n")
+  move_crop("1.jpg", "listings/A1/front.jpg")
+  move_crop("6.png", "listings/A1/back.png")
+  move_crop("2.jpg", ".filing/A2/front.jpg")
+  main_host().edit_disk(disk => { disk.folders["job/.filing/A3"] = true })
+}
+
+fn move_crop(crop: Str, to: Str) {
+  write_file("job/{to}", crop)
+  main_host().edit_disk(disk => { _ = disk.files.swap_remove("job/crops/{crop}") })
+}
+
+test "finishing an interrupted filing removes its preview, and counts its cards" with scenarios {
+  with_job(() => {
+    interrupt_filing()
+    finished = run_command("file job")
+    expect finished.exit_code == 0 and finished.stdout.ends_with("Filed 2 new cards.\n")
+    expect pictures("listings") == box_listings and read_file("job/preview.html") is none
+  })
+}
+
+test "a preview that's made while a filing is unfinished still vouches for its cards"
+    with scenarios {
+  with_job(() => {
+    interrupt_filing()
+    add_unclear_batch()
+    write_pairs("B2,8.jpg,9.jpg")
+    expect run_command("preview job").stderr.contains("a filing was interrupted")
+    expect run_command("file job").stdout.ends_with("Filed 4 new cards.\n")
+    expect pictures("crops") == [] and read_file("job/preview.html") is none
+  })
+}
+
+test "a filing that stopped before it began leaves the preview valid" with scenarios {
+  with_job(() => {
+    _ = run_command("preview job")
+    main_host().edit_disk(disk => { disk.folders["job/.filing/A1"] = true })
+    expect run_command("file job").stdout.ends_with("Filed 3 new cards.\n")
+  })
+}
+
 test "two commands at once act as if one ran after the other" with scenarios {
   set_time_limit(120s)
   with_job(() => {

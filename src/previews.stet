@@ -1,6 +1,7 @@
 // The page that shows each card's two pictures before they're filed.
 import bytes
 import codec
+import io
 import markup
 import ./batches { Batch, Card }
 import ./deduction { Question, Settled }
@@ -33,8 +34,12 @@ fn with_record(html: Str, seen: Sightings) -> Text {
 }
 
 // Returns none if the page is missing, was cut short, or is from an earlier version.
-pub fn record_in(page_text: Str) -> Sightings? {
-  (_, digits) = (try page_text.strip_suffix(record_end)).cut_last(' ')
+pub fn read_record(folder: io.Folder) -> Sightings? {
+  record_in(folder.read(file) catch io.Error { reason: :missing, .. } { return none })
+}
+
+fn record_in(saved: [u8]) -> Sightings? {
+  (_, digits) = (try saved.strip_suffix(record_end)).cut_last(' ')
   bytes.try_decode<Sightings>(try codec.from_hex(try digits))
 }
 
