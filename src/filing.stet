@@ -4,31 +4,66 @@
 // both pictures. The staging folders are made first, and then saving the ledger commits us to the
 // whole filing. So a staging folder that's in the ledger has to be finished, and one that isn't is
 // an empty leftover.
+import bytes
+import error
 import io
+import system
 import ./folders { crops_folder, listings_folder }
 import ./listings { Ledger, Listing }
 import ./names
 import ./plans { Plan }
 import ./previews
 import ./sheets { Side }
+import ./sightings { Sightings }
 
 const staging_folder = ".filing"
+
+// What the preview showed of the filing's pictures. No stock number starts with a dot.
+const record_file = ".filing/.previewed"
 
 pub fn is_unfinished(folder: io.Folder) -> Bool { folder.exists(staging_folder) }
 
 // Any earlier filing has to be finished first.
-pub fn file(folder: io.Folder, plan: Plan) {
+pub fn file(folder: io.Folder, plan: Plan, seen: Sightings) {
   folder.make_folders(listings_folder)
   folder.make_folders(staging_folder)
   for listing in plan.ready() { folder.make_folders("{staging_folder}/{listing.stock}") }
+  folder.save(record_file, bytes.encode(seen))
   folder.save(listings.ledger_file, listings.to_csv(plan.ledger.listings))
   _ = finish(folder, plan.ledger)
 }
 
-// Returns how many listings it published.
-pub fn finish(folder: io.Folder, ledger: Ledger) -> Size {
-  if not is_unfinished(folder) { return 0 }
+// Finishes any filing that was interrupted, and returns how many listings that published.
+pub fn resume(folder: io.Folder, ledger: Ledger) -> Size {
+  claim before finish(_, _) { check_unchanged returned _ }
 
+  if not is_unfinished(folder) { return 0 }
+  check_unchanged(folder, ledger)
+  finish(folder, ledger)
+}
+
+// Fails unless the pictures that are still to be moved hold what was previewed. A filing that an
+// earlier version began has no record to check.
+fn check_unchanged(folder: io.Folder, ledger: Ledger) {
+  if not folder.exists(record_file) { return }
+  seen = bytes.try_decode<Sightings>(folder.read(record_file))
+    else fail folder.error(record_file, :invalid)
+  for card in seen.cards {
+    stock = card.listing.stock
+    staged = "{staging_folder}/{stock}"
+    if not ledger.has(stock) or not folder.exists(staged) { continue }
+    for side in Side.all {
+      (crop, digest) = card.picture(side)
+      if folder.exists(staged_name(crop, side, staged)) { continue }
+      if sightings.digest(folder, crop) != digest {
+        advice = "put it back, or take {stock} out of {listings.ledger_file}"
+        fail error.other(system.unquoted_line("{crop} has changed since the preview: {advice}"))
+      }
+    }
+  }
+}
+
+fn finish(folder: io.Folder, ledger: Ledger) -> Size {
   // A run that was killed may have saved the ledger, or published a listing, without syncing it.
   folder.sync_all(["", listings_folder])
   remove_outdated_preview(folder, ledger)
@@ -68,9 +103,13 @@ fn reveal_listing(folder: io.Folder, staged: Str, stock: Str) {
   folder.rename_new(staged, "{listings_folder}/{stock}")
 }
 
+fn staged_name(crop: Str, side: Side, staged: Str) -> Text {
+  "{staged}/{side.name}{names.extension(crop)}"
+}
+
 fn stage(folder: io.Folder, crop: Str, side: Side, staged: Str) {
   source = "{crops_folder}/{crop}"
-  destination = "{staged}/{side.name}{names.extension(crop)}"
+  destination = staged_name(crop, side, staged)
   if not folder.exists(destination) {
     folder.rename_new(source, destination)
     return

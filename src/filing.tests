@@ -16,8 +16,9 @@ with Fs, Disk, FileInfo, FileControl = disk_with_crops()
 fn file_both_cards() {
   folder = io.Folder.open_to_edit("job")
   ledger = folders.read_ledger(folder)
-  _ = finish(folder, ledger)
-  file(folder, plans.make([batch(2, "ab./.../...", ".BA/.../...")], ledger, :trust_counts))
+  _ = resume(folder, ledger)
+  plan = plans.make([batch(2, "ab./.../...", ".BA/.../...")], ledger, :trust_counts)
+  file(folder, plan, sightings.read(folder, plan.ready()))
 }
 
 // Lists a listing's files with what they hold.
@@ -34,11 +35,11 @@ fn expect_listings_whole() {
 fn copies_of(crop: Str) -> Int { Fs.files.count((_, bytes) => bytes == crop.bytes) }
 
 test "after a power cut at any point, each listing is whole and no picture is lost" {
-  cut_after = each(0..50)
+  cut_after = each(0..60)
   Disk.power_loss_after = cut_after
   var is_cut = false
   file_both_cards() catch _ { is_cut = true }
-  expect cut_after < 49 or not is_cut  // The cuts cover the whole filing.
+  expect cut_after < 59 or not is_cut  // The cuts cover the whole filing.
   Disk.restart(each(0..10))
   expect_listings_whole()
   expect crops.all(crop => copies_of(crop) >= 1)  // A rename that was cut may leave both names.
@@ -49,6 +50,49 @@ test "after a power cut at any point, each listing is whole and no picture is lo
   expect crops.all(crop => copies_of(crop) == 1)
   expect io.list_names("job/listings") == ["S0", "S1"] and not io.exists("job/.filing")
   expect not io.exists("job/preview.html")
+}
+
+// Stops a filing at the first card's back, once its front has been moved.
+fn interrupt_filing() {
+  folder = io.Folder.open_to_edit("job")
+  plan = plans.make([batch(2, "ab./.../...", ".BA/.../...")], Ledger(), :trust_counts)
+  seen = sightings.read(folder, plan.ready())
+  io.rename("job/crops/A", "aside")
+  expect file(folder, plan, seen) fails io.Error { reason: :missing, .. }
+  io.rename("aside", "job/crops/A")
+}
+
+test "a picture that changes while a filing is interrupted isn't filed" {
+  interrupt_filing()
+  crop = each("A", "b", "B")
+  io.save("job/crops/{crop}", "another")
+  expect file_both_cards() fails error.Error { .. }
+  expect io.list_names("job/listings") == [] and io.list_names("job/crops").size == 3
+
+  io.save("job/crops/{crop}", crop)
+  file_both_cards()
+  expect contents("S0") == ["back=A", "front=a"] and contents("S1") == ["back=B", "front=b"]
+}
+
+test "a card whose picture changed can be taken out of an interrupted filing" {
+  interrupt_filing()
+  io.save("job/crops/b", "another")
+  folder = io.Folder.open_to_edit("job")
+  expect resume(folder, listings.read_ledger("stock,front,back\nS0,a,A\n")) == 1
+  expect io.list_names("job/listings") == ["S0"] and io.list_names("job/crops") == ["B", "b"]
+}
+
+test "a damaged record stops an interrupted filing" {
+  interrupt_filing()
+  io.save("job/.filing/.previewed", "junk")
+  expect file_both_cards() fails io.Error { reason: :invalid, .. }
+}
+
+test "a new picture under the name of one that was already moved is kept" {
+  interrupt_filing()
+  io.save("job/crops/a", "another")
+  file_both_cards()
+  expect contents("S0") == ["back=A", "front=a"] and io.read_text("job/crops/a") == "another"
 }
 
 test "a picture in a staging folder that the ledger doesn't know is kept" {

@@ -40,7 +40,7 @@ Options is cli.Cli { command as "COMMAND" }
 
 fn run(options: Options) -> Plan {
   // Without --checked, no card is filed from a batch that has a sheet taken on trust.
-  claim before filing.file(_, plan) {
+  claim before filing.file(_, plan, _) {
     options.checked or every outcome in plan.outcomes {
       if outcome.deduction.verdict is :settled(settled) {
         settled.trusted.is_empty() or outcome.ready.is_empty()
@@ -77,13 +77,14 @@ fn preview(folder: io.Folder, caution: Caution) -> Plan {
 fn file(folder: io.Folder, caution: Caution, is_checked: Bool) -> Plan {
   // A filing only begins if the preview recorded just the listings that it files, and just what
   // their pictures hold now.
-  claim before filing.file(_, filed) {
+  claim before filing.file(_, filed, kept) {
     last sightings.read(ready: filed.ready()) returned seen
+      and kept == seen
       and last previews.read_record returned recorded
       and recorded == seen
   }
 
-  finished_count = filing.finish(folder, folders.read_ledger(folder))
+  finished_count = filing.resume(folder, folders.read_ledger(folder))
   var plan = folders.read_plan(folder, caution)
   ready = plan.ready()
   if not ready.is_empty() {
@@ -97,7 +98,7 @@ fn file(folder: io.Folder, caution: Caution, is_checked: Bool) -> Plan {
     if not unchecked.is_empty() { refusals.push(reports.trust_refusal(unchecked)) }
     if not refusals.is_empty() { fail error.other(system.unquoted_line(refusals.join("; "))) }
 
-    filing.file(folder, plan)
+    filing.file(folder, plan, seen)
     plan = folders.read_plan(folder, caution)
   }
 

@@ -5,10 +5,18 @@ import io
 import sha256
 import ./folders { crops_folder }
 import ./listings { Listing }
+import ./sheets { Side }
 
 pub type Digest = [u8; 32]
 
 pub data Sighting { listing: Listing, front: Digest, back: Digest }
+
+pub fn Sighting.picture(self, side: Side) -> (Str, Digest) {
+  match side {
+    :front => (@listing.front, @front)
+    :back => (@listing.back, @back)
+  }
+}
 
 pub data Sightings { cards: List<Sighting> }
 pub Sightings is Bytes { is_saved = true }
@@ -21,6 +29,6 @@ fn read_card(folder: io.Folder, listing: Listing) -> Sighting {
   Sighting { listing, front: digest(folder, listing.front), back: digest(folder, listing.back) }
 }
 
-fn digest(folder: io.Folder, crop: Str) -> Digest {
+pub fn digest(folder: io.Folder, crop: Str) -> Digest {
   sha256.sha256(folder.read("{crops_folder}/{crop}"))
 }
