@@ -62,6 +62,11 @@ fn preview(folder: io.Folder, caution: Caution) -> Plan {
   // A preview renames and removes nothing.
   claim io.Folder.rename_new never called and io.Folder.remove never called
 
+  // The page records the cards that it's made for.
+  claim before previews.page(shown, recorded) {
+    last sightings.read(ready: shown.ready()) returned seen and recorded == seen
+  }
+
   if filing.is_unfinished(folder) {
     io.print_error("cardpair: a filing was interrupted, so run the file command to finish it")
   }

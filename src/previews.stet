@@ -16,6 +16,8 @@ const style: Html = embed "style.html"
 
 // The page ends with a comment that records the ready cards, and what their pictures held.
 pub fn page(plan: Plan, seen: Sightings) -> Text {
+  claim record_in(result) == seen
+
   sections = plan.outcomes.map(outcome => section(outcome))
   html: Html = """
     <!doctype html>
@@ -30,11 +32,18 @@ pub fn page(plan: Plan, seen: Sightings) -> Text {
 const record_end = " -->\n"
 
 fn with_record(html: Str, seen: Sightings) -> Text {
+  claim record_in(result) == seen
+
+  proof codec.hex_digits_match_bytes(bytes.encode(seen))
   "{html}<!-- {codec.hex(bytes.encode(seen))}{record_end}"
 }
 
 // Returns none if the page is missing, was cut short, or is from an earlier version.
 pub fn read_record(folder: io.Folder) -> Sightings? {
+  claim if succeeds and result is some(seen) {
+    last io.Folder.read(_, name, _) returned saved and name == file and record_in(saved) == seen
+  }
+
   record_in(folder.read(file) catch io.Error { reason: :missing, .. } { return none })
 }
 

@@ -22,13 +22,34 @@ pub data Sightings { cards: List<Sighting> }
 pub Sightings is Bytes { is_saved = true }
 
 pub fn read(folder: io.Folder, ready: [Listing]) -> Sightings {
+  claim if succeeds {
+    result.cards.size == ready.size and every at, card in result.cards { card.listing == ready[at] }
+  }
+
+  claim if succeeds {
+    every card in result.cards { read_card returned card }
+  }
+
   Sightings { cards: cores.map(ready, listing => read_card(folder, listing)) }
 }
 
 fn read_card(folder: io.Folder, listing: Listing) -> Sighting {
+  claim if succeeds {
+    result.listing == listing
+      and digest(crop: listing.front) returned result.front
+      and digest(crop: listing.back) returned result.back
+  }
+
   Sighting { listing, front: digest(folder, listing.front), back: digest(folder, listing.back) }
 }
 
 pub fn digest(folder: io.Folder, crop: Str) -> Digest {
+  // It's the digest of all that the crop's file holds.
+  claim if succeeds {
+    last io.Folder.read(_, name, _) returned contents
+      and name == "crops/{crop}"
+      and result == sha256.sha256(contents)
+  }
+
   sha256.sha256(folder.read("{crops_folder}/{crop}"))
 }
