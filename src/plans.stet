@@ -2,20 +2,49 @@
 import ./batches { Batch }
 import ./deduction { Caution, Deduction }
 import ./listings { Ledger, Listing }
+import ./search { Arrangement }
 
 // `ready` are the batch's listings that haven't been filed yet.
-pub data Outcome { batch: Batch, deduction: Deduction, ready: List<Listing>, filed_count: Size }
+pub type Outcome {
+  pub readonly batch: Batch,
+  pub readonly deduction: Deduction,
+  pub readonly ready: List<Listing>,
+  pub readonly filed_count: Size,
+}
+  // Nothing is filed from a batch that isn't settled.
+  claim if @deduction.verdict is not :settled(_) { @ready.is_empty() }
+  // A ready listing has the stock number of a place, and the arrangement's crops for that place.
+  claim if @deduction.verdict is :settled(settled) {
+    every listing in @ready {
+      any place in 0..@batch.stock.size { belongs_at(listing, place, @batch, settled.arrangement) }
+    }
+  }
+
+pub spec fn belongs_at(listing: Listing, place: Int, batch: Batch, found: Arrangement) -> Bool {
+  batch.stock.get(place) is some(item)
+    and found.cards.get(place) is some(card)
+    and item.number == listing.stock
+    and card.front == listing.front
+    and card.back == listing.back
+}
 
 // `ledger` is what the ledger will be once the ready listings are filed.
-pub data Plan { outcomes: List<Outcome>, ledger: Ledger }
+pub type Plan { pub readonly outcomes: List<Outcome>, pub readonly ledger: Ledger }
 
 // The batches have to count the ledger's cards among their known pairs.
 pub fn make(batches: [Batch], filed: Ledger, caution: Caution) -> Plan {
+  claim result.outcomes.size == batches.size
+    and every at, outcome in result.outcomes { outcome.batch == batches[at] }
+
+  // The ledger keeps what was filed, and gains just the ready listings. So by its own claims, they
+  // share no crop or stock number with each other, or with a filed card.
+  claim result.ledger.listings == filed.listings + result.outcomes.flat_map(each => each.ready)
+
   outcomes = batches.map(batch => outcome_of(batch, deduction.deduce(batch, caution), filed))
   var ledger = copy filed
-  for outcome in outcomes {
-    for listing in outcome.ready {
-      if not ledger.add(listing) { panic("an arrangement uses each crop once") }
+  for listing in outcomes.flat_map(outcome => outcome.ready) {
+    if not ledger.add(listing) {
+      panic("no crop is in two batches, or filed under another card")
     }
   }
 
@@ -23,8 +52,18 @@ pub fn make(batches: [Batch], filed: Ledger, caution: Caution) -> Plan {
 }
 
 fn outcome_of(batch: Batch, take deduced: Deduction, filed: Ledger) -> Outcome {
-  // Nothing is filed from a batch that isn't settled.
-  claim if result.deduction.verdict is not :settled(_) { result.ready.is_empty() }
+  claim result.batch == batch and result.deduction == old deduced
+
+  // Each card of a settled batch is ready, unless it lacks a picture or has been filed.
+  claim if result.deduction.verdict is :settled(settled) {
+    every place, item in batch.stock {
+      if settled.arrangement.cards.get(place) is some(card)
+          and card.front is some(front)
+          and card.back is some(back) {
+        result.ready.has(Listing { stock: item.number, front, back }) == not filed.has(item.number)
+      }
+    }
+  }
 
   var ready = List<Listing>()
   if deduced.verdict is :settled(settled) {
