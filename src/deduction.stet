@@ -20,7 +20,48 @@ pub data Question { place: Size, guesses: List<Card> }
 // often a sign of a mistake in the lists.
 pub data Deduction { verdict: Verdict, is_unusual: Bool }
 
+pub spec fn may_be_a_repeat(batch: Batch, sheet: Sheet) -> Bool {
+  (sheet.front is some(front) and batches.could_be_repeat(batch, :front, front))
+    or (sheet.back is some(back) and batches.could_be_repeat(batch, :back, back))
+}
+
+// The harm that trust could do is to give one sheet's pictures to two sheets' stock numbers. If two
+// sheets use like scans, then one may be a repeat, unless known pairs name both scans.
+pub proof fn a_sheet_used_twice_is_noticed(batch: Batch, side: Side, a: Sheet, b: Sheet) {
+  claim if a.scan(side) is some(i)
+      and b.scan(side) is some(j)
+      and i < j < batch.scans(side).size
+      and sheets.is_alike(batch.scans(side)[i], batch.scans(side)[j]) {
+    may_be_a_repeat(batch, a)
+      or may_be_a_repeat(batch, b)
+      or every at in [i, j] { batches.is_named(batch.scans(side)[at], side, batch.known) }
+  }
+}
+
+// If the counts were trusted, the sheets on trust are just those that may be repeats.
+pub spec fn marks_repeats(deduced: Deduction, batch: Batch, caution: Caution) -> Bool {
+  if deduced.verdict is :settled(settled) and caution is :trust_counts and not deduced.is_unusual {
+    settled.trusted == settled.arrangement.sheets.filter(sheet => may_be_a_repeat(batch, sheet))
+  } else {
+    true
+  }
+}
+
 pub fn deduce(batch: Batch, caution: Caution) -> Deduction {
+  claim marks_repeats(result, batch, caution)
+
+  // The search found no other cards. Unless the counts were trusted, it allowed for any faults.
+  claim if result.verdict is :settled(settled) {
+    if caution is :trust_counts and not result.is_unusual {
+      every each in fitting(batch, shown_by_counts(batch)) {
+        each.cards == settled.arrangement.cards
+      }
+    } else {
+      settled.trusted.is_empty()
+        and every each in fitting(batch, any_faults) { each.cards == settled.arrangement.cards }
+    }
+  }
+
   likely = fitting(batch, shown_by_counts(batch))
   if caution is :trust_counts and likely.first() is some(first) {
     return Deduction { verdict: judge(likely, sheets_on_trust(batch, first)), is_unusual: false }
@@ -60,7 +101,9 @@ fn judge(found: [Arrangement], trusted: [Sheet]) -> Verdict {
   // A batch is settled just when the arrangements that were found agree on every card.
   claim (result is :settled(_)) == every each in found { each.cards == found[0].cards }
   claim if result is :settled(settled) {
-    every each in found { each.cards == settled.arrangement.cards }
+    settled.arrangement == found[0]
+      and settled.trusted == trusted
+      and every each in found { each.cards == settled.arrangement.cards }
   }
 
   claim result is not :impossible(_)
@@ -85,6 +128,8 @@ fn best_question(found: [Arrangement]) -> Question {
 }
 
 fn sheets_on_trust(batch: Batch, arrangement: Arrangement) -> List<Sheet> {
+  claim result == arrangement.sheets.filter(sheet => may_be_a_repeat(batch, sheet))
+
   fronts = batch.possible_repeats(:front)
   backs = batch.possible_repeats(:back)
   arrangement.sheets.filter(sheet => {

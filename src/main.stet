@@ -48,6 +48,17 @@ fn run(options: Options) -> Plan {
     }
   }
 
+  // Nor from one that has a sheet which may be a repeat, unless the search allowed for any faults.
+  claim before filing.file(_, plan, _) {
+    options.checked or options.strict or every outcome in plan.outcomes {
+      if outcome.deduction.verdict is :settled(settled) and not outcome.ready.is_empty() {
+        outcome.deduction.is_unusual or every sheet in settled.arrangement.sheets {
+          not deduction.may_be_a_repeat(outcome.batch, sheet)
+        }
+      }
+    }
+  }
+
   caution: Caution = if options.strict { :strict } else { :trust_counts }
   :preview(path) | :file(path) = options.command
   folder = io.Folder.open_to_edit(path.path())

@@ -36,6 +36,10 @@ pub fn make(batches: [Batch], filed: Ledger, caution: Caution) -> Plan {
   claim result.outcomes.size == batches.size
     and every at, outcome in result.outcomes { outcome.batch == batches[at] }
 
+  claim every outcome in result.outcomes {
+    deduction.marks_repeats(outcome.deduction, outcome.batch, caution)
+  }
+
   // The ledger keeps what was filed, and gains just the ready listings. So by its own claims, they
   // share no crop or stock number with each other, or with a filed card.
   claim result.ledger.listings == filed.listings + result.outcomes.flat_map(each => each.ready)

@@ -43,14 +43,32 @@ pub fn Scan.label(self) -> Text { @number.text().without_trailing_zeros() }
 // Returns the crops in reading order.
 pub fn Scan.crops(self) -> List<Text> { @pockets.filter_map(crop => crop) }
 
+// Whether the same pockets are filled, as they are in two scans of one side of a sheet.
+pub spec fn is_alike(a: Scan, b: Scan) -> Bool {
+  every pocket in 0..9 { (a.pockets[pocket] is none) == (b.pockets[pocket] is none) }
+}
+
 // Returns a number that two scans share just when the same pockets are filled.
 pub fn Scan.pattern(self) -> Int {
+  claim result == pattern_of(self)
+
   var pattern = 0
   for crop in @pockets {
     pattern = pattern * 2 + if crop is none { 0 } else { 1 }
   }
 
   pattern
+}
+
+pub spec fn pattern_of(scan: Scan) -> Int {
+  opaque
+  range_list(0, 9)
+    .sum(pocket => if scan.pockets.get(pocket) is some(some(_)) { 256 >> pocket } else { 0 })
+}
+
+pub proof fn patterns_tell_scans_apart(a: Scan, b: Scan) {
+  about is_alike(a, b)
+  claim (pattern_of(a) == pattern_of(b)) == is_alike(a, b)
 }
 
 // Moves each crop of a back scan to the pocket where its card's front is.

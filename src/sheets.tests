@@ -16,8 +16,8 @@ test "turning a sheet mirrors its pockets" {
 test "crops come in reading order" { expect drawn(".b.a....c").crops() == ["b", "a", "c"] }
 
 test "patterns are equal just when the same pockets are filled" (a: Scan, b: Scan) {
-  is_alike = every pocket in 0..9 { (a.pockets[pocket] is none) == (b.pockets[pocket] is none) }
-  expect (a.pattern() == b.pattern()) == is_alike
+  is_same = every pocket in 0..9 { (a.pockets[pocket] is none) == (b.pockets[pocket] is none) }
+  expect (a.pattern() == b.pattern()) == is_same
 }
 
 test "a label has no needless zeros" {

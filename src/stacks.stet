@@ -11,6 +11,8 @@ pub table Order | description: Str {
 pub data Turn { flip: Flip, order: Order }
 
 pub fn all_turns() -> List<Turn> {
+  claim every turn: Turn { result.has(turn) }
+
   Flip.all.flat_map(flip => Order.all.map(order => Turn { flip, order }))
 }
 
