@@ -4,6 +4,8 @@ import ./sheets { Scan, Side }
 // A card's two crops, by name. A side that wasn't scanned is none.
 pub data Card { front: Text?, back: Text? }
 
+pub const unscanned = Card { front: none, back: none }
+
 pub fn Card.crop(self, side: Side) -> Text? {
   match side {
     :front => @front

@@ -1,4 +1,5 @@
 // Decides whether a batch is settled, and if not, what to ask the collector.
+import ./audit
 import ./batches { Batch, Card, KnownPair }
 import ./search { Allowed, Arrangement, Sheet }
 import ./sheets { Side }
@@ -48,6 +49,7 @@ pub spec fn marks_repeats(deduced: Deduction, batch: Batch, caution: Caution) ->
 }
 
 pub fn deduce(batch: Batch, caution: Caution) -> Deduction {
+  claim if result.verdict is :settled(settled) { audit.fits(batch, settled.arrangement) }
   claim marks_repeats(result, batch, caution)
 
   // The search found no other cards. Unless the counts were trusted, it allowed for any faults.
@@ -62,6 +64,15 @@ pub fn deduce(batch: Batch, caution: Caution) -> Deduction {
     }
   }
 
+  deduced = propose(batch, caution)
+  if deduced.verdict is :settled(settled) and not audit.passes(batch, settled.arrangement) {
+    panic("the search only finds arrangements that fit")
+  }
+
+  deduced
+}
+
+fn propose(batch: Batch, caution: Caution) -> Deduction {
   likely = fitting(batch, shown_by_counts(batch))
   if caution is :trust_counts and likely.first() is some(first) {
     return Deduction { verdict: judge(likely, sheets_on_trust(batch, first)), is_unusual: false }

@@ -1,4 +1,5 @@
 // What can be filed now, across all of a job's batches.
+import ./audit
 import ./batches { Batch }
 import ./deduction { Caution, Deduction }
 import ./listings { Ledger, Listing }
@@ -13,6 +14,7 @@ pub type Outcome {
 }
   // Nothing is filed from a batch that isn't settled.
   claim if @deduction.verdict is not :settled(_) { @ready.is_empty() }
+  claim if @deduction.verdict is :settled(settled) { audit.fits(@batch, settled.arrangement) }
   // A ready listing has the stock number of a place, and the arrangement's crops for that place.
   claim if @deduction.verdict is :settled(settled) {
     every listing in @ready {
@@ -56,6 +58,7 @@ pub fn make(batches: [Batch], filed: Ledger, caution: Caution) -> Plan {
 }
 
 fn outcome_of(batch: Batch, take deduced: Deduction, filed: Ledger) -> Outcome {
+  proved require if deduced.verdict is :settled(settled) { audit.fits(batch, settled.arrangement) }
   claim result.batch == batch and result.deduction == old deduced
 
   // Each card of a settled batch is ready, unless it lacks a picture or has been filed.

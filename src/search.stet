@@ -7,7 +7,7 @@
 // There's only one if those two are the same.
 //
 // A step's layers are its sheet's first scans. A known pair may choose a later scan's pictures.
-import ./batches { Batch, Card }
+import ./batches { Batch, Card, unscanned }
 import ./clues { Clues, Pin }
 import ./sheets { Side }
 import ./stacks { Faults, Stack, Step, Turn }
@@ -47,8 +47,6 @@ pub fn extremes(batch: Batch, turn: Turn, allowed: Allowed) -> List<Arrangement>
 
   [search.arrangement_of(first), search.arrangement_of(last)]
 }
-
-const unscanned = Card { front: none, back: none }
 
 // The next layer of each stack, and the next place in the stock list.
 data Position { front: Size, back: Size, place: Size }

@@ -1,0 +1,46 @@
+import ./drawings { batch }
+import ./stacks { Turn }
+
+const fronts = "ab./.../... c../.../..."
+const backs = ".BA/.../... ..C/.../..."
+
+// Each word is a card's front and back, as in a known pair.
+fn cards(spelling: Str) -> List<Card> { batch(0, "", "", spelling).known.map(pair => pair.card) }
+
+fn sheet(front: Size?, back: Size?, start: Size, size: Size) -> Sheet {
+  Sheet { front, back, start, size }
+}
+
+fn arranged(spelling: Str, laid: [Sheet], flip: Flip = :sideways) -> Arrangement {
+  Arrangement { turn: Turn { flip, order: :same }, cards: cards(spelling), sheets: laid }
+}
+
+fn both_sheets() -> List<Sheet> { [sheet(0, 0, 0, 2), sheet(1, 1, 2, 1)] }
+
+test "an arrangement has to keep every known pair" {
+  right = arranged("aA bB cC", both_sheets())
+  expect passes(batch(3, fronts, backs, each("", "0aA 2cC", "?bB")), right)
+  expect not passes(batch(3, fronts, backs, each("1aA", "0aA 1bA", "?aB", "2c-", "3cC")), right)
+}
+
+test "each card has to come from its own pocket, and the one behind it" {
+  drawn = batch(3, fronts, backs)
+  wrong = each("aB bA cC", "bB aA cC", "aA bB c-", "aA bB cA", "aA bB", "aA bB cC --")
+  expect not passes(drawn, arranged(wrong, both_sheets()))
+  expect not passes(drawn, arranged("aA bB cC", both_sheets(), :end_over_end))
+}
+
+test "a sheet's two scans have to line up" {
+  drawn = batch(2, "ab./.../...", "..A/.../...")
+  expect not passes(drawn, arranged("aA b-", [sheet(0, 0, 0, 2)]))
+  expect not passes(drawn, arranged("a- b-", [sheet(0, 7, 0, 2)]))
+}
+
+test "skips are allowed, but only a sheet's cards have pictures" {
+  drawn = batch(4, fronts, "..C/.../...")
+  laid = [sheet(0, none, 0, 2), sheet(1, 0, 3, 1)]
+  expect passes(drawn, arranged("a- b- -- cC", laid))
+  expect not passes(drawn, arranged("a- b- -C cC", laid))
+  expect not passes(drawn, arranged("a- b- -- cC", laid[..1]))
+  expect not passes(drawn, arranged("a- b- -- cC", [laid[0], laid[0], laid[1]]))
+}
