@@ -2,13 +2,15 @@
 // arrangements, and none is settled on until it has passed here. So this shares no code with it.
 import ./batches { Batch, Card, KnownPair, unscanned }
 import ./search { Arrangement, Sheet }
-import ./sheets { Flip, Pocket }
+import ./sheets { Flip, Pocket, Scan, Side }
 
 pub spec fn fits(batch: Batch, found: Arrangement) -> Bool {
   found.cards.size == batch.stock.size
     and keeps_pairs(found.cards, batch.known)
     and every sheet in found.sheets { holds_its_cards(batch, found, sheet) }
     and covers_stock(found)
+    and follows_scans(batch, found, :front)
+    and follows_scans(batch, found, :back)
 }
 
 pub fn passes(batch: Batch, found: Arrangement) -> Bool {
@@ -18,6 +20,8 @@ pub fn passes(batch: Batch, found: Arrangement) -> Bool {
     and check_pairs(found.cards, batch.known)
     and found.sheets.all(sheet => check_sheet(batch, found, sheet))
     and check_stock(found)
+    and check_scans(batch, found, :front)
+    and check_scans(batch, found, :back)
 }
 
 // The known pairs
@@ -131,4 +135,140 @@ fn check_stock(found: Arrangement) -> Bool {
   }
 
   found.cards[end..].all(card => card == unscanned)
+}
+
+// The order of the scans
+
+pub spec fn follows_scans(batch: Batch, found: Arrangement, side: Side) -> Bool {
+  every sheet in found.sheets { uses_right_scan(batch, side, sheet) }
+    and is_in_order(found.sheets, side, side is :back and found.turn.order is :reversed)
+    and shares_no_scan(found.sheets, side)
+    and leaves_only_repeats(batch.scans(side), found.sheets, side)
+}
+
+fn check_scans(batch: Batch, found: Arrangement, side: Side) -> Bool {
+  claim result == follows_scans(batch, found, side)
+
+  check_rescans(batch, found.sheets, side)
+    and check_order(found.sheets, side, side is :back and found.turn.order is :reversed)
+    and check_sharing(found.sheets, side)
+    and check_repeats(batch.scans(side), found.sheets, side)
+}
+
+// A sheet uses its first scan, unless the known pairs name a later one that's like it instead.
+pub spec fn uses_right_scan(batch: Batch, side: Side, sheet: Sheet) -> Bool {
+  scans = batch.scans(side)
+  sheet.scan(side) == sheet.first_scan(side)
+    or (sheet.first_scan(side) is some(first)
+      and sheet.scan(side) is some(used)
+      and first < used < scans.size
+      and sheets.is_alike(scans[first], scans[used])
+      and batches.is_named(scans[used], side, batch.known)
+      and not batches.is_named(scans[first], side, batch.known))
+}
+
+fn check_rescans(batch: Batch, laid: [Sheet], side: Side) -> Bool {
+  claim result == every sheet in laid { uses_right_scan(batch, side, sheet) }
+
+  scans = batch.scans(side)
+  named = batch.named_scans(side)
+  for sheet in laid {
+    if sheet.scan(side) == sheet.first_scan(side) { continue }
+    (some(first), some(used)) = (sheet.first_scan(side), sheet.scan(side)) else return false
+    is_rescan = first < used < scans.size and scans[first].pattern() == scans[used].pattern()
+    if not is_rescan or not named[used] or named[first] { return false }
+  }
+
+  true
+}
+
+// The sheets' first scans were made in the stock list's order, or in just the opposite one.
+pub spec fn is_in_order(laid: [Sheet], side: Side, is_reversed: Bool) -> Bool {
+  every j in 0..laid.size, i in 0..j {
+    if laid[i].first_scan(side) is some(a) and laid[j].first_scan(side) is some(b) {
+      if is_reversed { a > b } else { a < b }
+    }
+  }
+}
+
+fn check_order(laid: [Sheet], side: Side, is_reversed: Bool) -> Bool {
+  claim result == is_in_order(laid, side, is_reversed)
+
+  var previous: Size? = none
+  for done, sheet in laid {
+    invariant is_in_order(laid[..done], side, is_reversed)
+    invariant previous is none or any i in 0..done { laid[i].first_scan(side) == previous }
+    invariant every i in 0..done {
+      if laid[i].first_scan(side) is some(a) {
+        previous is some(b) and if is_reversed { a >= b } else { a <= b }
+      }
+    }
+
+    first = sheet.first_scan(side) else continue
+    if previous is some(before) and (if is_reversed { before <= first } else { before >= first }) {
+      return false
+    }
+
+    previous = first
+  }
+
+  true
+}
+
+pub spec fn is_scan_of(sheet: Sheet, side: Side, at: Size) -> Bool {
+  sheet.scan(side) == at or sheet.first_scan(side) == at
+}
+
+// No scan is of two sheets.
+pub spec fn shares_no_scan(laid: [Sheet], side: Side) -> Bool {
+  every j in 0..laid.size, i in 0..j {
+    not (laid[j].scan(side) is some(used) and is_scan_of(laid[i], side, used))
+      and not (laid[j].first_scan(side) is some(first) and is_scan_of(laid[i], side, first))
+  }
+}
+
+fn check_sharing(laid: [Sheet], side: Side) -> Bool {
+  claim result == shares_no_scan(laid, side)
+
+  var taken = Set<Size>()
+  for done, sheet in laid {
+    invariant every at: Size {
+      taken.has(at) == any i in 0..done { is_scan_of(laid[i], side, at) }
+    }
+
+    if sheet.scan(side) is some(used) and taken.has(used) { return false }
+    if sheet.first_scan(side) is some(first) and taken.has(first) { return false }
+    if sheet.scan(side) is some(used) { taken.add(used) }
+    if sheet.first_scan(side) is some(first) { taken.add(first) }
+  }
+
+  true
+}
+
+// Each scan is a sheet's first, or is like one that came before it.
+pub spec fn leaves_only_repeats(scans: [Scan], laid: [Sheet], side: Side) -> Bool {
+  every at, scan in scans {
+    any first in 0..at + 1 {
+      sheets.is_alike(scans[first], scan) and any sheet in laid { sheet.first_scan(side) == first }
+    }
+  }
+}
+
+fn check_repeats(scans: [Scan], laid: [Sheet], side: Side) -> Bool {
+  claim result == leaves_only_repeats(scans, laid, side)
+
+  firsts = Set.of(laid.map(sheet => sheet.first_scan(side)))
+  var patterns = Set<Int>()
+  for at, scan in scans {
+    invariant every pattern: Int {
+      patterns.has(pattern) == any first in 0..at {
+        firsts.has(first) and sheets.pattern_of(scans[first]) == pattern
+      }
+    }
+
+    if firsts.has(at) { patterns.add(scan.pattern()) }
+    if not patterns.has(scan.pattern()) { return false }
+  }
+
+  true
 }

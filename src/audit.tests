@@ -8,7 +8,7 @@ const backs = ".BA/.../... ..C/.../..."
 fn cards(spelling: Str) -> List<Card> { batch(0, "", "", spelling).known.map(pair => pair.card) }
 
 fn sheet(front: Size?, back: Size?, start: Size, size: Size) -> Sheet {
-  Sheet { front, back, start, size }
+  Sheet { front, back, first_front: front, first_back: back, start, size }
 }
 
 fn arranged(spelling: Str, laid: [Sheet], flip: Flip = :sideways) -> Arrangement {
@@ -43,4 +43,33 @@ test "skips are allowed, but only a sheet's cards have pictures" {
   expect not passes(drawn, arranged("a- b- -C cC", laid))
   expect not passes(drawn, arranged("a- b- -- cC", laid[..1]))
   expect not passes(drawn, arranged("a- b- -- cC", [laid[0], laid[0], laid[1]]))
+}
+
+// Sheets of one card each, which look alike.
+const two_fronts = "a../.../... b../.../..."
+const three_backs = "..A/.../... ..B/.../... ..X/.../..."
+
+test "the sheets have to be in the order that they were scanned" {
+  drawn = batch(2, two_fronts, "..A/.../... ..B/.../...")
+  expect not passes(drawn, arranged("bA aB", [sheet(1, 0, 0, 1), sheet(0, 1, 1, 1)]))
+  var crossed = arranged("aB bA", [sheet(0, 1, 0, 1), sheet(1, 0, 1, 1)])
+  expect not passes(drawn, crossed)
+  crossed.turn.order = :reversed
+  expect passes(drawn, crossed)
+}
+
+test "only a scan that's like an earlier one can be left out" {
+  drawn = batch(2, two_fronts, three_backs)
+  expect passes(drawn, arranged("aA bX", [sheet(0, 0, 0, 1), sheet(1, 2, 1, 1)]))
+  expect not passes(drawn, arranged("aB bX", [sheet(0, 1, 0, 1), sheet(1, 2, 1, 1)]))
+  expect not passes(batch(2, fronts, backs), arranged("aA bB", [sheet(0, 0, 0, 2)]))
+}
+
+test "a rescan is only used if a pair names it, and only by one sheet" {
+  rescanned = Sheet { ..sheet(0, 2, 0, 1), first_back: 0 }
+  found = arranged("aX bB", [rescanned, sheet(1, 1, 1, 1)])
+  expect passes(batch(2, two_fronts, three_backs, "0aX"), found)
+  expect not passes(batch(2, two_fronts, three_backs), found)
+  twice = arranged("aX bX", [rescanned, sheet(1, 2, 1, 1)])
+  expect not passes(batch(2, two_fronts, three_backs, "0aX"), twice)
 }

@@ -14,13 +14,28 @@ import ./stacks { Faults, Stack, Step, Turn }
 
 pub data Allowed { fronts: Faults, backs: Faults }
 
-// A sheet's scans, as indexes into the batch's, and the part of the stock list that it holds.
-pub data Sheet { front: Size?, back: Size?, start: Size, size: Size }
+// A sheet's scans, as indexes into the batch's, and the part of the stock list that it holds. Its
+// pictures come from `front` and `back`, and its first scans give it its place in the stacks.
+pub data Sheet {
+  front: Size?,
+  back: Size?,
+  first_front: Size?,
+  first_back: Size?,
+  start: Size,
+  size: Size,
+}
 
 pub fn Sheet.scan(self, side: Side) -> Size? {
   match side {
     :front => @front
     :back => @back
+  }
+}
+
+pub fn Sheet.first_scan(self, side: Side) -> Size? {
+  match side {
+    :front => @first_front
+    :back => @first_back
   }
 }
 
@@ -38,11 +53,13 @@ pub fn extremes(batch: Batch, turn: Turn, allowed: Allowed) -> List<Arrangement>
   if not search.can_finish(beginning) { return [] }
 
   var first = search.walk(:first), last = search.walk(:last)
-  if first == last {
+  if give_same_cards(first, last) {
     search.place_loose_sheets(edit first, :first)
     search.place_loose_sheets(edit last, :last)
     used = Set.of(first.map(laid => laid.used))
-    if first == last and not search.known.loose.all(named => used.has(named)) { return [] }
+    if give_same_cards(first, last) and not search.known.loose.all(named => used.has(named)) {
+      return []
+    }
   }
 
   [search.arrangement_of(first), search.arrangement_of(last)]
@@ -57,8 +74,12 @@ const beginning = Position { front: 0, back: 0, place: 0 }
 // unscanned. So if the batch can be finished from one, it can from any that's no further on.
 data Stretch { needed_fronts: Int, needed_backs: Int, part_of_stock: Size }
 
-// The layers whose crops are the cards from `start` on.
-data Laid { used: Step, start: Size }
+// The layers whose crops are the cards from `start` on, and those of that sheet's first scans.
+data Laid { used: Step, firsts: Step, start: Size }
+
+fn give_same_cards(a: [Laid], b: [Laid]) -> Bool {
+  a.map(laid => (laid.used, laid.start)) == b.map(laid => (laid.used, laid.start))
+}
 
 type End = first | last
 
@@ -250,7 +271,7 @@ fn Search.walk(self, end: End) -> List<Laid> {
   while at.place < @stock_size {
     step = @next_step(at, end)
     used = @pin_within(at.place, 1)?.named else step
-    if used != stacks.no_layers { laid.push(Laid { used, start: at.place }) }
+    if used != stacks.no_layers { laid.push(Laid { used, firsts: step, start: at.place }) }
     at = @after(at, step)
   }
 
@@ -319,7 +340,7 @@ fn Search.place_loose_sheets(self, edit laid: List<Laid>, end: End) {
 
 fn Search.arrangement_of(self, laid: [Laid]) -> Arrangement {
   var cards = List.filled(@stock_size, unscanned), found = List<Sheet>()
-  for Laid { used, start } in laid {
+  for Laid { used, firsts, start } in laid {
     size = @size_of(used)
     for nth in 0..size {
       cards[start + nth] = Card {
@@ -331,6 +352,8 @@ fn Search.arrangement_of(self, laid: [Laid]) -> Arrangement {
     found.push(Sheet {
       front: used.front.map(front => @fronts.layers[front].index),
       back: used.back.map(back => @backs.layers[back].index),
+      first_front: firsts.front.map(front => @fronts.layers[front].index),
+      first_back: firsts.back.map(back => @backs.layers[back].index),
       start,
       size,
     })
