@@ -1,5 +1,7 @@
 // Says what it means for an arrangement to fit a batch, and checks one. The search only proposes
 // arrangements, and none is settled on until it has passed here. So this shares no code with it.
+part proofs/audit
+
 import ./batches { Batch, Card, KnownPair, unscanned }
 import ./search { Arrangement, Sheet }
 import ./sheets { Flip, Pocket, Scan, Side }
@@ -22,6 +24,21 @@ pub fn passes(batch: Batch, found: Arrangement) -> Bool {
     and check_stock(found)
     and check_scans(batch, found, :front)
     and check_scans(batch, found, :back)
+}
+
+pub spec fn shares_no_crop(a: Card, b: Card) -> Bool {
+  (a.front is none or (a.front != b.front and a.front != b.back))
+    and (a.back is none or (a.back != b.front and a.back != b.back))
+}
+
+// Nothing in `fits` compares crops, but it follows that each is used once.
+pub proof fn each_crop_is_used_once(batch: Batch, found: Arrangement) {
+  require batches.has_distinct_crops(batch), fits(batch, found)
+  claim every j in 0..found.cards.size, i in 0..j {
+    shares_no_crop(found.cards[i], found.cards[j])
+  } by {
+    two_places_are_apart(batch, found, i, j)
+  }
 }
 
 // The known pairs

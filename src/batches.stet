@@ -36,6 +36,21 @@ pub fn Batch.scans(self, side: Side) -> [Scan] {
   }
 }
 
+// No crop is in two pockets.
+pub spec fn has_distinct_crops(batch: Batch) -> Bool {
+  is_distinct(batch.fronts)
+    and is_distinct(batch.backs)
+    and every front in batch.fronts, back in batch.backs, p in 0..9, q in 0..9 {
+      front.pockets[p] is none or front.pockets[p] != back.pockets[q]
+    }
+}
+
+pub spec fn is_distinct(scans: [Scan]) -> Bool {
+  every i in 0..scans.size, j in 0..scans.size, p in 0..9, q in 0..9 {
+    scans[i].pockets[p] is none or scans[i].pockets[p] != scans[j].pockets[q] or (i == j and p == q)
+  }
+}
+
 pub fn Batch.crop_count(self, side: Side) -> Int { @scans(side).sum(scan => scan.crops().size) }
 
 // Returns, for each of a side's scans, the known pairs that name one of its crops.
