@@ -7,6 +7,7 @@ import ./batches { Batch, Card }
 import ./deduction { Question, Settled }
 import ./plans { Outcome, Plan }
 import ./reports
+import ./search { Sheet }
 import ./sheets { Scan, Side }
 import ./sightings { Sightings }
 
@@ -55,7 +56,8 @@ fn record_in(saved: [u8]) -> Sightings? {
 fn section(outcome: Outcome) -> Html {
   notes = reports.notes(outcome).map(note => list_item(note))
   pictures = match outcome.deduction.verdict {
-    :settled(settled) => settled_sheets(outcome, settled)
+    :settled(settled) =>
+      sheets_to_show(outcome, settled).map(shown => sheet_pictures(outcome.batch, settled, shown))
     :waiting(question) => [guesses(outcome.batch, question), all_scans(outcome.batch)]
     :impossible(_) => [all_scans(outcome.batch)]
   }
@@ -66,33 +68,50 @@ fn section(outcome: Outcome) -> Html {
 
 fn list_item(text: Str) -> Html { "<li>{text}</li>" }
 
+// A sheet, and the places in the stock list of the cards that are shown on it.
+data ShownSheet { sheet: Sheet, places: List<Size>, is_marked: Bool }
+
 // Filed cards are left out, since their pictures have moved.
-fn settled_sheets(outcome: Outcome, settled: Settled) -> List<Html> {
-  batch = outcome.batch
-  ready = Set.of(outcome.ready.map(listing => Text(listing.stock)))
-  trusted = Set.of(settled.trusted)
-  var shown = List<Html>()
-  for sheet in settled.arrangement.sheets {
-    is_complete = sheet.front is not none and sheet.back is not none
-    var cards = List<Html>()
-    for place in sheet.start..sheet.start + sheet.size {
-      if is_complete and not ready.has(batch.stock[place].number) { continue }
-      cards.push(card_pictures(batch, place, settled.arrangement.cards[place]))
-    }
+fn sheets_to_show(outcome: Outcome, settled: Settled) -> List<ShownSheet> {
+  proved require outcome.deduction.verdict is :settled(same) and same == settled
 
-    if cards.is_empty() { continue }
-    warning: Html = if trusted.has(sheet) {
-      " <mark>Check that this isn't a repeat</mark>"
-    } else {
-      ""
+  // Every ready listing is shown, and just the sheets on trust are marked.
+  claim every listing in outcome.ready {
+    any shown in result, place in shown.places {
+      plans.belongs_at(listing, place, outcome.batch, settled.arrangement)
     }
-
-    shown.push(
-      "<h3>Sheet with {reports.scans_text(batch, sheet)}{warning}</h3>\n<div class=\"cards\">{cards}</div>\n"
-    )
   }
 
-  shown
+  claim every shown in result { shown.is_marked == settled.trusted.has(shown.sheet) }
+
+  ready = Set.of(outcome.ready.map(listing => Text(listing.stock)))
+  trusted = Set.of(settled.trusted)
+  settled.arrangement.sheets.map(sheet => ShownSheet {
+    sheet,
+    places: places_to_show(outcome.batch, sheet, ready),
+    is_marked: trusted.has(sheet),
+  })
+}
+
+fn places_to_show(batch: Batch, sheet: Sheet, ready: Set<Text>) -> List<Size> {
+  claim every place in sheet.start..sheet.start + sheet.size {
+    if batch.stock.get(place) is some(item) and ready.has(item.number) { result.has(place) }
+  }
+
+  is_complete = sheet.front is not none and sheet.back is not none
+  var places = List<Size>()
+  for place in sheet.start..sheet.start + sheet.size {
+    if not is_complete or ready.has(batch.stock[place].number) { places.push(place) }
+  }
+
+  places
+}
+
+fn sheet_pictures(batch: Batch, settled: Settled, shown: ShownSheet) -> Html {
+  if shown.places.is_empty() { return "" }
+  cards = shown.places.map(place => card_pictures(batch, place, settled.arrangement.cards[place]))
+  warning: Html = if shown.is_marked { " <mark>Check that this isn't a repeat</mark>" } else { "" }
+  "<h3>Sheet with {reports.scans_text(batch, shown.sheet)}{warning}</h3>\n<div class=\"cards\">{cards}</div>\n"
 }
 
 fn guesses(batch: Batch, question: Question) -> Html {

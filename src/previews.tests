@@ -1,3 +1,4 @@
+import ./collector { Care }
 import ./drawings { batch }
 import ./listings { Ledger }
 
@@ -19,6 +20,23 @@ fn contents(plan: Plan) -> Text {
 test "each card's front and back follow its stock number" {
   expect contents(plan_of(batch(3, "ab./.../... c../.../...", ".BA/.../...")))
     == "S0 a A S1 b B S2 c"
+}
+
+test "every ready card is shown once, whatever was skipped or repeated" (
+  seed: u64,
+  fronts: Care,
+  backs: Care,
+) {
+  var session = collector.scan_batch(seed, 6, fronts, backs)
+  while plan_of(session.batch).outcomes[0].deduction.verdict is :waiting(question) {
+    session.identify(question.place)
+  }
+
+  plan = plan_of(session.batch)
+  shown = " {contents(plan).replace("%2B", "+")} "
+  for listing in plan.ready() {
+    expect shown.count(" {listing.stock} {listing.front} {listing.back} ") == 1
+  }
 }
 
 test "a waiting batch shows the guesses, and then every scan" {
