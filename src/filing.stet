@@ -25,6 +25,15 @@ pub fn is_unfinished(folder: io.Folder) -> Bool { folder.exists(staging_folder) 
 
 // Any earlier filing has to be finished first.
 pub fn file(folder: io.Folder, plan: Plan, seen: Sightings) {
+  // Nothing moves until the plan's ledger has been saved, and then only what that ledger lists.
+  claim before finish(_, ledger) {
+    ledger.listings == plan.ledger.listings and any listings.to_csv(rows) returned text {
+      rows == ledger.listings and any io.Folder.save(_, name, saved, _, _) returned _ {
+        name == listings.ledger_file and saved == text
+      }
+    }
+  }
+
   folder.make_folders(listings_folder)
   folder.make_folders(staging_folder)
   for listing in plan.ready() { folder.make_folders("{staging_folder}/{listing.stock}") }
@@ -64,17 +73,24 @@ fn check_unchanged(folder: io.Folder, ledger: Ledger) {
 }
 
 fn finish(folder: io.Folder, ledger: Ledger) -> Size {
+  claim before publish(_, listing) {
+    ledger.listings.has(listing) and remove_outdated_preview returned _
+  }
+
   // A run that was killed may have saved the ledger, or published a listing, without syncing it.
   folder.sync_all(["", listings_folder])
   remove_outdated_preview(folder, ledger)
   staged = Set.of(folder.list_names(staging_folder))
   pending = ledger.listings.filter(listing => staged.has(listing.stock))
   for listing in pending { publish(folder, listing) }
+  remove_staging(folder)
+  pending.size
+}
 
-  // These fail, rather than lose a picture, if a folder isn't empty.
+// This fails, rather than lose a picture, if a listing's folder isn't empty.
+fn remove_staging(folder: io.Folder) {
   for name in folder.list_names(staging_folder) { folder.remove("{staging_folder}/{name}") }
   folder.remove(staging_folder)
-  pending.size
 }
 
 // The preview goes before its pictures do. One that was made for other cards since the filing was
@@ -108,6 +124,27 @@ fn staged_name(crop: Str, side: Side, staged: Str) -> Text {
 }
 
 fn stage(folder: io.Folder, crop: Str, side: Side, staged: Str) {
+  // It moves just this crop, to this side's name in the staging folder.
+  claim before io.Folder.rename_new(_, from, to, _, _) {
+    from == "crops/{crop}" and to == "{staged}/{side.name}{names.extension(crop)}"
+  }
+
+  // If it succeeds, the picture is there.
+  claim if succeeds {
+    io.Folder.rename_new returned _ or any io.Folder.exists(_, name) returned found {
+      found and name == staged_name(crop, side, staged)
+    }
+  }
+
+  // A crop is only removed if the staging folder has the same bytes.
+  claim before io.Folder.remove(_, removed, _) {
+    any io.Folder.read(_, name, _) returned contents {
+      name == removed and any io.Folder.read(_, other, _) returned kept {
+        other == staged_name(crop, side, staged) and kept == contents
+      }
+    }
+  }
+
   source = "{crops_folder}/{crop}"
   destination = staged_name(crop, side, staged)
   if not folder.exists(destination) {

@@ -25,6 +25,26 @@ claim never uses files except [
   io.Folder.sync_all,
 ]
 
+// Nor can a save.
+claim before io.Folder.save(_, name, _, _, _) {
+  name == "preview.html" or name == "filed.csv" or name == ".filing/.previewed"
+}
+
+// Nothing outside the staging folder is removed but the preview, or a crop that `stage` has a copy
+// of.
+claim never uses io.Folder.remove except [
+  filing.stage,
+  filing.remove_outdated_preview,
+  filing.remove_staging,
+]
+
+// Pictures only move as a listing is published.
+claim never uses io.Folder.rename_new except [filing.publish]
+
+// Every new filing has to meet the claims on `file` and on `run`.
+claim never uses filing.file except [file]
+claim never uses file except [run]
+
 // Pairs the scanned fronts and backs of trading cards, and files them under their stock numbers.
 data Options {
   strict: Bool,   // wait for a known pair wherever a repeated sheet could hide a skipped one
