@@ -140,6 +140,65 @@ test "by default, a batch is only wrong if a repeat hid a skip, and then the rep
   expect wrong > 0
 }
 
+// Brute force can't reach these sizes. But the truth is one arrangement that fits, so a batch that
+// settles on any other has had one overlooked.
+test "a large batch only settles on the truth, even with any one of its pairs left out" {
+  set_time_limit(120s)
+  var settled_count = 0, waiting_count = 0
+  for seed in 0..48 {
+    fronts = Care.all[seed % 4]
+    var session = collector.scan_batch(u64(seed), 12 + seed % 29, fronts, Care.all[seed / 4 % 4])
+    if seed % 3 == 0 { session.prefer_rescans(u64(seed + 3000)) }
+    chosen_count = session.batch.known.size  // These pairs choose which pictures are the truth.
+    expect answer_all(edit session, :strict).arrangement.cards == session.truth
+
+    for at in chosen_count..session.batch.known.size {
+      var fewer = copy session.batch
+      fewer.known.remove(at)
+      match deduce(fewer, :strict).verdict {
+        :settled(settled) => {
+          expect settled.arrangement.cards == session.truth
+          settled_count += 1
+        }
+        :waiting(_) => waiting_count += 1
+        :impossible(_) => panic("the truth always fits")
+      }
+    }
+  }
+
+  expect settled_count > 50 and waiting_count > 50
+}
+
+test "by default, a large batch with nothing on trust is right" {
+  set_time_limit(120s)
+  for seed in 0..48 {
+    fronts = Care.all[seed % 4]
+    var session = collector.scan_batch(u64(seed), 12 + seed % 29, fronts, Care.all[seed / 4 % 4])
+    if seed % 3 == 0 { session.prefer_rescans(u64(seed + 3000)) }
+    var settled = answer_all(edit session, :trust_counts)
+    while not settled.trusted.is_empty() {
+      session.identify(settled.trusted[settled.trusted.size / 2].start)
+      settled = answer_all(edit session, :trust_counts)
+    }
+
+    expect settled.arrangement.cards == session.truth
+  }
+}
+
+test "a large batch only waits if two arrangements really fit" {
+  set_time_limit(120s)
+  var waits = 0
+  for seed in 0..48 {
+    fronts = Care.all[seed % 4]
+    var session = collector.scan_batch(u64(seed), 12 + seed % 29, fronts, Care.all[seed / 4 % 4])
+    for place in 0..session.truth.size by 5 + seed % 11 { session.identify(place) }
+    for found in fitting(session.batch, any_faults) { expect audit.passes(session.batch, found) }
+    if deduce(session.batch, :strict).verdict is :waiting(_) { waits += 1 }
+  }
+
+  expect waits > 20
+}
+
 test "a skipped back among 64 like sheets is found in a few questions" {
   letters = List.filled_by(64, at => "{Char.of(u32(0x100 + at)) else panic("it's a letter")}")
   for skipped in [0, 21, 63] {

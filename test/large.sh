@@ -37,8 +37,30 @@ grep -qF 'Skipped: the back of the sheet with 999 to 1007' ../out
 "$PROGRAM" file . > ../out 2> ../err || [ $? -eq 2 ]
 grep -qF -- --checked ../err
 [ ! -e listings ]
-"$PROGRAM" file --checked . > ../out || [ $? -eq 1 ]
+
+# Two pictures that were swapped since the preview stop the filing.
+swap() { mv crops/b7 ../spare; mv crops/b8 crops/b7; mv ../spare crops/b8; }
+swap
+"$PROGRAM" file --checked . > ../out 2> ../err || [ $? -eq 2 ]
+grep -qF "haven't been previewed" ../err
+[ ! -e listings ]
+swap
+
+# The filing is killed after about 50 cards, and a second run files the rest.
+"$PROGRAM" file --checked . > ../out &
+filing=$!
+for _ in $(seq 3000); do
+  [ ! -e listings/50 ] || break
+  sleep 0.02
+done
+kill -9 "$filing" 2> ../err || true  # On a very fast disk, it may have finished.
+wait "$filing" 2> ../err || true
+left=$((2691 - $(ls listings | wc -l)))
+"$PROGRAM" file . > ../out || [ $? -eq 1 ]
 grep -qF 'Batch box: 2691 filed, 9 missing a picture' ../out
+tr -d , < ../out | grep -q "^Filed $left new card"
+[ ! -e preview.html ]
+[ ! -e .filing ]
 
 # Each picture holds its own stock number.
 awk '{ split(FILENAME, path, "/"); if (path[2] == $0) right++ } END { exit right != 2 * 2691 }' listings/*/*
