@@ -1,4 +1,5 @@
 import random
+import ./audit
 import ./batches { KnownPair }
 import ./collector { Care }
 import ./model
@@ -93,14 +94,14 @@ test "the search agrees with brute force" {
 
 // Sheets of one card, mostly in the same pocket, so most scans could be of
 // most sheets. The pairs name any scans at all.
-fn lookalikes(seed: u64) -> Batch {
+fn lookalikes(seed: u64, most_scans: Size = 5, unnumbered_one_in: Size = 4) -> Batch {
   var rng = random.new(seed)
-  stock_size = 2 + rng.below(3)
-  fronts = "abcde"[..2 + rng.below(4)]
-  backs = "ABCDE"[..2 + rng.below(4)]
+  stock_size = 2 + rng.below(most_scans - 2)
+  fronts = "abcdefghij"[..2 + rng.below(most_scans - 1)]
+  backs = "ABCDEFGHIJ"[..2 + rng.below(most_scans - 1)]
   var pairs = List<Text>()
-  for _ in 0..1 + rng.below(3) {
-    place = if rng.below(4) == 0 { "?" } else { "{rng.below(stock_size)}" }
+  for _ in 0..1 + rng.below(most_scans - 2) {
+    place = if rng.below(unnumbered_one_in) == 0 { "?" } else { "{rng.below(stock_size)}" }
     front = "{fronts}-".char_list()[rng.below(fronts.size + 1)]
     back = "{backs}-".char_list()[rng.below(backs.size + 1)]
     if place != "?" or front != '-' or back != '-' { pairs.push("{place}{front}{back}") }
@@ -131,4 +132,24 @@ test "the search agrees with brute force when pairs name later scans" {
   }
 
   expect counts.all(count => count > 500)
+}
+
+// A collector's mistake mustn't be able to trip the audit, which would panic.
+test "whatever the pairs say, a lone arrangement passes the audit" {
+  set_time_limit(120s)
+  var audited = 0
+  faults = [faultless, skips, repeats, Faults { skips: true, repeats: true }]
+  for seed in 0..1500 {
+    drawn = lookalikes(u64(seed), 4 + seed % 7, 1 + seed % 3)
+    for allowed in faults.flat_map(fronts => faults.map(backs => Allowed { fronts, backs })) {
+      for turn in stacks.all_turns() {
+        [first, last] = extremes(drawn, turn, allowed) else continue
+        if first.cards != last.cards { continue }
+        expect audit.passes(drawn, first)
+        audited += 1
+      }
+    }
+  }
+
+  expect audited > 500
 }
