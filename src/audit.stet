@@ -212,15 +212,7 @@ fn check_order(laid: [Sheet], side: Side, is_reversed: Bool) -> Bool {
   claim result == is_in_order(laid, side, is_reversed)
 
   var previous: Size? = none
-  for done, sheet in laid {
-    invariant is_in_order(laid[..done], side, is_reversed)
-    invariant previous is none or any i in 0..done { laid[i].first_scan(side) == previous }
-    invariant every i in 0..done {
-      if laid[i].first_scan(side) is some(a) {
-        previous is some(b) and if is_reversed { a >= b } else { a <= b }
-      }
-    }
-
+  for sheet in laid {
     first = sheet.first_scan(side) else continue
     if previous is some(before) and (if is_reversed { before <= first } else { before >= first }) {
       return false

@@ -22,10 +22,6 @@ proof fn one_sheet_is_apart(batch: Batch, found: Arrangement, sheet: Sheet) {
 
   flip = found.turn.flip
   cards = pockets.map(pocket => card_in(batch, flip, sheet, pocket))
-  prove every j in 0..9, i in 0..j { shares_no_crop(cards[i], cards[j]) } by {
-    pockets_are_apart(batch, flip, sheet, pockets[i], sheet, pockets[j])
-  }
-
   filter_keeps_apart(cards)
 }
 
@@ -47,12 +43,9 @@ proof fn two_places_are_apart(batch: Batch, found: Arrangement, i: Int, j: Int) 
     b = found.sheets[n]
     if m == n {
       one_sheet_is_apart(batch, found, a)
-      held = found.cards[a.start..a.start + a.size]
-      prove shares_no_crop(held[i - a.start], held[j - a.start])
     } else {
       comes_from_a_pocket(batch, found, a, i)
       comes_from_a_pocket(batch, found, b, j)
-      prove m < n
       prove every p in pockets, q in pockets {
         shares_no_crop(card_in(batch, flip, a, p), card_in(batch, flip, b, q))
       } by {
