@@ -1,5 +1,5 @@
 // Says what it means for an arrangement to fit a batch, and checks one. The search only proposes
-// arrangements, and none is settled on until it has passed here. So this shares no code with it.
+// arrangements, and none is settled on until it has passed here. So this uses none of its logic.
 part proofs/audit
 
 import ./batches { Batch, Card, KnownPair, unscanned }

@@ -96,4 +96,11 @@ pub fn Outcome.needs_checking(self) -> Bool {
     and not @ready.is_empty()
 }
 
-pub fn Plan.ready(self) -> List<Listing> { @outcomes.flat_map(outcome => outcome.ready) }
+pub fn Plan.ready(self) -> List<Listing> {
+  // The claims about the preview rest on this leaving nothing out.
+  claim every listing: Listing {
+    result.has(listing) == any outcome in @outcomes { outcome.ready.has(listing) }
+  }
+
+  @outcomes.flat_map(outcome => outcome.ready)
+}
