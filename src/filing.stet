@@ -89,6 +89,8 @@ fn finish(folder: io.Folder, ledger: Ledger) -> Size {
 
 // This fails, rather than lose a picture, if a listing's folder isn't empty.
 fn remove_staging(folder: io.Folder) {
+  claim before io.Folder.remove(_, name, _) { name == ".filing" or name.starts_with(".filing/") }
+
   for name in folder.list_names(staging_folder) { folder.remove("{staging_folder}/{name}") }
   folder.remove(staging_folder)
 }
@@ -96,12 +98,18 @@ fn remove_staging(folder: io.Folder) {
 // The preview goes before its pictures do. One that was made for other cards since the filing was
 // interrupted is still good.
 fn remove_outdated_preview(folder: io.Folder, ledger: Ledger) {
+  claim before io.Folder.remove(_, name, _) { name == "preview.html" }
+
   is_current = previews.read_record(folder) is some(seen)
     and not seen.cards.any(card => ledger.has(card.listing.stock))
   if not is_current { folder.remove(previews.file) }
 }
 
 fn publish(folder: io.Folder, listing: Listing) {
+  claim before stage(_, crop, side, _) {
+    crop == if side is :front { listing.front } else { listing.back }
+  }
+
   // A folder only becomes a listing once this listing's front and back have been put in it.
   claim before reveal_listing(_, revealed, stock) {
     stock == listing.stock
@@ -116,6 +124,10 @@ fn publish(folder: io.Folder, listing: Listing) {
 }
 
 fn reveal_listing(folder: io.Folder, staged: Str, stock: Str) {
+  claim before io.Folder.rename_new(_, from, to, _, _) {
+    from == staged and to == "listings/{stock}"
+  }
+
   folder.rename_new(staged, "{listings_folder}/{stock}")
 }
 

@@ -38,8 +38,11 @@ claim never uses io.Folder.remove except [
   filing.remove_staging,
 ]
 
-// Pictures only move as a listing is published.
-claim never uses io.Folder.rename_new except [filing.publish]
+// Pictures only move as one of the ledger's listings is published.
+claim never uses io.Folder.rename_new except [filing.stage, filing.reveal_listing]
+claim never uses filing.stage except [filing.publish]
+claim never uses filing.reveal_listing except [filing.publish]
+claim never uses filing.publish except [filing.finish]
 
 // Every new filing has to meet the claims on `file` and on `run`.
 claim never uses filing.file except [file]
