@@ -8,7 +8,7 @@ None.
 2. No crop is used twice, and no stock number is filed twice.
 3. A missed sheet never shifts later cards onto the wrong stock numbers unnoticed.
 4. A batch that fits several arrangements waits for another known pair.
-5. Nothing is renamed until the preview has shown it.
+5. Nothing is renamed until the preview has shown it, with the contents that it has now.
 6. No picture is ever lost or overwritten.
 7. True known pairs that name one scan of each side of a sheet are never refused, whenever the
    rescan was made.
@@ -43,4 +43,11 @@ None.
 - A mistake in a list, a missing picture of a ready card, or a listing folder that's already there
   stops the whole command before any new card is filed.
 - Links inside a job's folder aren't followed, and `crops/` has to be on the same disk as the job.
-- Filing removes `preview.html`, whose pictures have moved.
+- A ready card's picture counts as changed if its bytes have, whatever its date. `file` then says that
+  the cards haven't been previewed, as it does for a preview that an earlier version made.
+- If a picture changes while a filing is interrupted, `file` names it, moves nothing and exits with
+  2, until it's put back or its card is unfiled. A filing that an earlier version began is finished
+  without that check.
+- Filing removes `preview.html` before it moves the first picture. A preview that was made for other
+  cards while a filing was interrupted is kept, and they can be filed by the run that finishes it.
+- "Filed N new cards" counts the listings that this run made, including an interrupted filing's.

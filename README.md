@@ -26,7 +26,8 @@ The exit code is 0 if every card is ready or filed, 1 if a batch needs you, and 
 | `pairs.csv` | `stock,front,back` | The known pairs, if any. The stock number may be blank. Write `none` for a side that wasn't scanned. |
 
 `preview` writes `preview.html`. `file` renames the previewed cards' crops into `listings/`, and
-records them in `filed.csv`. If it's interrupted, run it again.
+records them in `filed.csv`. It refuses if one of their pictures has changed since the preview. If
+it's interrupted, run it again.
 
 To add a sheet that was skipped, give its scan a number that puts it in its place, such as 2.5, and
 correct any pair that says `none` for it.
@@ -43,32 +44,58 @@ exits with 2. Either add known pairs, or check the marked sheets against their t
 one for each full sheet.
 
 A batch of 1,000 sheets takes up to about a second to preview, even with hundreds of repeats on both
-sides, and 10 to 15 seconds to file.
+sides, and 10 to 35 seconds to file, depending on the disk. Both commands read every ready picture,
+which added from 0.6 to 3.6 seconds for 1.8 GB of them.
 
 ## What's proved, and what's tested
 
+### Arranging a batch
+Checked on every run, by checks that are proved to be exact and that no path can skip. Only a bug
+could fail one, and the command then stops with exit code 101 before it files any new card.
+- A settled arrangement keeps every known pair. Each card's back is from the pocket behind its
+  front's, and a sheet's cards are in reading order. The sheets are in the order of their first
+  scans, no scan is of two sheets, and a scan that's of none is like an earlier one.
+- The cards about to be filed share no crop or stock number with each other or with filed ones.
+
 Proved:
 - Turning a sheet over mirrors its pockets, and never puts one back behind two fronts.
-- The record of filed cards never has a crop or a stock number twice.
-- Arrangements that disagree on any card aren't judged settled, and a batch that isn't settled has
-  no card ready. Finding the arrangements is only tested.
-- A staged listing is only published after the steps that move its front and its back succeed.
-  What those steps do on disk is only tested.
-- A new filing only starts after `preview.html` has passed the check that it was made for those same
-  listings. That check is only tested.
-- Without `--checked`, no new filing starts while a batch with cards ready has a sheet taken on
-  trust. Finding those sheets is only tested.
-- A preview moves and removes nothing, and files are only ever moved by a rename that refuses to
-  replace another.
+- An arrangement that passes that check uses each crop once, if no crop is in two pockets. Refusing
+  lists that put one in two is only tested.
+- A batch is only settled if all the arrangements that the search found agree on every card. That
+  it overlooks none is only tested.
+- A batch that isn't settled has no card ready. In one that is, a ready listing has the stock number
+  of its place and the arrangement's two crops for that place, and every card with both is ready
+  unless it has been filed.
+- The sheets on trust are just those with a scan that could be a repeat: it's in no known pair, and
+  has the same pockets filled as a scan that's earlier or is in one. So if two sheets use like scans,
+  one is on trust unless pairs name both. The exception is a batch that was searched with every kind
+  of fault allowed, under `--strict` or because nothing else fits. That has no sheet on trust.
+- Without `--checked`, no new filing starts while a batch with cards ready has a sheet on trust.
 
-Checked on every run: the cards about to be filed share no crop with each other or with filed ones.
+### Previewing and filing
+Proved:
+- The preview's sheets hold every ready card, and just those on trust are marked. Turning them into
+  HTML is only tested.
+- A new filing only starts if `preview.html` records exactly its listings, and the SHA-256 digests
+  that their pictures had when `file` read them. The record that's put in a page reads back
+  unchanged. A picture that's changed while `file` is running isn't noticed.
+- The record of filed cards never has a crop or a stock number twice. A filing adds just the ready
+  listings to it, saves it before it moves anything, and only moves the crops of cards that it lists.
+- A staged listing is only published once its front and its back have each been renamed into its
+  folder, or found there. What survives a crash is only tested.
+- A preview moves and removes nothing. Files are only moved by a rename that refuses to replace
+  another, and only the preview, `filed.csv` and a filing's own record are ever saved. A crop is only
+  removed if its staged copy has the same bytes.
 
-Only tested:
+### Only tested
 - The search finds no arrangement, one or several just when brute force does, on small batches,
   except that it may wait when a pair with no stock number could be naming a rescan.
-- For a simulated collector who skips and repeats sheets, and names rescans, true pairs are never
-  refused, and `--strict` always ends with the right pairs. The default does too, unless a repeat
-  hides a skip, and then the repeat is marked. Without `--checked`, no wrong picture is filed.
+- For a simulated collector who skips and repeats sheets, and names rescans, in batches of up to 40
+  sheets: true pairs are never refused, and `--strict` always ends with the right pairs. The default
+  does too once nothing is on trust. On small batches, the default is only wrong if a repeat hides a
+  skip, the repeat is then marked, and without `--checked` no wrong picture is filed.
 - After a kill, a power cut or a failing disk, filing again finishes the job. After a power cut at
-  any point, each listing has both pictures and none is lost. Two commands can run at once.
-- Reading the lists, the wording of reports, and the preview's contents.
+  any point, each listing has both pictures, none is lost, and no preview is left with its pictures
+  gone. Two commands can run at once.
+- An interrupted filing isn't finished while a picture that it has yet to move has changed.
+- Reading the lists, writing `filed.csv`, and the wording of reports.
