@@ -100,3 +100,28 @@ test "a picture in a staging folder that the ledger doesn't know is kept" {
   expect file_both_cards() fails io.Error { reason: :not_empty, .. }
   expect Fs.files.has("job/.filing/S9/front")
 }
+
+test "a picture that changes once a filing has begun isn't filed" {
+  folder = io.Folder.open_to_edit("job")
+  plan = plans.make([batch(2, "ab./.../...", ".BA/.../...")], Ledger(), :trust_counts)
+  seen = sightings.read(folder, plan.ready())
+  io.save("job/crops/B", "another")
+  expect file(folder, plan, seen) fails _
+  expect io.list_names("job/listings") == ["S0"] and io.list_names("job/crops") == ["B", "b"]
+}
+
+test "a picture that changes in the staging folder isn't filed" {
+  interrupt_filing()
+  io.save("job/.filing/S0/front", "another")
+  expect file_both_cards() fails error.Error { .. }
+  expect io.list_names("job/listings") == [] and io.list_names("job/crops").size == 3
+}
+
+test "an interrupted filing doesn't move a crop that was written into the ledger since" {
+  interrupt_filing()
+  io.save("job/crops/X", "another")
+  folder = io.Folder.open_to_edit("job")
+  edited = listings.read_ledger("stock,front,back\nS0,a,A\nS1,b,X\n")
+  expect resume(folder, edited) fails error.Error { .. }
+  expect io.list_names("job/listings") == [] and io.list_names("job/crops").size == 4
+}
