@@ -7,6 +7,7 @@
 import bytes
 import error
 import io
+import sha256
 import system
 import ./folders { crops_folder, listings_folder }
 import ./listings { Ledger, Listing }
@@ -14,7 +15,7 @@ import ./names
 import ./plans { Plan }
 import ./previews
 import ./sheets { Side }
-import ./sightings { Sightings }
+import ./sightings { Digest, Sighting, Sightings }
 
 const staging_folder = ".filing"
 
@@ -22,6 +23,18 @@ const staging_folder = ".filing"
 const record_file = ".filing/.previewed"
 
 pub fn is_unfinished(folder: io.Folder) -> Bool { folder.exists(staging_folder) }
+
+// Whether both pictures have been read in this staging folder, and held what was previewed.
+spec fn was_found_in(staged: Str, card: Sighting) -> Bool {
+  was_read(staged_name(card.listing.front, :front, staged), card.front)
+    and was_read(staged_name(card.listing.back, :back, staged), card.back)
+}
+
+spec fn was_read(path: Str, digest: Digest) -> Bool {
+  any io.Folder.read(_, name, _) returned contents {
+    name == path and sha256.sha256(contents) == digest
+  }
+}
 
 // Any earlier filing has to be finished first.
 pub fn file(folder: io.Folder, plan: Plan, seen: Sightings) {
@@ -32,6 +45,10 @@ pub fn file(folder: io.Folder, plan: Plan, seen: Sightings) {
         name == listings.ledger_file and saved == text
       }
     }
+  }
+
+  claim before reveal_listing(_, staged, stock) {
+    any card in seen.cards { card.listing.stock == stock and was_found_in(staged, card) }
   }
 
   folder.make_folders(listings_folder)

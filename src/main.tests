@@ -1,4 +1,5 @@
 // These tests run the real main on a simulated machine.
+import sim
 import server/scenarios {
   CommandResult, check_all_or_nothing, check_concurrent, main_host, read_file, run_command,
   write_file,
@@ -143,6 +144,29 @@ test "nothing is filed if two pictures were swapped after the preview" with scen
 
     _ = run_command("preview job")
     expect run_command("file job").exit_code == 0
+  })
+}
+
+test "whenever a crop is replaced during a filing, listings only get what was previewed"
+    with scenarios {
+  set_time_limit(120s)
+  with_job(() => {
+    _ = run_command("preview job")
+    crop = each("2.jpg", "5.png")
+    operation = each(1..=400)
+    (filed, replaced) = sim.pause_at_file_operation(
+      operation,
+      1m,
+      () => run_command("file job"),
+      _ => write_file("job/crops/{crop}", "another"),
+    )
+
+    if operation == 400 { expect replaced is none }  // So no operation was left out.
+    listed = pictures("listings")
+    expect listed.all(picture => box_listings.has(picture))
+    expect filed.exit_code == if listed == box_listings { 0 } else { 2 }
+    left = pictures(".filing") + pictures("crops")
+    expect (replaced is not none) == left.any(picture => picture.ends_with("=another"))
   })
 }
 
