@@ -45,9 +45,11 @@ None.
 - Links inside a job's folder aren't followed, and `crops/` has to be on the same disk as the job.
 - A ready card's picture counts as changed if its bytes have, whatever its date. `file` then says that
   the cards haven't been previewed, as it does for a preview that an earlier version made.
-- If a picture changes while a filing is interrupted, `file` names it, moves nothing and exits with
-  2, until it's put back or its card is unfiled. A filing that an earlier version began is finished
-  without that check.
+- If a picture changes while `file` is running, it stops at that card, and the filing counts as
+  interrupted.
+- If a picture or the row in `filed.csv` of a card that has no listing yet has changed, an interrupted
+  filing names it, moves nothing and exits with 2, until it's put back or the card is unfiled. A
+  filing with no record of its pictures, as an earlier version left, takes them as they are.
 - Filing removes `preview.html` before it moves the first picture. A preview that was made for other
   cards while a filing was interrupted is kept, and they can be filed by the run that finishes it.
 - "Filed N new cards" counts the listings that this run made, including an interrupted filing's.

@@ -78,11 +78,13 @@ Proved:
   HTML is only tested.
 - A new filing only starts if `preview.html` records exactly its listings, and the SHA-256 digests
   that their pictures had when `file` read them. The record that's put in a page reads back
-  unchanged. A picture that's changed while `file` is running isn't noticed.
+  unchanged.
 - The record of filed cards never has a crop or a stock number twice. A filing adds just the ready
   listings to it, saves it before it moves anything, and only moves the crops of cards that it lists.
 - A staged listing is only published once its front and its back have each been renamed into its
-  folder, or found there. What survives a crash is only tested.
+  folder, or found there, and have been read there with the digests recorded for its stock number.
+  Nothing notices a write into that folder after this last reading. Saving the record for an
+  interrupted filing, and what survives a crash, are only tested.
 - A preview moves and removes nothing. Files are only moved by a rename that refuses to replace
   another, and only the preview, `filed.csv` and a filing's own record are ever saved. A crop is only
   removed if its staged copy has the same bytes.
@@ -97,5 +99,5 @@ Proved:
 - After a kill, a power cut or a failing disk, filing again finishes the job. After a power cut at
   any point, each listing has both pictures, none is lost, and no preview is left with its pictures
   gone. Two commands can run at once.
-- An interrupted filing isn't finished while a picture that it has yet to move has changed.
+- An interrupted filing moves nothing while a card that it has yet to publish has changed.
 - Reading the lists, writing `filed.csv`, and the wording of reports.

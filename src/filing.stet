@@ -39,7 +39,7 @@ spec fn was_read(path: Str, digest: Digest) -> Bool {
 // Any earlier filing has to be finished first.
 pub fn file(folder: io.Folder, plan: Plan, seen: Sightings) {
   // Nothing moves until the plan's ledger has been saved, and then only what that ledger lists.
-  claim before finish(_, ledger) {
+  claim before finish(_, ledger, _) {
     ledger.listings == plan.ledger.listings and any listings.to_csv(rows) returned text {
       rows == ledger.listings and any io.Folder.save(_, name, saved, _, _) returned _ {
         name == listings.ledger_file and saved == text
@@ -47,6 +47,7 @@ pub fn file(folder: io.Folder, plan: Plan, seen: Sightings) {
     }
   }
 
+  // A listing only ever has the pictures that were previewed for its stock number.
   claim before reveal_listing(_, staged, stock) {
     any card in seen.cards { card.listing.stock == stock and was_found_in(staged, card) }
   }
@@ -56,50 +57,106 @@ pub fn file(folder: io.Folder, plan: Plan, seen: Sightings) {
   for listing in plan.ready() { folder.make_folders("{staging_folder}/{listing.stock}") }
   folder.save(record_file, bytes.encode(seen))
   folder.save(listings.ledger_file, listings.to_csv(plan.ledger.listings))
-  _ = finish(folder, plan.ledger)
+  _ = finish(folder, plan.ledger, seen)
 }
 
 // Finishes any filing that was interrupted, and returns how many listings that published.
 pub fn resume(folder: io.Folder, ledger: Ledger) -> Size {
-  claim before finish(_, _) { check_unchanged returned _ }
+  claim before finish(_, _, seen) { last read_record returned recorded and recorded == seen }
+  claim before finish(_, _, _) { check_unchanged returned _ }
 
   if not is_unfinished(folder) { return 0 }
-  check_unchanged(folder, ledger)
-  finish(folder, ledger)
+  seen = read_record(folder, ledger)
+  check_unchanged(folder, pending_cards(folder, ledger, seen))
+  finish(folder, ledger, seen)
 }
 
-// Fails unless the pictures that are still to be moved hold what was previewed. A filing that an
-// earlier version began has no record to check.
-fn check_unchanged(folder: io.Folder, ledger: Ledger) {
-  if not folder.exists(record_file) { return }
-  seen = bytes.try_decode<Sightings>(folder.read(record_file))
-    else fail folder.error(record_file, :invalid)
-  for card in seen.cards {
-    stock = card.listing.stock
-    staged = "{staging_folder}/{stock}"
-    if not ledger.has(stock) or not folder.exists(staged) { continue }
+// A filing that an earlier version began has no record, so its pictures are taken as they are now.
+fn read_record(folder: io.Folder, ledger: Ledger) -> Sightings {
+  if folder.exists(record_file) {
+    return bytes.try_decode<Sightings>(folder.read(record_file))
+      else fail folder.error(record_file, :invalid)
+  }
+
+  Sightings {
+    cards: pending_listings(folder, ledger).map(listing => Sighting {
+      listing,
+      front: sightings.digest(folder, locate(folder, listing.stock, listing.front, :front)),
+      back: sightings.digest(folder, locate(folder, listing.stock, listing.back, :back)),
+    }),
+  }
+}
+
+// Lists the ledger's listings that are still to be published.
+fn pending_listings(folder: io.Folder, ledger: Ledger) -> List<Listing> {
+  claim if succeeds {
+    every listing in result { ledger.listings.has(listing) }
+  }
+
+  staged = Set.of(folder.list_names(staging_folder))
+  ledger.listings.filter(listing => staged.has(listing.stock))
+}
+
+// Returns what was previewed of each of those, and fails if one wasn't.
+fn pending_cards(folder: io.Folder, ledger: Ledger, seen: Sightings) -> List<Sighting> {
+  claim if succeeds {
+    every card in result { seen.cards.has(card) and ledger.listings.has(card.listing) }
+  }
+
+  pending = Set.of(pending_listings(folder, ledger))
+  previewed = Set.of(seen.cards.map(card => card.listing))
+  for listing in pending {
+    if not previewed.has(listing) {
+      fail changed("{listing.stock}'s row of {listings.ledger_file}", listing)
+    }
+  }
+
+  seen.cards.filter(card => pending.has(card.listing))
+}
+
+// Fails unless these cards' pictures hold what was previewed, whether or not they've been staged.
+fn check_unchanged(folder: io.Folder, cards: [Sighting]) {
+  for card in cards {
     for side in Side.all {
       (crop, digest) = card.picture(side)
-      if folder.exists(staged_name(crop, side, staged)) { continue }
-      if sightings.digest(folder, crop) != digest {
-        advice = "put it back, or take {stock} out of {listings.ledger_file}"
-        fail error.other(system.unquoted_line("{crop} has changed since the preview: {advice}"))
-      }
+      check_picture(folder, locate(folder, card.listing.stock, crop, side), digest, card.listing)
     }
   }
 }
 
-fn finish(folder: io.Folder, ledger: Ledger) -> Size {
-  claim before publish(_, listing) {
-    ledger.listings.has(listing) and remove_outdated_preview returned _
+fn check_picture(folder: io.Folder, path: Str, digest: Digest, listing: Listing) {
+  claim if succeeds { was_read(path, digest) }
+
+  if sightings.digest(folder, path) != digest { fail changed(path, listing) }
+}
+
+fn changed(what: Str, listing: Listing) -> error.Error {
+  advice = "put it back, or take {listing.stock} out of {listings.ledger_file}"
+  error.other(system.unquoted_line("{what} has changed since the preview: {advice}"))
+}
+
+// Returns where a picture of a pending listing is now.
+fn locate(folder: io.Folder, stock: Str, crop: Str, side: Side) -> Text {
+  staged = staged_name(crop, side, "{staging_folder}/{stock}")
+  if folder.exists(staged) { staged } else { "{crops_folder}/{crop}" }
+}
+
+fn finish(folder: io.Folder, ledger: Ledger, seen: Sightings) -> Size {
+  claim before publish(_, card) {
+    ledger.listings.has(card.listing)
+      and seen.cards.has(card)
+      and remove_outdated_preview returned _
+  }
+
+  claim before reveal_listing(_, staged, stock) {
+    any card in seen.cards { card.listing.stock == stock and was_found_in(staged, card) }
   }
 
   // A run that was killed may have saved the ledger, or published a listing, without syncing it.
   folder.sync_all(["", listings_folder])
   remove_outdated_preview(folder, ledger)
-  staged = Set.of(folder.list_names(staging_folder))
-  pending = ledger.listings.filter(listing => staged.has(listing.stock))
-  for listing in pending { publish(folder, listing) }
+  pending = pending_cards(folder, ledger, seen)
+  for card in pending { publish(folder, card) }
   remove_staging(folder)
   pending.size
 }
@@ -122,21 +179,28 @@ fn remove_outdated_preview(folder: io.Folder, ledger: Ledger) {
   if not is_current { folder.remove(previews.file) }
 }
 
-fn publish(folder: io.Folder, listing: Listing) {
+fn publish(folder: io.Folder, card: Sighting) {
   claim before stage(_, crop, side, _) {
-    crop == if side is :front { listing.front } else { listing.back }
+    crop == if side is :front { card.listing.front } else { card.listing.back }
   }
 
   // A folder only becomes a listing once this listing's front and back have been put in it.
   claim before reveal_listing(_, revealed, stock) {
-    stock == listing.stock
-      and stage(crop: listing.front, side: :front, staged: revealed) returned _
-      and stage(crop: listing.back, side: :back, staged: revealed) returned _
+    stock == card.listing.stock
+      and stage(crop: card.listing.front, side: :front, staged: revealed) returned _
+      and stage(crop: card.listing.back, side: :back, staged: revealed) returned _
+      and was_found_in(revealed, card)
   }
 
+  listing = card.listing
   staged = "{staging_folder}/{listing.stock}"
+  check_unchanged(folder, [card])
   stage(folder, listing.front, :front, staged)
   stage(folder, listing.back, :back, staged)
+
+  // Another program could have replaced a crop just before it was moved.
+  check_picture(folder, staged_name(listing.front, :front, staged), card.front, listing)
+  check_picture(folder, staged_name(listing.back, :back, staged), card.back, listing)
   reveal_listing(folder, staged, listing.stock)
 }
 

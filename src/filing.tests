@@ -52,7 +52,7 @@ test "after a power cut at any point, each listing is whole and no picture is lo
   expect not io.exists("job/preview.html")
 }
 
-// Stops a filing at the first card's back, once its front has been moved.
+// Stops a filing at the first card, and leaves it as if just that card's front had been moved.
 fn interrupt_filing() {
   folder = io.Folder.open_to_edit("job")
   plan = plans.make([batch(2, "ab./.../...", ".BA/.../...")], Ledger(), :trust_counts)
@@ -60,6 +60,7 @@ fn interrupt_filing() {
   io.rename("job/crops/A", "aside")
   expect file(folder, plan, seen) fails io.Error { reason: :missing, .. }
   io.rename("aside", "job/crops/A")
+  io.rename("job/crops/a", "job/.filing/S0/front")
 }
 
 test "a picture that changes while a filing is interrupted isn't filed" {
@@ -106,7 +107,7 @@ test "a picture that changes once a filing has begun isn't filed" {
   plan = plans.make([batch(2, "ab./.../...", ".BA/.../...")], Ledger(), :trust_counts)
   seen = sightings.read(folder, plan.ready())
   io.save("job/crops/B", "another")
-  expect file(folder, plan, seen) fails _
+  expect file(folder, plan, seen) fails error.Error { .. }
   expect io.list_names("job/listings") == ["S0"] and io.list_names("job/crops") == ["B", "b"]
 }
 

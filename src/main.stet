@@ -43,6 +43,7 @@ claim never uses io.Folder.rename_new except [filing.stage, filing.reveal_listin
 claim never uses filing.stage except [filing.publish]
 claim never uses filing.reveal_listing except [filing.publish]
 claim never uses filing.publish except [filing.finish]
+claim never uses filing.finish except [filing.file, filing.resume]
 
 // Every new filing has to meet the claims on `file` and on `run`.
 claim never uses filing.file except [file]

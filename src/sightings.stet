@@ -36,20 +36,24 @@ pub fn read(folder: io.Folder, ready: [Listing]) -> Sightings {
 fn read_card(folder: io.Folder, listing: Listing) -> Sighting {
   claim if succeeds {
     result.listing == listing
-      and digest(crop: listing.front) returned result.front
-      and digest(crop: listing.back) returned result.back
+      and digest(path: "crops/{listing.front}") returned result.front
+      and digest(path: "crops/{listing.back}") returned result.back
   }
 
-  Sighting { listing, front: digest(folder, listing.front), back: digest(folder, listing.back) }
+  Sighting {
+    listing,
+    front: digest(folder, "{crops_folder}/{listing.front}"),
+    back: digest(folder, "{crops_folder}/{listing.back}"),
+  }
 }
 
-pub fn digest(folder: io.Folder, crop: Str) -> Digest {
-  // It's the digest of all that the crop's file holds.
+pub fn digest(folder: io.Folder, path: Str) -> Digest {
+  // It's the digest of all that the file holds.
   claim if succeeds {
     last io.Folder.read(_, name, _) returned contents
-      and name == "crops/{crop}"
+      and name == path
       and result == sha256.sha256(contents)
   }
 
-  sha256.sha256(folder.read("{crops_folder}/{crop}"))
+  sha256.sha256(folder.read(path))
 }
