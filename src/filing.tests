@@ -83,6 +83,19 @@ test "a card whose picture changed can be taken out of an interrupted filing" {
   expect io.list_names("job/listings") == ["S0"] and io.list_names("job/crops") == ["B", "b"]
 }
 
+test "the advice for a changed picture says to move back the one that's already staged" {
+  interrupt_filing()
+  io.save("job/crops/A", "another")
+  expect complaint().ends_with(
+    "crops/A has changed since the preview: put it back, or move .filing/S0/front to crops/a and take S0 out of filed.csv"
+  )
+}
+
+fn complaint() -> Text {
+  file_both_cards() catch e { return "{e}" }
+  "filed"
+}
+
 test "a damaged record stops an interrupted filing" {
   interrupt_filing()
   io.save("job/.filing/.previewed", "junk")
