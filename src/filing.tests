@@ -96,6 +96,44 @@ fn complaint() -> Text {
   "filed"
 }
 
+// Makes each move that the complaint asks for, and takes out the row that it names.
+fn follow_advice(complaint: Str) {
+  words = complaint.words().list()
+  for at, word in words {
+    if word == "move" { io.rename_new(in_job(words[at + 1]), in_job(words[at + 3])) }
+    if word == "take" {
+      rows = io.read_text("job/filed.csv").lines().map(row => "{row}\n")
+      io.save("job/filed.csv", rows.filter(row => row.cut(',').0 != words[at + 1]).join(""))
+    }
+  }
+}
+
+fn in_job(name: Str) -> Path {
+  job: Path = "job"
+  job.inside(name) else panic("the advice stays in the job's folder")
+}
+
+test "whatever was staged and whatever changed, following the advice lets the job be finished" {
+  interrupt_filing()
+  var paths: List<Text> = [".filing/S0/front", "crops/A", "crops/b", "crops/B"]
+  for at, staged in [".filing/S0/back", ".filing/S1/front", ".filing/S1/back"] {
+    if each(false, true) {
+      io.rename(in_job(paths[at + 1]), in_job(staged))
+      paths[at + 1] = staged
+    }
+  }
+
+  var held: List<Text> = ["a", "A", "b", "B"]
+  changed_at = each(0..4)
+  held[changed_at] = "another"
+  io.save(in_job(paths[changed_at]), "another")
+
+  follow_advice(complaint())
+  file_both_cards()
+  expect contents("S0") == ["back={held[1]}", "front={held[0]}"]
+  expect contents("S1") == ["back={held[3]}", "front={held[2]}"]
+}
+
 test "a damaged record stops an interrupted filing" {
   interrupt_filing()
   io.save("job/.filing/.previewed", "junk")
