@@ -107,7 +107,8 @@ fn pending_cards(folder: io.Folder, ledger: Ledger, seen: Sightings) -> List<Sig
   previewed = Set.of(seen.cards.map(card => card.listing))
   for listing in pending {
     if not previewed.has(listing) {
-      fail changed("{listing.stock}'s row of {listings.ledger_file}", listing)
+      was = seen.cards.first_where(card => card.listing.stock == listing.stock)?.listing
+      fail changed(folder, "{listing.stock}'s row of {listings.ledger_file}", was else listing)
     }
   }
 
@@ -127,11 +128,20 @@ fn check_unchanged(folder: io.Folder, cards: [Sighting]) {
 fn check_picture(folder: io.Folder, path: Str, digest: Digest, listing: Listing) {
   claim if succeeds { was_read(path, digest) }
 
-  if sightings.digest(folder, path) != digest { fail changed(path, listing) }
+  if sightings.digest(folder, path) != digest { fail changed(folder, path, listing) }
 }
 
-fn changed(what: Str, listing: Listing) -> error.Error {
-  advice = "put it back, or take {listing.stock} out of {listings.ledger_file}"
+// A card can only be taken out of a filing once its staged pictures are crops again.
+fn changed(folder: io.Folder, what: Str, listing: Listing) -> error.Error {
+  var steps = List<Text>()
+  for (side, crop) in [(Side.front, listing.front), (Side.back, listing.back)] {
+    path = locate(folder, listing.stock, crop, side)
+    source = "{crops_folder}/{crop}"
+    if path != source { steps.push("move {path} to {source}") }
+  }
+
+  steps.push("take {listing.stock} out of {listings.ledger_file}")
+  advice = "put it back, or {steps.join(" and ")}"
   error.other(system.unquoted_line("{what} has changed since the preview: {advice}"))
 }
 

@@ -177,3 +177,11 @@ test "an interrupted filing doesn't move a crop that was written into the ledger
   expect resume(folder, edited) fails error.Error { .. }
   expect io.list_names("job/listings") == [] and io.list_names("job/crops").size == 4
 }
+
+test "the advice for a changed row gives a staged picture the name that it had" {
+  interrupt_filing()
+  io.save("job/filed.csv", "stock,front,back\nS0,X.png,A\nS1,b,B\n")
+  follow_advice(complaint())
+  file_both_cards()
+  expect contents("S0") == ["back=A", "front=a"]
+}
