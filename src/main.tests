@@ -513,6 +513,42 @@ test "--checked doesn't excuse a missing preview, or settle a waiting batch" wit
   })
 }
 
+// The first sheet's back was missed, and the second's was scanned twice.
+fn with_skip_then_repeat(scene: fn()) {
+  with_box(5, "f1 f2 | f3 f4 | f5", ". b4 b3 | . r4 r3 | . . b5", "", scene)
+}
+
+// Lists the headings of the sheets that the preview marks.
+fn marked_sheets() -> List<Text> {
+  page = read_file("job/preview.html") else panic("there's a preview")
+  page.lines().filter_map(line => {
+    (heading, some(_)) = line.cut_text(" <mark>") else return none
+    Text(heading.trim_prefix("<h3>Sheet with "))
+  })
+}
+
+test "--checked doesn't cover a sheet that a new pair has put on trust" with scenarios {
+  with_skip_then_repeat(() => {
+    _ = run_command("preview job")
+    expect marked_sheets() == ["front scan 2, back scan 2"]
+    write_pairs("S3,f3,r3")
+    expect run_command("file job --checked") == refusal(unseen)
+    _ = run_command("preview job")
+    expect marked_sheets() == ["front scan 1, back scan 1"]
+  })
+}
+
+test "--checked doesn't cover a sheet whose pair was removed after the preview" with scenarios {
+  with_hidden_skip(() => {
+    write_pairs("S1,f1,b1 S3,f3,r1 S5,f5,b3")
+    _ = run_command("preview job")
+    expect marked_sheets() == []
+    write_pairs("S1,f1,b1")
+    expect run_command("file job --checked") == refusal(unseen)
+    expect pictures("listings") == []
+  })
+}
+
 test "an interrupted filing is finished without --checked" with scenarios {
   with_box(2, "f1 | f2", ". . b1 | . . b2", "S1,f1,b1", () => {
     _ = run_command("preview job")
