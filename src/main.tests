@@ -549,6 +549,37 @@ test "--checked doesn't cover a sheet whose pair was removed after the preview" 
   })
 }
 
+fn write_some_pairs(pairs: [Str]) {
+  var chosen = List<Text>()
+  for pair in pairs {
+    if each(false, true) { chosen.push(pair) }
+  }
+
+  write_pairs(chosen.join(" "))
+}
+
+test "however the pairs change, --checked files just when the page had every mark that's due"
+    with scenarios {
+  set_time_limit(120s)
+  with_box(7, "f1 f2 | f3 | f4 f5 | f6 f7", ". b2 b1 | . . b3 | . b5 b4 | . b7 b6", "", () => {
+    pairs: [Str] = ["S1,f1,b1", "S4,f4,b4", "S6,f6,b6"]
+    write_some_pairs(pairs)
+    was_ready = run_command(each("preview job", "preview job --strict")).exit_code == 0
+    page = read_file("job/preview.html") else panic("there's a preview")
+    marked = marked_sheets()
+
+    // A fresh preview says which marks are due, but the collector only sees the first.
+    write_some_pairs(pairs)
+    expect run_command("preview job").exit_code == 0
+    is_covered = was_ready and marked_sheets().all(sheet => marked.has(sheet))
+    write_file("job/preview.html", page)
+
+    filed = run_command("file job --checked")
+    expect if is_covered { filed.exit_code == 0 } else { filed == refusal(unseen) }
+    expect pictures("listings").size == if is_covered { 14 } else { 0 }
+  })
+}
+
 test "an interrupted filing is finished without --checked" with scenarios {
   with_box(2, "f1 | f2", ". . b1 | . . b2", "S1,f1,b1", () => {
     _ = run_command("preview job")
