@@ -35,6 +35,8 @@ None.
 - The refusal to file sheets on trust prints nothing on standard output, names the batches, and
   leaves the preview valid. A batch with no card ready doesn't cause it.
 - `--checked` doesn't excuse a missing preview or settle a waiting batch, and `preview` ignores it.
+- `--checked` only covers sheets that the preview marked. If a change of pairs or options has put
+  another on trust, `file` says that the cards haven't been previewed.
 - An interrupted filing is finished without `--checked`. One that stopped before it saved
   `filed.csv` has moved nothing, and counts as not begun.
 - To unfile a card, move its pictures back, and remove its folder and its row of `filed.csv`.

@@ -77,8 +77,8 @@ Proved:
 - The preview's sheets hold every ready card, and just those on trust are marked. Turning them into
   HTML is only tested.
 - A new filing only starts if `preview.html` records exactly its listings, and the SHA-256 digests
-  that their pictures had when `file` read them. The record that's put in a page reads back
-  unchanged.
+  that their pictures had when `file` read them, and a mark for each sheet on trust in a batch with
+  cards ready. The record that's put in a page reads back unchanged.
 - The record of filed cards never has a crop or a stock number twice. A filing adds just the ready
   listings to it, saves it before it moves anything, and only moves the crops of cards that it lists.
 - A staged listing is only published once its front and its back have each been renamed into its

@@ -184,8 +184,8 @@ fn remove_staging(folder: io.Folder) {
 fn remove_outdated_preview(folder: io.Folder, ledger: Ledger) {
   claim before io.Folder.remove(_, name, _) { name == "preview.html" }
 
-  is_current = previews.read_record(folder) is some(seen)
-    and not seen.cards.any(card => ledger.has(card.listing.stock))
+  is_current = previews.read_record(folder) is some(record)
+    and not record.seen.cards.any(card => ledger.has(card.listing.stock))
   if not is_current { folder.remove(previews.file) }
 }
 

@@ -1,9 +1,9 @@
 // What can be filed now, across all of a job's batches.
 import ./audit
 import ./batches { Batch }
-import ./deduction { Caution, Deduction }
+import ./deduction { Caution, Deduction, Settled }
 import ./listings { Ledger, Listing }
-import ./search { Arrangement }
+import ./search { Arrangement, Sheet }
 
 // `ready` are the batch's listings that haven't been filed yet.
 pub type Outcome {
@@ -103,4 +103,31 @@ pub fn Plan.ready(self) -> List<Listing> {
   }
 
   @outcomes.flat_map(outcome => outcome.ready)
+}
+
+// A sheet that the collector has to check, known by its first card.
+pub data Mark { stock: Text, front: Text?, back: Text? }
+
+pub fn mark_of(batch: Batch, settled: Settled, sheet: Sheet) -> Mark {
+  card = settled.arrangement.cards[sheet.start]
+  Mark { stock: batch.stock[sheet.start].number, front: card.front, back: card.back }
+}
+
+fn Outcome.marks(self) -> List<Mark> {
+  :settled(settled) = @deduction.verdict else return []
+  if @ready.is_empty() { return [] }
+  settled.trusted.map(sheet => mark_of(@batch, settled, sheet))
+}
+
+// Lists the sheets on trust in the batches that have cards ready.
+pub fn Plan.marks(self) -> List<Mark> {
+  claim every mark: Mark {
+    result.has(mark) == any outcome in @outcomes {
+      outcome.deduction.verdict is :settled(settled)
+        and not outcome.ready.is_empty()
+        and any sheet in settled.trusted { mark == mark_of(outcome.batch, settled, sheet) }
+    }
+  }
+
+  @outcomes.flat_map(outcome => outcome.marks())
 }

@@ -1,11 +1,11 @@
 // The page that shows each card's two pictures before they're filed.
-import bytes
+import bytes { Bytes }
 import codec
 import io
 import markup
 import ./batches { Batch, Card }
 import ./deduction { Question, Settled }
-import ./plans { Outcome, Plan }
+import ./plans { Mark, Outcome, Plan }
 import ./reports
 import ./search { Sheet }
 import ./sheets { Scan, Side }
@@ -15,9 +15,21 @@ pub const file = "preview.html"
 
 const style: Html = embed "style.html"
 
-// The page ends with a comment that records the ready cards, and what their pictures held.
+// What a page showed: the ready cards, what their pictures held, and the sheets to check.
+pub data Record { seen: Sightings, marks: List<Mark> }
+pub Record is Bytes { is_saved = true }
+
+// Whether the page showed just these cards, and marked at least these sheets.
+pub fn Record.covers(self, seen: Sightings, marks: [Mark]) -> Bool {
+  claim result == (@seen == seen and every mark in marks { @marks.has(mark) })
+
+  marked = Set.of(@marks)
+  @seen == seen and marks.all(mark => marked.has(mark))
+}
+
+// The page ends with a comment that holds its record.
 pub fn page(plan: Plan, seen: Sightings) -> Text {
-  claim record_in(result) == seen
+  claim record_in(result) == Record { seen, marks: plan.marks() }
 
   sections = plan.outcomes.map(outcome => section(outcome))
   html: Html = """
@@ -27,30 +39,30 @@ pub fn page(plan: Plan, seen: Sightings) -> Text {
     {sections}</body></html>
 
     """
-  with_record(html.into_text(), seen)
+  with_record(html.into_text(), Record { seen, marks: plan.marks() })
 }
 
 const record_end = " -->\n"
 
-fn with_record(html: Str, seen: Sightings) -> Text {
-  claim record_in(result) == seen
+fn with_record(html: Str, record: Record) -> Text {
+  claim record_in(result) == record
 
-  proof codec.hex_digits_match_bytes(bytes.encode(seen))
-  "{html}<!-- {codec.hex(bytes.encode(seen))}{record_end}"
+  proof codec.hex_digits_match_bytes(bytes.encode(record))
+  "{html}<!-- {codec.hex(bytes.encode(record))}{record_end}"
 }
 
 // Returns none if the page is missing, was cut short, or is from an earlier version.
-pub fn read_record(folder: io.Folder) -> Sightings? {
-  claim if succeeds and result is some(seen) {
-    last io.Folder.read(_, name, _) returned saved and name == file and record_in(saved) == seen
+pub fn read_record(folder: io.Folder) -> Record? {
+  claim if succeeds and result is some(record) {
+    last io.Folder.read(_, name, _) returned saved and name == file and record_in(saved) == record
   }
 
   record_in(folder.read(file) catch io.Error { reason: :missing, .. } { return none })
 }
 
-fn record_in(saved: [u8]) -> Sightings? {
+fn record_in(saved: [u8]) -> Record? {
   (_, digits) = (try saved.strip_suffix(record_end)).cut_last(' ')
-  bytes.try_decode<Sightings>(try codec.from_hex(try digits))
+  bytes.try_decode<Record>(try codec.from_hex(try digits))
 }
 
 fn section(outcome: Outcome) -> Html {

@@ -66,6 +66,10 @@ test "names and titles are escaped" {
 
 test "a page only vouches for what it was made with" (seen: Sightings) {
   text = page(plan_of(batch(2, "ab./.../...", ".BA/.../...")), seen)
-  expect record_in(text) == seen
+  expect record_in(text) == Record { seen, marks: [] }
   expect record_in(text[..text.size - 1]) is none and record_in("") is none
+}
+
+test "a page that an earlier version made vouches for nothing" (seen: Sightings) {
+  expect record_in("<!-- {codec.hex(bytes.encode(seen))} -->\n") is none
 }
