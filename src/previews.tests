@@ -50,6 +50,14 @@ test "filed cards are left out" {
   expect contents(plan) == "S1 b B"
 }
 
+test "a waiting batch doesn't show the pictures of its filed cards, which have moved" {
+  filed = listings.read_ledger("stock,front,back\nS0,a,A\n")
+  drawn = batch(3, "a../.../... b../.../...", "..A/.../...", "0aA")
+  plan = plans.make([drawn], filed, :trust_counts)
+  expect contents(plan) == "S2 S2 b b"
+  expect page_of(plan).contains("filed</div><figcaption>a</figcaption>")
+}
+
 test "a sheet that's taken on trust is marked" {
   alike = batch(2, "a../.../... b../.../...", "..A/.../... ..B/.../...", "0aA")
   expect page_of(plan_of(alike)).count("<mark>") == 1
