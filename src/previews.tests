@@ -1,3 +1,4 @@
+import ./batches { KnownPair }
 import ./collector { Care }
 import ./drawings { batch }
 import ./listings { Ledger }
@@ -56,6 +57,34 @@ test "a waiting batch doesn't show the pictures of its filed cards, which have m
   plan = plans.make([drawn], filed, :trust_counts)
   expect contents(plan) == "S2 S2 b b"
   expect page_of(plan).contains("filed</div><figcaption>a</figcaption>")
+}
+
+test "whatever becomes of a partly filed batch, its page only shows crops that are still there" {
+  var verdicts = Set<Text>()
+  for seed in 0..160 {
+    var session = collector.scan_batch(u64(seed), 4, Care.all[seed % 4], Care.all[seed / 4 % 4])
+    var filed = Ledger()
+    for place in 0..session.truth.size by 1 + seed % 13 {
+      listing = listings.of_card("S{place}", session.truth[place]) else continue
+      expect filed.add(listing)
+      session.identify(place)
+    }
+
+    if seed % 5 == 0 {
+      session.batch.known.push(KnownPair { place: 0, card: batches.unscanned })
+    }
+
+    plan = plans.make([session.batch], filed, :strict)
+    shown = contents(plan).words().list()
+    expect not filed.listings.any(listing => shown.has(listing.front) or shown.has(listing.back))
+    verdicts.add(match plan.outcomes[0].deduction.verdict {
+      :settled(_) => "settled"
+      :waiting(_) => "waiting"
+      :impossible(_) => "impossible"
+    })
+  }
+
+  expect verdicts.size == 3
 }
 
 test "a sheet that's taken on trust is marked" {
