@@ -49,6 +49,8 @@ pub fn Ledger.new() -> Ledger { Ledger {} }
 
 pub fn Ledger.has(self, stock: Str) -> Bool { @stock_numbers.has(stock) }
 
+pub fn Ledger.has_crop(self, crop: Str) -> Bool { @crops.has(crop) }
+
 // Returns false if the listing would use a crop or a stock number twice.
 pub fn Ledger.add(edit self, listing: Listing) -> Bool {
   claim result

@@ -5,6 +5,7 @@ import io
 import markup
 import ./batches { Batch, Card }
 import ./deduction { Question, Settled }
+import ./listings { Ledger }
 import ./plans { Mark, Outcome, Plan }
 import ./reports
 import ./search { Sheet }
@@ -31,7 +32,7 @@ pub fn Record.covers(self, seen: Sightings, marks: [Mark]) -> Bool {
 pub fn page(plan: Plan, seen: Sightings) -> Text {
   claim record_in(result) == Record { seen, marks: plan.marks() }
 
-  sections = plan.outcomes.map(outcome => section(outcome))
+  sections = plan.outcomes.map(outcome => section(outcome, plan.ledger))
   html: Html = """
     <!doctype html>
     <html lang="en"><meta charset="utf-8"><title>Card preview</title>
@@ -65,13 +66,13 @@ fn record_in(saved: [u8]) -> Record? {
   bytes.try_decode<Record>(try codec.from_hex(try digits))
 }
 
-fn section(outcome: Outcome) -> Html {
+fn section(outcome: Outcome, ledger: Ledger) -> Html {
   notes = reports.notes(outcome).map(note => list_item(note))
   pictures = match outcome.deduction.verdict {
     :settled(settled) =>
       sheets_to_show(outcome, settled).map(shown => sheet_pictures(outcome.batch, settled, shown))
-    :waiting(question) => [guesses(outcome.batch, question), all_scans(outcome.batch)]
-    :impossible(_) => [all_scans(outcome.batch)]
+    :waiting(question) => [guesses(outcome.batch, question), all_scans(outcome.batch, ledger)]
+    :impossible(_) => [all_scans(outcome.batch, ledger)]
   }
 
   kind = if outcome.needs_attention() { "attention" } else { "fine" }
@@ -138,13 +139,17 @@ fn card_pictures(batch: Batch, place: Size, card: Card) -> Html {
 }
 
 // Lays out each scan as it was made, so that the collector can look up a card's crops.
-fn all_scans(batch: Batch) -> Html {
-  scans = Side.all.flat_map(side => batch.scans(side).map(scan => scan_pictures(side, scan)))
+fn all_scans(batch: Batch, ledger: Ledger) -> Html {
+  scans =
+    Side.all.flat_map(side => batch.scans(side).map(scan => scan_pictures(side, scan, ledger)))
   "<div class=\"scans\">{scans}</div>\n"
 }
 
-fn scan_pictures(side: Side, scan: Scan) -> Html {
-  pockets = scan.pockets.map(crop => picture(crop, "empty"))
+fn scan_pictures(side: Side, scan: Scan, ledger: Ledger) -> Html {
+  pockets = scan.pockets.map(crop => {
+    if crop is some(name) and ledger.has_crop(name) { moved(name) } else { picture(crop, "empty") }
+  })
+
   "<div><h3>Scan {scan.label()} of the {side.name}s</h3><div class=\"scan\">{pockets}</div></div>\n"
 }
 
@@ -152,4 +157,8 @@ fn picture(crop: Str?, if_absent: Str) -> Html {
   name = crop else return "<figure><div class=\"blank\">{if_absent}</div></figure>"
   source = Href.append_path("./crops", name)
   "<figure><img src=\"{source}\" alt=\"{name}\" loading=\"lazy\"><figcaption>{name}</figcaption></figure>"
+}
+
+fn moved(crop: Str) -> Html {
+  "<figure><div class=\"blank\">filed</div><figcaption>{crop}</figcaption></figure>"
 }
