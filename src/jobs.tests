@@ -93,3 +93,12 @@ test "a filed crop's name can't be given to another card" {
   ledger = listings.read_ledger("stock,front,back\nOLD,1.jpg,9.jpg\n")
   expect job.add_filed(ledger) fails Mistake { message: "stock.csv has no OLD", .. }
 }
+
+test "a filed stock number can't be used again in another case" {
+  var job = read(stock, crops)
+  ledger = listings.read_ledger("stock,front,back\ns1,8.jpg,9.jpg\n")
+  expect job.add_filed(ledger) fails Mistake {
+    origin: "filed.csv's s1 (8.jpg and 9.jpg)",
+    message: "stock.csv has S1, which has to differ from it by more than case",
+  }
+}
