@@ -102,3 +102,26 @@ test "a filed stock number can't be used again in another case" {
     message: "stock.csv has S1, which has to differ from it by more than case",
   }
 }
+
+fn spellings(name: Str) -> List<Text> {
+  [name, name.lower_ascii(), name.upper_ascii(), name.replace("é", "e\u{301}")]
+}
+
+fn is_accepted(stock_number: Str, front: Str, back: Str, filed_rows: Str) -> Bool {
+  var job = read(
+    "stock,batch\n{stock_number},a\n",
+    "crop,batch,side,scan,row,column\n{front},a,front,1,1,1\n{back},a,back,1,1,1\n",
+  )
+
+  job.add_filed(listings.read_ledger("stock,front,back\n{filed_rows}")) catch _ { return false }
+  true
+}
+
+test "however it's spelled, no name of a filed card can be given to another" {
+  filed = "Sé,Fé,Bé\n"
+  expect is_accepted("Sé", "Fé", "Bé", filed) and is_accepted("Se", "Fe", "Be", filed)
+  expect not spellings("Sé").any(number => is_accepted(number, "f", "b", filed))
+  for crop in spellings("Fé") + spellings("Bé") {
+    expect not is_accepted("T", crop, "b", filed) and not is_accepted("T", "f", crop, filed)
+  }
+}
