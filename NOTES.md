@@ -40,8 +40,9 @@ None.
 - An interrupted filing is finished without `--checked`. One that stopped before it saved
   `filed.csv` has moved nothing, and counts as not begun.
 - To unfile a card, move its pictures back, and remove its folder and its row of `filed.csv`.
-- Stock numbers, and crops' names, have to differ by more than case. A stock number has to be usable
-  as a folder's name, and can't start with a dot. A crop can't be called `none`.
+- Stock numbers, and crops' names, have to differ by more than case, from each other and from those
+  in `filed.csv`. A stock number has to be usable as a folder's name, and can't start with a dot. A
+  crop can't be called `none`.
 - A mistake in a list, a missing picture of a ready card, or a listing folder that's already there
   stops the whole command before any new card is filed.
 - Links inside a job's folder aren't followed, and `crops/` has to be on the same disk as the job.

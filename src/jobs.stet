@@ -138,13 +138,31 @@ fn crop_or_none(cell: Str) -> Text? {
 }
 
 // Filed cards count as known pairs, so that nothing can be arranged in a way that contradicts them.
-// A card that has been taken out of the lists altogether no longer matters.
+// A card that has been taken out of the lists altogether only keeps its names from being used
+// again.
 pub fn Job.add_filed(edit self, ledger: Ledger) {
+  new_numbers = by_key(@stock.keys().filter(number => not ledger.has(number)))
+  new_crops = by_key(@crops.keys().filter(crop => not ledger.has_crop(crop)))
   for listing in ledger.listings {
+    origin = "{listings.ledger_file}'s {listing.stock} ({listing.front} and {listing.back})"
+    refuse_respelling(listing.stock, new_numbers, stock_file, origin)
+    refuse_respelling(listing.front, new_crops, crops_file, origin)
+    refuse_respelling(listing.back, new_crops, crops_file, origin)
     if @stock.has(listing.stock) or @crops.has(listing.front) or @crops.has(listing.back) {
-      origin = "{listings.ledger_file}'s {listing.stock} ({listing.front} and {listing.back})"
       @add_known(listing.stock, listing.card(), origin)
     }
+  }
+}
+
+fn by_key(spellings: [Text]) -> Map<Text, Text> {
+  Map.of(spellings, name => (unicode.name_key(name), Text(name)))
+}
+
+fn refuse_respelling(filed_name: Str, new_names: Map<Text, Text>, file: Str, origin: Str) {
+  name = new_names.get(unicode.name_key(filed_name)) else return
+  fail Mistake {
+    origin,
+    message: "{file} has {name}, which has to differ from it by more than case",
   }
 }
 

@@ -125,3 +125,7 @@ test "however it's spelled, no name of a filed card can be given to another" {
     expect not is_accepted("T", crop, "b", filed) and not is_accepted("T", "f", crop, filed)
   }
 }
+
+test "a job that has already filed both spellings can carry on" {
+  expect is_accepted("s1", "f", "b", "S1,F,B\ns1,f,b\n")
+}
