@@ -18,3 +18,8 @@ test "a mistake says where it is" {
 test "a row isn't lost by being taken for the header" {
   expect complaint("Rex,4\n") == "pets.csv: its first line has to name the column \"name\""
 }
+
+test "a column that's named twice, in different cases, is blamed on its file" {
+  expect complaint("name,legs,Name\nRex,4,Rex\n")
+    == "pets.csv: two columns have the same name, on line 1"
+}
