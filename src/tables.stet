@@ -14,10 +14,14 @@ pub Mistake is Shown {
 pub data Row<T> { origin: Text, cells: T }
 
 // Columns are found by name, and those in `optional` may be left out. Blank rows are skipped.
-pub fn read<T: csv.Csv + Owned>(file: Str, text: Str, optional: [Str] = []) -> List<Row<T>> fails Mistake {
+pub fn read<T: csv.Csv + Owned>(file: Str, text: Str, optional: [Str] = []) -> List<Row<T>>
+    fails Mistake {
   if text.is_blank() { return [] }
   var reader = csv.named_reader(text, ',') catch e { fail Mistake { origin: file, message: "{e}" } }
-  reader.rename_columns(name => name.trim().lower_ascii())
+  reader.rename_columns(name => name.trim().lower_ascii()) catch e {
+    fail Mistake { origin: file, message: "{e}" }
+  }
+
   for column in csv.column_names<T>() {
     if not reader.names.has(column) and not optional.has(column) {
       fail Mistake { origin: file, message: "its first line has to name the column \"{column}\"" }
