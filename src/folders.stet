@@ -24,11 +24,7 @@ pub fn read_plan(folder: io.Folder, caution: Caution) -> Plan {
 
 // Finds what would otherwise stop the filing halfway.
 fn check_can_be_filed(folder: io.Folder, listing: listings.Listing) {
-  for crop in [listing.front, listing.back] {
-    path = "{crops_folder}/{crop}"
-    stat = folder.stat(path) else fail folder.error(path, :missing)
-    if stat.kind is not :file { fail folder.error(path, :not_file) }
-  }
+  for crop in [listing.front, listing.back] { _ = folder.open("{crops_folder}/{crop}") }
 
   destination = "{listings_folder}/{listing.stock}"
   if folder.exists(destination) { fail folder.error(destination, :exists) }
