@@ -91,6 +91,9 @@ const any_faults = Allowed {
   backs: Faults { skips: true, repeats: true },
 }
 
+// The claims above let a batch off trust if it was searched with this.
+claim [any_faults.fronts, any_faults.backs].all(side => side.skips and side.repeats)
+
 // Unless faults cancel out, too few crops mean skips, and too many mean repeats.
 fn shown_by_counts(batch: Batch) -> Allowed {
   Allowed { fronts: faults_by_count(batch, :front), backs: faults_by_count(batch, :back) }

@@ -73,6 +73,8 @@ pub fn resume(folder: io.Folder, ledger: Ledger) -> Size {
 
 // A filing that an earlier version began has no record, so its pictures are taken as they are now.
 fn read_record(folder: io.Folder, ledger: Ledger) -> Sightings {
+  claim before sightings.digest(_, _) { io.Folder.exists(path: record_file) returned false }
+
   if folder.exists(record_file) {
     return bytes.try_decode<Sightings>(folder.read(record_file))
       else fail folder.error(record_file, :invalid)

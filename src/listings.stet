@@ -47,7 +47,11 @@ pub type Ledger {
 
 pub fn Ledger.new() -> Ledger { Ledger {} }
 
-pub fn Ledger.has(self, stock: Str) -> Bool { @stock_numbers.has(stock) }
+pub fn Ledger.has(self, stock: Str) -> Bool {
+  claim result == any each in @listings { each.stock == stock }
+
+  @stock_numbers.has(stock)
+}
 
 pub fn Ledger.has_crop(self, crop: Str) -> Bool { @crops.has(crop) }
 
