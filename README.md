@@ -38,10 +38,12 @@ better pictures in a known pair, with its stock number. All of that sheet's card
 **Sheets taken on trust.** If you skip one full sheet and scan another twice, the counts still add
 up, and positions can't show the mistake. So the preview marks each sheet that could be such a
 repeat. While a batch with cards ready has such a sheet, `file` files no new card in any batch, and
-exits with 2. Either add known pairs, or check the marked sheets against their titles and run
-`file --checked`. **Under `--checked`, only your own eyes catch a repeat that hides a skip.** With
-`--strict`, on both commands, the batch waits for enough known pairs to rule that out, which is about
-one for each full sheet.
+exits with 2. Either add known pairs, or check the pictures against their titles and run
+`file --checked`. Check each marked sheet, **and each unmarked one with the same pockets filled**: if
+the skip came before the repeat, the marked sheets can all be right while an earlier one is wrong.
+**Under `--checked`, only your own eyes catch a repeat that hides a skip.** With `--strict`, on both
+commands, the batch waits for enough known pairs to rule that out, which is about one for each full
+sheet.
 
 A batch of 1,000 sheets takes up to about a second to preview, even with hundreds of repeats on both
 sides, and 10 to 35 seconds to file, depending on the disk. Both commands read every ready picture,
@@ -95,7 +97,8 @@ Proved:
 - For a simulated collector who skips and repeats sheets, and names rescans, in batches of up to 40
   sheets: true pairs are never refused, and `--strict` always ends with the right pairs. The default
   does too once nothing is on trust. On small batches, the default is only wrong if a repeat hides a
-  skip, the repeat is then marked, and without `--checked` no wrong picture is filed.
+  skip. The repeat is then marked, a marked sheet or one like it shows the wrong cards, and without
+  `--checked` no wrong picture is filed.
 - After a kill, a power cut or a failing disk, filing again finishes the job. After a power cut at
   any point, each listing has both pictures, none is lost, and no preview is left with its pictures
   gone. Two commands can run at once.

@@ -140,6 +140,39 @@ test "by default, a batch is only wrong if a repeat hid a skip, and then the rep
   expect wrong > 0
 }
 
+fn is_like(drawn: Batch, a: Sheet, b: Sheet) -> Bool {
+  Side.all.any(side => {
+    (some(i), some(j)) = (a.scan(side), b.scan(side)) else return false
+    drawn.scans(side)[i].pattern() == drawn.scans(side)[j].pattern()
+  })
+}
+
+// This is the check that the README asks of a collector who uses --checked.
+test "a wrong batch has a wrong sheet that's like a marked one, though it may not be marked itself" {
+  set_time_limit(120s)
+  var unmarked = 0
+  for seed in 0..1600 {
+    var session =
+      collector.scan_batch(u64(seed), 1 + seed % 7, Care.all[seed % 4], :skips_and_repeats)
+    settled = answer_all(edit session, :trust_counts)
+    found = settled.arrangement
+    if found.cards == session.truth { continue }
+
+    // A title shows which card a picture should be of, but not which scan it came from.
+    wrong = found.sheets.filter(sheet => {
+      card = found.cards[sheet.start]
+      Side.all.any(side => {
+        card.crop(side) is some(crop) and crop[1..].trim_suffix("+") != "{sheet.start}"
+      })
+    })
+
+    expect wrong.any(sheet => settled.trusted.any(marked => is_like(session.batch, sheet, marked)))
+    if not wrong.any(sheet => settled.trusted.has(sheet)) { unmarked += 1 }
+  }
+
+  expect unmarked > 0
+}
+
 // Brute force can't reach these sizes. But the truth is one arrangement that fits, so a batch that
 // settles on any other has had one overlooked.
 test "a large batch only settles on the truth, even with any one of its pairs left out" {
