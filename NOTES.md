@@ -1,7 +1,27 @@
 # Notes
 
 ## Open questions
-None.
+1. **Should the preview also mark the sheet that a marked one may repeat?** Skip the first of two
+   like sheets' backs and scan the second's twice. Only the second is marked, and it's right, while
+   the first has the wrong backs. `file` refuses, but a collector who only compares the marked sheets
+   with their titles would go on to `--checked`. The README says to check the like sheets too.
+   Marking them would add at most one sheet for each pattern of pockets, on each side.
+2. **Should a filing remember its unused scans?** If a filed sheet is taken out of the lists, and its
+   repeat is left in, that repeat can become a like sheet's first scan. Its pictures are then
+   previewed and filed under that sheet's numbers, with no mark and no `--checked`. Catching it needs
+   a new record. Today the collector has to take the repeat out too.
+3. **Should a row of `filed.csv` need a listing?** It's believed, so that listings can be moved away.
+   If the hidden `.filing` folder is lost during an interruption, as by `cp -r job/* elsewhere`, the
+   cards whose crops never moved are reported as filed, with exit code 0. `file` could instead refuse
+   a filed card that has no listing while its crops are still in `crops/`.
+4. **Should an interrupted filing with no record of its pictures be finished?** Only an early version
+   leaves one. It's finished with whatever the crops hold now, since there's nothing to compare. The
+   alternative is to refuse until its cards are unfiled and previewed again.
+5. **Should `filed.csv` keep columns that the collector adds, such as a price?** They're accepted, and
+   the next filing drops them without a word. It could keep them, or refuse the file.
+6. **May a waiting batch offer a guess that doesn't fit?** With a pair that has no stock number, "Some
+   that would fit" can include another scan of that pair's card, and adding that guess makes nothing
+   fit. Nothing is filed wrongly. Leaving such guesses out could leave only one to show.
 
 ## Rules that must always hold
 1. Every finished listing has exactly one front and one back, even after a crash.
@@ -28,6 +48,7 @@ None.
 - If nothing fits without both a skip and a repeat on one side, the batch is treated as `--strict`
   would treat it, and the report says to check the lists.
 - A waiting batch files nothing, not even its known pairs, but it doesn't hold up other batches.
+- Where the preview lays out a batch's scans, a filed crop's pocket says "filed" and has no picture.
 - Once a skipped sheet has been located, the batch's other cards can be filed.
 - Filed cards count as known pairs. A card may be taken out of the lists once it's filed, but only
   with both its crops, and those three names can't be used again while they're in `filed.csv`. Its

@@ -45,9 +45,10 @@ the skip came before the repeat, the marked sheets can all be right while an ear
 commands, the batch waits for enough known pairs to rule that out, which is about one for each full
 sheet.
 
-A batch of 1,000 sheets takes up to about a second to preview, even with hundreds of repeats on both
-sides, and 10 to 35 seconds to file, depending on the disk. Both commands read every ready picture,
-which added from 0.6 to 3.6 seconds for 1.8 GB of them.
+A batch of 1,000 sheets usually takes under a second to preview, and up to about 4 seconds with
+hundreds of repeats on both sides. It takes 10 to 35 seconds to file, depending on the disk. `preview`
+reads every ready picture once and `file` three times. For 1.8 GB of them, that added from 0.6 to 3.6
+seconds to a preview, and about 10 seconds to a filing.
 
 ## What's proved, and what's tested
 
