@@ -648,3 +648,76 @@ test "without --checked, no mix of faults files a picture under another card" wi
     expect filed > 20 and refused > 20
   })
 }
+
+// Removes the rows of a list that have any of these words as a cell.
+fn take_out(list: Str, words: Str) {
+  rows = (read_file(list) else panic("the list is there")).lines().map(row => Text(row))
+  kept = rows.filter(row => not row.split(',').any(cell => words.words().has(cell)))
+  write_file(list, kept.map(row => "{row}\n").join(""))
+}
+
+// Takes whatever these words name out of all three lists.
+fn take_out_of_lists(words: Str, folder: Str = "job") {
+  for list in ["stock.csv", "crops.csv", "pairs.csv"] { take_out("{folder}/{list}", words) }
+}
+
+// Adds rows to crops.csv, and writes their pictures.
+fn add_crops(rows: Str) {
+  for row in rows.words() {
+    append("job/crops.csv", "{row}\n")
+    write_file("job/crops/{row.cut(',').0}", row.cut(',').0)
+  }
+}
+
+// S1 to S3 have been filed, and the second scan of the first sheet's back was left unused.
+fn with_leftover(scene: fn()) {
+  with_box(3, "f1 f2 | f3", ". b2 b1 | . . b3 | . again2 again1", "S1,f1,b1", () => {
+    notes = """
+        It has 3 stock numbers, 3 fronts and 5 backs.
+        The sheets were turned left to right.
+        The backs were scanned in the same order.
+        Repeated: back scan 3, which isn't used.
+      """
+    cards = "    S1: f1 + b1\n    S2: f2 + b2\n    S3: f3 + b3\n"
+    expect run_command("preview job") == CommandResult {
+      stdout: "Batch box: 3 ready\n{notes}\n{cards}The pictures are in job/preview.html\n",
+    }
+
+    expect run_command("file job")
+      == CommandResult { stdout: "Batch box: 3 filed\n{notes}\nFiled 3 new cards.\n" }
+    scene()
+  })
+}
+
+// Takes the filed cards out, and adds a sheet that's like the repeated one.
+fn replace_filed_cards() {
+  take_out_of_lists("S1 f1 b1 S2 f2 b2 S3 f3 b3")
+  append("job/stock.csv", "S4,box\nS5,box\n")
+  add_crops("f4,box,front,3,1,1 f5,box,front,3,1,2 b5,box,back,4,1,2 b4,box,back,4,1,3")
+}
+
+fn leftover_refusal(crop: Str, stock_number: Str) -> CommandResult {
+  refusal(
+    "crops.csv: {crop} is a leftover repeat from batch box, whose filed card {stock_number} is out of the lists: take the leftovers out too, or put the cards back"
+  )
+}
+
+test "a repeat has to leave the lists with the filed cards" with scenarios {
+  with_leftover(() => {
+    replace_filed_cards()
+    expect run_command("{each("preview", "file")} job{each("", " --strict", " --checked")}")
+      == leftover_refusal("again2", "S1")
+
+    take_out_of_lists("again1 again2")
+    stdout = """
+      Batch box: 2 ready
+        It has 2 stock numbers, 2 fronts and 2 backs.
+        The sheets were turned left to right.
+          S4: f4 + b4
+          S5: f5 + b5
+      The pictures are in job/preview.html
+
+      """
+    expect run_command("preview job") == CommandResult { stdout }
+  })
+}
