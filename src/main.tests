@@ -721,3 +721,51 @@ test "a repeat has to leave the lists with the filed cards" with scenarios {
     expect run_command("preview job") == CommandResult { stdout }
   })
 }
+
+// Files a careful collector's batch, in which some sheets were scanned twice.
+fn file_batch_with_repeats(folder: Str, seed: Size) -> Session {
+  fronts: Care = if seed % 2 == 0 { :careful } else { :repeats }
+  var session = collector.scan_batch(u64(seed), 1 + seed % 5, fronts, :repeats)
+  if seed % 3 == 0 { session.prefer_rescans(u64(seed + 1000)) }
+  while deduction.deduce(session.batch, :trust_counts).verdict is :waiting(question) {
+    session.identify(question.place)
+  }
+
+  write_session(folder, session)
+  expect run_command("preview {folder}").exit_code == 0
+  expect run_command("file {folder} --checked").exit_code == 0
+  session
+}
+
+test "whichever filed cards are taken out, the job stops just while it lists a crop that was left"
+    with scenarios {
+  set_time_limit(120s)
+  scenarios.run(main, autostart: false, () => {
+    var stopped = 0
+    for seed in 0..60 {
+      folder = "job{seed}"
+      session = file_batch_with_repeats(folder, seed)
+      listed = (read_file("{folder}/crops.csv") else "").lines().map(row => Text(row.cut(',').0))
+      left = listed.filter(crop => read_file("{folder}/crops/{crop}") is not none)
+
+      write_file("{folder}/pairs.csv", "")
+      for place in seed % session.truth.size..session.truth.size by 1 + seed % 4 {
+        card = session.truth[place]
+        take_out_of_lists("S{place} {card.front else ""} {card.back else ""}", folder)
+      }
+
+      for at, crop in left {
+        command = "{["preview", "file"][at % 2]} {folder} {["", "--strict", "--checked"][at % 3]}"
+        answer = run_command(command)
+        expect answer.exit_code == 2 and answer.stdout == ""
+        expect answer.stderr.starts_with("cardpair: crops.csv: {crop} is a leftover")
+        take_out_of_lists(crop, folder)
+      }
+
+      expect run_command("preview {folder}").exit_code != 2
+      if not left.is_empty() { stopped += 1 }
+    }
+
+    expect 20 < stopped < 50
+  })
+}
