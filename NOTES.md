@@ -6,10 +6,6 @@
    the first has the wrong backs. `file` refuses, but a collector who only compares the marked sheets
    with their titles would go on to `--checked`. The README says to check the like sheets too.
    Marking them would add at most one sheet for each pattern of pockets, on each side.
-2. **Should a filing remember its unused scans?** If a filed sheet is taken out of the lists, and its
-   repeat is left in, that repeat can become a like sheet's first scan. Its pictures are then
-   previewed and filed under that sheet's numbers, with no mark and no `--checked`. Catching it needs
-   a new record. Today the collector has to take the repeat out too.
 3. **Should a row of `filed.csv` need a listing?** It's believed, so that listings can be moved away.
    If the hidden `.filing` folder is lost during an interruption, as by `cp -r job/* elsewhere`, the
    cards whose crops never moved are reported as filed, with exit code 0. `file` could instead refuse
@@ -34,6 +30,8 @@
    rescan was made.
 8. Given a true stock list and such pairs, no mix of skipped and repeated sheets gets a picture
    filed under another card's stock number, unless the collector said `--checked`.
+9. A scan that a filing left as a repeat never becomes another card's picture because filed cards
+   were taken out of the lists.
 
 ## Other rules
 - All the sheets of a batch are turned the same way: left to right, or top to bottom.
@@ -51,8 +49,11 @@
 - Where the preview lays out a batch's scans, a filed crop's pocket says "filed" and has no picture.
 - Once a skipped sheet has been located, the batch's other cards can be filed.
 - Filed cards count as known pairs. A card may be taken out of the lists once it's filed, but only
-  with both its crops, and those three names can't be used again while they're in `filed.csv`. Its
-  crops on unused scans have to go too, or they're taken for another card's.
+  with both its crops, and those three names can't be used again while they're in `filed.csv`.
+- A filing records the unused scans of every settled batch that has a filed card, just before it
+  saves `filed.csv`. A batch's are forgotten by a filing that finds all its cards unfiled.
+- A leftover is known by its crops' names, in any case and any batch, so a new picture under such a
+  name stops the job too. A damaged `leftovers.json` also stops it.
 - The refusal to file sheets on trust prints nothing on standard output, names the batches, and
   leaves the preview valid. A batch with no card ready doesn't cause it.
 - `--checked` doesn't excuse a missing preview or settle a waiting batch, and `preview` ignores it.

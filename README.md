@@ -35,6 +35,12 @@ correct any pair that says `none` for it.
 **Rescans.** If a scan is blurred, scan that sheet again at any later time, and name one of the
 better pictures in a known pair, with its stock number. All of that sheet's cards then use that scan.
 
+**Leftovers.** The scans that a filing leaves unused as repeats are recorded in `leftovers.json`. You
+can take filed cards out of the lists, but take their batch's leftovers out of `crops.csv` too. Both
+commands stop until you do, or put the cards back. A scan isn't a leftover while a known pair or a
+filed card names one of its crops. **A repeat that no filing saw, or that only an earlier version saw,
+can't be known,** and may be taken for a new sheet's scan.
+
 **Sheets taken on trust.** If you skip one full sheet and scan another twice, the counts still add
 up, and positions can't show the mistake. So the preview marks each sheet that could be such a
 repeat. While a batch with cards ready has such a sheet, `file` files no new card in any batch, and

@@ -10,6 +10,7 @@ import io
 import sha256
 import system
 import ./folders { crops_folder, listings_folder }
+import ./leftovers
 import ./listings { Ledger, Listing }
 import ./names
 import ./plans { Plan }
@@ -47,6 +48,12 @@ pub fn file(folder: io.Folder, plan: Plan, seen: Sightings) {
     }
   }
 
+  // No card counts as filed until the repeats that it leaves have been saved.
+  claim before io.Folder.save(_, name, _, _, _) {
+    name != listings.ledger_file
+      or any io.Folder.save(_, earlier, _, _, _) returned _ { earlier == leftovers.file }
+  }
+
   // A listing only ever has the pictures that were previewed for its stock number.
   claim before reveal_listing(_, staged, stock) {
     any card in seen.cards { card.listing.stock == stock and was_found_in(staged, card) }
@@ -56,6 +63,7 @@ pub fn file(folder: io.Folder, plan: Plan, seen: Sightings) {
   folder.make_folders(staging_folder)
   for listing in plan.ready() { folder.make_folders("{staging_folder}/{listing.stock}") }
   folder.save(record_file, bytes.encode(seen))
+  folder.save(leftovers.file, folders.read_leftovers(folder).after(plan).to_json())
   folder.save(listings.ledger_file, listings.to_csv(plan.ledger.listings))
   _ = finish(folder, plan.ledger, seen)
 }

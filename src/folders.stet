@@ -2,6 +2,7 @@
 import io
 import ./deduction { Caution }
 import ./jobs
+import ./leftovers { Leftovers }
 import ./listings { Ledger }
 import ./plans { Plan }
 
@@ -12,11 +13,23 @@ pub fn read_ledger(folder: io.Folder) -> Ledger {
   listings.read_ledger(read_if_present(folder, listings.ledger_file))
 }
 
-pub fn read_plan(folder: io.Folder, caution: Caution) -> Plan {
+pub fn read_leftovers(folder: io.Folder) -> Leftovers {
+  if not folder.exists(leftovers.file) { return Leftovers {} }
+  leftovers.from_json(folder.read_text(leftovers.file))
+}
+
+pub fn read_plan(folder: io.Folder, caution: Caution, left: Leftovers) -> Plan {
   ledger = read_ledger(folder)
-  var job = jobs.read(folder.read_text(jobs.stock_file), folder.read_text(jobs.crops_file))
+  stock = folder.read_text(jobs.stock_file)
+  crops = folder.read_text(jobs.crops_file)
+  pairs = read_if_present(folder, jobs.pairs_file)
+
+  // This comes first, since a leftover can cause other mistakes, such as a crop with no batch.
+  if left.has_repeats() { left.check(ledger, jobs.listed(stock, crops, pairs)) }
+
+  var job = jobs.read(stock, crops)
   job.add_filed(ledger)
-  job.add_pairs(read_if_present(folder, jobs.pairs_file))
+  job.add_pairs(pairs)
   plan = plans.make(job.batches, ledger, caution)
   for listing in plan.ready() { check_can_be_filed(folder, listing) }
   plan

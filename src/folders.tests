@@ -14,7 +14,9 @@ fn disk_with_job() -> FakeDisk {
 
 with Fs, Disk, FileInfo, FileControl = disk_with_job()
 
-fn plan_job() -> Plan { read_plan(io.Folder.open_to_edit("job"), :trust_counts) }
+fn plan_job() -> Plan {
+  read_plan(io.Folder.open_to_edit("job"), :trust_counts, Leftovers {})
+}
 
 test "a crop that's a link is refused as one" {
   file_details.make_symlink("b", "job/crops/f")

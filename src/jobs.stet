@@ -2,7 +2,7 @@
 import csv
 import unicode
 import ./batches { Batch, Card, KnownPair, StockItem }
-import ./listings { Ledger }
+import ./listings { Ledger, Listing }
 import ./names
 import ./sheets { Scan, ScanNumber, Side }
 import ./tables { Mistake }
@@ -30,6 +30,27 @@ StockRow is csv.Csv
 CropRow is csv.Csv
 PairRow is csv.Csv
 
+// The names in the lists, in order, whether or not the lists agree with each other.
+pub data Listed { stock: Set<Text>, crops: Set<Text>, paired: List<Text> }
+
+pub fn listed(stock: Str, crops: Str, pairs: Str) -> Listed {
+  Listed {
+    stock: Set.of(stock_rows(stock).map(row => Text(row.cells.stock))),
+    crops: Set.of(tables.read<CropRow>(crops_file, crops).map(row => Text(row.cells.crop))),
+    paired: tables.read<PairRow>(pairs_file, pairs)
+      .flat_map(row => [row.cells.front, row.cells.back].filter_map(cell => crop_or_none(cell))),
+  }
+}
+
+// Whether the lists have any of a filed card's three names.
+pub fn Listed.has(self, listing: Listing) -> Bool {
+  @stock.has(listing.stock) or @crops.has(listing.front) or @crops.has(listing.back)
+}
+
+fn stock_rows(text: Str) -> List<tables.Row<StockRow>> {
+  tables.read<StockRow>(stock_file, text, optional: ["title"])
+}
+
 // Each `batch` is an index into the job's batches.
 data StockEntry { batch: Size, place: Size }
 data CropEntry { batch: Size, side: Side }
@@ -50,7 +71,7 @@ pub fn read(stock: Str, crops: Str) -> Job {
 
 fn Job.add_stock(edit self, text: Str) {
   var seen = Map<Text, Text>()
-  for row in tables.read<StockRow>(stock_file, text, optional: ["title"]) {
+  for row in stock_rows(text) {
     number = row.cells.stock
     if not names.is_stock_number(number) {
       fail Mistake { origin: row.origin, message: "\"{number}\" can't be the name of a folder" }

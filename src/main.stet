@@ -27,7 +27,10 @@ claim never uses files except [
 
 // Nor can a save.
 claim before io.Folder.save(_, name, _, _, _) {
-  name == "preview.html" or name == "filed.csv" or name == ".filing/.previewed"
+  name == "preview.html"
+    or name == "filed.csv"
+    or name == "leftovers.json"
+    or name == ".filing/.previewed"
 }
 
 // Nothing outside the staging folder is removed but the preview, or a crop that `stage` has a copy
@@ -106,7 +109,7 @@ fn preview(folder: io.Folder, caution: Caution) -> Plan {
     io.print_error("cardpair: a filing was interrupted, so run the file command to finish it")
   }
 
-  plan = folders.read_plan(folder, caution)
+  plan = folders.read_plan(folder, caution, folders.read_leftovers(folder))
   folder.save(previews.file, previews.page(plan, sightings.read(folder, plan.ready())))
   io.write_stdout(reports.for_terminal(plan.outcomes))
   io.write_stdout("The pictures are in {folder.name_of(previews.file)}\n")
@@ -126,7 +129,8 @@ fn file(folder: io.Folder, caution: Caution, is_checked: Bool) -> Plan {
   }
 
   finished_count = filing.resume(folder, folders.read_ledger(folder))
-  var plan = folders.read_plan(folder, caution)
+  earlier_leftovers = folders.read_leftovers(folder)
+  var plan = folders.read_plan(folder, caution, earlier_leftovers)
   ready = plan.ready()
   if not ready.is_empty() {
     var refusals = List<Text>()
@@ -142,7 +146,9 @@ fn file(folder: io.Folder, caution: Caution, is_checked: Bool) -> Plan {
     if not refusals.is_empty() { fail error.other(system.unquoted_line(refusals.join("; "))) }
 
     filing.file(folder, plan, seen)
-    plan = folders.read_plan(folder, caution)
+
+    // The leftovers of this filing mustn't stop its own report.
+    plan = folders.read_plan(folder, caution, earlier_leftovers)
   }
 
   io.write_stdout(reports.for_terminal(plan.outcomes))

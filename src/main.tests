@@ -769,3 +769,126 @@ test "whichever filed cards are taken out, the job stops just while it lists a c
     expect 20 < stopped < 50
   })
 }
+
+test "a leftover is named even if its batch, its pockets or a stale pair is a mistake too"
+    with scenarios {
+  with_leftover(() => {
+    take_out("job/stock.csv", "S1 S2 S3")
+    take_out("job/crops.csv", "f1 b1 f2 b2 f3 b3")
+    if each(false, true) {
+      append("job/stock.csv", "S4,box\n")
+      add_crops("f4,box,front,3,1,1 b4,box,back,3,1,3")
+    }
+
+    expect run_command("preview job") == leftover_refusal("again2", "S1")
+  })
+}
+
+test "a leftover is known in another batch or spelling, until the cards are put back"
+    with scenarios {
+  with_leftover(() => {
+    lists = ["job/stock.csv", "job/crops.csv"].map(list => (list, read_file(list) else ""))
+    replace_filed_cards()
+    for (list, _) in lists {
+      write_file(list, (read_file(list) else "").replace("box", "tin").replace("again", "Again"))
+    }
+
+    expect run_command("preview job") == leftover_refusal("Again2", "S1")
+    for (list, rows) in lists { write_file(list, rows) }
+    expect run_command("preview job").exit_code == 0
+  })
+}
+
+test "a scan isn't a leftover while a pair or a filed card names one of its crops" with scenarios {
+  with_leftover(() => {
+    replace_filed_cards()
+    take_out_of_lists("b4 b5")
+    write_pairs(each("S4,f4,again1", ",f4,again1"))
+    expect run_command("preview job").stdout.contains("S5: f5 + again2")
+    if each(false, true) {
+      expect run_command("file job").exit_code == 0
+      write_pairs("")
+      expect run_command("preview job").exit_code == 0
+    } else {
+      write_pairs("")
+      expect run_command("file job") == leftover_refusal("again2", "S1")
+    }
+  })
+}
+
+fn preview_and_file() {
+  expect run_command("preview job").exit_code == 0
+  expect run_command("file job --checked").exit_code == 0
+}
+
+test "a leftover outlasts other batches' filings, and their cards can be taken out" with scenarios {
+  with_leftover(() => {
+    append("job/stock.csv", "T1,tin\n")
+    add_crops("t1,tin,front,1,1,1 u1,tin,back,1,1,3")
+    preview_and_file()
+    take_out_of_lists("tin")
+    expect run_command("preview job").exit_code == 0
+    take_out_of_lists("S3 f3 b3")
+    expect run_command("preview job") == leftover_refusal("again2", "S3")
+  })
+}
+
+type Witness = first_filing | second_filing | earlier_version
+
+test "a batch's cards count whichever filing or version filed them" with scenarios {
+  with_box(2, "f1 f2", ". b2 b1", "", () => {
+    repeat = "again2,box,back,2,1,2 again1,box,back,2,1,3"
+    seen_by = each(Witness.all)
+    if seen_by is not :second_filing { add_crops(repeat) }
+    preview_and_file()
+    if seen_by is :second_filing { add_crops(repeat) }
+    if seen_by is :earlier_version { remove_file("job/leftovers.json") }
+
+    append("job/stock.csv", "S3,box\n")
+    add_crops("f3,box,front,2,1,1 b3,box,back,3,1,3")
+    preview_and_file()
+    card = each(1, 3)
+    take_out_of_lists("S{card} f{card} b{card}")
+    expect run_command("preview job") == leftover_refusal("again2", "S{card}")
+  })
+}
+
+fn remove_file(path: Str) {
+  main_host().edit_disk(disk => { _ = disk.files.swap_remove(path) })
+}
+
+test "a filing reports as usual, though cards that were taken out earlier make its repeat a leftover"
+    with scenarios {
+  with_leftover(() => {
+    replace_filed_cards()
+    take_out_of_lists("again1 again2")
+    add_crops("r5,box,back,5,1,2 r4,box,back,5,1,3")
+    preview_and_file()
+    expect run_command("preview job") == leftover_refusal("r5", "S1")
+  })
+}
+
+test "a card that's unfiled, and filed from another batch, no longer comes from its first"
+    with scenarios {
+  with_leftover(() => {
+    take_out("job/filed.csv", "S3")
+    take_out_of_lists("S3 f3 b3")
+    for side in Side.all { remove_file("job/listings/S3/{side.name}") }
+    main_host().edit_disk(disk => { _ = disk.folders.swap_remove("job/listings/S3") })
+    expect run_command("preview job").exit_code == 0
+
+    append("job/stock.csv", "S3,tin\n")
+    add_crops("f3,tin,front,1,1,1 b3,tin,back,1,1,3")
+    preview_and_file()
+    take_out_of_lists("tin")
+    expect run_command("preview job").exit_code == 0
+  })
+}
+
+test "a damaged record of the leftovers stops the job" with scenarios {
+  with_leftover(() => {
+    write_file("job/leftovers.json", each("", "junk"))
+    answer = run_command("preview job")
+    expect answer.exit_code == 2 and answer.stderr.starts_with("cardpair: leftovers.json: ")
+  })
+}

@@ -136,15 +136,8 @@ fn skip_notes(batch: Batch, arrangement: Arrangement) -> List<Text> {
 }
 
 fn repeat_notes(batch: Batch, arrangement: Arrangement, side: Side) -> List<Text> {
-  used = Set.of(arrangement.sheets.filter_map(sheet => sheet.scan(side)))
-  var lines = List<Text>()
-  for index, scan in batch.scans(side) {
-    if not used.has(index) {
-      lines.push("Repeated: {side.name} scan {scan.label()}, which isn't used.")
-    }
-  }
-
-  lines
+  arrangement.unused_scans(batch, side)
+    .map(scan => "Repeated: {side.name} scan {scan.label()}, which isn't used.")
 }
 
 fn stock_range(batch: Batch, start: Size, end: Size) -> Text {

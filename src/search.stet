@@ -9,7 +9,7 @@
 // A step's layers are its sheet's first scans. A known pair may choose a later scan's pictures.
 import ./batches { Batch, Card, unscanned }
 import ./clues { Clues, Pin }
-import ./sheets { Side }
+import ./sheets { Scan, Side }
 import ./stacks { Faults, Stack, Step, Turn }
 
 pub data Allowed { fronts: Faults, backs: Faults }
@@ -41,6 +41,16 @@ pub fn Sheet.first_scan(self, side: Side) -> Size? {
 
 // There's a card for each stock number. A scan that's on none of the sheets is a repeat.
 pub data Arrangement { turn: Turn, cards: List<Card>, sheets: List<Sheet> }
+
+pub fn Arrangement.unused_scans(self, batch: Batch, side: Side) -> List<Scan> {
+  used = Set.of(@sheets.filter_map(sheet => sheet.scan(side)))
+  var unused = List<Scan>()
+  for index, scan in batch.scans(side) {
+    if not used.has(index) { unused.push(scan) }
+  }
+
+  unused
+}
 
 // Returns the first and last arrangements that fit, or nothing if none does. If a pair with no
 // stock number could be naming a rescan, two that differ needn't agree with that pair.
