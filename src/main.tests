@@ -527,6 +527,30 @@ fn marked_sheets() -> List<Text> {
   })
 }
 
+test "if a skip comes before the repeat, the sheet with the wrong backs is on trust too"
+    with scenarios {
+  with_skip_then_repeat(() => {
+    stdout = """
+      Batch box: 5 ready
+        It has 5 stock numbers, 5 fronts and 5 backs.
+        The sheets were turned left to right.
+        The backs were scanned in the same order.
+        Taken on trust: the sheets starting at S1, S3.
+        Check those in the preview. A repeat could hide a skipped sheet there.
+          S1: f1 + b3
+          S2: f2 + b4
+          S3: f3 + r3
+          S4: f4 + r4
+          S5: f5 + b5
+      The pictures are in job/preview.html
+
+      """
+    expect run_command("preview job") == CommandResult { stdout }
+    expect marked_sheets() == ["front scan 1, back scan 1", "front scan 2, back scan 2"]
+    expect run_command("file job") == trust_refusal("batch box")
+  })
+}
+
 test "--checked doesn't cover a sheet that a new pair has put on trust" with scenarios {
   with_skip_then_repeat(() => {
     _ = run_command("preview job")
