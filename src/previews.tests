@@ -8,9 +8,11 @@ fn plan_of(drawn: Batch) -> Plan { plans.make([drawn], Ledger(), :trust_counts) 
 fn page_of(plan: Plan) -> Text { page(plan, Sightings { cards: [] }) }
 
 // Lists the page's stock numbers and pictures, in order.
-fn contents(plan: Plan) -> Text {
+fn contents(plan: Plan) -> Text { contents_of(page_of(plan)) }
+
+fn contents_of(html: Str) -> Text {
   var found = List<Text>()
-  for tag in page_of(plan).split('<') {
+  for tag in html.split('<') {
     if tag.strip_prefix("b>") is some(number) { found.push(number) }
     if tag.strip_prefix("img src=\"./crops/") is some(rest) { found.push(rest.cut('"').0) }
   }
@@ -109,4 +111,44 @@ test "a page only vouches for what it was made with" (seen: Sightings) {
 
 test "a page that an earlier version made vouches for nothing" (seen: Sightings) {
   expect record_in("<!-- {codec.hex(bytes.encode(seen))} -->\n") is none
+}
+
+// A title shows which card a picture should be of, but not which scan it came from.
+fn belongs_to(crop: Str, stock: Str) -> Bool { crop[1..].trim_suffix("%2B") == stock[1..] }
+
+fn has_wrong_picture(shown: Str) -> Bool {
+  var stock: Str = ""
+  for word in shown.words() {
+    if word.starts_with("S") { stock = word } else if not belongs_to(word, stock) { return true }
+  }
+
+  false
+}
+
+// The collector only looks at the page's marked sheets, as the refusal to file asks.
+test "if a ready card is wrong, a marked sheet shows a picture that isn't its stock number's" {
+  set_time_limit(120s)
+  var wrong = 0
+  for seed in 0..3200 {
+    var session =
+      collector.scan_batch(u64(seed), 1 + seed % 7, Care.all[seed % 4], :skips_and_repeats)
+    if seed % 3 == 0 { session.prefer_rescans(u64(seed + 4000)) }
+    if seed % 5 < 2 {
+      card = session.truth[seed % session.truth.size]
+      if card != batches.unscanned { session.batch.known.push(KnownPair { place: none, card }) }
+    }
+
+    while plan_of(session.batch).outcomes[0].deduction.verdict is :waiting(question) {
+      session.identify(question.place)
+    }
+
+    plan = plan_of(session.batch)
+    ready = plan.ready().map(card => "{card.stock} {card.front} {card.back}")
+    if not has_wrong_picture(ready.join(" ").replace("+", "%2B")) { continue }
+    wrong += 1
+    marked = page_of(plan).split_text("<h3>").filter(sheet => sheet.contains("<mark>"))
+    expect marked.any(sheet => has_wrong_picture(contents_of(sheet)))
+  }
+
+  expect wrong > 50
 }
