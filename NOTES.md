@@ -1,11 +1,10 @@
 # Notes
 
 ## Open questions
-1. **Should the preview also mark the sheet that a marked one may repeat?** Skip the first of two
-   like sheets' backs and scan the second's twice. Only the second is marked, and it's right, while
-   the first has the wrong backs. `file` refuses, but a collector who only compares the marked sheets
-   with their titles would go on to `--checked`. The README says to check the like sheets too.
-   Marking them would add at most one sheet for each pattern of pockets, on each side.
+1. **Should a sheet be on trust if only a pair with no stock number names it?** Skip a sheet on both
+   sides, scan the next twice on both, and name its first scans in such a pair. The only sheet on
+   trust is then right, and the named one is under the wrong numbers, against rule 10. So the page
+   marks the named sheet too, though the report doesn't list it as taken on trust.
 3. **Should a row of `filed.csv` need a listing?** It's believed, so that listings can be moved away.
    If the hidden `.filing` folder is lost during an interruption, as by `cp -r job/* elsewhere`, the
    cards whose crops never moved are reported as filed, with exit code 0. `file` could instead refuse
@@ -32,6 +31,8 @@
    filed under another card's stock number, unless the collector said `--checked`.
 9. A scan that a filing left as a repeat never becomes another card's picture because filed cards
    were taken out of the lists.
+10. If a repeat hides a skip and a ready card is wrong, a marked sheet shows a picture that doesn't
+    belong to its stock number. This is given a true stock list and such pairs, as rule 8 is.
 
 ## Other rules
 - All the sheets of a batch are turned the same way: left to right, or top to bottom.
@@ -57,8 +58,8 @@
 - The refusal to file sheets on trust prints nothing on standard output, names the batches, and
   leaves the preview valid. A batch with no card ready doesn't cause it.
 - `--checked` doesn't excuse a missing preview or settle a waiting batch, and `preview` ignores it.
-- `--checked` only covers sheets that the preview marked. If a change of pairs or options has put
-  another on trust, `file` says that the cards haven't been previewed.
+- `--checked` only covers sheets that the preview marked. If a change of pairs or options calls for
+  another mark, `file` says that the cards haven't been previewed.
 - An interrupted filing is finished without `--checked`. One that stopped before it saved
   `filed.csv` has moved nothing, and counts as not begun.
 - To unfile a card, move its pictures back, and remove its folder and its row of `filed.csv`.

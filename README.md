@@ -42,11 +42,11 @@ filed card names one of its crops. **A repeat that no filing saw, or that only a
 can't be known,** and may be taken for a new sheet's scan.
 
 **Sheets taken on trust.** If you skip one full sheet and scan another twice, the counts still add
-up, and positions can't show the mistake. So the preview marks each sheet that could be such a
-repeat. While a batch with cards ready has such a sheet, `file` files no new card in any batch, and
-exits with 2. Either add known pairs, or check the pictures against their titles and run
-`file --checked`. Check each marked sheet, **and each unmarked one with the same pockets filled**: if
-the skip came before the repeat, the marked sheets can all be right while an earlier one is wrong.
+up, and positions can't show the mistake. So each sheet that could be such a repeat is taken on trust,
+and so is each sheet with the same pockets filled on that side, unless a known pair or a filed card
+names it. The preview marks them, and also a like sheet whose only pairs have no stock number. While
+a batch with cards ready has a sheet on trust, `file` files no new card in any batch, and exits with
+2. Either add known pairs, or check the marked sheets against their titles and run `file --checked`.
 **Under `--checked`, only your own eyes catch a repeat that hides a skip.** With `--strict`, on both
 commands, the batch waits for enough known pairs to rule that out, which is about one for each full
 sheet.

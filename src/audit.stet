@@ -188,7 +188,7 @@ fn check_rescans(batch: Batch, laid: [Sheet], side: Side) -> Bool {
   claim result == every sheet in laid { uses_right_scan(batch, side, sheet) }
 
   scans = batch.scans(side)
-  named = batch.named_scans(side)
+  named = batch.named_scans(side, batch.known)
   for sheet in laid {
     if sheet.scan(side) == sheet.first_scan(side) { continue }
     (some(first), some(used)) = (sheet.first_scan(side), sheet.scan(side)) else return false

@@ -53,6 +53,11 @@ pub spec fn is_distinct(scans: [Scan]) -> Bool {
 
 pub fn Batch.crop_count(self, side: Side) -> Int { @scans(side).sum(scan => scan.crops().size) }
 
+// Returns the known pairs that have a stock number.
+pub fn Batch.numbered_pairs(self) -> List<KnownPair> {
+  @known.filter(pair => pair.place is not none)
+}
+
 // Returns, for each of a side's scans, the known pairs that name one of its crops.
 pub fn Batch.known_by_scan(self, side: Side) -> List<List<KnownPair>> {
   var scan_of = Map<Text, Int>()
@@ -77,15 +82,15 @@ pub spec fn is_named(scan: Scan, side: Side, known: [KnownPair]) -> Bool {
   }
 }
 
-// Says, for each of a side's scans, whether a known pair names it.
-pub fn Batch.named_scans(self, side: Side) -> List<Bool> {
+// Says, for each of a side's scans, whether one of these pairs names it.
+pub fn Batch.named_scans(self, side: Side, pairs: [KnownPair]) -> List<Bool> {
   claim result.size == @scans(side).size
-    and every at, scan in @scans(side) { result[at] == is_named(scan, side, @known) }
+    and every at, scan in @scans(side) { result[at] == is_named(scan, side, pairs) }
 
   var crops = Set<Text>()
-  for at, pair in @known {
+  for at, pair in pairs {
     invariant every crop: Text {
-      crops.has(crop) == any each in @known[..at] { each.card.crop(side) == crop }
+      crops.has(crop) == any each in pairs[..at] { each.card.crop(side) == crop }
     }
 
     if pair.card.crop(side) is some(crop) { crops.add(crop) }
@@ -110,7 +115,7 @@ pub fn Batch.possible_repeats(self, side: Side) -> List<Bool> {
     and every at in 0..result.size { result[at] == could_be_repeat(self, side, at) }
 
   scans = @scans(side)
-  named = @named_scans(side)
+  named = @named_scans(side, @known)
   var originals = Set<Int>()
   for index, scan in scans {
     invariant every pattern: Int {

@@ -11,8 +11,15 @@ pub type Caution = trust_counts | strict
 pub type Verdict = settled(Settled) | waiting(Question) | impossible(blamed: KnownPair?)
 
 // `turns` are all the turns that give this arrangement's cards. `trusted` are the sheets that only
-// the counts show not to be repeats.
-pub data Settled { arrangement: Arrangement, turns: List<Turn>, trusted: List<Sheet> }
+// the counts show not to be repeats, or to be repeated. `marked` are those that the collector has
+// to check, which also include any that only a pair with no stock number keeps off trust. Such a
+// pair doesn't show that its sheet is in the right place.
+pub data Settled {
+  arrangement: Arrangement,
+  turns: List<Turn>,
+  trusted: List<Sheet>,
+  marked: List<Sheet>,
+}
 
 // A card that the arrangements disagree about, and some of the things that it could be.
 pub data Question { place: Size, guesses: List<Card> }
@@ -24,6 +31,31 @@ pub data Deduction { verdict: Verdict, is_unusual: Bool }
 pub spec fn may_be_a_repeat(batch: Batch, sheet: Sheet) -> Bool {
   (sheet.front is some(front) and batches.could_be_repeat(batch, :front, front))
     or (sheet.back is some(back) and batches.could_be_repeat(batch, :back, back))
+}
+
+// Whether none of these pairs names the scan, and a sheet uses a like one that could be a repeat.
+pub spec fn is_in_doubt(
+  batch: Batch,
+  laid: [Sheet],
+  pairs: [KnownPair],
+  side: Side,
+  index: Int,
+) -> Bool {
+  batch.scans(side).get(index) is some(scan)
+    and not batches.is_named(scan, side, pairs)
+    and any sheet in laid {
+      sheet.scan(side) is some(used)
+        and batches.could_be_repeat(batch, side, used)
+        and batch.scans(side).get(used) is some(other)
+        and sheets.is_alike(other, scan)
+    }
+}
+
+pub spec fn in_doubt(batch: Batch, laid: [Sheet], pairs: [KnownPair]) -> [Sheet] {
+  laid.filter(sheet => {
+    (sheet.front is some(front) and is_in_doubt(batch, laid, pairs, :front, front))
+      or (sheet.back is some(back) and is_in_doubt(batch, laid, pairs, :back, back))
+  })
 }
 
 // The harm that trust could do is to give one sheet's pictures to two sheets' stock numbers. If two
@@ -39,10 +71,29 @@ pub proof fn a_sheet_used_twice_is_noticed(batch: Batch, side: Side, a: Sheet, b
   }
 }
 
-// If the counts were trusted, the sheets on trust are just those that may be repeats.
+// Either of those two could be the wrong one. So each is marked, unless a pair gives its place.
+pub proof fn either_sheet_is_marked(batch: Batch, laid: [Sheet], side: Side, a: Sheet, b: Sheet) {
+  require laid.has(a), laid.has(b)
+  claim if a.scan(side) is some(i)
+      and b.scan(side) is some(j)
+      and i != j
+      and batch.scans(side).get(i) is some(scan)
+      and batch.scans(side).get(j) is some(other)
+      and sheets.is_alike(scan, other)
+      and not (batches.is_named(scan, side, batch.known)
+        and batches.is_named(other, side, batch.known)) {
+    in_doubt(batch, laid, batch.numbered_pairs()).has(a) or any pair in batch.known {
+      pair.place is not none and pair.card.crop(side) is some(crop) and scan.pockets.has(crop)
+    }
+  }
+}
+
+// If the counts were trusted, the sheets on trust are just those that may be repeats, and those
+// like them that no pair names. The marked ones are the same, but for pairs with no stock number.
 pub spec fn marks_repeats(deduced: Deduction, batch: Batch, caution: Caution) -> Bool {
   if deduced.verdict is :settled(settled) and caution is :trust_counts and not deduced.is_unusual {
-    settled.trusted == settled.arrangement.sheets.filter(sheet => may_be_a_repeat(batch, sheet))
+    settled.trusted == in_doubt(batch, settled.arrangement.sheets, batch.known)
+      and settled.marked == in_doubt(batch, settled.arrangement.sheets, batch.numbered_pairs())
   } else {
     true
   }
@@ -60,6 +111,7 @@ pub fn deduce(batch: Batch, caution: Caution) -> Deduction {
       }
     } else {
       settled.trusted.is_empty()
+        and settled.marked.is_empty()
         and every each in fitting(batch, any_faults) { each.cards == settled.arrangement.cards }
     }
   }
@@ -75,7 +127,9 @@ pub fn deduce(batch: Batch, caution: Caution) -> Deduction {
 fn propose(batch: Batch, caution: Caution) -> Deduction {
   likely = fitting(batch, shown_by_counts(batch))
   if caution is :trust_counts and likely.first() is some(first) {
-    return Deduction { verdict: judge(likely, sheets_on_trust(batch, first)), is_unusual: false }
+    trusted = sheets_in_doubt(batch, first.sheets, batch.known)
+    marked = sheets_in_doubt(batch, first.sheets, batch.numbered_pairs())
+    return Deduction { verdict: judge(likely, trusted, marked), is_unusual: false }
   }
 
   found = fitting(batch, any_faults)
@@ -83,7 +137,7 @@ fn propose(batch: Batch, caution: Caution) -> Deduction {
     return Deduction { verdict: :impossible(blame(batch)), is_unusual: false }
   }
 
-  Deduction { verdict: judge(found, trusted: []), is_unusual: likely.is_empty() }
+  Deduction { verdict: judge(found, trusted: [], marked: []), is_unusual: likely.is_empty() }
 }
 
 const any_faults = Allowed {
@@ -109,7 +163,7 @@ fn fitting(batch: Batch, allowed: Allowed) -> List<Arrangement> {
   stacks.all_turns().flat_map(turn => search.extremes(batch, turn, allowed))
 }
 
-fn judge(found: [Arrangement], trusted: [Sheet]) -> Verdict {
+fn judge(found: [Arrangement], trusted: [Sheet], marked: [Sheet]) -> Verdict {
   require not found.is_empty(), every each in found { each.cards.size == found[0].cards.size }
 
   // A batch is settled just when the arrangements that were found agree on every card.
@@ -117,6 +171,7 @@ fn judge(found: [Arrangement], trusted: [Sheet]) -> Verdict {
   claim if result is :settled(settled) {
     settled.arrangement == found[0]
       and settled.trusted == trusted
+      and settled.marked == marked
       and every each in found { each.cards == settled.arrangement.cards }
   }
 
@@ -125,7 +180,7 @@ fn judge(found: [Arrangement], trusted: [Sheet]) -> Verdict {
   if found.any(each => each.cards != found[0].cards) { return :waiting(best_question(found)) }
   var turns = found.map(each => each.turn)
   turns.dedup()
-  :settled(Settled { arrangement: found[0], turns, trusted })
+  :settled(Settled { arrangement: found[0], turns, trusted, marked })
 }
 
 // Asks about a card with as many different guesses as any has. Taking the middle one of those
@@ -141,14 +196,39 @@ fn best_question(found: [Arrangement]) -> Question {
   best[best.size / 2]
 }
 
-fn sheets_on_trust(batch: Batch, arrangement: Arrangement) -> List<Sheet> {
-  claim result == arrangement.sheets.filter(sheet => may_be_a_repeat(batch, sheet))
+fn sheets_in_doubt(batch: Batch, laid: [Sheet], pairs: [KnownPair]) -> List<Sheet> {
+  claim result == in_doubt(batch, laid, pairs)
 
-  fronts = batch.possible_repeats(:front)
-  backs = batch.possible_repeats(:back)
-  arrangement.sheets.filter(sheet => {
+  fronts = scans_in_doubt(batch, laid, pairs, :front)
+  backs = scans_in_doubt(batch, laid, pairs, :back)
+  laid.filter(sheet => {
     (sheet.front is some(front) and fronts[front]) or (sheet.back is some(back) and backs[back])
   })
+}
+
+fn scans_in_doubt(batch: Batch, laid: [Sheet], pairs: [KnownPair], side: Side) -> List<Bool> {
+  claim result.size == batch.scans(side).size
+    and every at in 0..result.size { result[at] == is_in_doubt(batch, laid, pairs, side, at) }
+
+  scans = batch.scans(side)
+  could_be_repeat = batch.possible_repeats(side)
+  var patterns = Set<Int>()
+  for done, sheet in laid {
+    invariant every pattern: Int {
+      patterns.has(pattern) == any each in laid[..done] {
+        each.scan(side) is some(used)
+          and could_be_repeat.get(used) == true
+          and sheets.pattern_of(scans[used]) == pattern
+      }
+    }
+
+    if sheet.scan(side) is some(used) and could_be_repeat[used] {
+      patterns.add(scans[used].pattern())
+    }
+  }
+
+  named = batch.named_scans(side, pairs)
+  List.filled_by(scans.size, at => not named[at] and patterns.has(scans[at].pattern()))
 }
 
 // Given a batch that nothing fits, finds a known pair such that something fits the pairs before it,

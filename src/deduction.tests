@@ -45,6 +45,23 @@ test "a repeat that hides a skip is taken on trust, or waits if we're strict" {
   expect outcome(told) == "aA -B cC" and deduce(told, :trust_counts).is_unusual
 }
 
+fn starts_on_trust(drawn: Batch) -> List<Size> {
+  :settled(settled) = deduce(drawn, :trust_counts).verdict else panic("it's settled")
+  settled.trusted.map(sheet => sheet.start)
+}
+
+test "the sheets like a possible repeat are on trust, unless a pair names them" {
+  fronts = "a../.../... bc./.../... d../.../... e../.../..."
+  backs = "..A/.../... .CB/.../... ..D/.../... ..E/.../..."
+  expect starts_on_trust(batch(5, fronts, backs)) == [0, 3, 4]
+  expect starts_on_trust(batch(5, fronts, backs, each("0aA", "?aA"))) == [3, 4]
+  expect starts_on_trust(batch(5, fronts, backs, "3dD")) == [0, 4]
+}
+
+test "a repeat that isn't used puts nothing on trust" {
+  expect starts_on_trust(batch(1, "a../.../...", "..A/.../... ..X/.../...")) == []
+}
+
 test "a known pair that can't be true is blamed" {
   expect outcome(batch(9, "abc/def/ghi", "CBA/FED/IHG", "0aA 1bH 2cC")) == "impossible 1bH"
   expect outcome(batch(9, "abc/def/ghi", "CBA/FED/IHG", "1aA")) == "impossible 1aA"
@@ -140,17 +157,9 @@ test "by default, a batch is only wrong if a repeat hid a skip, and then the rep
   expect wrong > 0
 }
 
-fn is_like(drawn: Batch, a: Sheet, b: Sheet) -> Bool {
-  Side.all.any(side => {
-    (some(i), some(j)) = (a.scan(side), b.scan(side)) else return false
-    drawn.scans(side)[i].pattern() == drawn.scans(side)[j].pattern()
-  })
-}
-
-// This is the check that the README asks of a collector who uses --checked.
-test "a wrong batch has a wrong sheet that's like a marked one, though it may not be marked itself" {
+test "if every pair has a stock number, a wrong batch has a wrong sheet on trust" {
   set_time_limit(120s)
-  var unmarked = 0
+  var wrong_count = 0
   for seed in 0..1600 {
     var session =
       collector.scan_batch(u64(seed), 1 + seed % 7, Care.all[seed % 4], :skips_and_repeats)
@@ -166,11 +175,11 @@ test "a wrong batch has a wrong sheet that's like a marked one, though it may no
       })
     })
 
-    expect wrong.any(sheet => settled.trusted.any(marked => is_like(session.batch, sheet, marked)))
-    if not wrong.any(sheet => settled.trusted.has(sheet)) { unmarked += 1 }
+    expect wrong.any(sheet => settled.trusted.has(sheet)) and settled.marked == settled.trusted
+    wrong_count += 1
   }
 
-  expect unmarked > 0
+  expect wrong_count > 0
 }
 
 // Brute force can't reach these sizes. But the truth is one arrangement that fits, so a batch that

@@ -119,7 +119,7 @@ fn preview(folder: io.Folder, caution: Caution) -> Plan {
 // Returns the plan for what's left.
 fn file(folder: io.Folder, caution: Caution, is_checked: Bool) -> Plan {
   // A filing only begins if the preview recorded just the listings that it files, and just what
-  // their pictures hold now, and marked every sheet that's now on trust.
+  // their pictures hold now, and marked every sheet that now has to be checked.
   claim before filing.file(_, filed, kept) {
     last sightings.read(ready: filed.ready()) returned seen
       and kept == seen

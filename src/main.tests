@@ -495,7 +495,8 @@ test "a sheet on trust holds up nothing if its batch has no card ready" with sce
   with_job(() => {
     append("job/stock.csv", "T1,tin,\nT2,tin,\n")
     append("job/crops.csv", "t1,tin,front,1,1,1\nt2,tin,front,2,1,1\n")
-    expect run_command("preview job").stdout.contains("Taken on trust: the sheets starting at T2.")
+    expect run_command("preview job").stdout
+      .contains("Taken on trust: the sheets starting at T1, T2.")
     expect run_command("file job").exit_code == 1 and pictures("listings") == box_listings
   })
 }
@@ -551,14 +552,27 @@ test "if a skip comes before the repeat, the sheet with the wrong backs is on tr
   })
 }
 
-test "--checked doesn't cover a sheet that a new pair has put on trust" with scenarios {
+test "--checked doesn't cover a sheet that a changed pair has put on trust" with scenarios {
   with_skip_then_repeat(() => {
+    write_pairs("S1,f1,b3")
     _ = run_command("preview job")
     expect marked_sheets() == ["front scan 2, back scan 2"]
     write_pairs("S3,f3,r3")
     expect run_command("file job --checked") == refusal(unseen)
     _ = run_command("preview job")
     expect marked_sheets() == ["front scan 1, back scan 1"]
+  })
+}
+
+// The first sheet was missed on both sides, and the second was scanned twice on both.
+test "a pair with no stock number keeps its sheet off trust, but the sheet is still marked"
+    with scenarios {
+  with_box(4, "f3 f4 | g3 g4", ". b4 b3 | . r4 r3", "S1,f3,b3", () => {
+    _ = run_command("preview job")
+    write_pairs(",f3,b3")
+    expect run_command("file job --checked") == refusal(unseen)
+    expect run_command("preview job").stdout.contains("Taken on trust: the sheets starting at S3.")
+    expect marked_sheets() == ["front scan 1, back scan 1", "front scan 2, back scan 2"]
   })
 }
 

@@ -88,21 +88,21 @@ data ShownSheet { sheet: Sheet, places: List<Size>, is_marked: Bool }
 fn sheets_to_show(outcome: Outcome, settled: Settled) -> List<ShownSheet> {
   proved require outcome.deduction.verdict is :settled(same) and same == settled
 
-  // Every ready listing is shown, and just the sheets on trust are marked.
+  // Every ready listing is shown, and just the sheets to check are marked.
   claim every listing in outcome.ready {
     any shown in result, place in shown.places {
       plans.belongs_at(listing, place, outcome.batch, settled.arrangement)
     }
   }
 
-  claim every shown in result { shown.is_marked == settled.trusted.has(shown.sheet) }
+  claim every shown in result { shown.is_marked == settled.marked.has(shown.sheet) }
 
   ready = Set.of(outcome.ready.map(listing => Text(listing.stock)))
-  trusted = Set.of(settled.trusted)
+  marked = Set.of(settled.marked)
   settled.arrangement.sheets.map(sheet => ShownSheet {
     sheet,
     places: places_to_show(outcome.batch, sheet, ready),
-    is_marked: trusted.has(sheet),
+    is_marked: marked.has(sheet),
   })
 }
 
