@@ -930,3 +930,22 @@ test "a damaged record of the leftovers stops the job" with scenarios {
     expect answer.exit_code == 2 and answer.stderr.starts_with("cardpair: leftovers.json: ")
   })
 }
+
+fn unlisted_refusal(first: Str, count: Str) -> CommandResult {
+  refusal(
+    "filed.csv: {first} has no listing, but still has a crop in crops/ ({count} in all): taking out their rows lets them be filed again"
+  )
+}
+
+test "a card whose crops never reached a listing isn't called filed" with scenarios {
+  with_box(2, "f1 f2", ". b2 b1", "", () => {
+    write_file("job/filed.csv", "stock,front,back\nS1,f1,b1\nS2,f2,b2\n")
+    move_crop("f1", "listings/S1/front")
+    move_crop("b1", "listings/S1/back")
+    expect run_command(each("file job", "preview job")) == unlisted_refusal("S2", "1 such card")
+
+    take_out("job/filed.csv", "S2")
+    preview_and_file()
+    expect pictures("listings/S2") == ["back=b2", "front=f2"]
+  })
+}
