@@ -949,3 +949,48 @@ test "a card whose crops never reached a listing isn't called filed" with scenar
     expect pictures("listings/S2") == ["back=b2", "front=f2"]
   })
 }
+
+type Whereabouts = listed | moved_away | pending | both_crops_left | front_left | back_left
+
+fn put_filed_card(card: Size, whereabouts: Whereabouts) {
+  append("job/filed.csv", "S{card},f{card},b{card}\n")
+  (front_to, back_to) = match whereabouts {
+    :listed => ("listings", "listings")
+    :moved_away => ("sold", "sold")
+    :pending => (".filing", "crops")
+    :both_crops_left => ("crops", "crops")
+    :front_left => ("crops", "lost")
+    :back_left => ("lost", "crops")
+  }
+
+  if front_to != "crops" { move_crop("f{card}", "{front_to}/S{card}/front") }
+  if back_to != "crops" { move_crop("b{card}", "{back_to}/S{card}/back") }
+}
+
+test "wherever the filed cards' pictures are, the job stops just if one is stuck in crops/"
+    with scenarios {
+  set_time_limit(120s)
+  with_box(3, "f1 f2 f3", "b3 b2 b1", "", () => {
+    write_file("job/filed.csv", "stock,front,back\n")
+    write_file("job/listings/older/front", "mine")
+    var stuck = List<Text>()
+    for card in [3, 1, 2] {
+      whereabouts = each(Whereabouts.all)
+      put_filed_card(Size(card), whereabouts)
+      if whereabouts is :both_crops_left | :front_left | :back_left { stuck.push("S{card}") }
+    }
+
+    for command in ["preview job", "file job"] {
+      answer = run_command(command)
+      if stuck.first() is some(first) {
+        expected = unlisted_refusal(first, stuck.size.with_noun("such card", "such cards"))
+        expect answer.exit_code == 2 and answer.stdout == ""
+        expect answer.stderr.ends_with(expected.stderr)
+      } else {
+        expect answer.exit_code == 0 and answer.stdout.starts_with("Batch box: 3 filed\n")
+      }
+    }
+
+    if stuck.is_empty() { expect pictures("crops") == [] }
+  })
+}
