@@ -5,10 +5,6 @@
    sides, scan the next twice on both, and name its first scans in such a pair. The only sheet on
    trust is then right, and the named one is under the wrong numbers, against rule 10. So the page
    marks the named sheet too, though the report doesn't list it as taken on trust.
-3. **Should a row of `filed.csv` need a listing?** It's believed, so that listings can be moved away.
-   If the hidden `.filing` folder is lost during an interruption, as by `cp -r job/* elsewhere`, the
-   cards whose crops never moved are reported as filed, with exit code 0. `file` could instead refuse
-   a filed card that has no listing while its crops are still in `crops/`.
 4. **Should an interrupted filing with no record of its pictures be finished?** Only an early version
    leaves one. It's finished with whatever the crops hold now, since there's nothing to compare. The
    alternative is to refuse until its cards are unfiled and previewed again.
@@ -62,6 +58,9 @@
   another mark, `file` says that the cards haven't been previewed.
 - An interrupted filing is finished without `--checked`. One that stopped before it saved
   `filed.csv` has moved nothing, and counts as not begun.
+- A card in `filed.csv` that has a crop in `crops/`, but no folder in `listings/` or `.filing`, stops
+  both commands with exit code 2, before an interrupted filing is finished. One whose crops are gone
+  counts as filed, with or without a listing.
 - To unfile a card, move its pictures back, and remove its folder and its row of `filed.csv`.
 - Stock numbers, and crops' names, have to differ by more than case, from each other and from those
   in `filed.csv`. A stock number has to be usable as a folder's name, and can't start with a dot. A

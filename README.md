@@ -27,7 +27,9 @@ The exit code is 0 if every card is ready or filed, 1 if a batch needs you, and 
 
 `preview` writes `preview.html`. `file` renames the previewed cards' crops into `listings/`, and
 records them in `filed.csv`. It refuses if one of their pictures has changed since the preview. If
-it's interrupted, run it again.
+it's interrupted, run it again. Keep the hidden `.filing` folder until then, since it holds the card
+that was being moved. If it's lost, both commands stop until you take the rows of the cards that are
+still in `crops/` out of `filed.csv`.
 
 To add a sheet that was skipped, give its scan a number that puts it in its place, such as 2.5, and
 correct any pair that says `none` for it.

@@ -17,6 +17,7 @@ import ./plans { Plan }
 import ./previews
 import ./sheets { Side }
 import ./sightings { Digest, Sighting, Sightings }
+import ./tables { Mistake }
 
 const staging_folder = ".filing"
 
@@ -24,6 +25,32 @@ const staging_folder = ".filing"
 const record_file = ".filing/.previewed"
 
 pub fn is_unfinished(folder: io.Folder) -> Bool { folder.exists(staging_folder) }
+
+// Fails if the ledger has cards that no filing will move, as it does once a staging folder is lost.
+pub fn check_none_stuck(folder: io.Folder, ledger: Ledger) {
+  stuck = ledger.listings.filter(listing => is_stuck(folder, listing))
+  first = stuck.first() else return
+  count = stuck.size.with_noun("such card", "such cards")
+  problem = "{first.stock} has no listing, but still has a crop in {crops_folder}/ ({count} in all)"
+  fail Mistake {
+    origin: listings.ledger_file,
+    message: "{problem}: taking out their rows lets them be filed again",
+  }
+}
+
+// A listing may have been moved away, but then its crops are gone too.
+fn is_stuck(folder: io.Folder, listing: Listing) -> Bool {
+  (has_crop(folder, listing.front) or has_crop(folder, listing.back))
+    and not folder.exists("{listings_folder}/{listing.stock}")
+    and not folder.exists("{staging_folder}/{listing.stock}")
+}
+
+// A filed crop's folder may since have been put elsewhere, with a link in its place.
+fn has_crop(folder: io.Folder, crop: Str) -> Bool {
+  folder.exists("{crops_folder}/{crop}") catch io.Error { reason: :link | :not_folder, .. } {
+    false
+  }
+}
 
 // Whether both pictures have been read in this staging folder, and held what was previewed.
 spec fn was_found_in(staged: Str, card: Sighting) -> Bool {

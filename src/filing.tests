@@ -1,3 +1,4 @@
+import file_details
 import system { FakeDisk }
 import ./drawings { batch }
 
@@ -184,4 +185,15 @@ test "the advice for a changed row gives a staged picture the name that it had" 
   follow_advice(complaint())
   file_both_cards()
   expect contents("S0") == ["back=A", "front=a"]
+}
+
+test "a filed card isn't stuck if its crops' folder has become a link or a file" {
+  if each(false, true) {
+    file_details.make_symlink("elsewhere", "job/crops/old")
+  } else {
+    io.save("job/crops/old", "a picture")
+  }
+
+  listing = Listing { stock: "S9", front: "old/a", back: "old/A" }
+  expect not is_stuck(io.Folder.open_to_edit("job"), listing)
 }

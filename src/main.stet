@@ -90,6 +90,7 @@ fn run(options: Options) -> Plan {
   :preview(path) | :file(path) = options.command
   folder = io.Folder.open_to_edit(path.path())
   _lock = folder.lock()
+  filing.check_none_stuck(folder, folders.read_ledger(folder))
   match options.command {
     :preview(_) => preview(folder, caution)
     :file(_) => file(folder, caution, options.checked)
