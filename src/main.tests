@@ -994,3 +994,19 @@ test "wherever the filed cards' pictures are, the job stops just if one is stuck
     if stuck.is_empty() { expect pictures("crops") == [] }
   })
 }
+
+test "a column that the collector added to filed.csv is kept" with scenarios {
+  with_box(2, "f1 f2", ". b2 b1", "", () => {
+    write_file("job/filed.csv", "stock,Price,front,back\nS1,\"4,50\",f1,b1\n")
+    for crop in ["f1", "b1"] { remove_file("job/crops/{crop}") }
+    notes =
+      "  It has 2 stock numbers, 2 fronts and 2 backs.\n  The sheets were turned left to right.\n"
+    expect run_command("preview job") == CommandResult {
+      stdout: "Batch box: 1 filed, 1 ready\n{notes}    S2: f2 + b2\nThe pictures are in job/preview.html\n",
+    }
+
+    expect run_command("file job")
+      == CommandResult { stdout: "Batch box: 2 filed\n{notes}Filed 1 new card.\n" }
+    expect read_file("job/filed.csv") == "stock,front,back,Price\nS1,f1,b1,\"4,50\"\nS2,f2,b2,\n"
+  })
+}
