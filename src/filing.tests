@@ -1,3 +1,4 @@
+import csv
 import file_details
 import system { FakeDisk }
 import ./drawings { batch }
@@ -196,4 +197,44 @@ test "a filed card isn't stuck if its crops' folder has become a link or a file"
 
   listing = Listing { stock: "S9", front: "old/a", back: "old/A" }
   expect not is_stuck(io.Folder.open_to_edit("job"), listing)
+}
+
+type Position = Int where 0 <= it <= 3
+
+// A column of the collector's: its heading, S0's cell, and the cell of a row that has no card.
+data Column { position: Position, heading: Text, cell: Text, total: Text }
+
+fn csv_text(rows: [List<Text>]) -> Text {
+  var writer = csv.Writer.for_programs(',')
+  for row in rows { writer.write_row(row) }
+  writer.take_text()
+}
+
+test "whatever columns the collector adds, a filing keeps their headings and cells" (
+  drawn: List<Column>,
+  has_totals: Bool,
+) {
+  own: List<Text> = ["stock", "front", "back"]
+  columns = drawn
+    .filter(column => not own.has(column.heading.trim().lower_ascii()))
+    .sorted_by(column => column.position)
+  var typed: List<List<Text>> = [own, ["S0", "a", "A"], ["", "", ""]]
+  var expected = copy typed
+  for at, column in columns {
+    for row, cell in [column.heading, column.cell, column.total] {
+      typed[row].insert(column.position + at, cell)
+      expected[row].push(cell)
+    }
+  }
+
+  if not has_totals or columns.all(column => column.total.is_empty()) {
+    typed.truncate(2)
+    expected.truncate(2)
+  }
+
+  io.save("job/filed.csv", "\u{feff}{csv_text(typed)}")
+  file_both_cards()
+  new_row: List<Text> = ["S1", "b", "B"]
+  expected.push(new_row + List.filled(columns.size, Text("")))
+  expect csv.rows(io.read_text("job/filed.csv"), ',') == expected
 }

@@ -1010,3 +1010,31 @@ test "a column that the collector added to filed.csv is kept" with scenarios {
     expect read_file("job/filed.csv") == "stock,front,back,Price\nS1,f1,b1,\"4,50\"\nS2,f2,b2,\n"
   })
 }
+
+test "whenever a price is edited during a filing, it's kept, unless filed.csv is just being saved"
+    with scenarios {
+  set_time_limit(120s)
+  with_box(1, "f1", ". . b1", "", () => {
+    write_file("job/filed.csv", "stock,front,back,Price\nOLD,x,y,1\n")
+    _ = run_command("preview job")
+    operation = each(1..=350)
+    (filed, was_saving) = sim.pause_at_file_operation(
+      operation,
+      1m,
+      () => run_command("file job"),
+      _ => {
+        rows = read_file("job/filed.csv") else ""
+        write_file("job/filed.csv", rows.replace("y,1", "y,2"))
+
+        // The leftovers are the last thing that's saved before filed.csv.
+        read_file("job/leftovers.json") is not none and not rows.contains("S1")
+      },
+    )
+
+    if operation == 350 { expect was_saving is none }  // So no operation was left out.
+    expect filed.exit_code == 0 and pictures("listings").size == 2
+    if was_saving == false {
+      expect read_file("job/filed.csv") == "stock,front,back,Price\nOLD,x,y,2\nS1,f1,b1,\n"
+    }
+  })
+}
