@@ -8,8 +8,6 @@
 4. **Should an interrupted filing with no record of its pictures be finished?** Only an early version
    leaves one. It's finished with whatever the crops hold now, since there's nothing to compare. The
    alternative is to refuse until its cards are unfiled and previewed again.
-5. **Should `filed.csv` keep columns that the collector adds, such as a price?** They're accepted, and
-   the next filing drops them without a word. It could keep them, or refuse the file.
 6. **May a waiting batch offer a guess that doesn't fit?** With a pair that has no stock number, "Some
    that would fit" can include another scan of that pair's card, and adding that guess makes nothing
    fit. Nothing is filed wrongly. Leaving such guesses out could leave only one to show.
@@ -29,6 +27,7 @@
    were taken out of the lists.
 10. If a repeat hides a skip and a ready card is wrong, a marked sheet shows a picture that doesn't
     belong to its stock number. This is given a true stock list and such pairs, as rule 8 is.
+11. Filing never loses anything that the collector typed into `filed.csv`.
 
 ## Other rules
 - All the sheets of a batch are turned the same way: left to right, or top to bottom.
@@ -61,6 +60,11 @@
 - A card in `filed.csv` that has a crop in `crops/`, but no folder in `listings/` or `.filing`, stops
   both commands with exit code 2, before an interrupted filing is finished. One whose crops are gone
   counts as filed, with or without a listing.
+- The collector's headings in `filed.csv` may be blank or the same as each other, but not one of the
+  program's three. A row may leave off the collector's last cells, or have only those, as a row of
+  totals does, and keeps its place. A row with more cells than there are headings is refused.
+- If the cards in `filed.csv` change while `file` is preparing to save it, no new card is filed, and
+  it says to run it again.
 - To unfile a card, move its pictures back, and remove its folder and its row of `filed.csv`.
 - Stock numbers, and crops' names, have to differ by more than case, from each other and from those
   in `filed.csv`. A stock number has to be usable as a folder's name, and can't start with a dot. A

@@ -31,6 +31,10 @@ it's interrupted, run it again. Keep the hidden `.filing` folder until then, sin
 that was being moved. If it's lost, both commands stop until you take the rows of the cards that are
 still in `crops/` out of `filed.csv`.
 
+You can add columns of your own to `filed.csv`, such as a price, and edit them between or during
+commands. A filing keeps their headings and cells, puts them after its own three, and leaves them
+blank for new cards. It can only miss an edit that's saved in the instant when it replaces the file.
+
 To add a sheet that was skipped, give its scan a number that puts it in its place, such as 2.5, and
 correct any pair that says `none` for it.
 

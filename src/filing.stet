@@ -10,6 +10,7 @@ import io
 import sha256
 import system
 import ./folders { crops_folder, listings_folder }
+import ./ledger_files { LedgerFile }
 import ./leftovers
 import ./listings { Ledger, Listing }
 import ./names
@@ -68,11 +69,13 @@ spec fn was_read(path: Str, digest: Digest) -> Bool {
 pub fn file(folder: io.Folder, plan: Plan, seen: Sightings) {
   // Nothing moves until the plan's ledger has been saved, and then only what that ledger lists.
   claim before finish(_, ledger, _) {
-    ledger.listings == plan.ledger.listings and any listings.to_csv(rows) returned text {
-      rows == ledger.listings and any io.Folder.save(_, name, saved, _, _) returned _ {
-        name == listings.ledger_file and saved == text
+    ledger.listings == plan.ledger.listings
+      and any LedgerFile.to_csv(written) returned text {
+        written.listings() == ledger.listings
+          and any io.Folder.save(_, name, saved, _, _) returned _ {
+            name == listings.ledger_file and saved == text
+          }
       }
-    }
   }
 
   // No card counts as filed until the repeats that it leaves have been saved.
@@ -91,8 +94,31 @@ pub fn file(folder: io.Folder, plan: Plan, seen: Sightings) {
   for listing in plan.ready() { folder.make_folders("{staging_folder}/{listing.stock}") }
   folder.save(record_file, bytes.encode(seen))
   folder.save(leftovers.file, folders.read_leftovers(folder).after(plan).to_json())
-  folder.save(listings.ledger_file, listings.to_csv(plan.ledger.listings))
+  save_ledger(folder, plan)
   _ = finish(folder, plan.ledger, seen)
+}
+
+// The file is read afresh, since the collector may have edited it while the pictures were read.
+fn save_ledger(folder: io.Folder, plan: Plan) {
+  // What's saved has every heading and row that the file had when it was last read.
+  claim before io.Folder.save(_, _, saved, _, _) {
+    last folders.read_if_present(name: listings.ledger_file) returned typed
+      and last ledger_files.read(text: typed) returned had
+      and any LedgerFile.to_csv(written) returned text {
+        saved == text and written.headings == had.headings and written.rows.starts_with(had.rows)
+      }
+  }
+
+  var updated = ledger_files.read(folders.read_if_present(folder, listings.ledger_file))
+  updated.append(plan.ready())
+  if updated.listings() != plan.ledger.listings {
+    fail Mistake {
+      origin: listings.ledger_file,
+      message: "its cards have just changed: run file again",
+    }
+  }
+
+  folder.save(listings.ledger_file, updated.to_csv())
 }
 
 // Finishes any filing that was interrupted, and returns how many listings that published.

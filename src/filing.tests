@@ -238,3 +238,20 @@ test "whatever columns the collector adds, a filing keeps their headings and cel
   expected.push(new_row + List.filled(columns.size, Text("")))
   expect csv.rows(io.read_text("job/filed.csv"), ',') == expected
 }
+
+test "a column that's added while a filing is interrupted doesn't stop it, and stays as it is" {
+  interrupt_filing()
+  typed = "Price,stock,front,back\n2,S1,b,B\n1,S0,a,A\n3,,,\n"
+  io.save("job/filed.csv", typed)
+  folder = io.Folder.open_to_edit("job")
+  expect resume(folder, folders.read_ledger(folder)) == 2 and io.read_text("job/filed.csv") == typed
+}
+
+test "a card that's typed into the ledger as a filing begins isn't lost" {
+  folder = io.Folder.open_to_edit("job")
+  plan = plans.make([batch(2, "ab./.../...", ".BA/.../...")], Ledger(), :trust_counts)
+  io.save("job/filed.csv", "stock,front,back\nOLD,x,y\n")
+  expect file(folder, plan, sightings.read(folder, plan.ready())) fails Mistake { .. }
+  file_both_cards()
+  expect io.read_text("job/filed.csv") == "stock,front,back\nOLD,x,y\nS0,a,A\nS1,b,B\n"
+}

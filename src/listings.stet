@@ -1,6 +1,7 @@
 // Finished listings, and the ledger of those that have been filed.
 import csv
 import ./batches { Card }
+import ./ledger_files
 import ./names
 import ./tables { Mistake }
 
@@ -74,8 +75,8 @@ pub fn Ledger.add(edit self, listing: Listing) -> Bool {
 
 pub fn read_ledger(text: Str) -> Ledger {
   var ledger = Ledger()
-  for row in tables.read<Listing>(ledger_file, text) {
-    listing = row.cells
+  for row in ledger_files.read(text).rows {
+    listing = row.listing else continue
     if not (names.is_stock_number(listing.stock)
         and names.is_crop(listing.front)
         and names.is_crop(listing.back)) {
@@ -88,14 +89,4 @@ pub fn read_ledger(text: Str) -> Ledger {
   }
 
   ledger
-}
-
-pub fn to_csv(listings: [Listing]) -> Text {
-  var writer = csv.Writer.for_programs(',', line_ending: :lf)
-  writer.write_header<Listing>()
-  for listing in listings {
-    writer.write_row([listing.stock, listing.front, listing.back])
-  }
-
-  writer.take_text()
 }

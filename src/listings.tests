@@ -15,6 +15,12 @@ test "the ledger refuses anything that's been used" {
   expect ledger.listings == [ace]
 }
 
+fn to_csv(listings: [Listing]) -> Text {
+  var file = ledger_files.read("")
+  file.append(listings)
+  file.to_csv()
+}
+
 test "the ledger reads back what was written" {
   listings = [ace, Listing { stock: `=Box, "2"`, front: "a/007", back: "é.png" }]
   expect read_ledger(to_csv(listings)).listings == listings

@@ -2,7 +2,10 @@ import ./drawings { batch }
 
 test "only the complete cards of a settled batch are ready" {
   plan = make([batch(3, "ab./.../... c../.../...", ".BA/.../...")], Ledger(), :trust_counts)
-  expect listings.to_csv(plan.ready()) == "stock,front,back\nS0,a,A\nS1,b,B\n"
+  expect plan.ready() == [
+    Listing { stock: "S0", front: "a", back: "A" },
+    Listing { stock: "S1", front: "b", back: "B" },
+  ]
   expect plan.ledger.listings == plan.ready() and plan.outcomes[0].needs_attention()
 }
 

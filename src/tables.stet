@@ -18,13 +18,13 @@ pub fn read<T: csv.Csv + Owned>(file: Str, text: Str, optional: [Str] = []) -> L
     fails Mistake {
   if text.is_blank() { return [] }
   var reader = csv.named_reader(text, ',') catch e { fail Mistake { origin: file, message: "{e}" } }
-  reader.rename_columns(name => name.trim().lower_ascii()) catch e {
+  reader.rename_columns(heading => column_name(heading)) catch e {
     fail Mistake { origin: file, message: "{e}" }
   }
 
   for column in csv.column_names<T>() {
     if not reader.names.has(column) and not optional.has(column) {
-      fail Mistake { origin: file, message: "its first line has to name the column \"{column}\"" }
+      fail missing_column(file, column)
     }
   }
 
@@ -40,4 +40,10 @@ pub fn read<T: csv.Csv + Owned>(file: Str, text: Str, optional: [Str] = []) -> L
   }
 
   rows
+}
+
+pub fn column_name(heading: Str) -> Text { heading.trim().lower_ascii() }
+
+pub fn missing_column(file: Str, column: Str) -> Mistake {
+  Mistake { origin: file, message: "its first line has to name the column \"{column}\"" }
 }
