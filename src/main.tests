@@ -911,8 +911,7 @@ test "a card that's unfiled, and filed from another batch, no longer comes from 
   with_leftover(() => {
     take_out("job/filed.csv", "S3")
     take_out_of_lists("S3 f3 b3")
-    for side in Side.all { remove_file("job/listings/S3/{side.name}") }
-    main_host().edit_disk(disk => { _ = disk.folders.swap_remove("job/listings/S3") })
+    remove_folder("job/listings/S3")
     expect run_command("preview job").exit_code == 0
 
     append("job/stock.csv", "S3,tin\n")
@@ -1036,5 +1035,24 @@ test "whenever a price is edited during a filing, it's kept, unless filed.csv is
     if was_saving == false {
       expect read_file("job/filed.csv") == "stock,front,back,Price\nOLD,x,y,2\nS1,f1,b1,\n"
     }
+  })
+}
+
+fn remove_folder(path: Str) {
+  main_host().edit_disk(disk => {
+    disk.files.retain((name, _) => not name.starts_with("{path}/"))
+    disk.folders.retain((name, _) => name != path and not name.starts_with("{path}/"))
+  })
+}
+
+test "an interrupted filing is finished into a new listings folder" with scenarios {
+  with_job(() => {
+    interrupt_filing()
+    remove_folder("job/listings")
+    finished = run_command("file job")
+    expect finished.stderr == "" and finished.exit_code == 0
+    expect finished.stdout.starts_with("Batch box: 3 filed\n")
+    expect finished.stdout.ends_with("Filed 2 new cards.\n")
+    expect pictures("listings") == box_listings[2..]
   })
 }
