@@ -255,3 +255,17 @@ test "a card that's typed into the ledger as a filing begins isn't lost" {
   file_both_cards()
   expect io.read_text("job/filed.csv") == "stock,front,back\nOLD,x,y\nS0,a,A\nS1,b,B\n"
 }
+
+test "wherever a filing stops, it's finished after listings/ and an emptied crops/ are moved away" {
+  Disk.power_loss_after = each(0..60)
+  file_both_cards() catch _ {}
+  Disk.restart(each(0..4))
+  if io.exists("job/listings") { io.rename("job/listings", "sold") }
+  _ = io.remove_folder_if_empty("job/crops")
+
+  file_both_cards()
+  io.make_folders("sold")
+  for stock in io.list_names("sold") { io.rename_new("sold/{stock}", "job/listings/{stock}") }
+  expect contents("S0") == ["back=A", "front=a"] and contents("S1") == ["back=B", "front=b"]
+  expect crops.all(crop => copies_of(crop) == 1) and not io.exists("job/.filing")
+}
