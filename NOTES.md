@@ -55,8 +55,8 @@
 - `--checked` doesn't excuse a missing preview or settle a waiting batch, and `preview` ignores it.
 - `--checked` only covers sheets that the preview marked. If a change of pairs or options calls for
   another mark, `file` says that the cards haven't been previewed.
-- An interrupted filing is finished without `--checked`. One that stopped before it saved
-  `filed.csv` has moved nothing, and counts as not begun.
+- An interrupted filing is finished without `--checked`, and into a new `listings/` if that has been
+  moved away. One that stopped before it saved `filed.csv` has moved nothing, and counts as not begun.
 - A card in `filed.csv` that has a crop in `crops/`, but no folder in `listings/` or `.filing`, stops
   both commands with exit code 2, before an interrupted filing is finished. One whose crops are gone
   counts as filed, with or without a listing.

@@ -129,6 +129,7 @@ pub fn resume(folder: io.Folder, ledger: Ledger) -> Size {
   if not is_unfinished(folder) { return 0 }
   seen = read_record(folder, ledger)
   check_unchanged(folder, pending_cards(folder, ledger, seen))
+  folder.make_folders(listings_folder)  // It may have been moved away since the interruption.
   finish(folder, ledger, seen)
 }
 

@@ -971,7 +971,6 @@ test "wherever the filed cards' pictures are, the job stops just if one is stuck
   set_time_limit(120s)
   with_box(3, "f1 f2 f3", "b3 b2 b1", "", () => {
     write_file("job/filed.csv", "stock,front,back\n")
-    write_file("job/listings/older/front", "mine")
     var stuck = List<Text>()
     for card in [3, 1, 2] {
       whereabouts = each(Whereabouts.all)
