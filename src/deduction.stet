@@ -88,6 +88,11 @@ pub proof fn either_sheet_is_marked(batch: Batch, laid: [Sheet], side: Side, a: 
   }
 }
 
+pub proof fn a_sheet_on_trust_is_marked(batch: Batch, laid: [Sheet], sheet: Sheet) {
+  require in_doubt(batch, laid, batch.known).has(sheet)
+  claim in_doubt(batch, laid, batch.numbered_pairs()).has(sheet)
+}
+
 // If the counts were trusted, the sheets on trust are just those that may be repeats, and those
 // like them that no pair names. The marked ones are the same, but for pairs with no stock number.
 pub spec fn marks_repeats(deduced: Deduction, batch: Batch, caution: Caution) -> Bool {
