@@ -5,12 +5,10 @@
    sides, scan the next twice on both, and name its first scans in such a pair. The only sheet on
    trust is then right, and the named one is under the wrong numbers, against rule 10. So the page
    marks the named sheet too, though the report doesn't list it as taken on trust.
-4. **Should an interrupted filing with no record of its pictures be finished?** Only an early version
-   leaves one. It's finished with whatever the crops hold now, since there's nothing to compare. The
-   alternative is to refuse until its cards are unfiled and previewed again.
-6. **May a waiting batch offer a guess that doesn't fit?** With a pair that has no stock number, "Some
-   that would fit" can include another scan of that pair's card, and adding that guess makes nothing
-   fit. Nothing is filed wrongly. Leaving such guesses out could leave only one to show.
+2. **Should cards that left the lists before a repeat was scanned count against it?** A batch is known
+   by its name, so they do. If its name is used again, a filing that leaves a repeat succeeds, but the
+   next command stops until that repeat is taken out. Counting only the cards that were listed with
+   the repeat would be as safe.
 
 ## Rules that must always hold
 1. Every finished listing has exactly one front and one back, even after a crash.
@@ -37,7 +35,7 @@
   all of the sheet's cards then use. The other scans are reported as repeated, and stay in `crops/`.
 - Pairs that name two scans of the same side of one sheet don't fit.
 - If a pair with no stock number could be naming a rescan, the batch may wait for a pair that has
-  one. The report's guesses may then include another scan of that pair's card.
+  one. The report's guesses may then include another scan of that pair's card, which doesn't fit.
 - Arrangements that give every card the same two pictures count as one.
 - If nothing fits without both a skip and a repeat on one side, the batch is treated as `--strict`
   would treat it, and the report says to check the lists.
@@ -49,7 +47,8 @@
 - A filing records the unused scans of every settled batch that has a filed card, just before it
   saves `filed.csv`. A batch's are forgotten by a filing that finds all its cards unfiled.
 - A leftover is known by its crops' names, in any case and any batch, so a new picture under such a
-  name stops the job too. A damaged `leftovers.json` also stops it.
+  name stops the job too. A damaged `leftovers.json` also stops it. `file` finishes an interrupted
+  filing before it stops for either.
 - The refusal to file sheets on trust prints nothing on standard output, names the batches, and
   leaves the preview valid. A batch with no card ready doesn't cause it.
 - `--checked` doesn't excuse a missing preview or settle a waiting batch, and `preview` ignores it.
@@ -63,6 +62,8 @@
 - The collector's headings in `filed.csv` may be blank or the same as each other, but not one of the
   program's three. A row may leave off the collector's last cells, or have only those, as a row of
   totals does, and keeps its place. A row with more cells than there are headings is refused.
+- An edit of `filed.csv` that's saved in the instant when a filing replaces it is the one exception to
+  rule 11.
 - If the cards in `filed.csv` change while `file` is preparing to save it, no new card is filed, and
   it says to run it again.
 - To unfile a card, move its pictures back, and remove its folder and its row of `filed.csv`.

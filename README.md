@@ -58,7 +58,7 @@ commands, the batch waits for enough known pairs to rule that out, which is abou
 sheet.
 
 A batch of 1,000 sheets usually takes under a second to preview, and up to about 4 seconds with
-hundreds of repeats on both sides. It takes 10 to 35 seconds to file, depending on the disk. `preview`
+hundreds of repeats on both sides. It takes 10 to 45 seconds to file, depending on the disk. `preview`
 reads every ready picture once and `file` three times. For 1.8 GB of them, that added from 0.6 to 3.6
 seconds to a preview, and about 10 seconds to a filing.
 
@@ -81,28 +81,34 @@ Proved:
 - A batch that isn't settled has no card ready. In one that is, a ready listing has the stock number
   of its place and the arrangement's two crops for that place, and every card with both is ready
   unless it has been filed.
-- The sheets on trust are just those with a scan that could be a repeat: it's in no known pair, and
-  has the same pockets filled as a scan that's earlier or is in one. So if two sheets use like scans,
-  one is on trust unless pairs name both. The exception is a batch that was searched with every kind
-  of fault allowed, under `--strict` or because nothing else fits. That has no sheet on trust.
+- A scan could be a repeat if it's in no known pair, and has the same pockets filled as a scan that's
+  earlier or is in one. The sheets on trust are just those that use such a scan, or a scan of that
+  side that's like a used one of those and is in no known pair. The marked sheets are those, and any
+  that only pairs with no stock number keep off trust. So if two sheets use like scans, and pairs
+  don't name both, each is marked unless a pair with a stock number names it. The exception is a batch
+  that was searched with every kind of fault allowed, under `--strict` or because nothing else fits.
+  That has no sheet on trust or marked.
 - Without `--checked`, no new filing starts while a batch with cards ready has a sheet on trust.
 
 ### Previewing and filing
 Proved:
-- The preview's sheets hold every ready card, and just those on trust are marked. Turning them into
-  HTML is only tested.
+- The preview's sheets hold every ready card, and just the marked sheets have a mark. Turning them
+  into HTML is only tested.
 - A new filing only starts if `preview.html` records exactly its listings, and the SHA-256 digests
-  that their pictures had when `file` read them, and a mark for each sheet on trust in a batch with
+  that their pictures had when `file` read them, and each marked sheet of a batch with
   cards ready. The record that's put in a page reads back unchanged.
 - The record of filed cards never has a crop or a stock number twice. A filing adds just the ready
   listings to it, saves it before it moves anything, and only moves the crops of cards that it lists.
+- The table that a filing writes to `filed.csv` starts with every row, and has every heading, that it
+  has just read from there. Turning text into that table, and back, is only tested.
+- A filing saves `leftovers.json` before `filed.csv`. What it puts there is only tested.
 - A staged listing is only published once its front and its back have each been renamed into its
   folder, or found there, and have been read there with the digests recorded for its stock number.
   Nothing notices a write into that folder after this last reading. Saving the record for an
   interrupted filing, and what survives a crash, are only tested.
 - A preview moves and removes nothing. Files are only moved by a rename that refuses to replace
-  another, and only the preview, `filed.csv` and a filing's own record are ever saved. A crop is only
-  removed if its staged copy has the same bytes.
+  another, and only the preview, `filed.csv`, `leftovers.json` and a filing's own record are ever
+  saved. A crop is only removed if its staged copy has the same bytes.
 
 ### Only tested
 - The search finds no arrangement, one or several just when brute force does, on small batches,
@@ -110,10 +116,13 @@ Proved:
 - For a simulated collector who skips and repeats sheets, and names rescans, in batches of up to 40
   sheets: true pairs are never refused, and `--strict` always ends with the right pairs. The default
   does too once nothing is on trust. On small batches, the default is only wrong if a repeat hides a
-  skip. The repeat is then marked, a marked sheet or one like it shows the wrong cards, and without
-  `--checked` no wrong picture is filed.
+  skip. The repeat is then marked, a marked sheet shows a wrong picture if a ready card has one, and
+  without `--checked` no wrong picture is filed.
+- Whichever filed cards are taken out of a batch, the job stops until its last leftover is out too.
+- The job stops just if a filed card has a crop in `crops/`, no listing, and no filing to finish it.
 - After a kill, a power cut or a failing disk, filing again finishes the job. After a power cut at
   any point, each listing has both pictures, none is lost, and no preview is left with its pictures
-  gone. Two commands can run at once.
+  gone. Two commands can run at once. A filing is finished even if `listings/` was moved away.
 - An interrupted filing moves nothing while a card that it has yet to publish has changed.
-- Reading the lists, writing `filed.csv`, and the wording of reports.
+- Your own columns in `filed.csv` survive a filing, whatever text they hold.
+- Reading the lists, and the wording of reports.
