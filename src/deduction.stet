@@ -11,7 +11,7 @@ pub type Caution = trust_counts | strict
 pub type Verdict = settled(Settled) | waiting(Question) | impossible(blamed: KnownPair?)
 
 // `turns` are all the turns that give this arrangement's cards. `trusted` are the sheets that only
-// the counts show not to be repeats, or to be repeated. `marked` are those that the collector has
+// the counts show to be neither repeats nor repeated. `marked` are those that the collector has
 // to check, which also include any that only a pair with no stock number keeps off trust. Such a
 // pair doesn't show that its sheet is in the right place.
 pub data Settled {
