@@ -1,14 +1,7 @@
 # Notes
 
 ## Open questions
-1. **Should a sheet be on trust if only a pair with no stock number names it?** Skip a sheet on both
-   sides, scan the next twice on both, and name its first scans in such a pair. The only sheet on
-   trust is then right, and the named one is under the wrong numbers, against rule 10. So the page
-   marks the named sheet too, though the report doesn't list it as taken on trust.
-2. **Should cards that left the lists before a repeat was scanned count against it?** A batch is known
-   by its name, so they do. If its name is used again, a filing that leaves a repeat succeeds, but the
-   next command stops until that repeat is taken out. Counting only the cards that were listed with
-   the repeat would be as safe.
+None.
 
 ## Rules that must always hold
 1. Every finished listing has exactly one front and one back, even after a crash.
@@ -26,6 +19,11 @@
 10. If a repeat hides a skip and a ready card is wrong, a marked sheet shows a picture that doesn't
     belong to its stock number. This is given a true stock list and such pairs, as rule 8 is.
 11. Filing never loses anything that the collector typed into `filed.csv`.
+12. No imported crop gets a wrong pocket, if the boxes are true, the cards fill their pockets, and the
+    sheets lay straight and within half a card of each other.
+13. Importing only adds rows, all of a batch's or none, even if it's interrupted. It loses nothing that
+    the collector typed, and importing again adds nothing.
+14. Importing never brings back a filed card or a leftover that was taken out of the lists.
 
 ## Other rules
 - All the sheets of a batch are turned the same way: left to right, or top to bottom.
@@ -49,6 +47,11 @@
 - A leftover is known by its crops' names, in any case and any batch, so a new picture under such a
   name stops the job too. A damaged `leftovers.json` also stops it. `file` finishes an interrupted
   filing before it stops for either.
+- A batch is known by its name, so cards that left the lists before a repeat was scanned count
+  against it. A filing that leaves such a repeat succeeds, and the next `preview` or `file` stops
+  until the repeat is taken out.
+- The report lists every marked sheet as taken on trust, even one that a pair with no stock number
+  names.
 - The refusal to file sheets on trust prints nothing on standard output, names the batches, and
   leaves the preview valid. A batch with no card ready doesn't cause it.
 - `--checked` doesn't excuse a missing preview or settle a waiting batch, and `preview` ignores it.
@@ -57,8 +60,8 @@
 - An interrupted filing is finished without `--checked`, and into a new `listings/` if that has been
   moved away. One that stopped before it saved `filed.csv` has moved nothing, and counts as not begun.
 - A card in `filed.csv` that has a crop in `crops/`, but no folder in `listings/` or `.filing`, stops
-  both commands with exit code 2, before an interrupted filing is finished. One whose crops are gone
-  counts as filed, with or without a listing.
+  `preview` and `file` with exit code 2, before an interrupted filing is finished. One whose crops
+  are gone counts as filed, with or without a listing.
 - The collector's headings in `filed.csv` may be blank or the same as each other, but not one of the
   program's three. A row may leave off the collector's last cells, or have only those, as a row of
   totals does, and keeps its place. A row with more cells than there are headings is refused.
@@ -83,3 +86,27 @@
 - Filing removes `preview.html` before it moves the first picture. A preview that was made for other
   cards while a filing was interrupted is kept, and they can be filed by the run that finishes it.
 - "Filed N new cards" counts the listings that this run made, including an interrupted filing's.
+
+### Importing
+- The usual width is the median among a batch's boxes of one side, or the lower of the middle two. A
+  gap of half that or more between a scan's centres starts a new column. Rows go likewise, by heights.
+- A scan with exactly three columns and three rows is a guide, and is placed by itself. Any other box
+  gets the column of the guides' boxes, of its batch and side, whose centres are less than half the
+  usual width from its own, if there are some and they agree. Its row goes likewise.
+- Boxes that aren't new count for the usual size, as guides, and for holding a batch by their size.
+  They only take a pocket by their rows in `crops.csv`. A batch with no new crop is never held.
+- In an image's name, the scan's number is digits with up to three decimal places, and a dot comes
+  before the ending. If the name can be read in two ways, the batch is the longer one. Names that
+  differ at all, even in case, are two images.
+- A crop is twice in `boxes.csv` if two names differ only in case. As in the other lists, no heading
+  may be there twice.
+- A mistake stops an import even if its batch would be held. So does a missing `stock.csv`, a mistake
+  in `stock.csv`, `crops.csv` or `filed.csv`, or a damaged `leftovers.json`. Whether the filed cards
+  agree with the lists and the folders is left to `preview` and `file`.
+- New rows end as the first line of `crops.csv` does, and scan 002.50 is written as 2.5. With no row
+  to add, the file isn't written or created. One that's blank counts as missing.
+- If `crops.csv` changes while an import is preparing to save it, nothing is added, and it says to run
+  it again. An edit that's saved in the instant when it replaces the file is the one exception to
+  rule 13.
+- A crop that was taken out of `crops.csv` is new again, unless it's filed or recorded as a repeat.
+  That includes a repeat that no filing saw, or that was forgotten when its batch was unfiled.
