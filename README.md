@@ -49,8 +49,8 @@ can't be known,** and may be taken for a new sheet's scan.
 
 **Sheets taken on trust.** If you skip one full sheet and scan another twice, the counts still add
 up, and positions can't show the mistake. So each sheet that could be such a repeat is taken on trust,
-and so is each sheet with the same pockets filled on that side, unless a known pair or a filed card
-names it. The preview marks them, and also a like sheet whose only pairs have no stock number. While
+and so is each sheet with the same pockets filled on that side, unless a filed card or a known pair
+with a stock number names it. The report lists them, and the preview marks them. While
 a batch with cards ready has a sheet on trust, `file` files no new card in any batch, and exits with
 2. Either add known pairs, or check the marked sheets against their titles and run `file --checked`.
 **Under `--checked`, only your own eyes catch a repeat that hides a skip.** With `--strict`, on both
@@ -83,16 +83,15 @@ Proved:
   unless it has been filed.
 - A scan could be a repeat if it's in no known pair, and has the same pockets filled as a scan that's
   earlier or is in one. The sheets on trust are just those that use such a scan, or a scan of that
-  side that's like a used one of those and is in no known pair. The marked sheets are those, and any
-  that only pairs with no stock number keep off trust. So if two sheets use like scans, and pairs
-  don't name both, each is marked unless a pair with a stock number names it. The exception is a batch
-  that was searched with every kind of fault allowed, under `--strict` or because nothing else fits.
-  That has no sheet on trust or marked.
+  side that's like a used one of those and is in no pair with a stock number. So if two sheets use
+  like scans, and pairs don't name both, each is on trust unless a pair with a stock number names it.
+  The exception is a batch that was searched with every kind of fault allowed, under `--strict` or
+  because nothing else fits. That has no sheet on trust.
 - Without `--checked`, no new filing starts while a batch with cards ready has a sheet on trust.
 
 ### Previewing and filing
 Proved:
-- The preview's sheets hold every ready card, and just the marked sheets have a mark. Turning them
+- The preview's sheets hold every ready card, and just the sheets on trust have a mark. Turning them
   into HTML is only tested.
 - A new filing only starts if `preview.html` records exactly its listings, and the SHA-256 digests
   that their pictures had when `file` read them, and each marked sheet of a batch with

@@ -11,15 +11,9 @@ pub type Caution = trust_counts | strict
 pub type Verdict = settled(Settled) | waiting(Question) | impossible(blamed: KnownPair?)
 
 // `turns` are all the turns that give this arrangement's cards. `trusted` are the sheets that only
-// the counts show to be neither repeats nor repeated. `marked` are those that the collector has
-// to check, which also include any that only a pair with no stock number keeps off trust. Such a
-// pair doesn't show that its sheet is in the right place.
-pub data Settled {
-  arrangement: Arrangement,
-  turns: List<Turn>,
-  trusted: List<Sheet>,
-  marked: List<Sheet>,
-}
+// the counts show to be neither repeats nor repeated, which the collector has to check. A pair with
+// no stock number doesn't show that its sheet is in the right place, so that may be among them.
+pub data Settled { arrangement: Arrangement, turns: List<Turn>, trusted: List<Sheet> }
 
 // A card that the arrangements disagree about, and some of the things that it could be.
 pub data Question { place: Size, guesses: List<Card> }
@@ -88,17 +82,11 @@ pub proof fn either_sheet_is_marked(batch: Batch, laid: [Sheet], side: Side, a: 
   }
 }
 
-pub proof fn a_sheet_on_trust_is_marked(batch: Batch, laid: [Sheet], sheet: Sheet) {
-  require in_doubt(batch, laid, batch.known).has(sheet)
-  claim in_doubt(batch, laid, batch.numbered_pairs()).has(sheet)
-}
-
 // If the counts were trusted, the sheets on trust are just those that may be repeats, and those
-// like them that no pair names. The marked ones are the same, but for pairs with no stock number.
+// like them that no pair with a stock number names.
 pub spec fn marks_repeats(deduced: Deduction, batch: Batch, caution: Caution) -> Bool {
   if deduced.verdict is :settled(settled) and caution is :trust_counts and not deduced.is_unusual {
-    settled.trusted == in_doubt(batch, settled.arrangement.sheets, batch.known)
-      and settled.marked == in_doubt(batch, settled.arrangement.sheets, batch.numbered_pairs())
+    settled.trusted == in_doubt(batch, settled.arrangement.sheets, batch.numbered_pairs())
   } else {
     true
   }
@@ -116,7 +104,6 @@ pub fn deduce(batch: Batch, caution: Caution) -> Deduction {
       }
     } else {
       settled.trusted.is_empty()
-        and settled.marked.is_empty()
         and every each in fitting(batch, any_faults) { each.cards == settled.arrangement.cards }
     }
   }
@@ -132,9 +119,8 @@ pub fn deduce(batch: Batch, caution: Caution) -> Deduction {
 fn propose(batch: Batch, caution: Caution) -> Deduction {
   likely = fitting(batch, shown_by_counts(batch))
   if caution is :trust_counts and likely.first() is some(first) {
-    trusted = sheets_in_doubt(batch, first.sheets, batch.known)
-    marked = sheets_in_doubt(batch, first.sheets, batch.numbered_pairs())
-    return Deduction { verdict: judge(likely, trusted, marked), is_unusual: false }
+    trusted = sheets_in_doubt(batch, first.sheets, batch.numbered_pairs())
+    return Deduction { verdict: judge(likely, trusted), is_unusual: false }
   }
 
   found = fitting(batch, any_faults)
@@ -142,7 +128,7 @@ fn propose(batch: Batch, caution: Caution) -> Deduction {
     return Deduction { verdict: :impossible(blame(batch)), is_unusual: false }
   }
 
-  Deduction { verdict: judge(found, trusted: [], marked: []), is_unusual: likely.is_empty() }
+  Deduction { verdict: judge(found, trusted: []), is_unusual: likely.is_empty() }
 }
 
 const any_faults = Allowed {
@@ -168,7 +154,7 @@ fn fitting(batch: Batch, allowed: Allowed) -> List<Arrangement> {
   stacks.all_turns().flat_map(turn => search.extremes(batch, turn, allowed))
 }
 
-fn judge(found: [Arrangement], trusted: [Sheet], marked: [Sheet]) -> Verdict {
+fn judge(found: [Arrangement], trusted: [Sheet]) -> Verdict {
   require not found.is_empty(), every each in found { each.cards.size == found[0].cards.size }
 
   // A batch is settled just when the arrangements that were found agree on every card.
@@ -176,7 +162,6 @@ fn judge(found: [Arrangement], trusted: [Sheet], marked: [Sheet]) -> Verdict {
   claim if result is :settled(settled) {
     settled.arrangement == found[0]
       and settled.trusted == trusted
-      and settled.marked == marked
       and every each in found { each.cards == settled.arrangement.cards }
   }
 
@@ -185,7 +170,7 @@ fn judge(found: [Arrangement], trusted: [Sheet], marked: [Sheet]) -> Verdict {
   if found.any(each => each.cards != found[0].cards) { return :waiting(best_question(found)) }
   var turns = found.map(each => each.turn)
   turns.dedup()
-  :settled(Settled { arrangement: found[0], turns, trusted, marked })
+  :settled(Settled { arrangement: found[0], turns, trusted })
 }
 
 // Asks about a card with as many different guesses as any has. Taking the middle one of those

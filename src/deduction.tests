@@ -50,11 +50,12 @@ fn starts_on_trust(drawn: Batch) -> List<Size> {
   settled.trusted.map(sheet => sheet.start)
 }
 
-test "the sheets like a possible repeat are on trust, unless a pair names them" {
+test "the sheets like a possible repeat are on trust, unless a pair gives their place" {
   fronts = "a../.../... bc./.../... d../.../... e../.../..."
   backs = "..A/.../... .CB/.../... ..D/.../... ..E/.../..."
   expect starts_on_trust(batch(5, fronts, backs)) == [0, 3, 4]
-  expect starts_on_trust(batch(5, fronts, backs, each("0aA", "?aA"))) == [3, 4]
+  expect starts_on_trust(batch(5, fronts, backs, "0aA")) == [3, 4]
+  expect starts_on_trust(batch(5, fronts, backs, "?aA")) == [0, 3, 4]
   expect starts_on_trust(batch(5, fronts, backs, "3dD")) == [0, 4]
 }
 
@@ -175,7 +176,7 @@ test "if every pair has a stock number, a wrong batch has a wrong sheet on trust
       })
     })
 
-    expect wrong.any(sheet => settled.trusted.has(sheet)) and settled.marked == settled.trusted
+    expect wrong.any(sheet => settled.trusted.has(sheet))
     wrong_count += 1
   }
 

@@ -565,13 +565,35 @@ test "--checked doesn't cover a sheet that a changed pair has put on trust" with
 }
 
 // The first sheet was missed on both sides, and the second was scanned twice on both.
-test "a pair with no stock number keeps its sheet off trust, but the sheet is still marked"
-    with scenarios {
+test "a sheet that only a pair with no stock number names is on trust, and marked" with scenarios {
   with_box(4, "f3 f4 | g3 g4", ". b4 b3 | . r4 r3", "S1,f3,b3", () => {
     _ = run_command("preview job")
     write_pairs(",f3,b3")
     expect run_command("file job --checked") == refusal(unseen)
-    expect run_command("preview job").stdout.contains("Taken on trust: the sheets starting at S3.")
+    expect run_command("preview job").stdout
+      .contains("Taken on trust: the sheets starting at S1, S3.")
+    expect marked_sheets() == ["front scan 1, back scan 1", "front scan 2, back scan 2"]
+  })
+}
+
+test "the report lists every marked sheet, and no other" with scenarios {
+  with_box(5, "f3 f4 | g3 g4 | f5", ". b4 b3 | . c4 c3 | . . b5", ",f3,b3", () => {
+    stdout = """
+      Batch box: 5 ready
+        It has 5 stock numbers, 5 fronts and 5 backs.
+        The sheets were turned left to right.
+        The backs were scanned in the same order.
+        Taken on trust: the sheets starting at S1, S3.
+        Check those in the preview. A repeat could hide a skipped sheet there.
+          S1: f3 + b3
+          S2: f4 + b4
+          S3: g3 + c3
+          S4: g4 + c4
+          S5: f5 + b5
+      The pictures are in job/preview.html
+
+      """
+    expect run_command("preview job") == CommandResult { stdout }
     expect marked_sheets() == ["front scan 1, back scan 1", "front scan 2, back scan 2"]
   })
 }

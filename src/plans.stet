@@ -116,7 +116,7 @@ pub fn mark_of(batch: Batch, settled: Settled, sheet: Sheet) -> Mark {
 fn Outcome.marks(self) -> List<Mark> {
   :settled(settled) = @deduction.verdict else return []
   if @ready.is_empty() { return [] }
-  settled.marked.map(sheet => mark_of(@batch, settled, sheet))
+  settled.trusted.map(sheet => mark_of(@batch, settled, sheet))
 }
 
 // Lists the marked sheets in the batches that have cards ready.
@@ -125,7 +125,7 @@ pub fn Plan.marks(self) -> List<Mark> {
     result.has(mark) == any outcome in @outcomes {
       outcome.deduction.verdict is :settled(settled)
         and not outcome.ready.is_empty()
-        and any sheet in settled.marked { mark == mark_of(outcome.batch, settled, sheet) }
+        and any sheet in settled.trusted { mark == mark_of(outcome.batch, settled, sheet) }
     }
   }
 

@@ -95,10 +95,10 @@ fn sheets_to_show(outcome: Outcome, settled: Settled) -> List<ShownSheet> {
     }
   }
 
-  claim every shown in result { shown.is_marked == settled.marked.has(shown.sheet) }
+  claim every shown in result { shown.is_marked == settled.trusted.has(shown.sheet) }
 
   ready = Set.of(outcome.ready.map(listing => Text(listing.stock)))
-  marked = Set.of(settled.marked)
+  marked = Set.of(settled.trusted)
   settled.arrangement.sheets.map(sheet => ShownSheet {
     sheet,
     places: places_to_show(outcome.batch, sheet, ready),
