@@ -132,7 +132,7 @@ fn Job.add_crops(edit self, text: Str) {
 }
 
 // Names that differ only in case are the same file on many disks.
-fn refuse_duplicate(edit seen: Map<Text, Text>, name: Str, origin: Str) {
+pub fn refuse_duplicate(edit seen: Map<Text, Text>, name: Str, origin: Str) {
   key = unicode.name_key(name)
   if seen.get(key) is some(first) {
     fail Mistake { origin, message: "{name} is also on {first}" }
