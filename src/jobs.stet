@@ -15,7 +15,7 @@ type RowOrColumn = Int where 1 <= it <= 3, "has to be 1, 2 or 3"
 
 data StockRow { stock: Text, batch: Text, title: Text = "" }
 
-data CropRow {
+pub data CropRow {
   crop: Text,
   batch: Text,
   side: Side,

@@ -57,6 +57,10 @@ pub fn Leftovers.has_repeats(self) -> Bool {
   @batches.any((_, batch) => not batch.repeats.is_empty())
 }
 
+pub fn Leftovers.repeated_crops(self) -> List<Text> {
+  @batches.values().flat_map(batch => batch.repeats.keys()).flat_map(scan => scan)
+}
+
 // Fails if the lists have a leftover's crop, but lack a card that was filed from its batch. Names
 // that differ only in case are the same file on many disks, so they count as the same crop.
 pub fn Leftovers.check(self, ledger: Ledger, listed: Listed) fails Mistake {

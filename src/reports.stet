@@ -2,6 +2,7 @@
 import printf
 import ./batches { Batch, Card }
 import ./deduction { Question, Settled }
+import ./imports { Hold, Tally }
 import ./jobs
 import ./names
 import ./plans { Outcome }
@@ -174,4 +175,27 @@ pub fn for_terminal(outcomes: [Outcome]) -> Text {
   }
 
   report
+}
+
+// Gives a line for each batch of an import.
+pub fn for_import(tallies: [Tally]) -> Text {
+  var report = ""
+  for tally in tallies {
+    state = match tally.hold {
+      some(hold) => "held, because {hold_text(hold)}"
+      none => "{tally.new_count} added, {tally.box_count - tally.new_count} not new"
+    }
+
+    report.add("{printf.replace_control_chars("Batch {tally.batch}: {state}")}\n")
+  }
+
+  report
+}
+
+fn hold_text(hold: Hold) -> Text {
+  match hold.reason {
+    :wrong_size => "{hold.crop} isn't the size of a card"
+    :unplaced => "{hold.crop} can't be placed"
+    :pocket_taken => "{hold.crop}'s pocket is taken"
+  }
 }
