@@ -131,6 +131,28 @@ fn Job.add_crops(edit self, text: Str) {
   }
 }
 
+// Adds rows to the text of crops.csv, under its own headings.
+pub fn with_crops(text: Str, rows: [CropRow]) -> Text {
+  kept = if text.is_blank() { "{csv.column_names<CropRow>().join(",")}\n" } else { Text(text) }
+  headings = csv.named_reader(kept, ',').names.map(heading => tables.column_name(heading))
+  line_ending: csv.LineEnding = if kept.cut('\n').0.ends_with("\r") { :crlf } else { :lf }
+  var writer = csv.Writer.for_programs(',', line_ending)
+  for row in rows { writer.write_row(headings.map(heading => row.cell(heading))) }
+  "{kept}{if kept.ends_with("\n") { "" } else { line_ending.text() }}{writer.take_text()}"
+}
+
+fn CropRow.cell(self, heading: Str) -> Text {
+  match heading {
+    "crop" => @crop
+    "batch" => @batch
+    "side" => @side.name
+    "scan" => @scan.text().without_trailing_zeros()
+    "row" => "{@row}"
+    "column" => "{@column}"
+    else => ""
+  }
+}
+
 // Names that differ only in case are the same file on many disks.
 pub fn refuse_duplicate(edit seen: Map<Text, Text>, name: Str, origin: Str) {
   key = unicode.name_key(name)
