@@ -98,14 +98,9 @@ fn Job.add_crops(edit self, text: Str) {
   for row in tables.read<CropRow>(crops_file, text) {
     origin = row.origin
     cells = row.cells
-    if not names.is_crop(cells.crop) {
-      fail Mistake { origin, message: "\"{cells.crop}\" can't be the name of a crop" }
-    }
-
+    check_crop_name(cells.crop, origin)
     refuse_duplicate(edit seen, cells.crop, origin)
-    batch = @batch_index.get(cells.batch)
-      else fail Mistake { origin, message: "{stock_file} has no batch \"{cells.batch}\"" }
-    entry = CropEntry { batch, side: cells.side }
+    entry = CropEntry { batch: @find_batch(cells.batch, origin), side: cells.side }
     @crops[cells.crop] = entry
 
     edit scan =
@@ -129,6 +124,17 @@ fn Job.add_crops(edit self, text: Str) {
     batch.fronts.sort_by(scan => scan.number.units)
     batch.backs.sort_by(scan => scan.number.units)
   }
+}
+
+pub fn check_crop_name(crop: Str, origin: Str) {
+  if not names.is_crop(crop) {
+    fail Mistake { origin, message: "\"{crop}\" can't be the name of a crop" }
+  }
+}
+
+pub fn Job.find_batch(self, name: Str, origin: Str) -> Size {
+  @batch_index.get(name)
+    else fail Mistake { origin, message: "{stock_file} has no batch \"{name}\"" }
 }
 
 // Adds rows to the text of crops.csv, under its own headings.

@@ -7,6 +7,7 @@ import system
 import ./deduction { Caution }
 import ./filing
 import ./folders
+import ./importing
 import ./plans { Plan }
 import ./previews
 import ./reports
@@ -28,6 +29,7 @@ claim never uses files except [
 // Nor can a save.
 claim before io.Folder.save(_, name, _, _, _) {
   name == "preview.html"
+    or name == "crops.csv"
     or name == "filed.csv"
     or name == "leftovers.json"
     or name == ".filing/.previewed"
@@ -60,12 +62,19 @@ data Options {
 }
 
 type Command =
+  | import(folder: cli.File)   // add the new crops in boxes.csv to crops.csv
   | preview(folder: cli.File)  // work out the pairs, and show them in preview.html
   | file(folder: cli.File)     // rename the previewed cards' crops into listing folders
 
 Options is cli.Cli { command as "COMMAND" }
 
-fn run(options: Options) -> Plan {
+// Returns whether a batch needs the collector's attention.
+fn run(options: Options) -> Bool {
+  // An import saves nothing but crops.csv, and no other command saves that.
+  claim before io.Folder.save(_, name, _, _, _) {
+    (name == "crops.csv") == (options.command is :import(_))
+  }
+
   // Without --checked, no card is filed from a batch that has a sheet taken on trust.
   claim before filing.file(_, plan, _) {
     options.checked or every outcome in plan.outcomes {
@@ -87,14 +96,27 @@ fn run(options: Options) -> Plan {
   }
 
   caution: Caution = if options.strict { :strict } else { :trust_counts }
-  :preview(path) | :file(path) = options.command
+  :import(path) | :preview(path) | :file(path) = options.command
   folder = io.Folder.open_to_edit(path.path())
   _lock = folder.lock()
-  filing.check_none_stuck(folder, folders.read_ledger(folder))
-  match options.command {
+  if options.command is not :import(_) {
+    filing.check_none_stuck(folder, folders.read_ledger(folder))
+  }
+
+  plan = match options.command {
+    :import(_) => return import_boxes(folder)
     :preview(_) => preview(folder, caution)
     :file(_) => file(folder, caution, options.checked)
   }
+
+  plan.outcomes.any(outcome => outcome.needs_attention())
+}
+
+// Returns whether a batch is held.
+fn import_boxes(folder: io.Folder) -> Bool {
+  tallies = importing.add_new_crops(folder).tallies
+  io.write_stdout(reports.for_import(tallies))
+  tallies.any(tally => tally.hold is not none)
 }
 
 fn preview(folder: io.Folder, caution: Caution) -> Plan {
@@ -160,6 +182,6 @@ fn file(folder: io.Folder, caution: Caution, is_checked: Bool) -> Plan {
 
 fn main() -> u8 {
   options = cli.read<Options>("cardpair") catch e { return cli.report(e) }
-  plan = run(options) catch e { return io.report(2, "cardpair: {e}") }
-  if plan.outcomes.any(outcome => outcome.needs_attention()) { 1 } else { 0 }
+  needs_attention = run(options) catch e { return io.report(2, "cardpair: {e}") }
+  if needs_attention { 1 } else { 0 }
 }

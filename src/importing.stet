@@ -1,0 +1,41 @@
+// Adds the new crops in a job's boxes.csv to its crops.csv, in one save.
+import io
+import ./boxes { CropBox }
+import ./folders { crops_folder }
+import ./imports { Import, KnownCrops }
+import ./jobs { Job, crops_file }
+import ./tables { Mistake }
+
+pub fn add_new_crops(folder: io.Folder) -> Import {
+  all = boxes.read(folder.read_text(boxes.file))
+  typed = folders.read_if_present(folder, crops_file)
+  job = jobs.read(folder.read_text(jobs.stock_file), typed)
+  known = KnownCrops(job.batches, folders.read_ledger(folder), folders.read_leftovers(folder))
+  for box in all {
+    if known.is_new(box.crop) { check_new_crop(folder, job, box) }
+  }
+
+  planned = imports.plan(all, job.batches, known)
+  if not planned.rows.is_empty() {
+    save_crops(folder, typed, jobs.with_crops(typed, planned.rows))
+  }
+
+  planned
+}
+
+fn check_new_crop(folder: io.Folder, job: Job, box: CropBox) {
+  jobs.check_crop_name(box.crop, box.origin)
+  _ = job.find_batch(box.image.batch, box.origin)
+  _ = folder.open("{crops_folder}/{box.crop}") catch e {
+    fail Mistake { origin: box.origin, message: "its picture can't be opened: {e.unquoted()}" }
+  }
+}
+
+// The collector may have edited the file while the pictures were looked for.
+fn save_crops(folder: io.Folder, typed: Str, updated: Str) {
+  if folders.read_if_present(folder, crops_file) != typed {
+    fail Mistake { origin: crops_file, message: "it has just changed: run import again" }
+  }
+
+  folder.save(crops_file, updated)
+}
