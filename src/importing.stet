@@ -16,7 +16,9 @@ pub fn add_new_crops(folder: io.Folder) -> Import {
   }
 
   planned = imports.plan(all, job.batches, known)
-  if not planned.rows.is_empty() {
+  if planned.rows.is_empty() {
+    folder.sync()  // A run that was killed may have saved its rows without syncing them.
+  } else {
     save_crops(folder, typed, jobs.with_crops(typed, planned.rows))
   }
 

@@ -1313,3 +1313,59 @@ test "with no row to add, crops.csv isn't made" with scenarios {
     expect run_command("import job").exit_code == 1 and read_file("job/crops.csv") is none
   })
 }
+
+const typed_crops = "crop,batch,side,scan,row,column,Note\nmine,box,back,1,1,1,bent\n"
+
+test "whatever fails, an import adds all of its rows or none" with scenarios {
+  set_time_limit(120s)
+  with_boxes(guide_boxes + tin_boxes, "S1,box T1,tin", () => {
+    if each(false, true) { write_file("job/crops.csv", typed_crops) }
+    check_all_or_nothing("import job")
+  })
+}
+
+test "an import and another command at once act as if one ran after the other" with scenarios {
+  set_time_limit(120s)
+  with_boxes(tin_boxes, "T1,tin T2,tin T3,tin", () => {
+    check_concurrent("import job", each("import job", "preview job", "file job"))
+  })
+}
+
+type EditFate = kept | import_stopped | lost
+
+// Returns none if the import has fewer file operations than that.
+fn edit_note_during_import(operation: Size) -> EditFate? {
+  write_file("job/crops.csv", typed_crops)
+  (imported, edited) = sim.pause_at_file_operation(
+    operation,
+    1m,
+    () => run_command("import job"),
+    _ => write_file("job/crops.csv", (read_file("job/crops.csv") else "").replace("bent", "torn")),
+  )
+
+  if edited is none { return none }
+  retyped = typed_crops.replace("bent", "torn")
+  saved = read_file("job/crops.csv")
+  if imported.exit_code != 0 {
+    expect imported == refusal("crops.csv: it has just changed: run import again")
+    expect saved == retyped
+    return :import_stopped
+  }
+
+  added = guide_rows.replace("\n", ",\n")
+  if saved == "{typed_crops}{added}" { return :lost }
+  expect saved == "{retyped}{added}"
+  :kept
+}
+
+test "whenever a note is edited during an import, it's kept, unless crops.csv is just being saved"
+    with scenarios {
+  set_time_limit(120s)
+  with_boxes(guide_boxes, "S1,box", () => {
+    var fates = List<EditFate>()
+    while edit_note_during_import(fates.size + 1) is some(fate) { fates.push(fate) }
+    expect fates.count(fate => fate is :lost) <= 5  // A save's rename is its fifth operation.
+    fates.dedup()
+    expect fates == [:kept, :import_stopped, :lost, :kept]
+  })
+}
