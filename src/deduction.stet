@@ -87,6 +87,9 @@ pub proof fn either_sheet_is_marked(batch: Batch, laid: [Sheet], side: Side, a: 
 pub spec fn marks_repeats(deduced: Deduction, batch: Batch, caution: Caution) -> Bool {
   if deduced.verdict is :settled(settled) and caution is :trust_counts and not deduced.is_unusual {
     settled.trusted == in_doubt(batch, settled.arrangement.sheets, batch.numbered_pairs())
+      and every sheet in settled.arrangement.sheets {
+        if may_be_a_repeat(batch, sheet) { settled.trusted.has(sheet) }
+      }
   } else {
     true
   }

@@ -7,6 +7,26 @@ import ./jobs { Job, crops_file }
 import ./tables { Mistake }
 
 pub fn add_new_crops(folder: io.Folder) -> Import {
+  // It saves at most once, and moves and removes nothing.
+  claim io.Folder.save.calls.size <= 1
+  claim io.Folder.rename_new never called and io.Folder.remove never called
+
+  // What's saved is all that the file had when it was last read, and then the plan's rows.
+  claim before io.Folder.save(_, _, saved, _, _) {
+    last folders.read_if_present(name: crops_file) returned had
+      and (had.is_blank() or saved.starts_with(had))
+      and last imports.plan returned made
+      and last jobs.with_crops(text: had, rows: made.rows) returned updated
+      and saved == updated
+  }
+
+  // No filed card or leftover comes back, in any case.
+  claim before jobs.with_crops(_, rows) {
+    last folders.read_ledger returned ledger
+      and last folders.read_leftovers returned left
+      and every row in rows { not imports.is_filed_or_left(row.crop, ledger, left) }
+  }
+
   all = boxes.read(folder.read_text(boxes.file))
   typed = folders.read_if_present(folder, crops_file)
   job = jobs.read(folder.read_text(jobs.stock_file), typed)

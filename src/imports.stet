@@ -11,12 +11,36 @@ import ./sheets { Pocket, Side }
 // The crops that aren't new, in any case.
 pub type KnownCrops { keys: Set<Text> }
 
+pub spec fn is_same_name(a: Str, b: Str) -> Bool { unicode.name_key(a) == unicode.name_key(b) }
+
+pub spec fn is_filed_or_left(crop: Str, ledger: Ledger, left: Leftovers) -> Bool {
+  any filed in ledger.listings {
+    is_same_name(crop, filed.front) or is_same_name(crop, filed.back)
+  } or any repeat in left.repeated_crops() { is_same_name(crop, repeat) }
+}
+
 pub fn KnownCrops.new(listed: [Batch], ledger: Ledger, left: Leftovers) -> KnownCrops {
-  scans = listed.flat_map(batch => batch.fronts + batch.backs)
-  crops = scans.flat_map(scan => scan.crops())
-    + ledger.listings.flat_map(listing => [listing.front, listing.back])
-    + left.repeated_crops()
-  KnownCrops { keys: Set.of(crops.map(crop => unicode.name_key(crop))) }
+  claim every crop: Text {
+    if is_filed_or_left(crop, ledger, left) { not result.is_new(crop) }
+  }
+
+  var known = KnownCrops { keys: Set() }
+  for batch in listed {
+    for scan in batch.fronts + batch.backs { known.add(scan.crops()) }
+  }
+
+  known.add(ledger.listings.map(listing => Text(listing.front)))
+  known.add(ledger.listings.map(listing => Text(listing.back)))
+  known.add(left.repeated_crops())
+  known
+}
+
+fn KnownCrops.add(edit self, crops: [Text]) {
+  claim every key: Text {
+    @keys.has(key) == ((old @keys).has(key) or any crop in crops { unicode.name_key(crop) == key })
+  }
+
+  @keys.extend(crops.map(crop => unicode.name_key(crop)))
 }
 
 pub fn KnownCrops.is_new(self, crop: Str) -> Bool { not @keys.has(unicode.name_key(crop)) }
@@ -32,7 +56,28 @@ pub data Import { tallies: List<Tally>, rows: List<CropRow> }
 
 data Finding { box: CropBox, is_new: Bool, pocket: Pocket?, problem: Reason? }
 
+spec fn is_held(batch: Str, tallies: [Tally]) -> Bool {
+  any each in tallies { each.batch == batch and each.hold is not none }
+}
+
+spec fn is_row_for(row: CropRow, box: CropBox) -> Bool {
+  row.crop == box.crop and box.image == Image { batch: row.batch, side: row.side, scan: row.scan }
+}
+
 pub fn plan(all: [CropBox], listed: [Batch], known: KnownCrops) -> Import {
+  // Just the new crops of the batches that aren't held get a row.
+  claim every row in result.rows {
+    known.is_new(row.crop)
+      and not is_held(row.batch, result.tallies)
+      and any box in all { is_row_for(row, box) }
+  }
+
+  claim every box in all {
+    if known.is_new(box.crop) and not is_held(box.image.batch, result.tallies) {
+      any row in result.rows { is_row_for(row, box) }
+    }
+  }
+
   findings = examine(all, listed, known)
   tallies =
     findings.group_by(each => Text(each.box.image.batch)).map((name, its) => tally(name, its))
@@ -42,6 +87,10 @@ pub fn plan(all: [CropBox], listed: [Batch], known: KnownCrops) -> Import {
 }
 
 fn examine(all: [CropBox], listed: [Batch], known: KnownCrops) -> List<Finding> {
+  claim result.size == all.size and every at, each in result {
+    each.box == all[at] and each.is_new == known.is_new(all[at].crop)
+  }
+
   sides = all.group_by(box => side_of(box))
   by_side = Map.of_pairs(sides.map((side, its) => (side, Layout(its))))
   var taken = filled_pockets(listed), findings = List<Finding>()

@@ -139,6 +139,8 @@ pub fn Job.find_batch(self, name: Str, origin: Str) -> Size {
 
 // Adds rows to the text of crops.csv, under its own headings.
 pub fn with_crops(text: Str, rows: [CropRow]) -> Text {
+  claim if succeeds and not text.is_blank() { result.starts_with(text) }
+
   kept = if text.is_blank() { "{csv.column_names<CropRow>().join(",")}\n" } else { Text(text) }
   headings = csv.named_reader(kept, ',').names.map(heading => tables.column_name(heading))
   line_ending: csv.LineEnding = if kept.cut('\n').0.ends_with("\r") { :crlf } else { :lf }

@@ -58,6 +58,12 @@ pub fn Leftovers.has_repeats(self) -> Bool {
 }
 
 pub fn Leftovers.repeated_crops(self) -> List<Text> {
+  claim every crop: Text {
+    result.has(crop) == any _, batch in @batches {
+      any scan in batch.repeats { scan.has(crop) }
+    }
+  }
+
   @batches.values().flat_map(batch => batch.repeats.keys()).flat_map(scan => scan)
 }
 
