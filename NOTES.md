@@ -43,7 +43,8 @@ None.
 - Filed cards count as known pairs. A card may be taken out of the lists once it's filed, but only
   with both its crops, and those three names can't be used again while they're in `filed.csv`.
 - A filing records the unused scans of every settled batch that has a filed card, just before it
-  saves `filed.csv`. A batch's are forgotten by a filing that finds all its cards unfiled.
+  saves `filed.csv`. Once a filing finds all of a batch's cards unfiled, its leftovers no longer stop
+  the job, though they're still not imported.
 - A leftover is known by its crops' names, in any case and any batch, so a new picture under such a
   name stops the job too. A damaged `leftovers.json` also stops it. `file` finishes an interrupted
   filing before it stops for either.
@@ -109,4 +110,4 @@ None.
   it again. An edit that's saved in the instant when it replaces the file is the one exception to
   rule 13.
 - A crop that was taken out of `crops.csv` is new again, unless it's filed or recorded as a repeat.
-  That includes a repeat that no filing saw, or that was forgotten when its batch was unfiled.
+  That includes a repeat that no filing saw. A recorded repeat can only be put back by typing its row.

@@ -77,3 +77,9 @@ test "each side of each batch has its own usual size and its own guides" {
 test "the report has no control characters" {
   expect not outcome("f\u{1b},b\u{1b}-front-1.png,0,0,10,14")[0].contains("\u{1b}")
 }
+
+test "the leftovers that an earlier version recorded aren't new" {
+  left = leftovers.from_json(`{"batches": {"box": {"fronts": ["f1"], "repeats": [["a", "b"]]}}}`)
+  known = KnownCrops([], Ledger(), left)
+  expect not known.is_new("a") and not known.is_new("b") and known.is_new("c")
+}

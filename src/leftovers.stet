@@ -14,7 +14,9 @@ pub const file = "leftovers.json"
 // The fronts of a batch's filed cards, and the crops of each scan that it left unused.
 pub data FiledBatch { fronts: Set<Text> = Set(), repeats: Set<List<Text>> = Set() }
 
-pub data Leftovers { batches: Map<Text, FiledBatch> = Map() }
+// `retired` are the repeated crops of batches that were unfiled. They no longer stop the job, but
+// an import still mustn't bring them back.
+pub data Leftovers { batches: Map<Text, FiledBatch> = Map(), retired: Set<Text> = Set() }
 pub Leftovers is Json { is_saved = true }
 
 pub fn from_json(text: Str) -> Leftovers fails Mistake {
@@ -27,9 +29,12 @@ pub fn Leftovers.to_json(self) -> Text { "{json.pretty(json.encode(self))}\n" }
 pub fn Leftovers.after(self, plan: Plan) -> Leftovers {
   // A card that was unfiled no longer comes from its batch, and may now be filed from another.
   ready = Set.of(plan.ready().map(listing => Text(listing.front)))
-  var batches = copy @batches
+  var batches = copy @batches, retired = copy @retired
   for _, edit batch in batches {
     batch.fronts.retain(front => plan.ledger.has_crop(front) and not ready.has(front))
+    if batch.fronts.is_empty() {
+      for scan in batch.repeats { retired.extend(scan) }
+    }
   }
 
   batches.retain((_, batch) => not batch.fronts.is_empty())
@@ -43,7 +48,7 @@ pub fn Leftovers.after(self, plan: Plan) -> Leftovers {
     batch.repeats.extend(repeats_in(outcome))
   }
 
-  Leftovers { batches }
+  Leftovers { batches, retired }
 }
 
 fn repeats_in(outcome: Outcome) -> List<List<Text>> {
@@ -59,12 +64,13 @@ pub fn Leftovers.has_repeats(self) -> Bool {
 
 pub fn Leftovers.repeated_crops(self) -> List<Text> {
   claim every crop: Text {
-    result.has(crop) == any _, batch in @batches {
-      any scan in batch.repeats { scan.has(crop) }
-    }
+    result.has(crop)
+      == (@retired.has(crop) or any _, batch in @batches {
+        any scan in batch.repeats { scan.has(crop) }
+      })
   }
 
-  @batches.values().flat_map(batch => batch.repeats.keys()).flat_map(scan => scan)
+  @batches.values().flat_map(batch => batch.repeats.keys()).flat_map(scan => scan) + @retired.keys()
 }
 
 // Fails if the lists have a leftover's crop, but lack a card that was filed from its batch. Names

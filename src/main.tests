@@ -1369,3 +1369,21 @@ test "whenever a note is edited during an import, it's kept, unless crops.csv is
     expect fates == [:kept, :import_stopped, :lost, :kept]
   })
 }
+
+test "a leftover doesn't come back after its batch has been unfiled and filed again"
+    with scenarios {
+  with_boxes(guide_boxes + "again,box-front-2.png,60,50,750,1050\n", "S1,box", () => {
+    write_file("job/crops.csv", "crop,batch,side,scan,row,column\n")
+    add_crops("f1,box,front,1,1,1 again,box,front,2,1,1 b1,box,back,1,1,3")
+    preview_and_file()
+    take_out("job/crops.csv", "again")
+
+    take_out("job/filed.csv", "S1")
+    remove_folder("job/listings/S1")
+    for crop in ["f1", "b1"] { write_file("job/crops/{crop}", crop) }
+    preview_and_file()
+
+    expect run_command("import job") == CommandResult { stdout: "Batch box: 2 added, 2 not new\n" }
+    expect not (read_file("job/crops.csv") else "").contains("again")
+  })
+}
