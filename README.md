@@ -24,12 +24,13 @@ The exit code is 0 if every card is ready or filed, 1 if a batch needs you, and 
 | `crops.csv` | `crop,batch,side,scan,row,column` | A row for each picture: its name in `crops/`, `front` or `back`, the scan's number, and its pocket as that scan shows it, from 1,1 at the top left to 3,3. |
 | `stock.csv` | `stock,batch,title` | A row for each card, **in the order of the fronts' first scans**, and row by row within a sheet. The title is optional. |
 | `pairs.csv` | `stock,front,back` | The known pairs, if any. The stock number may be blank. Write `none` for a side that wasn't scanned. |
+| `boxes.csv` | `crop,image,x,y,width,height` | Only for `import`: where the cropper cut each picture, in whole pixels from 0 to a million. `x,y` is the top left corner. `image` names the batch, the side and the scan, as in `old-box-Back-002.5.png`. |
 
 `preview` writes `preview.html`. `file` renames the previewed cards' crops into `listings/`, and
 records them in `filed.csv`. It refuses if one of their pictures has changed since the preview. If
 it's interrupted, run it again. Keep the hidden `.filing` folder until then, since it holds the card
-that was being moved. If it's lost, both commands stop until you take the rows of the cards that are
-still in `crops/` out of `filed.csv`.
+that was being moved. If it's lost, `preview` and `file` stop until you take the rows of the cards
+that are still in `crops/` out of `filed.csv`.
 
 You can add columns of your own to `filed.csv`, such as a price, and edit them between or during
 commands. A filing keeps their headings and cells, puts them after its own three, and leaves them
@@ -42,25 +43,49 @@ correct any pair that says `none` for it.
 better pictures in a known pair, with its stock number. All of that sheet's cards then use that scan.
 
 **Leftovers.** The scans that a filing leaves unused as repeats are recorded in `leftovers.json`. You
-can take filed cards out of the lists, but take their batch's leftovers out of `crops.csv` too. Both
-commands stop until you do, or put the cards back. A scan isn't a leftover while a known pair or a
-filed card names one of its crops. **A repeat that no filing saw, or that only an earlier version saw,
-can't be known,** and may be taken for a new sheet's scan.
+can take filed cards out of the lists, but take their batch's leftovers out of `crops.csv` too.
+`preview` and `file` stop until you do, or put the cards back. A scan isn't a leftover while a known
+pair or a filed card names one of its crops. **A repeat that no filing saw, or that only an earlier
+version saw, can't be known,** and may be taken for a new sheet's scan.
 
 **Sheets taken on trust.** If you skip one full sheet and scan another twice, the counts still add
 up, and positions can't show the mistake. So each sheet that could be such a repeat is taken on trust,
 and so is each sheet with the same pockets filled on that side, unless a filed card or a known pair
-with a stock number names it. The report lists them, and the preview marks them. While
-a batch with cards ready has a sheet on trust, `file` files no new card in any batch, and exits with
-2. Either add known pairs, or check the marked sheets against their titles and run `file --checked`.
+with a stock number names it. The report lists them, and the preview marks them. While a batch with
+cards ready has a sheet on trust, `file` files no new card in any batch, and exits with 2. Either add
+known pairs, or check the marked sheets against their titles and run `file --checked`.
 **Under `--checked`, only your own eyes catch a repeat that hides a skip.** With `--strict`, on both
-commands, the batch waits for enough known pairs to rule that out, which is about one for each full
-sheet.
+`preview` and `file`, the batch waits for enough known pairs to rule that out, which is about one for
+each full sheet.
 
 A batch of 1,000 sheets usually takes under a second to preview, and up to about 4 seconds with
 hundreds of repeats on both sides. It takes 10 to 45 seconds to file, depending on the disk. `preview`
 reads every ready picture once and `file` three times. For 1.8 GB of them, that added from 0.6 to 3.6
 seconds to a preview, and about 10 seconds to a filing.
+
+## Importing the cropper's boxes
+
+`import FOLDER` adds a row to the end of `crops.csv` for each new crop in `boxes.csv`, and makes that
+file if it's missing. Your own columns are left blank. A crop is new unless its name, in any case, is
+in `crops.csv` or `filed.csv`, or a filing recorded it as an unused repeat. So a crop that you take out
+of `crops.csv` for any other reason comes back, unless you take it out of `boxes.csv` too.
+
+A scan whose boxes make three columns and three rows is a guide, and is placed by itself. Any other
+box is placed by the guides of its batch and side. **The pockets are only sure to be right if the boxes
+are true, the cards fill their pockets, and the sheets lay straight and within half a card of each
+other.** A part-filled sheet that lay further off can get the next column or row without a warning.
+
+A batch with a new crop is held, and gets no rows, for the first of these reasons. The others go ahead.
+
+| The report says | What to do |
+|-|-|
+| `f3 isn't the size of a card` | Its box is under half or over one and a half times the usual width or height, or has no area. Crop it again, or take it out of `boxes.csv`. |
+| `f3 can't be placed` | The guides give it no column or row, or more than one. Type its row into `crops.csv`. |
+| `f3's pocket is taken` | A listed crop or an earlier new one is there. Correct or remove the wrong one. |
+
+A mistake in a list stops the import, with nothing written. So does an edit of `crops.csv` while it's
+running. It can only miss an edit that's saved in the instant when it replaces the file. Importing
+2,000 sheets takes about 0.3 seconds.
 
 ## What's proved, and what's tested
 
@@ -106,10 +131,28 @@ Proved:
   Nothing notices a write into that folder after this last reading. Saving the record for an
   interrupted filing, and what survives a crash, are only tested.
 - A preview moves and removes nothing. Files are only moved by a rename that refuses to replace
-  another, and only the preview, `filed.csv`, `leftovers.json` and a filing's own record are ever
-  saved. A crop is only removed if its staged copy has the same bytes.
+  another, and `preview` and `file` only ever save the preview, `filed.csv`, `leftovers.json` and a
+  filing's own record. A crop is only removed if its staged copy has the same bytes.
+
+### Importing
+Proved:
+- If the pockets are at least the usual size apart, and the centres in each column and row of a batch's
+  side vary by less than half that size, a box gets its own pocket or none. That it gets one when the
+  guides allow, and turning that pocket into a row of `crops.csv`, are only tested.
+- Each new crop of a batch that isn't held gets a row with its batch, side and scan, and no other crop
+  does. Which batches are held, and that every crop you haven't listed or filed is new unless it's a
+  recorded repeat, are only tested.
+- No row is added for a crop that's in the record of filed cards or of leftovers, in any case. Reading
+  those records, and what a filing puts in the second, are only tested.
+- An import moves and removes nothing, and saves only `crops.csv`, at most once. What it saves starts
+  with all the text that it has just read from there, unless that was blank. The text of the new rows
+  is only tested.
 
 ### Only tested
+- Boxes are placed just as a plain version of the rules places them, and sheets that lay exactly half
+  a card apart get no wrong pocket either.
+- After a kill, a power cut or a failing disk, `crops.csv` has all of an import's rows or none.
+  Importing again adds nothing.
 - The search finds no arrangement, one or several just when brute force does, on small batches,
   except that it may wait when a pair with no stock number could be naming a rescan.
 - For a simulated collector who skips and repeats sheets, and names rescans, in batches of up to 40
