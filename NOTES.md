@@ -1,7 +1,12 @@
 # Notes
 
 ## Open questions
-None.
+- **What if a folder that you made already has a `front` or a `back`?** The ticket puts the pictures
+  beside whatever you keep there, but that would overwrite a picture or give the listing two fronts,
+  against rules 6 and 1. So both commands stop, and name the file for you to rename.
+- **May your folder leave `listings/` for a moment while its card is filed?** Two pictures can't be
+  added to it in one step, so for rule 1 it gets them inside `.filing`. After a crash, that one folder
+  may wait there until `file` is run again. Otherwise a crash could leave it with just one picture.
 
 ## Rules that must always hold
 1. Every finished listing has exactly one front and one back, even after a crash.
@@ -24,6 +29,10 @@ None.
 13. Importing only adds rows, all of a batch's or none, even if it's interrupted. It loses nothing that
     the collector typed, and importing again adds nothing.
 14. Importing never brings back a filed card or a leftover that was taken out of the lists.
+15. A folder that the collector made never changes which pictures are paired, and never makes its card
+    count as filed.
+16. A preview leaves the collector's folders as they are, and a filing leaves alone those of the cards
+    that it doesn't file.
 
 ## Other rules
 - All the sheets of a batch are turned the same way: left to right, or top to bottom.
@@ -60,9 +69,10 @@ None.
   another mark, `file` says that the cards haven't been previewed.
 - An interrupted filing is finished without `--checked`, and into a new `listings/` if that has been
   moved away. One that stopped before it saved `filed.csv` has moved nothing, and counts as not begun.
-- A card in `filed.csv` that has a crop in `crops/`, but no folder in `listings/` or `.filing`, stops
-  `preview` and `file` with exit code 2, before an interrupted filing is finished. One whose crops
-  are gone counts as filed, with or without a listing.
+- A card in `filed.csv` that has a crop in `crops/`, but no listing and no folder in `.filing`, stops
+  `preview` and `file` with exit code 2, before an interrupted filing is finished. A folder is only its
+  listing if it has both pictures, under the names that a filing gives them. A card whose crops are
+  gone counts as filed, with or without a listing.
 - The collector's headings in `filed.csv` may be blank or the same as each other, but not one of the
   program's three. A row may leave off the collector's last cells, or have only those, as a row of
   totals does, and keeps its place. A row with more cells than there are headings is refused.
@@ -70,12 +80,12 @@ None.
   rule 11.
 - If the cards in `filed.csv` change while `file` is preparing to save it, no new card is filed, and
   it says to run it again.
-- To unfile a card, move its pictures back, and remove its folder and its row of `filed.csv`.
+- To unfile a card, move its pictures back, and remove its row of `filed.csv`. Its folder may stay.
 - Stock numbers, and crops' names, have to differ by more than case, from each other and from those
   in `filed.csv`. A stock number has to be usable as a folder's name, and can't start with a dot. A
   crop can't be called `none`.
-- A mistake in a list, a missing picture of a ready card, or a listing folder that's already there
-  stops the whole command before any new card is filed.
+- A mistake in a list, a missing picture of a ready card, a file or a link in the place of its folder,
+  or something in the way in that folder stops the whole command before any new card is filed.
 - Links inside a job's folder aren't followed, and `crops/` has to be on the same disk as the job.
 - A ready card's picture counts as changed if its bytes have, whatever its date. `file` then says that
   the cards haven't been previewed, as it does for a preview that an earlier version made.
@@ -87,6 +97,16 @@ None.
 - Filing removes `preview.html` before it moves the first picture. A preview that was made for other
   cards while a filing was interrupted is kept, and they can be filed by the run that finishes it.
 - "Filed N new cards" counts the listings that this run made, including an interrupted filing's.
+
+### Folders that the collector made
+- A file or a link is in the way if it's called `front` or `back`, in any case, with no ending or with
+  one that isn't a document's: `.txt`, `.md`, `.rtf`, `.doc`, `.docx`, `.odt`, `.pages`, `.html`, `.csv`,
+  `.json` or `.xmp`. That holds even if it has the crop's bytes. So is anything, even a subfolder, with
+  the very name that a picture will get, in any case. What's inside a subfolder never is.
+- A folder that's made while a filing is running or interrupted is filed into as well. Something that
+  gets in the way while it's running stops it at that card, and the filing counts as interrupted.
+- While a folder waits in `.filing/.borrowed`, `file` moves nothing and says what to do if its card's
+  row has left `filed.csv`, or if its name in `listings/` has been taken again.
 
 ### Importing
 - The usual width is the median among a batch's boxes of one side, or the lower of the middle two. A
