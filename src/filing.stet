@@ -42,8 +42,17 @@ pub fn check_none_stuck(folder: io.Folder, ledger: Ledger) {
 // A listing may have been moved away, but then its crops are gone too.
 fn is_stuck(folder: io.Folder, listing: Listing) -> Bool {
   (has_crop(folder, listing.front) or has_crop(folder, listing.back))
-    and not folder.exists("{listings_folder}/{listing.stock}")
+    and not has_listing(folder, listing)
     and not folder.exists("{staging_folder}/{listing.stock}")
+}
+
+// A folder without both pictures may just be one that the collector made. Anything else in its
+// place, such as a link to where the listing is now, can't be looked into.
+fn has_listing(folder: io.Folder, listing: Listing) -> Bool {
+  path = "{listings_folder}/{listing.stock}"
+  if not folders.is_folder(folder, path) { return folder.exists(path) }
+  listing.picture_names()
+    .all(name => folder.stat("{path}/{name}") is some(stat) and stat.kind is not :folder)
 }
 
 // A filed crop's folder may since have been put elsewhere, with a link in its place.

@@ -199,6 +199,18 @@ test "a filed card isn't stuck if its crops' folder has become a link or a file"
   expect not is_stuck(io.Folder.open_to_edit("job"), listing)
 }
 
+test "a filed card whose crop's name is used again isn't stuck, even if its listing is now a link" {
+  file_both_cards()
+  io.save("job/crops/a", "another")
+  if each(false, true) {
+    io.rename("job/listings/S0", "sold")
+    file_details.make_symlink("../../sold", "job/listings/S0")
+  }
+
+  listing = Listing { stock: "S0", front: "a", back: "A" }
+  expect not is_stuck(io.Folder.open_to_edit("job"), listing)
+}
+
 type Position = Int where 0 <= it <= 3
 
 // A column of the collector's: its heading, S0's cell, and the cell of a row that has no card.

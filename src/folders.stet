@@ -43,6 +43,11 @@ fn check_can_be_filed(folder: io.Folder, listing: listings.Listing) {
   if folder.exists(destination) { fail folder.error(destination, :exists) }
 }
 
+// A link to a folder isn't one.
+pub fn is_folder(folder: io.Folder, path: Str) -> Bool {
+  folder.stat(path) is some(stat) and stat.kind is :folder
+}
+
 pub fn read_if_present(folder: io.Folder, name: Str) -> Text {
   folder.read_text(name) catch io.Error { reason: :missing, .. } { "" }
 }

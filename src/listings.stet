@@ -22,6 +22,11 @@ pub fn of_card(stock: Str, card: Card) -> Listing? {
 
 pub fn Listing.card(self) -> Card { Card { front: @front, back: @back } }
 
+// What the front and the back are called in the listing's folder.
+pub fn Listing.picture_names(self) -> List<Text> {
+  ["front{names.extension(@front)}", "back{names.extension(@back)}"]
+}
+
 spec fn shares_nothing(a: Listing, b: Listing) -> Bool {
   a.stock != b.stock
     and a.front != b.front

@@ -971,6 +971,20 @@ test "a card whose crops never reached a listing isn't called filed" with scenar
   })
 }
 
+test "a folder that the collector made doesn't make its card count as filed" with scenarios {
+  with_job(() => {
+    write_file("job/filed.csv", "stock,front,back\nA2,2.jpg,5.png\n")
+    make_folder("job/listings/A2")
+    mine = each("", "notes.txt", "front.jpg", "front.png back.jpg", "front.jpg/a back.png/b")
+    for name in mine.words() { write_file("job/listings/A2/{name}", "mine") }
+    expect run_command(each("file job", "preview job")) == unlisted_refusal("A2", "1 such card")
+  })
+}
+
+fn make_folder(path: Str) {
+  main_host().edit_disk(disk => { disk.folders[path] = true })
+}
+
 type Whereabouts = listed | moved_away | pending | both_crops_left | front_left | back_left
 
 fn put_filed_card(card: Size, whereabouts: Whereabouts) {
