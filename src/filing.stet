@@ -4,6 +4,10 @@
 // both pictures. The staging folders are made first, and then saving the ledger commits us to the
 // whole filing. So a staging folder that's in the ledger has to be finished, and one that isn't is
 // an empty leftover.
+//
+// A folder that the collector made can't be given both pictures in one step. So once they're
+// staged, it's borrowed from the listings, takes over as the card's staging folder, and goes back
+// with both.
 import bytes
 import error
 import io
@@ -25,6 +29,9 @@ const staging_folder = ".filing"
 // What the preview showed of the filing's pictures. No stock number starts with a dot.
 const record_file = ".filing/.previewed"
 
+// Where a folder of the collector's waits while it gets its pictures.
+const borrowed_folder = ".filing/.borrowed"
+
 pub fn is_unfinished(folder: io.Folder) -> Bool { folder.exists(staging_folder) }
 
 // Fails if the ledger has cards that no filing will move, as it does once a staging folder is lost.
@@ -44,6 +51,7 @@ fn is_stuck(folder: io.Folder, listing: Listing) -> Bool {
   (has_crop(folder, listing.front) or has_crop(folder, listing.back))
     and not has_listing(folder, listing)
     and not folder.exists("{staging_folder}/{listing.stock}")
+    and not folder.exists("{borrowed_folder}/{listing.stock}")
 }
 
 // A folder without both pictures may just be one that the collector made. Anything else in its
@@ -137,7 +145,9 @@ pub fn resume(folder: io.Folder, ledger: Ledger) -> Size {
 
   if not is_unfinished(folder) { return 0 }
   seen = read_record(folder, ledger)
-  check_unchanged(folder, pending_cards(folder, ledger, seen))
+  pending = pending_cards(folder, ledger, seen)
+  check_unchanged(folder, pending)
+  for card in pending { folders.check_has_room(folder, card.listing) }
   folder.make_folders(listings_folder)  // It may have been moved away since the interruption.
   finish(folder, ledger, seen)
 }
@@ -166,8 +176,12 @@ fn pending_listings(folder: io.Folder, ledger: Ledger) -> List<Listing> {
     every listing in result { ledger.listings.has(listing) }
   }
 
-  staged = Set.of(folder.list_names(staging_folder))
+  staged = Set.of(folder.list_names(staging_folder) + borrowed_names(folder))
   ledger.listings.filter(listing => staged.has(listing.stock))
+}
+
+fn borrowed_names(folder: io.Folder) -> List<Text> {
+  folder.list_names(borrowed_folder) catch io.Error { reason: :missing, .. } { [] }
 }
 
 // Returns what was previewed of each of those, and fails if one wasn't.
@@ -220,8 +234,12 @@ fn changed(folder: io.Folder, what: Str, listing: Listing) -> error.Error {
 
 // Returns where a picture of a pending listing is now.
 fn locate(folder: io.Folder, stock: Str, crop: Str, side: Side) -> Text {
-  staged = staged_name(crop, side, "{staging_folder}/{stock}")
-  if folder.exists(staged) { staged } else { "{crops_folder}/{crop}" }
+  for parent in [staging_folder, borrowed_folder] {
+    staged = staged_name(crop, side, "{parent}/{stock}")
+    if folder.exists(staged) { return staged }
+  }
+
+  "{crops_folder}/{crop}"
 }
 
 fn finish(folder: io.Folder, ledger: Ledger, seen: Sightings) -> Size {
@@ -235,8 +253,8 @@ fn finish(folder: io.Folder, ledger: Ledger, seen: Sightings) -> Size {
     any card in seen.cards { card.listing.stock == stock and was_found_in(staged, card) }
   }
 
-  // A run that was killed may have saved the ledger, or published a listing, without syncing it.
-  folder.sync_all(["", listings_folder])
+  // A run that was killed may have saved the ledger, or moved or removed a folder, without a sync.
+  folder.sync_all(["", listings_folder, staging_folder, borrowed_folder])
   remove_outdated_preview(folder, ledger)
   pending = pending_cards(folder, ledger, seen)
   for card in pending { publish(folder, card) }
@@ -248,8 +266,14 @@ fn finish(folder: io.Folder, ledger: Ledger, seen: Sightings) -> Size {
 fn remove_staging(folder: io.Folder) {
   claim before io.Folder.remove(_, name, _) { name == ".filing" or name.starts_with(".filing/") }
 
-  for name in folder.list_names(staging_folder) { folder.remove("{staging_folder}/{name}") }
+  for name in folder.list_names(staging_folder) { remove_staged(folder, name) }
   folder.remove(staging_folder)
+}
+
+fn remove_staged(folder: io.Folder, name: Str) {
+  claim before io.Folder.remove(_, removed, _) { removed.starts_with(".filing/") }
+
+  folder.remove("{staging_folder}/{name}")
 }
 
 // The preview goes before its pictures do. One that was made for other cards since the filing was
@@ -277,14 +301,46 @@ fn publish(folder: io.Folder, card: Sighting) {
 
   listing = card.listing
   staged = "{staging_folder}/{listing.stock}"
+  borrowed = "{borrowed_folder}/{listing.stock}"
   check_unchanged(folder, [card])
-  stage(folder, listing.front, :front, staged)
-  stage(folder, listing.back, :back, staged)
+  if not folder.exists(borrowed) {
+    stage(folder, listing.front, :front, staged)
+    stage(folder, listing.back, :back, staged)
 
-  // Another program could have replaced a crop just before it was moved.
+    // Another program could have replaced a crop just before it was moved.
+    check_staged(folder, card, staged)
+    if not folder.exists("{listings_folder}/{listing.stock}") {
+      reveal_listing(folder, staged, listing.stock)
+      return
+    }
+
+    borrow(folder, listing)
+  }
+
+  stage(folder, listing.front, :front, borrowed, earlier: staged)
+  stage(folder, listing.back, :back, borrowed, earlier: staged)
+  check_staged(folder, card, borrowed)
+
+  // Something could have been put in the folder just before it was borrowed, or since.
+  folders.check_none_in_the_way(folder, borrowed, listing, listing.picture_names())
+
+  // This comes first, since a card that has a staging folder is still to be published.
+  remove_staged(folder, listing.stock)
+  reveal_listing(folder, borrowed, listing.stock)
+}
+
+fn check_staged(folder: io.Folder, card: Sighting, staged: Str) {
+  claim if succeeds { was_found_in(staged, card) }
+
+  listing = card.listing
   check_picture(folder, staged_name(listing.front, :front, staged), card.front, listing)
   check_picture(folder, staged_name(listing.back, :back, staged), card.back, listing)
-  reveal_listing(folder, staged, listing.stock)
+}
+
+fn borrow(folder: io.Folder, listing: Listing) {
+  folders.check_has_room(folder, listing)
+  folder.make_folders(borrowed_folder)
+  folder.rename_new("{listings_folder}/{listing.stock}", "{borrowed_folder}/{listing.stock}")
 }
 
 fn reveal_listing(folder: io.Folder, staged: Str, stock: Str) {
@@ -299,10 +355,12 @@ fn staged_name(crop: Str, side: Side, staged: Str) -> Text {
   "{staged}/{side.name}{names.extension(crop)}"
 }
 
-fn stage(folder: io.Folder, crop: Str, side: Side, staged: Str) {
+// `earlier` is another staging folder, which the picture may have been moved to already.
+fn stage(folder: io.Folder, crop: Str, side: Side, staged: Str, earlier: Str? = none) {
   // It moves just this crop, to this side's name in the staging folder.
   claim before io.Folder.rename_new(_, from, to, _, _) {
-    from == "crops/{crop}" and to == "{staged}/{side.name}{names.extension(crop)}"
+    (from == "crops/{crop}" or (earlier is some(other) and from == staged_name(crop, side, other)))
+      and to == "{staged}/{side.name}{names.extension(crop)}"
   }
 
   // If it succeeds, the picture is there.
@@ -321,7 +379,12 @@ fn stage(folder: io.Folder, crop: Str, side: Side, staged: Str) {
     }
   }
 
-  source = "{crops_folder}/{crop}"
+  source = if earlier is some(other) and folder.exists(staged_name(crop, side, other)) {
+    staged_name(crop, side, other)
+  } else {
+    "{crops_folder}/{crop}"
+  }
+
   destination = staged_name(crop, side, staged)
   if not folder.exists(destination) {
     folder.rename_new(source, destination)

@@ -281,3 +281,80 @@ test "wherever a filing stops, it's finished after listings/ and an emptied crop
   expect contents("S0") == ["back=A", "front=a"] and contents("S1") == ["back=B", "front=b"]
   expect crops.all(crop => copies_of(crop) == 1) and not io.exists("job/.filing")
 }
+
+// S0's folder has a description and a close-up, and S1's is empty.
+fn make_folders_first() {
+  io.make_folders("job/listings/S0/more")
+  io.make_folders("job/listings/S1")
+  io.save("job/listings/S0/notes", "my notes")
+  io.save("job/listings/S0/more/front", "my close-up")
+}
+
+// Lists the files in the listings, with what they hold.
+fn listed_files() -> List<Text> {
+  io
+    .walk("job/listings", _ => true)
+    .filter(entry => entry.stat.kind is not :folder)
+    .map(entry => "{entry.name}={io.read_text(in_job("listings/{entry.name}"))}")
+    .sorted()
+}
+
+fn expect_filed_beside_my_things() {
+  expect listed_files() == [
+    "S0/back=A",
+    "S0/front=a",
+    "S0/more/front=my close-up",
+    "S0/notes=my notes",
+    "S1/back=B",
+    "S1/front=b",
+  ]
+
+  expect crops.all(crop => copies_of(crop) == 1) and not io.exists("job/.filing")
+}
+
+test "the pictures end up in the very folder that the collector made" {
+  make_folders_first()
+  made = io.stat("job/listings/S0") else panic("it was just made")
+  file_both_cards()
+  expect_filed_beside_my_things()
+  expect io.stat("job/listings/S0") is some(now) and now.is_same_file(made)
+}
+
+test "after a power cut at any point, a folder that was made first has both pictures or neither" {
+  make_folders_first()
+  cut_after = each(0..100)
+  Disk.power_loss_after = cut_after
+  var is_cut = false
+  file_both_cards() catch _ { is_cut = true }
+  expect cut_after < 99 or not is_cut  // The cuts cover the whole filing.
+  Disk.restart(each(0..10))
+  for path in ["listings/S0", "listings/S1"] {
+    expect io.exists(in_job("{path}/front")) == io.exists(in_job("{path}/back"))
+  }
+
+  expect crops.all(crop => copies_of(crop) >= 1)
+  expect copies_of("my notes") == 1 and copies_of("my close-up") == 1
+  folder = io.Folder.open_to_edit("job")
+  check_none_stuck(folder, folders.read_ledger(folder))
+
+  file_both_cards()
+  expect_filed_beside_my_things()
+}
+
+test "wherever a filing stops, folders that are made before it's finished are filed into" {
+  Disk.power_loss_after = each(0..60)
+  file_both_cards() catch _ {}
+  Disk.restart(each(0..4))
+  make_folders_first()
+  file_both_cards()
+  expect_filed_beside_my_things()
+}
+
+test "an interrupted filing moves nothing while something is in a later card's way" {
+  interrupt_filing()
+  io.make_folders("job/listings/S1")
+  name = each("front", "back.png")
+  io.save("job/listings/S1/{name}", "mine")
+  expect complaint().contains("S1/{name}\": it already exists")
+  expect listed_files() == ["S1/{name}=mine"] and io.list_names("job/crops").size == 3
+}

@@ -1,9 +1,12 @@
 // Reads a job's folder.
+import error
 import io
+import system
 import ./deduction { Caution }
 import ./jobs
 import ./leftovers { Leftovers }
 import ./listings { Ledger }
+import ./names
 import ./plans { Plan }
 
 pub const crops_folder = "crops"
@@ -41,6 +44,35 @@ fn check_can_be_filed(folder: io.Folder, listing: listings.Listing) {
 
   destination = "{listings_folder}/{listing.stock}"
   if folder.exists(destination) { fail folder.error(destination, :exists) }
+}
+
+// Fails unless the listing's place is free, or has a folder that its pictures can be added to.
+pub fn check_has_room(folder: io.Folder, listing: listings.Listing) {
+  path = "{listings_folder}/{listing.stock}"
+  if not folder.exists(path) { return }
+  if not is_folder(folder, path) { fail folder.error(path, :exists) }
+  check_none_in_the_way(folder, path, listing, [])
+}
+
+// Fails if a folder has something in a picture's place, or what would be a second front or back.
+// `added` are the names of pictures that a filing has put there.
+pub fn check_none_in_the_way(
+  folder: io.Folder,
+  path: Str,
+  listing: listings.Listing,
+  added: [Text],
+) {
+  // Names that differ only in case are the same file on many disks.
+  needed = listing.picture_names().map(name => name.lower_ascii())
+  for name in folder.list_names(path) {
+    if added.has(name) { continue }
+    inside = "{path}/{name}"
+    if needed.has(name.lower_ascii())
+        or (names.is_front_or_back(name) and not is_folder(folder, inside)) {
+      advice = "rename it, since the card's own pictures are called front and back"
+      fail error.other(system.unquoted_line("{folder.error(inside, :exists)}: {advice}"))
+    }
+  }
 }
 
 // A link to a folder isn't one.

@@ -40,11 +40,13 @@ claim before io.Folder.save(_, name, _, _, _) {
 claim never uses io.Folder.remove except [
   filing.stage,
   filing.remove_outdated_preview,
+  filing.remove_staged,
   filing.remove_staging,
 ]
 
 // Pictures only move as one of the ledger's listings is published.
-claim never uses io.Folder.rename_new except [filing.stage, filing.reveal_listing]
+claim never uses io.Folder.rename_new except [filing.stage, filing.borrow, filing.reveal_listing]
+claim never uses filing.borrow except [filing.publish]
 claim never uses filing.stage except [filing.publish]
 claim never uses filing.reveal_listing except [filing.publish]
 claim never uses filing.publish except [filing.finish]

@@ -28,9 +28,26 @@ pub fn extension(crop: Str) -> Text {
   if is_plain and 1 <= ending.size <= longest_extension { ".{ending}" } else { "" }
 }
 
+const document_extensions: List<Text> = [
+  ".txt", ".md", ".rtf", ".doc", ".docx", ".odt", ".pages", ".html", ".csv", ".json", ".xmp",
+]
+
+// Whether a file with this name could be taken for a listing's front or back. A crop may have any
+// ending, so only those of documents are ruled out.
+pub fn is_front_or_back(name: Str) -> Bool {
+  lower = name.lower_ascii()
+  ending = extension(lower)
+  (lower == "front{ending}" or lower == "back{ending}") and not document_extensions.has(ending)
+}
+
 expect ["A-001", "7", "Böx 2 #4"].all(name => is_stock_number(name))
 expect not ["", ".", "..", ".a", "a/b", "a\\b", "a\nb"].any(name => is_stock_number(name))
 expect not is_stock_number("a".repeat(256))
 expect ["17.jpg", "17", "box/fronts/17.png"].all(name => is_crop(name))
 expect not ["", "none", "/etc/a", "../a", "a//b", "./a", "a/"].any(name => is_crop(name))
 expect ["a.b.JPG", "17", "v1.2/17", "a."].map(crop => extension(crop)) == [".JPG", "", "", ""]
+expect ["front", "back.jpg", "Front.PNG", "BACK.17"].all(name => is_front_or_back(name))
+
+expect not ["front.TXT", "front-2.jpg", "back.edge.jpg", "fronts", "my back.jpg", ".jpg", ""].any(
+  name => is_front_or_back(name)
+)
