@@ -41,9 +41,7 @@ pub fn read_plan(folder: io.Folder, caution: Caution, left: Leftovers) -> Plan {
 // Finds what would otherwise stop the filing halfway.
 fn check_can_be_filed(folder: io.Folder, listing: listings.Listing) {
   for crop in [listing.front, listing.back] { _ = folder.open("{crops_folder}/{crop}") }
-
-  destination = "{listings_folder}/{listing.stock}"
-  if folder.exists(destination) { fail folder.error(destination, :exists) }
+  check_has_room(folder, listing)
 }
 
 // Fails unless the listing's place is free, or has a folder that its pictures can be added to.

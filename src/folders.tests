@@ -27,3 +27,20 @@ test "a crop that's a folder is refused as one" {
   io.make_folders("job/crops/f")
   expect plan_job() fails io.Error { reason: :is_folder, .. }
 }
+
+test "a link in the place of a card's folder is refused, wherever it leads" {
+  io.save("job/crops/f", "f")
+  io.make_folders("job/listings/other")
+  file_details.make_symlink(each("other", "nowhere", "../crops/f"), "job/listings/S1")
+  expect plan_job() fails io.Error { path: "job/listings/S1", reason: :exists, .. }
+}
+
+test "a link in a card's folder is only in the way if it's called front or back" {
+  io.save("job/crops/f", "f")
+  io.make_folders("job/listings/S1")
+  target: Path = each("..", "nowhere")
+  file_details.make_symlink(target, "job/listings/S1/more")
+  expect plan_job().ready().size == 1
+  file_details.make_symlink(target, "job/listings/S1/{each("front", "back.png")}")
+  expect plan_job() fails error.Error { .. }
+}

@@ -207,12 +207,20 @@ test "a skipped back that's scanned later completes its card" with scenarios {
   })
 }
 
-test "a listing folder that's already there is never touched" with scenarios {
+fn in_the_way(path: Str) -> CommandResult {
+  advice = "rename it, since the card's own pictures are called front and back"
+  refusal("\"job/{path}\": it already exists: {advice}")
+}
+
+test "a listing folder that already has a front or a back is never touched" with scenarios {
   with_job(() => {
     _ = run_command("preview job")
-    write_file("job/listings/A3/front.jpg", "mine")
-    expect run_command("file job") == refusal(`"job/listings/A3": it already exists`)
-    expect pictures("listings") == ["A3/front.jpg=mine"] and pictures("crops").size == 6
+    name = each("front.jpg", "back.png", "front.png", "Back.JPG", "front")
+    contents = each("mine", "3.jpg")
+    write_file("job/listings/A3/{name}", contents)
+    expect run_command(each("file job", "preview job")) == in_the_way("listings/A3/{name}")
+    expect pictures("listings") == ["A3/{name}={contents}"] and pictures("crops").size == 6
+    expect read_file("job/filed.csv") is none
   })
 }
 
@@ -1089,6 +1097,119 @@ test "an interrupted filing is finished into a new listings folder" with scenari
     expect finished.stdout.starts_with("Batch box: 3 filed\n")
     expect finished.stdout.ends_with("Filed 2 new cards.\n")
     expect pictures("listings") == box_listings[2..]
+  })
+}
+
+// Three cards on a sheet, with nothing in listings/ yet.
+fn with_three_cards(scene: fn()) {
+  scenarios.run(main, autostart: false, () => {
+    write_file("job/stock.csv", "stock,batch\nS1,box\nS2,box\nS3,box\n")
+    write_file("job/crops.csv", "crop,batch,side,scan,row,column\n")
+    add_crops("f1.jpg,box,front,1,1,1 f2.jpg,box,front,1,1,2 f3.jpg,box,front,1,2,1")
+    add_crops("b1.jpg,box,back,1,1,3 b2.jpg,box,back,1,1,2 b3.jpg,box,back,1,2,3")
+    scene()
+  })
+}
+
+const three_notes = """
+    It has 3 stock numbers, 3 fronts and 3 backs.
+    The sheets were turned left to right.
+
+  """
+
+const three_pairs = "    S1: f1.jpg + b1.jpg\n    S2: f2.jpg + b2.jpg\n    S3: f3.jpg + b3.jpg\n"
+
+const three_listings: List<Text> = [
+  "S1/back.jpg=b1.jpg", "S1/front.jpg=f1.jpg", "S2/back.jpg=b2.jpg", "S2/front.jpg=f2.jpg",
+  "S3/back.jpg=b3.jpg", "S3/front.jpg=f3.jpg",
+]
+
+// Writes these files in listings/, and returns them as `pictures` lists them.
+fn keep_in_listings(paths: Str) -> List<Text> {
+  for path in paths.words() { write_file("job/listings/{path}", "mine") }
+  paths.words().map(path => "{path}=mine").sorted()
+}
+
+test "cards are filed into folders that were made first, beside what's there" with scenarios {
+  with_three_cards(() => {
+    _ = run_command("preview job")
+    page = read_file("job/preview.html")
+    mine = keep_in_listings(
+      each(
+        "S1/description.txt S2/close-ups/corner.jpg",
+        "S1/front.txt S1/front-corner.jpg S1/.hidden S2/front/front.jpg S2/back.png/edge.png",
+      )
+    )
+    if each(false, true) { make_folder("job/listings/S3") }
+    expect run_command("preview job") == CommandResult {
+      stdout: "Batch box: 3 ready\n{three_notes}{three_pairs}The pictures are in job/preview.html\n",
+    }
+
+    expect read_file("job/preview.html") == page and pictures("listings") == mine
+    for count in [3, 0] {
+      expect run_command("file job")
+        == CommandResult { stdout: "Batch box: 3 filed\n{three_notes}Filed {count} new cards.\n" }
+      expect pictures("listings") == (three_listings + mine).sorted() and pictures("crops") == []
+      expect read_file("job/filed.csv")
+        == "stock,front,back\nS1,f1.jpg,b1.jpg\nS2,f2.jpg,b2.jpg\nS3,f3.jpg,b3.jpg\n"
+    }
+  })
+}
+
+test "a folder can be made after the preview, and a waiting card's is left alone" with scenarios {
+  with_three_cards(() => {
+    append("job/stock.csv", "T1,tin\nT2,tin\n")
+    add_crops("t1.jpg,tin,front,1,1,1 t2.jpg,tin,front,1,3,3")
+    add_crops("u1.jpg,tin,back,1,1,3 u2.jpg,tin,back,1,3,1")
+    mine = keep_in_listings(each("T1/description.txt", "T1/front.jpg T1/back.jpg T2"))
+    tin = """
+      Batch tin: waiting for a known pair
+        It has 2 stock numbers, 2 fronts and 2 backs.
+        Find T2, and add its front and back to pairs.csv.
+        Some that would fit: t2.jpg + u2.jpg, t2.jpg + u1.jpg.
+
+      """
+    expect run_command("preview job") == CommandResult {
+      exit_code: 1,
+      stdout: "Batch box: 3 ready\n{three_notes}{three_pairs}{tin}The pictures are in job/preview.html\n",
+    }
+
+    later = keep_in_listings("S3/description.txt")
+    expect run_command("file job") == CommandResult {
+      exit_code: 1,
+      stdout: "Batch box: 3 filed\n{three_notes}{tin}Filed 3 new cards.\n",
+    }
+
+    expect pictures("listings") == (three_listings + mine + later).sorted()
+  })
+}
+
+test "a folder that was made first doesn't excuse a missing preview" with scenarios {
+  with_three_cards(() => {
+    mine = keep_in_listings("S1/description.txt")
+    expect run_command("file job") == refusal(unseen) and pictures("listings") == mine
+  })
+}
+
+test "a file in a folder's place, or a folder in a picture's, stops both commands" with scenarios {
+  with_three_cards(() => {
+    _ = run_command("preview job")
+    (path, refused) = each(
+      ("S2", refusal(`"job/listings/S2": it already exists`)),
+      ("S2/Back.jpg/edge.jpg", in_the_way("listings/S2/Back.jpg")),
+    )
+    mine = keep_in_listings("S1/description.txt {path}")
+    expect run_command(each("preview job", "file job")) == refused
+    expect pictures("listings") == mine and read_file("job/filed.csv") is none
+  })
+}
+
+test "whatever fails, filing again finishes a job whose folder was made first" with scenarios {
+  set_time_limit(120s)
+  with_box(2, "f1 f2", ". b2 b1", "", () => {
+    _ = keep_in_listings("S1/description.txt S1/close-ups/corner.jpg")
+    _ = run_command("preview job")
+    check_all_or_nothing("file job", reads: ["preview job"], ignored_files: ["job/preview.html"])
   })
 }
 
