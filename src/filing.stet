@@ -144,12 +144,30 @@ pub fn resume(folder: io.Folder, ledger: Ledger) -> Size {
   claim before finish(_, _, _) { check_unchanged returned _ }
 
   if not is_unfinished(folder) { return 0 }
+  check_borrowed_can_go_back(folder, ledger)
   seen = read_record(folder, ledger)
   pending = pending_cards(folder, ledger, seen)
   check_unchanged(folder, pending)
   for card in pending { folders.check_has_room(folder, card.listing) }
   folder.make_folders(listings_folder)  // It may have been moved away since the interruption.
   finish(folder, ledger, seen)
+}
+
+// A borrowed folder only goes back with its card's pictures, and only if its place is still free.
+fn check_borrowed_can_go_back(folder: io.Folder, ledger: Ledger) {
+  for stock in borrowed_names(folder) {
+    home = "{listings_folder}/{stock}"
+    borrowed = "{borrowed_folder}/{stock}"
+    problem = if folder.exists(home) {
+      "{home} was made again while your folder was in {borrowed}: put your things there, and remove {home}"
+    } else if not ledger.has(stock) {
+      "{stock} is out of {listings.ledger_file}, but its folder isn't back: move {borrowed} to {home}"
+    } else {
+      continue
+    }
+
+    fail error.other(system.unquoted_line(problem))
+  }
 }
 
 // A filing that an earlier version began has no record, so its pictures are taken as they are now.
@@ -218,13 +236,19 @@ fn check_picture(folder: io.Folder, path: Str, digest: Digest, listing: Listing)
   if sightings.digest(folder, path) != digest { fail changed(folder, path, listing) }
 }
 
-// A card can only be taken out of a filing once its staged pictures are crops again.
+// A card can only be taken out of a filing once its staged pictures are crops again, and any folder
+// that was borrowed for it is back.
 fn changed(folder: io.Folder, what: Str, listing: Listing) -> error.Error {
   var steps = List<Text>()
   for (side, crop) in [(Side.front, listing.front), (Side.back, listing.back)] {
     path = locate(folder, listing.stock, crop, side)
     source = "{crops_folder}/{crop}"
     if path != source { steps.push("move {path} to {source}") }
+  }
+
+  borrowed = "{borrowed_folder}/{listing.stock}"
+  if folder.exists(borrowed) {
+    steps.push("move {borrowed} to {listings_folder}/{listing.stock}")
   }
 
   steps.push("take {listing.stock} out of {listings.ledger_file}")

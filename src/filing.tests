@@ -358,3 +358,88 @@ test "an interrupted filing moves nothing while something is in a later card's w
   expect complaint().contains("S1/{name}\": it already exists")
   expect listed_files() == ["S1/{name}=mine"] and io.list_names("job/crops").size == 3
 }
+
+// Leaves a filing as if it had just borrowed S0's folder, and moved this many pictures into it.
+fn interrupt_while_borrowing(moved_count: Size) {
+  make_folders_first()
+  interrupt_filing()
+  io.rename("job/crops/A", "job/.filing/S0/back")
+  io.make_folders("job/.filing/.borrowed")
+  io.rename("job/listings/S0", "job/.filing/.borrowed/S0")
+  for side in Side.all[..moved_count] {
+    io.rename("job/.filing/S0/{side.name}", "job/.filing/.borrowed/S0/{side.name}")
+  }
+}
+
+test "if a picture changes while a folder is borrowed, following the advice gives the folder back" {
+  interrupt_while_borrowing(each(0, 1, 2))
+  io.save(in_job(locate(io.Folder.open_to_edit("job"), "S0", "a", :front)), "another")
+  follow_advice(complaint())
+  expect listed_files() == ["S0/more/front=my close-up", "S0/notes=my notes"]
+
+  io.save("job/crops/a", "a")
+  file_both_cards()
+  expect_filed_beside_my_things()
+}
+
+test "a borrowed folder isn't forgotten if its card is taken out of the ledger" {
+  interrupt_while_borrowing(0)
+  io.rename("job/.filing/S0/front", "job/crops/a")
+  io.rename("job/.filing/S0/back", "job/crops/A")
+  io.save("job/filed.csv", "stock,front,back\nS1,b,B\n")
+  expect complaint().ends_with(
+    "S0 is out of filed.csv, but its folder isn't back: move .filing/.borrowed/S0 to listings/S0"
+  )
+
+  expect listed_files() == []
+  follow_advice(complaint())
+  file_both_cards()
+  expect_filed_beside_my_things()
+}
+
+test "a folder that's made again while the first is borrowed stops the filing, and both are kept" {
+  interrupt_while_borrowing(each(0, 1, 2))
+  io.make_folders("job/listings/S0")
+  io.save("job/listings/S0/notes", "more notes")
+  expect complaint().ends_with(
+    "listings/S0 was made again while your folder was in .filing/.borrowed/S0: put your things there, and remove listings/S0"
+  )
+
+  expect listed_files() == ["S0/notes=more notes"]
+  io.remove_tree("job/listings/S0")
+  file_both_cards()
+  expect_filed_beside_my_things()
+}
+
+test "a second front that's put in a borrowed folder keeps it from becoming a listing" {
+  interrupt_while_borrowing(each(0, 1, 2))
+  io.save("job/.filing/.borrowed/S0/front.png", "mine")
+  expect complaint().contains("S0/front.png\": it already exists") and listed_files() == []
+  io.rename("job/.filing/.borrowed/S0/front.png", "aside")
+  file_both_cards()
+  expect_filed_beside_my_things()
+}
+
+test "a borrowed folder gets pictures that were moved back by hand" {
+  interrupt_while_borrowing(1)
+  io.rename("job/.filing/.borrowed/S0/front", "job/crops/a")
+  io.rename("job/.filing/S0/back", "job/crops/A")
+  file_both_cards()
+  expect_filed_beside_my_things()
+}
+
+test "wherever a filing stops, moving listings/ away doesn't part a card's pictures" {
+  make_folders_first()
+  Disk.power_loss_after = each(0..100)
+  file_both_cards() catch _ {}
+  Disk.restart(each(0..4))
+  io.rename("job/listings", "sold")
+  file_both_cards()
+  for stock in ["S0", "S1"] {
+    is_sold = io.exists("sold/{stock}/front")
+    expect io.exists("sold/{stock}/back") == is_sold
+    expect Side.all.all(side => io.exists("job/listings/{stock}/{side.name}") == not is_sold)
+  }
+
+  expect copies_of("my notes") == 1 and not io.exists("job/.filing")
+}

@@ -1213,6 +1213,47 @@ test "whatever fails, filing again finishes a job whose folder was made first" w
   })
 }
 
+test "whenever a picture is saved in a card's folder during a filing, nothing is lost"
+    with scenarios {
+  set_time_limit(120s)
+  with_box(1, "f1", ". . b1", "", () => {
+    notes = keep_in_listings("S1/notes")
+    _ = run_command("preview job")
+    name = each("corner", "front")
+    operation = each(1..=450)
+    (filed, saved) = sim.pause_at_file_operation(
+      operation,
+      1m,
+      () => run_command("file job"),
+      _ => {
+        is_free = read_file("job/listings/S1/{name}") is none
+        if is_free { write_file("job/listings/S1/{name}", "late") }
+        is_free
+      },
+    )
+
+    if operation == 450 { expect saved is none }  // So no operation was left out.
+    late: List<Text> = if saved == true { ["S1/{name}=late"] } else { [] }
+    listed = pictures("listings")
+    if filed.exit_code == 0 {
+      expect listed == (late + notes + ["S1/back=b1", "S1/front=f1"]).sorted()
+    } else {
+      // The picture is in the way, or saving it has made the borrowed folder again.
+      expect filed.exit_code == 2 and saved == true
+      expect if name == "corner" {
+        listed == late
+      } else {
+        listed.all(file => (late + notes).has(file))
+      }
+
+      everything = listed + pictures(".filing") + pictures("crops")
+      for held in ["f1", "b1", "mine", "late"] {
+        expect everything.count(file => file.ends_with("={held}")) == 1
+      }
+    }
+  })
+}
+
 // Makes a job with a picture for each of these boxes, and no crops.csv.
 fn with_boxes(rows: Str, stock_rows: Str, scene: fn()) {
   scenarios.run(main, autostart: false, () => {
