@@ -277,6 +277,11 @@ fn finish(folder: io.Folder, ledger: Ledger, seen: Sightings) -> Size {
     any card in seen.cards { card.listing.stock == stock and was_found_in(staged, card) }
   }
 
+  // The folders of other cards stay where they are.
+  claim before borrow(_, listing) {
+    ledger.listings.has(listing) and any card in seen.cards { card.listing == listing }
+  }
+
   // A run that was killed may have saved the ledger, or moved or removed a folder, without a sync.
   folder.sync_all(["", listings_folder, staging_folder, borrowed_folder])
   remove_outdated_preview(folder, ledger)
@@ -323,6 +328,33 @@ fn publish(folder: io.Folder, card: Sighting) {
       and was_found_in(revealed, card)
   }
 
+  // A folder of the collector's only becomes one if it has no other front or back.
+  claim before reveal_listing(_, revealed, stock) {
+    revealed == ".filing/{stock}"
+      or folders.check_none_in_the_way(
+        path: revealed,
+        listing: card.listing,
+        added: card.listing.picture_names(),
+      ) returned _
+  }
+
+  // Only this card's folder is borrowed, and only once its pictures are staged and known to be
+  // right.
+  claim before borrow(_, lent) {
+    lent == card.listing and was_found_in(".filing/{lent.stock}", card)
+  }
+
+  // A picture that isn't taken from the crops is taken from this card's own staging folder.
+  claim before stage(_, _, _, _, earlier) {
+    if earlier is some(other) { other == ".filing/{card.listing.stock}" }
+  }
+
+  // If it succeeds, no folder that it borrowed is left out of the listings.
+  claim if succeeds { reveal_listing(stock: card.listing.stock) returned _ }
+  claim before reveal_listing(_, revealed, stock) {
+    borrow never called or revealed == ".filing/.borrowed/{stock}"
+  }
+
   listing = card.listing
   staged = "{staging_folder}/{listing.stock}"
   borrowed = "{borrowed_folder}/{listing.stock}"
@@ -362,6 +394,10 @@ fn check_staged(folder: io.Folder, card: Sighting, staged: Str) {
 }
 
 fn borrow(folder: io.Folder, listing: Listing) {
+  claim before io.Folder.rename_new(_, from, to, _, _) {
+    from == "listings/{listing.stock}" and to == ".filing/.borrowed/{listing.stock}"
+  }
+
   folders.check_has_room(folder, listing)
   folder.make_folders(borrowed_folder)
   folder.rename_new("{listings_folder}/{listing.stock}", "{borrowed_folder}/{listing.stock}")

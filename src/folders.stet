@@ -60,9 +60,18 @@ pub fn check_none_in_the_way(
   listing: listings.Listing,
   added: [Text],
 ) {
+  claim if succeeds {
+    any io.Folder.list_names(_, listed) returned found {
+      listed == path and every name in found { is_harmless(path, name, added) }
+    }
+  }
+
   // Names that differ only in case are the same file on many disks.
   needed = listing.picture_names().map(name => name.lower_ascii())
-  for name in folder.list_names(path) {
+  entries = folder.list_names(path)
+  for at, name in entries {
+    invariant every earlier in entries[..at] { is_harmless(path, earlier, added) }
+
     if added.has(name) { continue }
     inside = "{path}/{name}"
     if needed.has(name.lower_ascii())
@@ -71,6 +80,13 @@ pub fn check_none_in_the_way(
       fail error.other(system.unquoted_line("{folder.error(inside, :exists)}: {advice}"))
     }
   }
+}
+
+// Whether this name in the folder has been seen not to be a second front or back.
+spec fn is_harmless(parent: Str, name: Str, added: [Text]) -> Bool {
+  added.has(name)
+    or not names.is_front_or_back(name)
+    or is_folder(path: "{parent}/{name}") returned true
 }
 
 // A link to a folder isn't one.

@@ -44,7 +44,7 @@ claim never uses io.Folder.remove except [
   filing.remove_staging,
 ]
 
-// Pictures only move as one of the ledger's listings is published.
+// Pictures and the collector's folders only move as one of the ledger's listings is published.
 claim never uses io.Folder.rename_new except [filing.stage, filing.borrow, filing.reveal_listing]
 claim never uses filing.borrow except [filing.publish]
 claim never uses filing.stage except [filing.publish]
@@ -122,8 +122,9 @@ fn import_boxes(folder: io.Folder) -> Bool {
 }
 
 fn preview(folder: io.Folder, caution: Caution) -> Plan {
-  // A preview renames and removes nothing.
+  // A preview renames and removes nothing, and makes no folder.
   claim io.Folder.rename_new never called and io.Folder.remove never called
+  claim io.Folder.make_folders never called
 
   // The page records the cards that it's made for.
   claim before previews.page(shown, recorded) {
