@@ -29,8 +29,18 @@ The exit code is 0 if every card is ready or filed, 1 if a batch needs you, and 
 `preview` writes `preview.html`. `file` renames the previewed cards' crops into `listings/`, and
 records them in `filed.csv`. It refuses if one of their pictures has changed since the preview. If
 it's interrupted, run it again. Keep the hidden `.filing` folder until then, since it holds the card
-that was being moved. If it's lost, `preview` and `file` stop until you take the rows of the cards
-that are still in `crops/` out of `filed.csv`.
+that was being moved, and perhaps your folder for that card. If it's lost, `preview` and `file` stop
+until you take the rows of the cards that are still in `crops/` out of `filed.csv`.
+
+**You can make the folders first.** Keep a card's description and close-ups in `listings/S1`, before
+or after the preview, and its two pictures are filed beside them. **Don't call a picture of your own
+`front` or `back`,** since a listing has just one of each. `preview` and `file` stop and name it, as
+they do for a plain file or a link in the place of a ready card's folder. Names such as
+`front-corner.jpg`, `front.txt` and `close-ups/front.jpg` are fine.
+
+So that your folder never has just one of its two pictures, `file` moves it to `.filing/.borrowed` for
+a moment, adds both, and moves it back. **If a folder is missing after a crash, run `file` again,** and
+don't make it anew.
 
 You can add columns of your own to `filed.csv`, such as a price, and edit them between or during
 commands. A filing keeps their headings and cells, puts them after its own three, and leaves them
@@ -61,7 +71,8 @@ each full sheet.
 A batch of 1,000 sheets usually takes under a second to preview, and up to about 4 seconds with
 hundreds of repeats on both sides. It takes 10 to 45 seconds to file, depending on the disk. `preview`
 reads every ready picture once and `file` three times. For 1.8 GB of them, that added from 0.6 to 3.6
-seconds to a preview, and about 10 seconds to a filing.
+seconds to a preview, and about 10 seconds to a filing. A card whose folder you made takes about twice
+as long to file, and its pictures are read once more.
 
 ## Importing the cropper's boxes
 
@@ -130,9 +141,13 @@ Proved:
   folder, or found there, and have been read there with the digests recorded for its stock number.
   Nothing notices a write into that folder after this last reading. Saving the record for an
   interrupted filing, and what survives a crash, are only tested.
-- A preview moves and removes nothing. Files are only moved by a rename that refuses to replace
-  another, and `preview` and `file` only ever save the preview, `filed.csv`, `leftovers.json` and a
-  filing's own record. A crop is only removed if its staged copy has the same bytes.
+- A folder of yours is only moved for a card that's being filed, once its pictures have been staged and
+  checked. It only goes back after both have been read in it, and it has been seen to have no other
+  front or back. Which names count as one, and that it goes back after a crash, are only tested.
+- A preview moves and removes nothing, and makes no folder. Files are only moved by a rename that
+  refuses to replace another, and `preview` and `file` only ever save the preview, `filed.csv`,
+  `leftovers.json` and a filing's own record. A crop is only removed if its staged copy has the same
+  bytes.
 
 ### Importing
 Proved:
@@ -163,8 +178,11 @@ Proved:
 - Whichever filed cards are taken out of a batch, the job stops until its last leftover is out too.
 - The job stops just if a filed card has a crop in `crops/`, no listing, and no filing to finish it.
 - After a kill, a power cut or a failing disk, filing again finishes the job. After a power cut at
-  any point, each listing has both pictures, none is lost, and no preview is left with its pictures
+  any point, each new folder has both pictures, none is lost, and no preview is left with its pictures
   gone. Two commands can run at once. A filing is finished even if `listings/` was moved away.
+- Folders that you made change neither the reports nor the preview, and don't make a card count as
+  filed. After a power cut at any point, each has both pictures or neither, and filing again leaves
+  them beside your things. Nothing that you save in one during a filing is lost.
 - An interrupted filing moves nothing while a card that it has yet to publish has changed.
 - Your own columns in `filed.csv` survive a filing, whatever text they hold.
 - Reading the lists, and the wording of reports.
