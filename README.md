@@ -99,66 +99,73 @@ running. It can only miss an edit that's saved in the instant when it replaces t
 2,000 sheets takes about 0.3 seconds.
 
 ## What's proved, and what's tested
+The proofs start from the lists and records as the program has read them. Reading them is only tested.
+That includes putting the scans in order, counting filed cards as known pairs, and refusing lists that
+have a crop twice.
 
 ### Arranging a batch
+An arrangement says which crops belong to each stock number. A batch is settled once one has been
+chosen. Two scans are alike if they're of the same side and have the same pockets filled.
+
 Checked on every run, by checks that are proved to be exact and that no path can skip. Only a bug
 could fail one, and the command then stops with exit code 101 before it files any new card.
 - A settled arrangement keeps every known pair. Each card's back is from the pocket behind its
-  front's, and a sheet's cards are in reading order. The sheets are in the order of their first
-  scans, no scan is of two sheets, and a scan that's of none is like an earlier one.
+  front's, **assuming that all the batch's sheets were turned the same way.**
+- A sheet's cards are in reading order. The sheets are in the order of their first scans, which may be
+  reversed for the backs. No scan serves two sheets, and only a scan that has a like one is left out.
 - The cards about to be filed share no crop or stock number with each other or with filed ones.
 
 Proved:
 - Turning a sheet over mirrors its pockets, and never puts one back behind two fronts.
-- An arrangement that passes that check uses each crop once, if no crop is in two pockets. Refusing
-  lists that put one in two is only tested.
+- An arrangement that passes those checks uses no crop twice.
 - A batch is only settled if all the arrangements that the search found agree on every card. That
   it overlooks none is only tested.
-- A batch that isn't settled has no card ready. In one that is, a ready listing has the stock number
-  of its place and the arrangement's two crops for that place, and every card with both is ready
-  unless it has been filed.
-- A scan could be a repeat if it's in no known pair, and has the same pockets filled as a scan that's
-  earlier or is in one. The sheets on trust are just those that use such a scan, or a scan of that
-  side that's like a used one of those and is in no pair with a stock number. So if two sheets use
-  like scans, and pairs don't name both, each is on trust unless a pair with a stock number names it.
-  The exception is a batch that was searched with every kind of fault allowed, under `--strict` or
-  because nothing else fits. That has no sheet on trust.
+- A batch that isn't settled has no card ready. In one that is, every unfiled card with both pictures
+  is ready, and a ready card has the crops that the arrangement gives its stock number.
+- If two sheets use like scans, and at least one of those scans is in no known pair, each sheet is on
+  trust unless a pair with a stock number names its scan. **If pairs name both scans, even with no stock
+  numbers, they're believed to be of two sheets,** and a missed sheet can go unnoticed. So give your
+  pairs their stock numbers.
+- Under `--strict`, or if nothing else fits, no sheet is on trust. The search is told to allow for any
+  mix of skips and repeats instead. It too believes that two scans named by pairs are of two sheets.
 - Without `--checked`, no new filing starts while a batch with cards ready has a sheet on trust.
 
 ### Previewing and filing
 Proved:
-- The preview's sheets hold every ready card, and just the sheets on trust have a mark. Turning them
-  into HTML is only tested.
-- A new filing only starts if `preview.html` records exactly its listings, and the SHA-256 digests
-  that their pictures had when `file` read them, and each marked sheet of a batch with
-  cards ready. The record that's put in a page reads back unchanged.
+- The preview shows every ready card, and marks a sheet that it shows exactly when that's on trust.
+  That it also shows the sheets with a side missing, and the HTML itself, are only tested.
+- A new filing only starts if `preview.html` records exactly its cards, with the contents that `file`
+  has just read from their pictures, and a mark for each sheet on trust in their batches. Contents are
+  compared by SHA-256 digest. The record that's put in a page reads back unchanged.
 - The record of filed cards never has a crop or a stock number twice. A filing adds just the ready
-  listings to it, saves it before it moves anything, and only moves the crops of cards that it lists.
-- The table that a filing writes to `filed.csv` starts with every row, and has every heading, that it
-  has just read from there. Turning text into that table, and back, is only tested.
+  cards to it, saves it before it moves anything, and only moves the crops of cards that it lists.
+- A filing keeps every row and heading that it has just read from `filed.csv`. Writing them back as
+  text is only tested.
 - A filing saves `leftovers.json` before `filed.csv`. What it puts there is only tested.
-- A staged listing is only published once its front and its back have each been renamed into its
-  folder, or found there, and have been read there with the digests recorded for its stock number.
-  Nothing notices a write into that folder after this last reading. Saving the record for an
-  interrupted filing, and what survives a crash, are only tested.
-- A folder of yours is only moved for a card that's being filed, once its pictures have been staged and
-  checked. It only goes back after both have been read in it, and it has been seen to have no other
-  front or back. Which names count as one, and that it goes back after a crash, are only tested.
-- A preview moves and removes nothing, and makes no folder. Files are only moved by a rename that
-  refuses to replace another, and `preview` and `file` only ever save the preview, `filed.csv`,
-  `leftovers.json` and a filing's own record. A crop is only removed if its staged copy has the same
-  bytes.
+- A card's folder only moves from `.filing` to `listings/` once its front and its back have been read
+  there, and match what was recorded for its stock number. Nothing notices a write into that folder
+  after this last reading.
+- A folder of yours is only moved for a card that's being filed, once its pictures are in `.filing` and
+  have been checked. It only goes back after it has been seen to have no other front or back. Which
+  names count as one is only tested.
+- A preview moves and removes nothing, and makes no folder.
+- Files are only moved by a rename that refuses to replace another. `preview` and `file` only ever save
+  the preview, `filed.csv`, `leftovers.json` and a filing's own record. A file in `crops/` is only
+  deleted if the filing has a copy with the same bytes.
+
+The proofs let a filing delete anything in `.filing`. So it's only tested that the pictures, and the
+things in your folder, are kept while they're there. Recovery from a crash is only tested too.
 
 ### Importing
 Proved:
-- If the pockets are at least the usual size apart, and the centres in each column and row of a batch's
-  side vary by less than half that size, a box gets its own pocket or none. That it gets one when the
-  guides allow, and turning that pocket into a row of `crops.csv`, are only tested.
+- A box gets its own pocket or none, if the pockets are at least a card apart, and the centres in each
+  column and each row vary by less than half a card across that side of the batch. That it gets one
+  when the guides allow, grouping the boxes by batch and side, and turning a pocket into a row of
+  `crops.csv` are only tested.
 - Each new crop of a batch that isn't held gets a row with its batch, side and scan, and no other crop
   does. Which batches are held, and that every crop you haven't listed or filed is new unless it's a
   recorded repeat, are only tested.
-- No row is added for a crop that's in the record of filed cards or of leftovers, in any case. Reading
-  those records, and what a filing puts in the second, are only tested.
+- No row is added for a crop that's in the record of filed cards or of leftovers, in any case.
 - An import moves and removes nothing, and saves only `crops.csv`, at most once. What it saves starts
   with all the text that it has just read from there, unless that was blank. The text of the new rows
   is only tested.
@@ -170,11 +177,12 @@ Proved:
   Importing again adds nothing.
 - The search finds no arrangement, one or several just when brute force does, on small batches,
   except that it may wait when a pair with no stock number could be naming a rescan.
-- For a simulated collector who skips and repeats sheets, and names rescans, in batches of up to 40
-  sheets: true pairs are never refused, and `--strict` always ends with the right pairs. The default
-  does too once nothing is on trust. On small batches, the default is only wrong if a repeat hides a
-  skip. The repeat is then marked, a marked sheet shows a wrong picture if a ready card has one, and
-  without `--checked` no wrong picture is filed.
+- A simulated collector skips and repeats sheets, in batches of up to 40, and gives true pairs that
+  never name two scans of one side of a sheet. Those pairs are never refused, and `--strict` always
+  ends with the right cards. The default does too once nothing is on trust.
+- On that collector's small batches, the default is only wrong if a repeat hides a skip. The repeat is
+  then marked, a marked sheet shows a wrong picture if a ready card has one, and without `--checked` no
+  wrong picture is filed.
 - Whichever filed cards are taken out of a batch, the job stops until its last leftover is out too.
 - The job stops just if a filed card has a crop in `crops/`, no listing, and no filing to finish it.
 - After a kill, a power cut or a failing disk, filing again finishes the job. After a power cut at
@@ -185,4 +193,4 @@ Proved:
   them beside your things. Nothing that you save in one during a filing is lost.
 - An interrupted filing moves nothing while a card that it has yet to publish has changed.
 - Your own columns in `filed.csv` survive a filing, whatever text they hold.
-- Reading the lists, and the wording of reports.
+- The wording of reports.
