@@ -67,3 +67,86 @@ Each is a stated limit or is outside the spec, and each was seen to give a wrong
 6. **A part-filled sheet that lay 0.6 of a card to the right** is imported one column over, with exit 0.
 7. **A folder in another case,** `listings/s2` for S2, is passed over on a disk that tells them apart. The
    pictures go to a new `listings/S2`, without the description and without a word.
+
+## 2027-01-07, a second review, at d87cc59
+The code hasn't changed since the review above, so its bugs and gaps are still open.
+
+### What was tried
+All of it was on the built program, and found no bug but those below.
+- 4,200 jobs of up to seven sittings each. Between filings, sheets were added, missed sides were put in
+  their places, sheets were rescanned, and cards were unfiled, or sold and taken out of the lists. About
+  one job in six met bug 1. None of 4,800 more did, once a rescan took the number of its removed first scan.
+- Two million small batches with up to five repeats a side, and true pairs that mostly had no stock number,
+  with and without `--strict`. None was refused, panicked, or was wrong without a sheet on trust.
+- 128 previews of 300 or 1,000 sheets, with half the backs missing, a stock list far too long or too short,
+  or hundreds of pairs with no stock number. The slowest took about 4 seconds.
+- Editing the lists after Ctrl-C or a kill. Lists with byte-order marks, other encodings, odd line ends and
+  odd scan numbers. Links in the place of the job's files. The page's picture links, for 20 odd names.
+- A crop that's a folder, a pipe, a link or 1.2 GB. Filing 900 cards with 32 open files allowed and a full
+  standard output, in a job that was moved after its preview and reached through a link.
+
+### Bugs, worst first
+**1. Taking out a rescanned sheet's leftover, as the program says to, misfiles cards or stops the batch.**
+- Input: S1 to S9 fill one sheet. S10 to S17 leave the last pocket of a second empty, and S18 to S25 the
+  first pocket of a third. They're turned left to right, and crops are numbered as each scan shows them.
+  1. Front scan 1 is f1 to f9, and the other two fronts are missed. Back scans 1 to 3 are b1 to b25. Back
+     scan 4, b26 to b34, is a rescan of the first sheet, and `pairs.csv` has `S1,f1.jpg,b28.jpg`. `preview`
+     and `file` rightly file S1 to S9.
+  2. S5 is sold, so take it, f5 and b30 out of the lists. `preview` stops, saying "take the leftovers out
+     too". Take b1 to b9 out of `crops.csv`.
+  3. Add the second sheet's fronts, f10 to f17, as scan 2. Run `preview` and `file`, with `--strict`.
+- Right answer: S10 to S17 are filed, as they are without step 2, or the batch waits. The lists and the pair
+  are true, and README.md allows each step. Rules 3 and 8 in NOTES.md rule out a wrong stock number.
+- What it did: filed the pictures of S10 to S17 as S18 to S25, with no sheet on trust. It said that the
+  backs were in reverse order. The exit code is 1, as it is for the right answer, since a front is missing.
+- A commoner input: three full sheets, with the first one's back rescanned as scan 4. File all 27 cards,
+  with the pairs `S1,f1.jpg,b30.jpg`, `S10,f10.jpg,b12.jpg` and `S19,f19.jpg,b21.jpg`. Take out S14, f14
+  and b14, and then the leftovers b1 to b9. By rule 7, it should say "26 filed". It says "no arrangement
+  fits", blames S19's true row of `filed.csv`, and exits with 1. A sheet added to the batch isn't filed.
+
+**2. After one failed `file`, an interrupted filing takes a picture that was never previewed.**
+- Input: one full sheet, with the pair `S1,f1.jpg,b3.jpg`. Preview it, and kill `file` when S2's front has
+  moved and its back hasn't. Take S2's row out of `filed.csv`, and run `file`. It exits with 2, saying only
+  that `.filing/S2` isn't empty. Put the row back, replace the contents of `crops/b2.jpg`, and run `file`.
+- Right answer: exit 2, with "crops/b2.jpg has changed since the preview", as it says without the failed
+  run. That's rule 5 in NOTES.md, whose only exception is a filing that an earlier version left.
+- What it did: "Filed 1 new card" and exit 0, with the unseen picture as S2's back.
+
+**3. A stray file in `.filing/S1` stops the filing, and leaves your folder hidden.** Nothing is lost. It's
+like the first review's bug 3, but in another folder and with another error.
+- Input: three ready cards, with `listings/S1` made first. Kill `file` when S1's front has moved and its
+  back hasn't. Put a `.DS_Store` in `.filing/S1`, and run `file`.
+- Right answer: the filing is finished. README.md says to run `file` again if a folder is missing.
+- What it did: moved `listings/S1` away, and exited with 2, saying only that `.filing/S1` isn't empty.
+  Running it again gives the same error, and nothing says where the folder is.
+
+### Gaps for the owner to decide
+Each is a stated limit or is outside the spec, and each was seen to do harm.
+1. **A mistyped stock number in a pair.** Two faultless full sheets, and `S2,f1.jpg,b3.jpg` typed for S1.
+   `file` says "Check the lists" and exits with 1, but files S1 to S9 as S2 to S10, even under `--strict`.
+   One wrong number gave wrong ready cards with nothing on trust in 729 of 10,000 small batches. Should a
+   batch that only fits with both a skip and a repeat need `--checked`?
+2. **The report's own guess can mislead.** NOTES.md says that a guess naming another scan of a pair's card
+   doesn't fit, but it sometimes does. In 30,000 small batches whose first pairs had no stock numbers, the
+   collector chose the first guess that showed the right card. 1,847 were then refused, and 98 had wrong
+   ready cards that no marked sheet showed. This is the first review's bug 1, reached by following the
+   report. Should such guesses be left out?
+3. **A `file` with no new card doesn't record the repeat that it reports.** File S1, add a rescan of its
+   back, and run `file`, which says "Repeated: back scan 2". Take S1 out of the lists, and add S2 with only
+   a front. S2 gets S1's back with exit 0, even under `--strict`. Should that run count as a filing?
+4. **A cropper that numbers each batch from 1.** Import one batch, and crop a second over it before filing.
+   `import` says "0 added, 6 not new" with exit 0, and the first batch is filed with the second's pictures.
+   Should a box whose image contradicts its crop's row stop the import?
+5. **A scan that's turned a quarter.** Boxes of 1050 by 750 pass as cards among those of 750 by 1050. With
+   the second of two backs turned so, and the true pairs for S1 and S14, `--strict` files eight wrong backs
+   with exit 0. Should a box that lies the other way hold its batch?
+6. **Ctrl-C can't call off a wrong filing.** Stop `file` after one card, and correct the wrong pair.
+   `preview` blames the corrected pair and says to run `file`, which files the other eight by the old one.
+   Should an interrupted filing wait while `pairs.csv` contradicts it?
+7. **A recorded leftover is offered as a new sheet** while its filed cards are still listed, if stock numbers
+   are added before their sheet is scanned. It's marked like any sheet on trust, and `--checked` files it.
+   Should it need a pair that names it?
+8. **`filed.csv` in a spreadsheet.** A filing moves your columns and drops blank rows, so a formula such as
+   `=B5*0.9` keeps its text but points at another cell. Saving a copy that was opened before a filing drops
+   the new rows, and the error only says that a crop is missing. Should README.md warn of these?
+9. **A crop of no bytes** is filed as a card's front, with exit 0. Should it count as a missing picture?
