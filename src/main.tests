@@ -606,6 +606,49 @@ test "the report lists every marked sheet, and no other" with scenarios {
   })
 }
 
+// Gives `with_box` this many full scans, whose crops are numbered from 1, as in f1.jpg.
+fn full_scans(letter: Str, count: Size) -> Text {
+  List
+    .filled_by(9 * count, at => "{letter}{at + 1}.jpg")
+    .chunks(9)
+    .map(scan => scan.join(" "))
+    .join("|")
+}
+
+// The report's lines for full sheets that were turned left to right, from this stock number on.
+fn full_sheet_pairs(count: Size, first_stock: Size = 1) -> Text {
+  lines = List.filled_by(9 * count, at => {
+    "    S{first_stock + at}: f{at + 1}.jpg + b{at / 3 * 3 + 3 - at % 3}.jpg\n"
+  })
+
+  "{lines.join("")}The pictures are in job/preview.html\n"
+}
+
+// The second sheet was missed on both sides, and the third was scanned twice.
+test "a pair with no stock number doesn't show that its scan is no repeat" with scenarios {
+  pairs = "S1,f1.jpg,b3.jpg S27,f27.jpg,b25.jpg ,f10.jpg,b12.jpg"
+  with_box(27, full_scans("f", 3), full_scans("b", 3), pairs, () => {
+    notes = """
+      Batch box: 27 ready
+        It has 27 stock numbers, 27 fronts and 27 backs.
+        The sheets were turned left to right.
+        The backs were scanned in the same order.
+        Taken on trust: the sheets starting at S10.
+        Check those in the preview. A repeat could hide a skipped sheet there.
+
+      """
+    expect run_command("preview job") == CommandResult { stdout: notes + full_sheet_pairs(3) }
+    expect run_command("file job") == trust_refusal("batch box")
+    for command in ["preview", "file"] {
+      waiting = run_command("{command} job --strict")
+      expect waiting.exit_code == 1 and waiting.stdout.starts_with("Batch box: waiting")
+      expect waiting.stdout.contains("Find S14,")
+    }
+
+    expect pictures("listings") == []
+  })
+}
+
 test "--checked doesn't cover a sheet whose pair was removed after the preview" with scenarios {
   with_hidden_skip(() => {
     write_pairs("S1,f1,b1 S3,f3,r1 S5,f5,b3")
@@ -881,6 +924,19 @@ test "a scan isn't a leftover while a pair or a filed card names one of its crop
       write_pairs("")
       expect run_command("file job") == leftover_refusal("again2", "S1")
     }
+  })
+}
+
+test "a pair with no stock number doesn't show that two leftovers are a new sheet" with scenarios {
+  with_box(1, "f1 | g1", ". . b1 | . . r1", "", () => {
+    preview_and_file()
+    take_out_of_lists("S1 f1 b1")
+    append("job/stock.csv", "S2,box\n")
+    write_pairs(",g1,r1")
+    expect run_command(each("preview job", "file job")) == leftover_refusal("g1", "S1")
+
+    write_pairs("S2,g1,r1")
+    expect run_command("preview job").exit_code == 0
   })
 }
 
