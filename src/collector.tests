@@ -72,6 +72,27 @@ pub fn Session.prefer_rescans(edit self, seed: u64) {
   }
 }
 
+// Pairs a card's two pictures without its stock number, from whichever scans come to hand.
+pub fn Session.pair_by_eye(edit self, edit rng: random.Rng) {
+  at = rng.below(@truth.size)
+  card = Card {
+    front: any_picture_of(at, @batch.fronts, edit rng),
+    back: any_picture_of(at, @batch.backs, edit rng),
+  }
+
+  if card != batches.unscanned { @batch.known.push(KnownPair { place: none, card }) }
+}
+
+fn any_picture_of(place: Size, scans: [Scan], edit rng: random.Rng) -> Text? {
+  crops = scans.flat_map(scan => scan.crops()).filter(crop => place_of(crop) == place)
+  if crops.is_empty() { none } else { crops[rng.below(crops.size)] }
+}
+
+// Whether a card has another place's picture.
+pub fn is_misplaced(card: Card, place: Size) -> Bool {
+  [card.front, card.back].any(picture => picture is some(crop) and place_of(crop) != place)
+}
+
 fn place_of(crop: Str) -> Size {
   Size(crop[1..].trim_suffix("+").to_int() else panic("a crop is named after its place"))
 }

@@ -22,11 +22,6 @@ pub data Question { place: Size, guesses: List<Card> }
 // often a sign of a mistake in the lists.
 pub data Deduction { verdict: Verdict, is_unusual: Bool }
 
-pub spec fn may_be_a_repeat(batch: Batch, sheet: Sheet) -> Bool {
-  (sheet.front is some(front) and batches.could_be_repeat(batch, :front, front))
-    or (sheet.back is some(back) and batches.could_be_repeat(batch, :back, back))
-}
-
 // Whether none of these pairs names the scan, and a sheet uses a like one that could be a repeat.
 pub spec fn is_in_doubt(
   batch: Batch,
@@ -52,32 +47,20 @@ pub spec fn in_doubt(batch: Batch, laid: [Sheet], pairs: [KnownPair]) -> [Sheet]
   })
 }
 
-// The harm that trust could do is to give one sheet's pictures to two sheets' stock numbers. If two
-// sheets use like scans, then one may be a repeat, unless known pairs name both scans.
-pub proof fn a_sheet_used_twice_is_noticed(batch: Batch, side: Side, a: Sheet, b: Sheet) {
-  claim if a.scan(side) is some(i)
-      and b.scan(side) is some(j)
-      and i < j < batch.scans(side).size
-      and sheets.is_alike(batch.scans(side)[i], batch.scans(side)[j]) {
-    may_be_a_repeat(batch, a)
-      or may_be_a_repeat(batch, b)
-      or every at in [i, j] { batches.is_named(batch.scans(side)[at], side, batch.known) }
-  }
-}
-
-// Either of those two could be the wrong one. So each is marked, unless a pair gives its place.
-pub proof fn either_sheet_is_marked(batch: Batch, laid: [Sheet], side: Side, a: Sheet, b: Sheet) {
-  require laid.has(a), laid.has(b)
-  claim if a.scan(side) is some(i)
-      and b.scan(side) is some(j)
-      and i != j
-      and batch.scans(side).get(i) is some(scan)
-      and batch.scans(side).get(j) is some(other)
-      and sheets.is_alike(scan, other)
-      and not (batches.is_named(scan, side, batch.known)
-        and batches.is_named(other, side, batch.known)) {
-    in_doubt(batch, laid, batch.numbered_pairs()).has(a) or any pair in batch.known {
-      pair.place is not none and pair.card.crop(side) is some(crop) and scan.pockets.has(crop)
+// The harm that trust could do is to give one sheet's pictures to two sheets' stock numbers. Any
+// two like scans could be of one sheet, and either could be the wrong one. So each is on trust,
+// unless a pair gives its place.
+pub spec fn marks_like_sheets(batch: Batch, settled: Settled) -> Bool {
+  every a in settled.arrangement.sheets, b in settled.arrangement.sheets, side: Side {
+    if a.scan(side) is some(i)
+        and b.scan(side) is some(j)
+        and i != j
+        and batch.scans(side).get(i) is some(scan)
+        and batch.scans(side).get(j) is some(other)
+        and sheets.is_alike(scan, other) {
+      settled.trusted.has(a) or any pair in batch.known {
+        pair.place is not none and pair.card.crop(side) is some(crop) and scan.pockets.has(crop)
+      }
     }
   }
 }
@@ -87,9 +70,7 @@ pub proof fn either_sheet_is_marked(batch: Batch, laid: [Sheet], side: Side, a: 
 pub spec fn marks_repeats(deduced: Deduction, batch: Batch, caution: Caution) -> Bool {
   if deduced.verdict is :settled(settled) and caution is :trust_counts and not deduced.is_unusual {
     settled.trusted == in_doubt(batch, settled.arrangement.sheets, batch.numbered_pairs())
-      and every sheet in settled.arrangement.sheets {
-        if may_be_a_repeat(batch, sheet) { settled.trusted.has(sheet) }
-      }
+      and marks_like_sheets(batch, settled)
   } else {
     true
   }

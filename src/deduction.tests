@@ -1,3 +1,4 @@
+import random
 import ./collector { Care, Session }
 import ./drawings { batch, spelled }
 
@@ -181,6 +182,41 @@ test "if every pair has a stock number, a wrong batch has a wrong sheet on trust
   }
 
   expect wrong_count > 0
+}
+
+// Such pairs may name two scans of one sheet, so the batch may end up not fitting.
+test "whichever scans true pairs with no stock number name, a wrong batch has a wrong sheet on trust" {
+  set_time_limit(120s)
+  var right_count = 0, wrong_count = 0
+  for seed in 0..2400 {
+    for caution in Caution.all {
+      var rng = random.new(u64(seed + 4000))
+      var session = collector.scan_batch(
+        u64(seed),
+        2 + seed % 5,
+        Care.all[3 - seed % 4 / 2],
+        :skips_and_repeats,
+      )
+      for _ in 0..1 + seed % 11 { session.pair_by_eye(edit rng) }
+      while deduce(session.batch, caution).verdict is :waiting(question) {
+        expect not session.batch.known.any(pair => pair.place == question.place)
+        session.identify(question.place)
+      }
+
+      :settled(settled) = deduce(session.batch, caution).verdict else continue
+      found = settled.arrangement
+      wrong =
+        found.sheets.filter(sheet => collector.is_misplaced(found.cards[sheet.start], sheet.start))
+      if wrong.is_empty() {
+        right_count += 1
+      } else {
+        expect caution is :trust_counts and wrong.any(sheet => settled.trusted.has(sheet))
+        wrong_count += 1
+      }
+    }
+  }
+
+  expect right_count > 2400 and wrong_count > 20
 }
 
 // Brute force can't reach these sizes. But the truth is one arrangement that fits, so a batch that

@@ -90,9 +90,7 @@ fn run(options: Options) -> Bool {
   claim before filing.file(_, plan, _) {
     options.checked or options.strict or every outcome in plan.outcomes {
       if outcome.deduction.verdict is :settled(settled) and not outcome.ready.is_empty() {
-        outcome.deduction.is_unusual or every sheet in settled.arrangement.sheets {
-          not deduction.may_be_a_repeat(outcome.batch, sheet)
-        }
+        outcome.deduction.is_unusual or deduction.marks_like_sheets(outcome.batch, settled)
       }
     }
   }
