@@ -33,6 +33,8 @@
     count as filed.
 16. A preview leaves the collector's folders as they are, and a filing leaves alone those of the cards
     that it doesn't file.
+17. A pair with no stock number never lets a missed sheet's numbers get another sheet's pictures
+    without `--checked`.
 
 ## Other rules
 - All the sheets of a batch are turned the same way: left to right, or top to bottom.
@@ -43,6 +45,8 @@
 - Pairs that name two scans of the same side of one sheet don't fit.
 - If a pair with no stock number could be naming a rescan, the batch may wait for a pair that has
   one. The report's guesses may then include another scan of that pair's card, which doesn't fit.
+- Under `--strict`, a pair with no stock number whose scan is like another pair's only settles how the
+  sheets were turned. If it turns out to name a second scan of a sheet, it has to be taken out.
 - Arrangements that give every card the same two pictures count as one.
 - If nothing fits without both a skip and a repeat on one side, the batch is treated as `--strict`
   would treat it, and the report says to check the lists.

@@ -55,8 +55,9 @@ better pictures in a known pair, with its stock number. All of that sheet's card
 **Leftovers.** The scans that a filing leaves unused as repeats are recorded in `leftovers.json`. You
 can take filed cards out of the lists, but take their batch's leftovers out of `crops.csv` too.
 `preview` and `file` stop until you do, or put the cards back. A scan isn't a leftover while a known
-pair or a filed card names one of its crops. **A repeat that no filing saw, or that only an earlier
-version saw, can't be known,** and may be taken for a new sheet's scan.
+pair or a filed card names one of its crops, but a pair that only names leftovers needs a stock number.
+**A repeat that no filing saw, or that only an earlier version saw, can't be known,** and may be taken
+for a new sheet's scan.
 
 **Sheets taken on trust.** If you skip one full sheet and scan another twice, the counts still add
 up, and positions can't show the mistake. So each sheet that could be such a repeat is taken on trust,
@@ -65,8 +66,8 @@ with a stock number names it. The report lists them, and the preview marks them.
 cards ready has a sheet on trust, `file` files no new card in any batch, and exits with 2. Either add
 known pairs, or check the marked sheets against their titles and run `file --checked`.
 **Under `--checked`, only your own eyes catch a repeat that hides a skip.** With `--strict`, on both
-`preview` and `file`, the batch waits for enough known pairs to rule that out, which is about one for
-each full sheet.
+`preview` and `file`, the batch waits for enough pairs with stock numbers to rule that out, which is
+about one for each full sheet.
 
 A batch of 1,000 sheets usually takes under a second to preview, and up to about 4 seconds with
 hundreds of repeats on both sides. It takes 10 to 45 seconds to file, depending on the disk. `preview`
@@ -122,12 +123,10 @@ Proved:
   it overlooks none is only tested.
 - A batch that isn't settled has no card ready. In one that is, every unfiled card with both pictures
   is ready, and a ready card has the crops that the arrangement gives its stock number.
-- If two sheets use like scans, and at least one of those scans is in no known pair, each sheet is on
-  trust unless a pair with a stock number names its scan. **If pairs name both scans, even with no stock
-  numbers, they're believed to be of two sheets,** and a missed sheet can go unnoticed. So give your
-  pairs their stock numbers.
+- If two sheets use like scans, each is on trust unless a pair with a stock number names its scan.
 - Under `--strict`, or if nothing else fits, no sheet is on trust. The search is told to allow for any
-  mix of skips and repeats instead. It too believes that two scans named by pairs are of two sheets.
+  mix of skips and repeats instead. That it also waits if a pair with no stock number could be naming a
+  repeat is only tested.
 - Without `--checked`, no new filing starts while a batch with cards ready has a sheet on trust.
 
 ### Previewing and filing
@@ -183,6 +182,8 @@ Proved:
 - On that collector's small batches, the default is only wrong if a repeat hides a skip. The repeat is
   then marked, a marked sheet shows a wrong picture if a ready card has one, and without `--checked` no
   wrong picture is filed.
+- Whichever scans that collector's true pairs with no stock number name, `--strict` never settles on a
+  wrong picture, and the default only does with a wrong sheet on trust.
 - Whichever filed cards are taken out of a batch, the job stops until its last leftover is out too.
 - The job stops just if a filed card has a crop in `crops/`, no listing, and no filing to finish it.
 - After a kill, a power cut or a failing disk, filing again finishes the job. After a power cut at

@@ -98,48 +98,3 @@ pub fn Batch.named_scans(self, side: Side, pairs: [KnownPair]) -> List<Bool> {
 
   @scans(side).map(scan => scan.pockets.any(pocket => pocket is some(crop) and crops.has(crop)))
 }
-
-// Whether a scan could be an unused copy of another. Of a sheet's scans we use the one that a known
-// pair names, or else the first, so such a copy is in no known pair, and is like a scan that comes
-// earlier or is in one.
-pub spec fn could_be_repeat(batch: Batch, side: Side, index: Int) -> Bool {
-  batch.scans(side).get(index) is some(scan)
-    and not is_named(scan, side, batch.known)
-    and any at, other in batch.scans(side) {
-      sheets.is_alike(other, scan) and (at < index or is_named(other, side, batch.known))
-    }
-}
-
-pub fn Batch.possible_repeats(self, side: Side) -> List<Bool> {
-  claim result.size == @scans(side).size
-    and every at in 0..result.size { result[at] == could_be_repeat(self, side, at) }
-
-  scans = @scans(side)
-  named = @named_scans(side, @known)
-  var originals = Set<Int>()
-  for index, scan in scans {
-    invariant every pattern: Int {
-      originals.has(pattern)
-        == any at in 0..index { named[at] and sheets.pattern_of(scans[at]) == pattern }
-    }
-
-    if named[index] { originals.add(scan.pattern()) }
-  }
-
-  var possible = List<Bool>()
-  for index, scan in scans {
-    invariant every pattern: Int {
-      originals.has(pattern) == any at in 0..scans.size {
-        (at < index or named[at]) and sheets.pattern_of(scans[at]) == pattern
-      }
-    }
-
-    invariant possible.size == index
-      and every at in 0..index { possible[at] == could_be_repeat(self, side, at) }
-
-    possible.push(not named[index] and originals.has(scan.pattern()))
-    originals.add(scan.pattern())
-  }
-
-  possible
-}

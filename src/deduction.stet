@@ -22,7 +22,7 @@ pub data Question { place: Size, guesses: List<Card> }
 // often a sign of a mistake in the lists.
 pub data Deduction { verdict: Verdict, is_unusual: Bool }
 
-// Whether none of these pairs names the scan, and a sheet uses a like one that could be a repeat.
+// Whether none of these pairs names the scan, and a sheet uses another that's like it.
 pub spec fn is_in_doubt(
   batch: Batch,
   laid: [Sheet],
@@ -34,7 +34,7 @@ pub spec fn is_in_doubt(
     and not batches.is_named(scan, side, pairs)
     and any sheet in laid {
       sheet.scan(side) is some(used)
-        and batches.could_be_repeat(batch, side, used)
+        and used != index
         and batch.scans(side).get(used) is some(other)
         and sheets.is_alike(other, scan)
     }
@@ -65,8 +65,8 @@ pub spec fn marks_like_sheets(batch: Batch, settled: Settled) -> Bool {
   }
 }
 
-// If the counts were trusted, the sheets on trust are just those that may be repeats, and those
-// like them that no pair with a stock number names.
+// If the counts were trusted, the sheets on trust are just those that are like another, and that no
+// pair with a stock number names.
 pub spec fn marks_repeats(deduced: Deduction, batch: Batch, caution: Caution) -> Bool {
   if deduced.verdict is :settled(settled) and caution is :trust_counts and not deduced.is_unusual {
     settled.trusted == in_doubt(batch, settled.arrangement.sheets, batch.numbered_pairs())
@@ -112,7 +112,30 @@ fn propose(batch: Batch, caution: Caution) -> Deduction {
     return Deduction { verdict: :impossible(blame(batch)), is_unusual: false }
   }
 
-  Deduction { verdict: judge(found, trusted: []), is_unusual: likely.is_empty() }
+  var verdict = judge(found, trusted: [])
+  if verdict is :settled(_) {
+    verdict = judge(found + rivals(batch, found[0]), trusted: [])
+  }
+
+  Deduction { verdict, is_unusual: likely.is_empty() }
+}
+
+// The search takes two like scans that pairs name for two sheets, but a pair with no stock number
+// doesn't show that. Returns a few arrangements with other cards that fit once such pairs only say
+// how the sheets were turned.
+fn rivals(batch: Batch, found: Arrangement) -> List<Arrangement> {
+  paired = Set.of(batch.known.map(pair => pair.card))
+  named = found.sheets.filter(sheet => found.cards_on(sheet).any(card => paired.has(card)))
+  doubted = Set.of(
+    sheets_in_doubt(batch, named, batch.numbered_pairs()).flat_map(sheet => found.cards_on(sheet))
+  )
+  if doubted.is_empty() { return [] }
+
+  fewer = Batch { ..batch, known: batch.known.filter(pair => not doubted.has(pair.card)) }
+  stacks.all_turns()
+    .filter(turn => search.pairs_line_up(batch, turn, any_faults))
+    .flat_map(turn => search.extremes(fewer, turn, any_faults))
+    .filter(rival => rival.cards != found.cards)
 }
 
 const any_faults = Allowed {
@@ -184,25 +207,13 @@ fn scans_in_doubt(batch: Batch, laid: [Sheet], pairs: [KnownPair], side: Side) -
   claim result.size == batch.scans(side).size
     and every at in 0..result.size { result[at] == is_in_doubt(batch, laid, pairs, side, at) }
 
-  scans = batch.scans(side)
-  could_be_repeat = batch.possible_repeats(side)
-  var patterns = Set<Int>()
-  for done, sheet in laid {
-    invariant every pattern: Int {
-      patterns.has(pattern) == any each in laid[..done] {
-        each.scan(side) is some(used)
-          and could_be_repeat.get(used) == true
-          and sheets.pattern_of(scans[used]) == pattern
-      }
-    }
-
-    if sheet.scan(side) is some(used) and could_be_repeat[used] {
-      patterns.add(scans[used].pattern())
-    }
-  }
-
+  patterns = batch.scans(side).map(scan => scan.pattern())
   named = batch.named_scans(side, pairs)
-  List.filled_by(scans.size, at => not named[at] and patterns.has(scans[at].pattern()))
+  List.filled_by(patterns.size, at => {
+    not named[at] and laid.any(sheet => {
+      sheet.scan(side) is some(used) and used != at and patterns.get(used) == patterns[at]
+    })
+  })
 }
 
 // Given a batch that nothing fits, finds a known pair such that something fits the pairs before it,

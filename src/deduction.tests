@@ -60,8 +60,26 @@ test "the sheets like a possible repeat are on trust, unless a pair gives their 
   expect starts_on_trust(batch(5, fronts, backs, "3dD")) == [0, 4]
 }
 
+test "when we're strict, a pair with no stock number counts unless it could be naming a repeat" {
+  fronts = "abc/def/ghi jkl/mno/pqr"
+  backs = "CBA/FED/IHG LKJ/ONM/RQP"
+  expect outcome(batch(18, fronts, backs, each("?aA ?jJ", "0aA ?jJ", "?aA 9jJ")), :strict)
+    .starts_with("is ")
+  expect outcome(batch(18, fronts, backs, "?aA ?jJ 4eE 13nN"), :strict).starts_with("aA bB ")
+
+  // The empty pockets leave no room for a missed sheet here.
+  apart = batch(
+    6,
+    "a........ bc....... d........ e.f......",
+    "..A...... .CB...... ..D...... F.E......",
+    "?aA 1bB 3dD 4eE",
+  )
+  expect outcome(apart, :strict) == "aA bB cC dD eE fF"
+}
+
 test "a repeat that isn't used puts nothing on trust" {
-  expect starts_on_trust(batch(1, "a../.../...", "..A/.../... ..X/.../...")) == []
+  known = each("", "?aA", "?aX")
+  expect starts_on_trust(batch(1, "a../.../...", "..A/.../... ..X/.../...", known)) == []
 }
 
 test "a known pair that can't be true is blamed" {

@@ -31,14 +31,17 @@ CropRow is csv.Csv
 PairRow is csv.Csv
 
 // The names in the lists, in order, whether or not the lists agree with each other.
-pub data Listed { stock: Set<Text>, crops: Set<Text>, paired: List<Text> }
+pub data Listed { stock: Set<Text>, crops: Set<Text>, pairs: List<ListedPair> }
+pub data ListedPair { has_stock_number: Bool, crops: List<Text> }
 
 pub fn listed(stock: Str, crops: Str, pairs: Str) -> Listed {
   Listed {
     stock: Set.of(stock_rows(stock).map(row => Text(row.cells.stock))),
     crops: Set.of(tables.read<CropRow>(crops_file, crops).map(row => Text(row.cells.crop))),
-    paired: tables.read<PairRow>(pairs_file, pairs)
-      .flat_map(row => [row.cells.front, row.cells.back].filter_map(cell => crop_or_none(cell))),
+    pairs: tables.read<PairRow>(pairs_file, pairs).map(row => ListedPair {
+      has_stock_number: not row.cells.stock.is_empty(),
+      crops: [row.cells.front, row.cells.back].filter_map(cell => crop_or_none(cell)),
+    }),
   }
 }
 

@@ -2,7 +2,7 @@
 // of the lists, nothing else tells it from the first scan of a new sheet.
 import json { Json }
 import unicode
-import ./jobs { Listed }
+import ./jobs { Listed, ListedPair }
 import ./listings { Ledger }
 import ./plans { Outcome, Plan }
 import ./sheets { Side }
@@ -76,7 +76,7 @@ pub fn Leftovers.repeated_crops(self) -> List<Text> {
 // Fails if the lists have a leftover's crop, but lack a card that was filed from its batch. Names
 // that differ only in case are the same file on many disks, so they count as the same crop.
 pub fn Leftovers.check(self, ledger: Ledger, listed: Listed) fails Mistake {
-  var named = Set.of(listed.paired.map(crop => unicode.name_key(crop)))
+  var named = @vouched_for(listed.pairs)
   var taken_out = Map<Text, Text>()
   for listing in ledger.listings {
     named.extend([unicode.name_key(listing.front), unicode.name_key(listing.back)])
@@ -102,4 +102,17 @@ pub fn Leftovers.check(self, ledger: Ledger, listed: Listed) fails Mistake {
       message: "{crop} is a leftover repeat {reason}: {advice}",
     }
   }
+}
+
+// Returns the keys of the crops that these pairs show to be a listed card's. A pair with no stock
+// number that only names repeats is just as true of a card that's out of the lists.
+fn Leftovers.vouched_for(self, pairs: [ListedPair]) -> Set<Text> {
+  repeated = Set.of(@repeated_crops().map(crop => unicode.name_key(crop)))
+  var found = Set<Text>()
+  for pair in pairs {
+    keys = pair.crops.map(crop => unicode.name_key(crop))
+    if pair.has_stock_number or keys.any(key => not repeated.has(key)) { found.extend(keys) }
+  }
+
+  found
 }

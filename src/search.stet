@@ -42,6 +42,10 @@ pub fn Sheet.first_scan(self, side: Side) -> Size? {
 // There's a card for each stock number. A scan that's on none of the sheets is a repeat.
 pub data Arrangement { turn: Turn, cards: List<Card>, sheets: List<Sheet> }
 
+pub fn Arrangement.cards_on(self, sheet: Sheet) -> List<Card> {
+  @cards[sheet.start..sheet.start + sheet.size]
+}
+
 pub fn Arrangement.unused_scans(self, batch: Batch, side: Side) -> List<Scan> {
   used = Set.of(@sheets.filter_map(sheet => sheet.scan(side)))
   var unused = List<Scan>()
@@ -50,6 +54,12 @@ pub fn Arrangement.unused_scans(self, batch: Batch, side: Side) -> List<Scan> {
   }
 
   unused
+}
+
+// Whether the known pairs agree with each other, and with this way of turning the sheets.
+pub fn pairs_line_up(batch: Batch, turn: Turn, allowed: Allowed) -> Bool {
+  fronts = stacks.of_fronts(batch, allowed.fronts)
+  clues.gather(batch, fronts, stacks.of_backs(batch, turn, allowed.backs)) is not none
 }
 
 // Returns the first and last arrangements that fit, or nothing if none does. If a pair with no
