@@ -1008,6 +1008,64 @@ test "a card that's unfiled, and filed from another batch, no longer comes from 
   })
 }
 
+test "a sheet that was filed from a rescan keeps its place once its first scan is taken out"
+    with scenarios {
+  pairs = "S1,f1.jpg,b30.jpg S10,f10.jpg,b12.jpg S19,f19.jpg,b21.jpg"
+  with_box(27, full_scans("f", 3), full_scans("b", 4), pairs, () => {
+    notes = """
+        It has 27 stock numbers, 27 fronts and 36 backs.
+        The sheets were turned left to right.
+        Repeated: back scan 1, which isn't used.
+
+      """
+    var cards = full_sheet_pairs(3)
+    for crop in 1..=9 { cards = cards.replace(" b{crop}.jpg", " b{crop + 27}.jpg") }
+    expect run_command("preview job")
+      == CommandResult { stdout: "Batch box: 27 ready\n{notes}{cards}" }
+    expect run_command("file job")
+      == CommandResult { stdout: "Batch box: 27 filed\n{notes}Filed 27 new cards.\n" }
+
+    take_out_of_lists("S14 f14.jpg b14.jpg {full_scans("b", 1)}")
+    for card in 28..=32 { append("job/stock.csv", "S{card},box\n") }
+    add_crops("f28.jpg,box,front,4,1,1 f29.jpg,box,front,4,1,2 f30.jpg,box,front,4,2,1")
+    add_crops("f31.jpg,box,front,5,1,1 f32.jpg,box,front,5,1,2")
+    add_crops("b37.jpg,box,back,5,1,2 b38.jpg,box,back,5,1,3 b39.jpg,box,back,5,2,3")
+    add_crops("b40.jpg,box,back,6,1,2 b41.jpg,box,back,6,1,3")
+    stdout = """
+      Batch box: 26 filed, 5 ready
+        It has 31 stock numbers, 31 fronts and 31 backs.
+        The sheets were turned left to right.
+        The backs were scanned in the same order.
+          S28: f28.jpg + b38.jpg
+          S29: f29.jpg + b37.jpg
+          S30: f30.jpg + b39.jpg
+          S31: f31.jpg + b41.jpg
+          S32: f32.jpg + b40.jpg
+      The pictures are in job/preview.html
+
+      """
+    expect run_command("preview job") == CommandResult { stdout }
+  })
+}
+
+test "taking out a first scan doesn't make the backs seem to be in reverse order" with scenarios {
+  backs = "b3 b2 b1 | . . b4 | . . . . . b5 | r3 r2 r1"
+  with_box(5, "f1 f2 f3", backs, "S1,f1,r1", () => {
+    for command in ["preview job", "file job"] { expect run_command(command).exit_code == 1 }
+    take_out_of_lists("S2 f2 r2 b1 b2 b3")
+    add_crops("f4,box,front,2,1,1")
+    expect run_command("preview job{each("", " --strict")}").stdout.contains("S4: f4 + b4")
+  })
+}
+
+test "a front's first scan can be taken out too" with scenarios {
+  with_box(3, "f1 f2 | f3 | g1 g2", ". b2 b1 | . . b3", "S1,g1,b1", () => {
+    preview_and_file()
+    take_out_of_lists("S2 g2 b2 f1 f2")
+    expect run_command("preview job").stdout.starts_with("Batch box: 2 filed\n")
+  })
+}
+
 test "a damaged record of the leftovers stops the job" with scenarios {
   with_leftover(() => {
     write_file("job/leftovers.json", each("", "junk"))
