@@ -6,6 +6,7 @@ import server/scenarios {
 }
 import ./collector { Care, Session }
 import ./sheets { Side }
+import ./sittings { Sittings }
 
 // Two sheets, turned left to right, whose backs were scanned in reverse order.
 const stock = "stock,batch,title\nA1,box,Ace\nA2,box,<Two>\nA3,box,\n"
@@ -1063,6 +1064,36 @@ test "a front's first scan can be taken out too" with scenarios {
     preview_and_file()
     take_out_of_lists("S2 g2 b2 f1 f2")
     expect run_command("preview job").stdout.starts_with("Batch box: 2 filed\n")
+  })
+}
+
+// Answers each question truthfully, until the batch is settled.
+fn preview_until_settled(edit job: Sittings) {
+  loop {
+    job.write_lists()
+    answer = run_command("preview {job.folder} --strict")
+    expect answer.stderr == "" and not answer.stdout.contains("no arrangement fits")
+    (_, some(question)) = answer.stdout.cut_text("  Find S") else return
+    job.identify(Size(question.cut(',').0.to_int() else panic("it names a stock number")))
+  }
+}
+
+test "whatever is sold and scanned between filings, true lists fit and every card is filed rightly"
+    with scenarios {
+  set_time_limit(120s)
+  scenarios.run(main, autostart: false, () => {
+    var job = Sittings(each(0..400))
+    for sitting in 1..=3 {
+      job.scan_more(is_last: sitting == 3)
+      preview_until_settled(edit job)
+      filed = run_command("file {job.folder} --strict --checked")
+      expect filed.stderr == ""
+      if not filed.stdout.ends_with("Filed 0 new cards.\n") { job.tidy_up() }
+    }
+
+    job.expect_all_filed()
+    job.write_lists()
+    expect run_command("preview {job.folder}").exit_code == 0
   })
 }
 
