@@ -35,6 +35,8 @@
     that it doesn't file.
 17. A pair with no stock number never lets a missed sheet's numbers get another sheet's pictures
     without `--checked`.
+18. Taking filed cards and their leftovers out of true lists never stops them fitting, or puts a picture
+    under another card's number. README.md gives the limit, where no filing recorded the first scan.
 
 ## Other rules
 - All the sheets of a batch are turned the same way: left to right, or top to bottom.
@@ -42,6 +44,9 @@
 - A repeat may come at any time after the sheet's first scan, which gives the sheet its place in the
   stack. That scan's pictures are used, unless a known pair or a filed card names a later one, which
   all of the sheet's cards then use. The other scans are reported as repeated, and stay in `crops/`.
+- Once a sheet's first scan has left the lists as a leftover, its rescan goes ahead of the sheets that a
+  filing saw after it, whatever the scans' numbers or the batch's name are now, and even if the cards
+  are unfiled. The preview lays the scans out in that order. Putting the leftovers back undoes this.
 - Pairs that name two scans of the same side of one sheet don't fit.
 - If a pair with no stock number could be naming a rescan, the batch may wait for a pair that has
   one. The report's guesses may then include another scan of that pair's card, which doesn't fit.

@@ -59,6 +59,13 @@ pair or a filed card names one of its crops, but a pair that only names leftover
 **A repeat that no filing saw, or that only an earlier version saw, can't be known,** and may be taken
 for a new sheet's scan.
 
+A sheet that uses a rescan keeps its place when you take its first scan out as a leftover, since the
+filing recorded the order of its stack. If that leaves it several places, as when you add a missed sheet
+next to it, the batch waits unless a filed card or a pair with a stock number names the rescan. **There's
+no such record if you took the first scan out before a filing saw the sheet use the rescan, or if only an
+earlier version saw that.** The batch may then not fit, or give cards the wrong numbers. So put the first
+scan's rows back, or give the rescan that scan's number in `crops.csv`.
+
 **Sheets taken on trust.** If you skip one full sheet and scan another twice, the counts still add
 up, and positions can't show the mistake. So each sheet that could be such a repeat is taken on trust,
 and so is each sheet with the same pockets filled on that side, unless a filed card or a known pair
@@ -114,6 +121,8 @@ could fail one, and the command then stops with exit code 101 before it files an
   front's, **assuming that all the batch's sheets were turned the same way.**
 - A sheet's cards are in reading order. The sheets are in the order of their first scans, which may be
   reversed for the backs. No scan serves two sheets, and only a scan that has a like one is left out.
+  A rescan whose first scan was taken out is checked in the place that the record gives it. If that
+  gives it several, its order isn't checked. Working out those places is only tested.
 - The cards about to be filed share no crop or stock number with each other or with filed ones.
 
 Proved:
@@ -185,6 +194,8 @@ Proved:
 - Whichever scans that collector's true pairs with no stock number name, `--strict` never settles on a
   wrong picture, and the default only does with a wrong sheet on trust.
 - Whichever filed cards are taken out of a batch, the job stops until its last leftover is out too.
+- Under `--strict`, however cards are sold, leftovers taken out, missed sides added and scans numbered
+  afresh between filings, true lists fit, and every card is filed with its own pictures.
 - The job stops just if a filed card has a crop in `crops/`, no listing, and no filing to finish it.
 - After a kill, a power cut or a failing disk, filing again finishes the job. After a power cut at
   any point, each new folder has both pictures, none is lost, and no preview is left with its pictures

@@ -158,7 +158,11 @@ fn check_stock(found: Arrangement) -> Bool {
 
 pub spec fn follows_scans(batch: Batch, found: Arrangement, side: Side) -> Bool {
   every sheet in found.sheets { uses_right_scan(batch, side, sheet) }
-    and is_in_order(found.sheets, side, side is :back and found.turn.order is :reversed)
+    and is_in_order(
+      in_one_place(batch, found.sheets, side),
+      side,
+      side is :back and found.turn.order is :reversed,
+    )
     and shares_no_scan(found.sheets, side)
     and leaves_only_repeats(batch.scans(side), found.sheets, side)
 }
@@ -167,9 +171,18 @@ fn check_scans(batch: Batch, found: Arrangement, side: Side) -> Bool {
   claim result == follows_scans(batch, found, side)
 
   check_rescans(batch, found.sheets, side)
-    and check_order(found.sheets, side, side is :back and found.turn.order is :reversed)
+    and check_order(
+      in_one_place(batch, found.sheets, side),
+      side,
+      side is :back and found.turn.order is :reversed,
+    )
     and check_sharing(found.sheets, side)
     and check_repeats(batch.scans(side), found.sheets, side)
+}
+
+// Leaves out the sheets whose place in the stack went with a first scan that's out of the lists.
+fn in_one_place(batch: Batch, laid: [Sheet], side: Side) -> List<Sheet> {
+  laid.filter(sheet => not batch.has_other_places(side, sheet.first_scan(side)))
 }
 
 // A sheet uses its first scan, unless the known pairs name a later one that's like it instead.

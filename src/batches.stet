@@ -1,5 +1,5 @@
 // What the collector tells us about one stack of sheets.
-import ./sheets { Scan, Side }
+import ./sheets { Scan, ScanNumber, Side }
 
 // A card's two crops, by name. A side that wasn't scanned is none.
 pub data Card { front: Text?, back: Text? }
@@ -19,14 +19,20 @@ pub data StockItem { number: Text, title: Text = "" }
 // that's known too, and `origin` says where it was written down.
 pub data KnownPair { place: Size?, card: Card, origin: Text = "" }
 
+// A rescan whose first scan is out of the lists may belong just before this other scan of its side,
+// and not where it is.
+pub data OtherPlace { side: Side, scan: ScanNumber, before: ScanNumber }
+
 // The stock list is in the order of the fronts' first scans. Each side's scans are in the order
-// that they were made, and no crop is in two pockets.
+// that they were made, except that a rescan stands in for a first scan that's out of the lists. No
+// crop is in two pockets.
 pub data Batch {
   name: Text,
   stock: List<StockItem>,
   fronts: List<Scan>,
   backs: List<Scan>,
   known: List<KnownPair> = [],
+  other_places: List<OtherPlace> = [],
 }
 
 pub fn Batch.scans(self, side: Side) -> [Scan] {
@@ -34,6 +40,21 @@ pub fn Batch.scans(self, side: Side) -> [Scan] {
     :front => @fronts
     :back => @backs
   }
+}
+
+// Each move has a scan's index, and that of the scan to put it before. Those that go before the
+// same scan end up in the order of their moves.
+pub fn Batch.move_scans(edit self, side: Side, moves: [(Size, Size)]) {
+  edit scans = if side is :front { @fronts } else { @backs }
+  var ranks = List.filled_by(scans.size, at => (at, moves.size))
+  for nth, (at, before) in moves { ranks[at] = (before, nth) }
+  scans = List.filled_by(scans.size, at => at).sorted_by(at => ranks[at]).map(at => scans[at])
+}
+
+pub fn Batch.has_other_places(self, side: Side, index: Size?) -> Bool {
+  index is some(at)
+    and @scans(side).get(at) is some(scan)
+    and @other_places.any(other => other.side == side and other.scan == scan.number)
 }
 
 // No crop is in two pockets.
@@ -58,13 +79,19 @@ pub fn Batch.numbered_pairs(self) -> List<KnownPair> {
   @known.filter(pair => pair.place is not none)
 }
 
-// Returns, for each of a side's scans, the known pairs that name one of its crops.
-pub fn Batch.known_by_scan(self, side: Side) -> List<List<KnownPair>> {
-  var scan_of = Map<Text, Int>()
+// Returns the index of each crop's scan.
+pub fn Batch.scan_of_crops(self, side: Side) -> Map<Text, Size> {
+  var scan_of = Map<Text, Size>()
   for index, scan in @scans(side) {
     for crop in scan.crops() { scan_of[crop] = index }
   }
 
+  scan_of
+}
+
+// Returns, for each of a side's scans, the known pairs that name one of its crops.
+pub fn Batch.known_by_scan(self, side: Side) -> List<List<KnownPair>> {
+  scan_of = @scan_of_crops(side)
   var by_scan = List.filled(@scans(side).size, List<KnownPair>())
   for pair in @known {
     crop = pair.card.crop(side) else continue

@@ -93,7 +93,8 @@ pub fn is_misplaced(card: Card, place: Size) -> Bool {
   [card.front, card.back].any(picture => picture is some(crop) and place_of(crop) != place)
 }
 
-fn place_of(crop: Str) -> Size {
+// This works for a stock number too.
+pub fn place_of(crop: Str) -> Size {
   Size(crop[1..].trim_suffix("+").to_int() else panic("a crop is named after its place"))
 }
 

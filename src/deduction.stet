@@ -8,7 +8,12 @@ import ./stacks { Faults, Turn }
 // Whether to assume that a repeated sheet isn't hiding a skipped one, as long as something fits.
 pub type Caution = trust_counts | strict
 
-pub type Verdict = settled(Settled) | waiting(Question) | impossible(blamed: KnownPair?)
+// An unplaced batch waits for a pair that gives this crop's stock number.
+pub type Verdict =
+  | settled(Settled)
+  | waiting(Question)
+  | unplaced(crop: Text)
+  | impossible(blamed: KnownPair?)
 
 // `turns` are all the turns that give this arrangement's cards. `trusted` are the sheets that only
 // the counts show to be neither repeats nor repeated, which the collector has to check. A pair with
@@ -101,6 +106,10 @@ pub fn deduce(batch: Batch, caution: Caution) -> Deduction {
 }
 
 fn propose(batch: Batch, caution: Caution) -> Deduction {
+  if unplaced_crop(batch) is some(crop) {
+    return Deduction { verdict: :unplaced(crop), is_unusual: false }
+  }
+
   likely = fitting(batch, shown_by_counts(batch))
   if caution is :trust_counts and likely.first() is some(first) {
     trusted = sheets_in_doubt(batch, first.sheets, batch.numbered_pairs())
@@ -118,6 +127,18 @@ fn propose(batch: Batch, caution: Caution) -> Deduction {
   }
 
   Deduction { verdict, is_unusual: likely.is_empty() }
+}
+
+// Finds a crop of a scan that has several possible places in its stack, and no pair to choose one.
+fn unplaced_crop(batch: Batch) -> Text? {
+  for side in Side.all {
+    pinned = batch.named_scans(side, batch.numbered_pairs())
+    for at, scan in batch.scans(side) {
+      if not pinned[at] and batch.has_other_places(side, at) { return scan.crops()[0] }
+    }
+  }
+
+  none
 }
 
 // The search takes two like scans that pairs name for two sheets, but a pair with no stock number

@@ -6,6 +6,7 @@ fn outcome(drawn: Batch, caution: Caution = :trust_counts) -> Text {
   match deduce(drawn, caution).verdict {
     :settled(settled) => spelled(settled.arrangement.cards)
     :waiting(question) => "is {question.place} {spelled(question.guesses)}?"
+    :unplaced(crop) => "where is {crop}?"
     :impossible(blamed) => "impossible {blamed?.origin else "scans"}"
   }
 }
@@ -122,6 +123,7 @@ fn answer_all(edit session: Session, caution: Caution) -> Settled {
   loop {
     match deduce(session.batch, caution).verdict {
       :settled(settled) => return settled
+      :unplaced(_) => panic("no scan was taken out")
       :impossible(_) => panic("the truth always fits")
       :waiting(question) => {
         expect not session.batch.known.any(pair => pair.place == question.place)
@@ -258,6 +260,7 @@ test "a large batch only settles on the truth, even with any one of its pairs le
           settled_count += 1
         }
         :waiting(_) => waiting_count += 1
+        :unplaced(_) => panic("no scan was taken out")
         :impossible(_) => panic("the truth always fits")
       }
     }

@@ -31,6 +31,7 @@ pub fn read_plan(folder: io.Folder, caution: Caution, left: Leftovers) -> Plan {
   if left.has_repeats() { left.check(ledger, jobs.listed(stock, crops, pairs)) }
 
   var job = jobs.read(stock, crops)
+  job.restore_stacks(left.stacks)
   job.add_filed(ledger)
   job.add_pairs(pairs)
   plan = plans.make(job.batches, ledger, caution)

@@ -4,6 +4,7 @@ import unicode
 import ./batches { Batch, Card, KnownPair, StockItem }
 import ./listings { Ledger, Listing }
 import ./names
+import ./rescans { SeenStack }
 import ./sheets { Scan, ScanNumber, Side }
 import ./tables { Mistake }
 
@@ -126,6 +127,15 @@ fn Job.add_crops(edit self, text: Str) {
   for edit batch in @batches {
     batch.fronts.sort_by(scan => scan.number.units)
     batch.backs.sort_by(scan => scan.number.units)
+  }
+}
+
+// A stack is known by its rescans' crops, whatever its batch is called now.
+pub fn Job.restore_stacks(edit self, records: [SeenStack]) {
+  for seen in records {
+    for entry in Set.of(seen.rescans.filter_map(crop => @crops.get(crop))) {
+      seen.restore(edit @batches[entry.batch], entry.side)
+    }
   }
 }
 

@@ -5,6 +5,7 @@ import unicode
 import ./jobs { Listed, ListedPair }
 import ./listings { Ledger }
 import ./plans { Outcome, Plan }
+import ./rescans { SeenStack }
 import ./sheets { Side }
 import ./tables { Mistake }
 
@@ -15,8 +16,13 @@ pub const file = "leftovers.json"
 pub data FiledBatch { fronts: Set<Text> = Set(), repeats: Set<List<Text>> = Set() }
 
 // `retired` are the repeated crops of batches that were unfiled. They no longer stop the job, but
-// an import still mustn't bring them back.
-pub data Leftovers { batches: Map<Text, FiledBatch> = Map(), retired: Set<Text> = Set() }
+// an import still mustn't bring them back. `stacks` are those whose order depends on a leftover.
+pub data Leftovers {
+  batches: Map<Text, FiledBatch> = Map(),
+  retired: Set<Text> = Set(),
+  stacks: List<SeenStack> = [],
+}
+
 pub Leftovers is Json { is_saved = true }
 
 pub fn from_json(text: Str) -> Leftovers fails Mistake {
@@ -29,7 +35,7 @@ pub fn Leftovers.to_json(self) -> Text { "{json.pretty(json.encode(self))}\n" }
 pub fn Leftovers.after(self, plan: Plan) -> Leftovers {
   // A card that was unfiled no longer comes from its batch, and may now be filed from another.
   ready = Set.of(plan.ready().map(listing => Text(listing.front)))
-  var batches = copy @batches, retired = copy @retired
+  var batches = copy @batches, retired = copy @retired, stacks = copy @stacks
   for _, edit batch in batches {
     batch.fronts.retain(front => plan.ledger.has_crop(front) and not ready.has(front))
     if batch.fronts.is_empty() {
@@ -46,9 +52,12 @@ pub fn Leftovers.after(self, plan: Plan) -> Leftovers {
     edit batch = batches.get_or_insert(outcome.batch.name, FiledBatch {})
     batch.fronts.extend(filed)
     batch.repeats.extend(repeats_in(outcome))
+    if outcome.deduction.verdict is :settled(settled) {
+      for side in Side.all { rescans.record(edit stacks, outcome.batch, settled, side) }
+    }
   }
 
-  Leftovers { batches, retired }
+  Leftovers { batches, retired, stacks }
 }
 
 fn repeats_in(outcome: Outcome) -> List<List<Text>> {

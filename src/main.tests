@@ -1064,6 +1064,67 @@ test "a front's first scan can be taken out too" with scenarios {
     preview_and_file()
     take_out_of_lists("S2 g2 b2 f1 f2")
     expect run_command("preview job").stdout.starts_with("Batch box: 2 filed\n")
+
+    for list in ["job/stock.csv", "job/crops.csv"] { retype(list, "box", "tin") }
+    expect run_command("preview job").stdout.starts_with("Batch tin: 2 filed\n")
+  })
+}
+
+fn retype(list: Str, was: Str, now: Str) {
+  write_file(list, (read_file(list) else panic("the list is there")).replace(was, now))
+}
+
+test "a rescan can be given its first scan's number, even if an earlier version filed it"
+    with scenarios {
+  with_box(3, "f1 f2 | f3 | g1 g2", ". b2 b1 | . . b3", "S1,g1,b1", () => {
+    preview_and_file()
+    earlier = `{"batches": {"box": {"fronts": ["f3", "g1", "g2"], "repeats": [["f1", "f2"]]}}}`
+    if each(false, true) { write_file("job/leftovers.json", earlier) }
+    take_out_of_lists("S2 g2 b2 f1 f2")
+    retype("job/crops.csv", "front,3", "front,1")
+    expect run_command("preview job").stdout.starts_with("Batch box: 2 filed\n")
+  })
+}
+
+// Back scan 1 is the first sheet's if the backs are in the same order, and the second's if not.
+test "a filing that can't tell whose first scan a leftover is leaves both orders open"
+    with scenarios {
+  with_box(2, "f1 | f2", ". . x | . . b2 | . . b1", "S1,f1,b1 S2,f2,b2", () => {
+    preview_and_file()
+    take_out_of_lists("x")
+    (order, scans) = each(("the same order", ["4", "5"]), ("reverse order", ["0.5", "0.25"]))
+    for at, scan in scans {
+      card = at + 3
+      append("job/stock.csv", "S{card},box\n")
+      add_crops("f{card},box,front,{card},{at + 2},1 b{card},box,back,{scan},{at + 2},3")
+      preview_and_file()
+    }
+
+    expect run_command("preview job").stdout.contains("The backs were scanned in {order}.")
+  })
+}
+
+test "a rescan that could be on either side of a late scan waits for its stock number"
+    with scenarios {
+  with_box(4, ". . . f4", ". b2 b1 | . . . . . b4 | . r2 r1", "S1,none,r1 S4,f4,b4", () => {
+    for command in ["preview job", "file job"] { expect run_command(command).exit_code == 1 }
+    take_out_of_lists("b1 b2")
+    write_pairs("")
+    add_crops("f1,box,front,0.1,1,1 f2,box,front,0.1,1,2 f3,box,front,0.2,1,1")
+    expect run_command("preview job").stdout.contains("S2: f2 + r2")
+
+    add_crops("b3,box,back,1,1,3")
+    stdout = """
+      Batch box: waiting for a known pair
+        It has 4 stock numbers, 4 fronts and 4 backs.
+        r2 may be from a rescan of a sheet whose first scan was taken out.
+        Find its card, and add it to pairs.csv with its stock number.
+      The pictures are in job/preview.html
+
+      """
+    expect run_command("preview job") == CommandResult { exit_code: 1, stdout }
+    write_pairs("S2,f2,r2")
+    preview_and_file()
   })
 }
 
@@ -1073,8 +1134,12 @@ fn preview_until_settled(edit job: Sittings) {
     job.write_lists()
     answer = run_command("preview {job.folder} --strict")
     expect answer.stderr == "" and not answer.stdout.contains("no arrangement fits")
-    (_, some(question)) = answer.stdout.cut_text("  Find S") else return
-    job.identify(Size(question.cut(',').0.to_int() else panic("it names a stock number")))
+    if answer.stdout.cut_text(" may be from a rescan") is (before, some(_)) {
+      job.identify(collector.place_of(before.words().last() else panic("it names a crop")))
+    } else {
+      (_, some(question)) = answer.stdout.cut_text("  Find ") else return
+      job.identify(collector.place_of(question.cut(',').0))
+    }
   }
 }
 

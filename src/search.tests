@@ -153,3 +153,42 @@ test "whatever the pairs say, a lone arrangement passes the audit" {
 
   expect audited > 500
 }
+
+test "a pinned scan with other places fits just as brute force says it does in any one of them" {
+  set_time_limit(120s)
+  var counts = [0; 3]
+  faults = [faultless, skips, repeats, Faults { skips: true, repeats: true }]
+  for seed in 0..400 {
+    var rng = random.new(u64(seed + 5000))
+    var session = collector.scan_batch(u64(seed), 2 + seed % 3, Care.all[seed % 4], :repeats)
+    var drawn = copy session.batch
+    rescan = drawn.backs.remove(rng.below(drawn.backs.size))
+    session.identify(collector.place_of(rescan.crops()[0]))
+    if rescan.crops()[0].ends_with("+") { continue }
+    drawn.known = session.batch.known
+    drawn.backs.push(rescan)
+
+    var ways: List<Batch> = [drawn]
+    for at in 0..drawn.backs.size - 1 {
+      if rng.below(2) == 0 { continue }
+      var way = copy ways[0]
+      way.move_scans(:back, [(drawn.backs.size - 1, at)])
+      ways.push(way)
+      before = drawn.backs[at].number
+      drawn.other_places.push(batches.OtherPlace { side: :back, scan: rescan.number, before })
+    }
+
+    // A scan that's added ahead of a rescan is a missed sheet's, and never a repeat of it.
+    allowed = Allowed { fronts: faults[seed % 4], backs: faults[seed / 4 % 2] }
+    for turn in stacks.all_turns() {
+      all = Set.of(ways.flat_map(way => model.arrangements(way, turn, allowed)))
+      ends_found = extremes(drawn, turn, allowed)
+      found = Set.of(ends_found.map(arrangement => arrangement.cards))
+      expect found.all(cards => all.has(cards)) and found.size == min(all.size, 2)
+      expect ends_found.all(arrangement => audit.passes(drawn, arrangement))
+      counts[found.size] += 1
+    }
+  }
+
+  expect counts.all(count => count > 10)
+}

@@ -1,6 +1,6 @@
 // One side's scans, put in the stock list's order and seen from the front.
 import ./batches { Batch, KnownPair }
-import ./sheets { Flip, Scan, Side }
+import ./sheets { Flip, Scan, ScanNumber, Side }
 
 pub table Order | description: Str {
   same          | "in the same order"
@@ -23,7 +23,8 @@ pub data Faults { skips: Bool, repeats: Bool }
 pub type Naming = unnamed | loose | pinned
 
 // A scan in a stack. `index` is its position among the batch's own scans of that side. A spare
-// has no place of its own in the stack, though a known pair may choose its pictures.
+// has no place of its own in the stack, though a known pair may choose its pictures. A scan with
+// other places has a layer in each, and all but one of them are spare.
 pub data Layer { index: Size, crops: List<Text>, pattern: Int, naming: Naming, may_be_spare: Bool }
 
 // A layer of each stack, or none for a side that has no scan.
@@ -45,6 +46,7 @@ pub fn Step.shares_layer_with(self, other: Step) -> Bool {
 pub type Stack {
   pub readonly layers: List<Layer>,
   pub readonly may_skip: Bool,
+  may_repeat: Bool,
   // These count the crops before each layer, and before the end: all of them, and those that can't
   // be spare.
   crops_before: List<Int>,
@@ -77,7 +79,26 @@ fn layers_of(batch: Batch, side: Side, scans: [Scan], faults: Faults) -> List<La
     if naming is :unnamed { seen_unnamed.add(pattern) }
   }
 
-  layers
+  with_other_places(batch, side, layers)
+}
+
+// Only a pin makes sure that just one of a scan's layers is used, so no batch is settled without
+// one.
+fn with_other_places(batch: Batch, side: Side, take layers: List<Layer>) -> List<Layer> {
+  var index_of = Map<ScanNumber, Size>()
+  for index, scan in batch.scans(side) { index_of[scan.number] = index }
+
+  var groups = List.filled(layers.size, List<Layer>())
+  for other in batch.other_places {
+    if other.side != side { continue }
+    edit layer = layers[index_of[other.scan]]
+    layer.may_be_spare = true
+    if layer.naming is :loose { layer.naming = :unnamed }
+    groups[index_of[other.before]].push(layer)
+  }
+
+  for layer in take layers { groups[layer.index].push(layer) }
+  groups.flat_map(group => group)
 }
 
 fn naming_by(pairs: [KnownPair]) -> Naming {
@@ -92,7 +113,7 @@ fn stacked(take layers: List<Layer>, faults: Faults) -> Stack {
     needed_before.push(needed_before[at] + if layer.may_be_spare { 0 } else { layer.crops.size })
   }
 
-  Stack { layers, may_skip: faults.skips, crops_before, needed_before }
+  Stack { layers, may_skip: faults.skips, may_repeat: faults.repeats, crops_before, needed_before }
 }
 
 pub fn Stack.may_pass_over(self, at: Size) -> Bool {
@@ -105,7 +126,7 @@ pub fn Stack.may_be_first(self, at: Size, named: Size) -> Bool {
   first = @layers[at]
   rescan = @layers[named]
   is_earlier_and_alike = first.index < rescan.index and first.pattern == rescan.pattern
-  at == named or (rescan.may_be_spare and first.naming is :unnamed and is_earlier_and_alike)
+  first.index == rescan.index or (@may_repeat and first.naming is :unnamed and is_earlier_and_alike)
 }
 
 // Given layers in the order that they're reached, lists those worth trying as the first scan of a
