@@ -650,6 +650,52 @@ test "a pair with no stock number doesn't show that its scan is no repeat" with 
   })
 }
 
+fn unusual_refusal(names: Str) -> CommandResult {
+  refusal(
+    "sheets were taken on trust in {names}: check the marked sheets in the preview and then use --checked, or correct the lists"
+  )
+}
+
+// The pair is S1's.
+test "a batch that only fits with a skip and a repeat isn't filed until it's checked"
+    with scenarios {
+  with_box(18, full_scans("f", 2), full_scans("b", 2), "S2,f1.jpg,b3.jpg", () => {
+    notes = """
+      Batch box: 9 ready, 9 missing a picture
+        It has 18 stock numbers, 18 fronts and 18 backs.
+        This only fits if one side has both a skipped sheet and a repeated one. Check the lists.
+        The sheets were turned left to right.
+        Skipped: both sides of S1.
+        Skipped: both sides of S11 to S18.
+        Repeated: front scan 2, which isn't used.
+        Repeated: back scan 2, which isn't used.
+        Taken on trust: the sheets starting at S2.
+        Check those in the preview. A repeat could hide a skipped sheet there.
+
+      """
+    job = each("job --strict", "job")
+    expect run_command("preview {job}")
+      == CommandResult { exit_code: 1, stdout: notes + full_sheet_pairs(1, first_stock: 2) }
+    expect marked_sheets() == ["front scan 1, back scan 1"]
+    expect run_command("file {job}") == unusual_refusal("batch box") and pictures("listings") == []
+
+    filed = run_command("file {job} --checked").stdout
+    expect filed.ends_with("Filed 9 new cards.\n") and not filed.contains("on trust")
+  })
+}
+
+test "the refusal doesn't suggest more pairs if they wouldn't do for one of its batches"
+    with scenarios {
+  with_job(() => {
+    write_pairs("T1,t1,u1 T2,none,none")
+    add_lookalike_batch("bag")
+    append("job/stock.csv", "T1,tin,\nT2,tin,\n")
+    add_crops("t1,tin,front,1,1,1 t2,tin,front,2,1,1 u1,tin,back,1,1,3")
+    _ = run_command("preview job")
+    expect run_command("file job") == unusual_refusal("batch bag, batch tin")
+  })
+}
+
 test "--checked doesn't cover a sheet whose pair was removed after the preview" with scenarios {
   with_hidden_skip(() => {
     write_pairs("S1,f1,b1 S3,f3,r1 S5,f5,b3")
