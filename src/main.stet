@@ -95,6 +95,13 @@ fn run(options: Options) -> Bool {
     }
   }
 
+  // Nor from one that only fits with both a skip and a repeat, whatever its pairs and the options.
+  claim before filing.file(_, plan, _) {
+    options.checked or every outcome in plan.outcomes {
+      if outcome.deduction.is_unusual { outcome.ready.is_empty() }
+    }
+  }
+
   caution: Caution = if options.strict { :strict } else { :trust_counts }
   :import(path) | :preview(path) | :file(path) = options.command
   folder = io.Folder.open_to_edit(path.path())

@@ -21,6 +21,15 @@ pub type Outcome {
       any place in 0..@batch.stock.size { belongs_at(listing, place, @batch, settled.arrangement) }
     }
   }
+  // If a mistyped pair may be all that makes the batch fit, every ready card is on a sheet on
+  // trust.
+  claim if @deduction.is_unusual and @deduction.verdict is :settled(settled) {
+    every listing in @ready {
+      any sheet in settled.trusted, place in sheet.start..sheet.start + sheet.size {
+        belongs_at(listing, place, @batch, settled.arrangement)
+      }
+    }
+  }
 
 pub spec fn belongs_at(listing: Listing, place: Int, batch: Batch, found: Arrangement) -> Bool {
   batch.stock.get(place) is some(item)
