@@ -53,8 +53,8 @@
 - Under `--strict`, a pair with no stock number whose scan is like another pair's only settles how the
   sheets were turned. If it turns out to name a second scan of a sheet, it has to be taken out.
 - Arrangements that give every card the same two pictures count as one.
-- If nothing fits without both a skip and a repeat on one side, the batch is treated as `--strict`
-  would treat it, and the report says to check the lists.
+- If nothing fits without both a skip and a repeat on one side, the batch waits just when it would
+  under `--strict`. A refusal that names such a batch suggests more pairs for none of its batches.
 - A waiting batch files nothing, not even its known pairs, but it doesn't hold up other batches.
 - Where the preview lays out a batch's scans, a filed crop's pocket says "filed" and has no picture.
 - Once a skipped sheet has been located, the batch's other cards can be filed.

@@ -76,6 +76,12 @@ known pairs, or check the marked sheets against their titles and run `file --che
 `preview` and `file`, the batch waits for enough pairs with stock numbers to rule that out, which is
 about one for each full sheet.
 
+**Mistyped pairs.** If a batch only fits with both a skip and a repeat on one side, a pair may be
+mistyped. The report says to check the lists, and every sheet with a ready card is on trust, even if
+pairs name it, and even under `--strict`. More pairs won't help. Correct the lists, or check those sheets
+and run `file --checked`. **Otherwise a mistyped pair that fits can go unnoticed,** since pairs are
+believed.
+
 A batch of 1,000 sheets usually takes under a second to preview, and up to about 4 seconds with
 hundreds of repeats on both sides. It takes 10 to 45 seconds to file, depending on the disk. `preview`
 reads every ready picture once and `file` three times. For 1.8 GB of them, that added from 0.6 to 3.6
@@ -133,9 +139,10 @@ Proved:
 - A batch that isn't settled has no card ready. In one that is, every unfiled card with both pictures
   is ready, and a ready card has the crops that the arrangement gives its stock number.
 - If two sheets use like scans, each is on trust unless a pair with a stock number names its scan.
-- Under `--strict`, or if nothing else fits, no sheet is on trust. The search is told to allow for any
-  mix of skips and repeats instead. That it also waits if a pair with no stock number could be naming a
-  repeat is only tested.
+  Under `--strict`, or if nothing else fits, the search is told to allow for any mix of skips and repeats
+  instead. That it then waits if a pair with no stock number could be naming a repeat is only tested.
+- If the report says that a batch only fits with a skip and a repeat, each of its ready cards is on a
+  sheet on trust. When it says so is only tested.
 - Without `--checked`, no new filing starts while a batch with cards ready has a sheet on trust.
 
 ### Previewing and filing

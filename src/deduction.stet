@@ -24,7 +24,7 @@ pub data Settled { arrangement: Arrangement, turns: List<Turn>, trusted: List<Sh
 pub data Question { place: Size, guesses: List<Card> }
 
 // `is_unusual` means that nothing fits unless one side has both a skip and a repeat, which is more
-// often a sign of a mistake in the lists.
+// often a sign of a mistake in the lists. A plan then puts every sheet with a ready card on trust.
 pub data Deduction { verdict: Verdict, is_unusual: Bool }
 
 // Whether none of these pairs names the scan, and a sheet uses another that's like it.

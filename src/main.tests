@@ -1153,7 +1153,10 @@ test "a filing that can't tell whose first scan a leftover is leaves both orders
 test "a rescan that could be on either side of a late scan waits for its stock number"
     with scenarios {
   with_box(4, ". . . f4", ". b2 b1 | . . . . . b4 | . r2 r1", "S1,none,r1 S4,f4,b4", () => {
-    for command in ["preview job", "file job"] { expect run_command(command).exit_code == 1 }
+    for command in ["preview job", "file job --checked"] {
+      expect run_command(command).exit_code == 1
+    }
+
     take_out_of_lists("b1 b2")
     write_pairs("")
     add_crops("f1,box,front,0.1,1,1 f2,box,front,0.1,1,2 f3,box,front,0.2,1,1")

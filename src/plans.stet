@@ -55,7 +55,10 @@ pub fn make(batches: [Batch], filed: Ledger, caution: Caution) -> Plan {
   // share no crop or stock number with each other, or with a filed card.
   claim result.ledger.listings == filed.listings + result.outcomes.flat_map(each => each.ready)
 
-  outcomes = batches.map(batch => outcome_of(batch, deduction.deduce(batch, caution), filed))
+  outcomes = batches.map(batch => {
+    outcome_of(batch, doubt_if_unusual(batch, deduction.deduce(batch, caution), filed), filed)
+  })
+
   var ledger = copy filed
   for listing in outcomes.flat_map(outcome => outcome.ready) {
     if not ledger.add(listing) {
@@ -66,8 +69,66 @@ pub fn make(batches: [Batch], filed: Ledger, caution: Caution) -> Plan {
   Plan { outcomes, ledger }
 }
 
+spec fn is_ready_at(place: Int, batch: Batch, found: Arrangement, filed: Ledger) -> Bool {
+  batch.stock.get(place) is some(item)
+    and found.cards.get(place) is some(card)
+    and card.front is not none
+    and card.back is not none
+    and not any each in filed.listings { each.stock == item.number }
+}
+
+// The sheets on trust are just those with a ready card.
+spec fn marks_ready_sheets(batch: Batch, settled: Settled, filed: Ledger) -> Bool {
+  every sheet in settled.arrangement.sheets {
+    settled.trusted.has(sheet) == any place in sheet.start..sheet.start + sheet.size {
+      is_ready_at(place, batch, settled.arrangement, filed)
+    }
+  }
+}
+
+// One mistyped pair can make a batch fit with a skip and a repeat, so then no pair is relied on.
+fn doubt_if_unusual(batch: Batch, take deduced: Deduction, filed: Ledger) -> Deduction {
+  claim if not (old deduced).is_unusual or (old deduced).verdict is not :settled(_) {
+    result == old deduced
+  }
+
+  claim if (old deduced).is_unusual and (old deduced).verdict is :settled(before) {
+    result.is_unusual
+      and result.verdict is :settled(settled)
+      and settled.arrangement == before.arrangement
+      and marks_ready_sheets(batch, settled, filed)
+  }
+
+  if deduced.is_unusual and edit deduced.verdict is :settled(settled) {
+    settled.trusted = settled.arrangement.sheets.filter(
+      sheet => has_ready_card(sheet, batch, settled.arrangement, filed)
+    )
+  }
+
+  deduced
+}
+
+fn has_ready_card(sheet: Sheet, batch: Batch, found: Arrangement, filed: Ledger) -> Bool {
+  claim result == any place in sheet.start..sheet.start + sheet.size {
+    is_ready_at(place, batch, found, filed)
+  }
+
+  for place in sheet.start..sheet.start + sheet.size {
+    number = batch.stock[place].number
+    if not filed.has(number) and listings.of_card(number, found.cards[place]) is not none {
+      return true
+    }
+  }
+
+  false
+}
+
 fn outcome_of(batch: Batch, take deduced: Deduction, filed: Ledger) -> Outcome {
   proved require if deduced.verdict is :settled(settled) { audit.fits(batch, settled.arrangement) }
+  proved require if deduced.is_unusual and deduced.verdict is :settled(settled) {
+    marks_ready_sheets(batch, settled, filed)
+  }
+
   claim result.batch == batch and result.deduction == old deduced
 
   // Each card of a settled batch is ready, unless it lacks a picture or has been filed.
@@ -100,6 +161,9 @@ pub fn Outcome.needs_attention(self) -> Bool {
 
 // Whether the batch has cards ready, and a sheet that was taken on trust.
 pub fn Outcome.needs_checking(self) -> Bool {
+  claim if @deduction.is_unusual { result == not @ready.is_empty() }
+
+  prove if @ready.first() is some(first) { @ready.has(first) }
   @deduction.verdict is :settled(settled)
     and not settled.trusted.is_empty()
     and not @ready.is_empty()

@@ -20,3 +20,13 @@ test "a filed card isn't ready again" {
   expect plan.ready() == [Listing { stock: "S1", front: "b", back: "B" }]
   expect plan.ledger.listings.size == 2 and not plan.outcomes[0].needs_attention()
 }
+
+test "if a batch needs a skip and a repeat, just its sheets with a ready card are on trust" {
+  fronts = "a........ bc....... def...... g..h..... x........"
+  drawn = batch(9, fronts, "..A...... .CB...... ..G..H...", "0aA 1bB 3d- 6gG 8--")
+  filed = listings.read_ledger("stock,front,back\nS0,a,A\nS1,b,B\n")
+  deduced = make([drawn], filed, each(Caution.all)).outcomes[0].deduction
+  expect deduced.is_unusual
+  expect deduced.verdict is :settled(settled)
+    and settled.trusted.map(sheet => sheet.start) == [1, 6]
+}

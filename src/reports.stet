@@ -162,7 +162,9 @@ pub fn scans_text(batch: Batch, sheet: Sheet) -> Text {
 // Says why nothing is filed, and what to do about it.
 pub fn trust_refusal(unchecked: [Outcome]) -> Text {
   batches = unchecked.map(outcome => "batch {outcome.batch.name}").join(", ")
-  advice = "check the marked sheets in the preview and then use --checked, or add known pairs"
+  is_unusual = unchecked.any(outcome => outcome.deduction.is_unusual)
+  otherwise = if is_unusual { "correct the lists" } else { "add known pairs" }
+  advice = "check the marked sheets in the preview and then use --checked, or {otherwise}"
   "sheets were taken on trust in {batches}: {advice}"
 }
 
