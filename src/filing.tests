@@ -136,6 +136,30 @@ test "whatever was staged and whatever changed, following the advice lets the jo
   expect contents("S1") == ["back={held[3]}", "front={held[2]}"]
 }
 
+test "a run that fails for a half-moved card's missing row doesn't let a changed picture be filed" {
+  interrupt_filing()
+  rows = io.read_text("job/filed.csv")
+  io.save("job/filed.csv", rows.replace("S0,a,A\n", ""))
+  for _ in 0..each(1, 2) { expect complaint() != "filed" }
+
+  io.save("job/filed.csv", rows)
+  io.save("job/crops/A", "another")
+  expect complaint().contains("crops/A has changed since the preview")
+  expect listed_files() == [] and io.list_names("job/crops") == ["A", "B", "b"]
+}
+
+test "if a half-moved card's row is taken out, the filing names it and says what to do" {
+  interrupt_filing()
+  io.save("job/filed.csv", "stock,front,back\nS1,b,B\n")
+  expect complaint().ends_with(
+    "S0 is out of filed.csv, but .filing/S0 isn't empty: put its row back, or move .filing/S0/front to crops/a"
+  )
+
+  follow_advice(complaint())
+  file_both_cards()
+  expect contents("S0") == ["back=A", "front=a"] and contents("S1") == ["back=B", "front=b"]
+}
+
 test "a damaged record stops an interrupted filing" {
   interrupt_filing()
   io.save("job/.filing/.previewed", "junk")
