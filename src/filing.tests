@@ -160,6 +160,34 @@ test "if a half-moved card's row is taken out, the filing names it and says what
   expect contents("S0") == ["back=A", "front=a"] and contents("S1") == ["back=B", "front=b"]
 }
 
+// Unlike `file_both_cards`, this takes no fresh look at the pictures.
+fn try_to_resume(rows: Str) {
+  folder = io.Folder.open_to_edit("job") catch _ { return }
+  ledger = listings.read_ledger("stock,front,back\n{rows}")
+  _ = resume(folder, ledger) catch _ {}
+}
+
+test "wherever two runs stop, and whichever rows are out meanwhile, no changed picture is filed" {
+  set_time_limit(120s)
+  Disk.power_loss_after = each(0..60)
+  file_both_cards() catch _ {}
+  Disk.restart(0)
+
+  Disk.power_loss_after = each(0..40)
+  try_to_resume("{each("", "S0,a,A\n")}{each("", "S1,b,B\n")}")
+  Disk.restart(0)
+
+  for path in Fs.files.keys() {
+    is_picture = crops.any(crop => Fs.files[path] == crop.bytes)
+    if is_picture and not path.starts_with("job/listings/") {
+      Fs.files[path] = copy "another".bytes
+    }
+  }
+
+  try_to_resume("S0,a,A\nS1,b,B\n")
+  expect_listings_whole()
+}
+
 test "a damaged record stops an interrupted filing" {
   interrupt_filing()
   io.save("job/.filing/.previewed", "junk")
