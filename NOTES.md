@@ -13,7 +13,8 @@
 2. No crop is used twice, and no stock number is filed twice.
 3. A missed sheet never shifts later cards onto the wrong stock numbers unnoticed.
 4. A batch that fits several arrangements waits for another known pair.
-5. Nothing is renamed until the preview has shown it, with the contents that it has now.
+5. Nothing is renamed until the preview has shown it, with the contents that it has now, whatever
+   failed before.
 6. No picture is ever lost or overwritten.
 7. True known pairs that name one scan of each side of a sheet are never refused, whenever the
    rescan was made.
@@ -102,7 +103,10 @@
   interrupted.
 - If a picture or the row in `filed.csv` of a card that has no listing yet has changed, an interrupted
   filing names it, moves nothing and exits with 2, until it's put back or the card is unfiled. A
-  filing with no record of its pictures, as an earlier version left, takes them as they are.
+  filing with no record of its pictures, as an earlier version left, goes by `preview.html`, and
+  takes any that aren't recorded there as they are.
+- If a card's row has left `filed.csv` while its folder in `.filing` isn't empty, `file` moves nothing,
+  names it, and says to put the row back or to move its pictures back.
 - Filing removes `preview.html` before it moves the first picture. A preview that was made for other
   cards while a filing was interrupted is kept, and they can be filed by the run that finishes it.
 - "Filed N new cards" counts the listings that this run made, including an interrupted filing's.

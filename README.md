@@ -210,6 +210,9 @@ Proved:
 - Folders that you made change neither the reports nor the preview, and don't make a card count as
   filed. After a power cut at any point, each has both pictures or neither, and filing again leaves
   them beside your things. Nothing that you save in one during a filing is lost.
-- An interrupted filing moves nothing while a card that it has yet to publish has changed.
+- An interrupted filing moves nothing while a card that it has yet to publish has changed, wherever
+  earlier runs stopped and whichever rows were out of `filed.csv` then. That rests on the record in
+  `.filing/.previewed`. If an earlier version left none, and `preview.html` doesn't have the card either,
+  its pictures are taken as they are.
 - Your own columns in `filed.csv` survive a filing, whatever text they hold.
 - The wording of reports.

@@ -26,7 +26,8 @@ import ./tables { Mistake }
 
 const staging_folder = ".filing"
 
-// What the preview showed of the filing's pictures. No stock number starts with a dot.
+// What the preview showed of the filing's pictures. It's there for as long as any card's staging
+// folder is. No stock number starts with a dot.
 const record_file = ".filing/.previewed"
 
 // Where a folder of the collector's waits while it gets its pictures.
@@ -108,8 +109,8 @@ pub fn file(folder: io.Folder, plan: Plan, seen: Sightings) {
 
   folder.make_folders(listings_folder)
   folder.make_folders(staging_folder)
-  for listing in plan.ready() { folder.make_folders("{staging_folder}/{listing.stock}") }
   folder.save(record_file, bytes.encode(seen))
+  for listing in plan.ready() { folder.make_folders("{staging_folder}/{listing.stock}") }
   folder.save(leftovers.file, folders.read_leftovers(folder).after(plan).to_json())
   save_ledger(folder, plan)
   _ = finish(folder, plan.ledger, seen)
@@ -146,6 +147,7 @@ pub fn resume(folder: io.Folder, ledger: Ledger) -> Size {
   if not is_unfinished(folder) { return 0 }
   check_borrowed_can_go_back(folder, ledger)
   seen = read_record(folder, ledger)
+  check_none_left_behind(folder, ledger, seen)
   pending = pending_cards(folder, ledger, seen)
   check_unchanged(folder, pending)
   for card in pending { folders.check_has_room(folder, card.listing) }
@@ -170,7 +172,29 @@ fn check_borrowed_can_go_back(folder: io.Folder, ledger: Ledger) {
   }
 }
 
-// A filing that an earlier version began has no record, so its pictures are taken as they are now.
+// A card's staging folder has to be empty before it can be taken out of the filing.
+fn check_none_left_behind(folder: io.Folder, ledger: Ledger, seen: Sightings) {
+  for stock in folder.list_names(staging_folder) {
+    staged = "{staging_folder}/{stock}"
+    if ledger.has(stock) or not names.is_stock_number(stock) { continue }
+    if not folders.is_folder(folder, staged) or folder.list_names(staged).is_empty() { continue }
+
+    moves = seen.cards
+      .filter(card => card.listing.stock == stock)
+      .flat_map(card => moves_back(folder, card.listing))
+    otherwise = if moves.is_empty() {
+      Text("move what's in it back to where it came from")
+    } else {
+      moves.join(" and ")
+    }
+
+    problem = "{stock} is out of {listings.ledger_file}, but {staged} isn't empty"
+    fail error.other(system.unquoted_line("{problem}: put its row back, or {otherwise}"))
+  }
+}
+
+// A filing that an earlier version began has no record. So its pictures are taken as they are now,
+// unless the preview is still there to say what they held.
 fn read_record(folder: io.Folder, ledger: Ledger) -> Sightings {
   claim before sightings.digest(_, _) { io.Folder.exists(path: record_file) returned false }
 
@@ -179,8 +203,11 @@ fn read_record(folder: io.Folder, ledger: Ledger) -> Sightings {
       else fail folder.error(record_file, :invalid)
   }
 
+  previewed = previews.read_record(folder)?.seen.cards else []
+  numbers = Set.of(previewed.map(card => Text(card.listing.stock)))
+  others = pending_listings(folder, ledger).filter(listing => not numbers.has(listing.stock))
   Sightings {
-    cards: pending_listings(folder, ledger).map(listing => Sighting {
+    cards: previewed + others.map(listing => Sighting {
       listing,
       front: sightings.digest(folder, locate(folder, listing.stock, listing.front, :front)),
       back: sightings.digest(folder, locate(folder, listing.stock, listing.back, :back)),
@@ -239,13 +266,7 @@ fn check_picture(folder: io.Folder, path: Str, digest: Digest, listing: Listing)
 // A card can only be taken out of a filing once its staged pictures are crops again, and any folder
 // that was borrowed for it is back.
 fn changed(folder: io.Folder, what: Str, listing: Listing) -> error.Error {
-  var steps = List<Text>()
-  for (side, crop) in [(Side.front, listing.front), (Side.back, listing.back)] {
-    path = locate(folder, listing.stock, crop, side)
-    source = "{crops_folder}/{crop}"
-    if path != source { steps.push("move {path} to {source}") }
-  }
-
+  var steps = moves_back(folder, listing)
   borrowed = "{borrowed_folder}/{listing.stock}"
   if folder.exists(borrowed) {
     steps.push("move {borrowed} to {listings_folder}/{listing.stock}")
@@ -254,6 +275,18 @@ fn changed(folder: io.Folder, what: Str, listing: Listing) -> error.Error {
   steps.push("take {listing.stock} out of {listings.ledger_file}")
   advice = "put it back, or {steps.join(" and ")}"
   error.other(system.unquoted_line("{what} has changed since the preview: {advice}"))
+}
+
+// Says how to make a card's staged pictures crops again.
+fn moves_back(folder: io.Folder, listing: Listing) -> List<Text> {
+  var steps = List<Text>()
+  for (side, crop) in [(Side.front, listing.front), (Side.back, listing.back)] {
+    path = locate(folder, listing.stock, crop, side)
+    source = "{crops_folder}/{crop}"
+    if path != source { steps.push("move {path} to {source}") }
+  }
+
+  steps
 }
 
 // Returns where a picture of a pending listing is now.
@@ -295,7 +328,11 @@ fn finish(folder: io.Folder, ledger: Ledger, seen: Sightings) -> Size {
 fn remove_staging(folder: io.Folder) {
   claim before io.Folder.remove(_, name, _) { name == ".filing" or name.starts_with(".filing/") }
 
-  for name in folder.list_names(staging_folder) { remove_staged(folder, name) }
+  for name in folder.list_names(staging_folder) {
+    if "{staging_folder}/{name}" != record_file { remove_staged(folder, name) }
+  }
+
+  folder.remove(record_file)
   folder.remove(staging_folder)
 }
 

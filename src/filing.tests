@@ -203,7 +203,10 @@ test "a new picture under the name of one that was already moved is kept" {
 
 test "a picture in a staging folder that the ledger doesn't know is kept" {
   Fs.files["job/.filing/S9/front"] = [1]
-  expect file_both_cards() fails io.Error { reason: :not_empty, .. }
+  expect complaint().ends_with(
+    "S9 is out of filed.csv, but .filing/S9 isn't empty: put its row back, or move what's in it back to where it came from"
+  )
+
   expect Fs.files.has("job/.filing/S9/front")
 }
 

@@ -280,6 +280,16 @@ test "a preview that's made while a filing is unfinished still vouches for its c
   })
 }
 
+test "an interrupted filing with no record of its own goes by the preview" with scenarios {
+  with_job(() => {
+    interrupt_filing()
+    write_file("job/crops/5.png", "another")
+    answer = run_command("file job")
+    expect answer.exit_code == 2 and answer.stderr.contains("crops/5.png has changed")
+    expect pictures("listings") == box_listings[..2]
+  })
+}
+
 test "a filing that stopped before it began leaves the preview valid" with scenarios {
   with_job(() => {
     _ = run_command("preview job")
