@@ -1473,6 +1473,29 @@ test "a file in a folder's place, or a folder in a picture's, stops both command
   })
 }
 
+test "a file, or the collector's own front and back, doesn't make a card count as filed"
+    with scenarios {
+  with_three_cards(() => {
+    write_file("job/filed.csv", "stock,front,back\n")
+    for card in 1..=3 { append("job/filed.csv", "S{card},f{card}.jpg,b{card}.jpg\n") }
+    for card in 1..=2 {
+      move_crop("f{card}.jpg", "listings/S{card}/front.jpg")
+      move_crop("b{card}.jpg", "listings/S{card}/back.jpg")
+    }
+
+    mine = each("S3", "S3/front.jpg S3/back.jpg")
+    _ = keep_in_listings(mine)
+    answer = run_command(each("preview job", "file job"))
+    expect answer.exit_code == 2 and answer.stdout == ""
+    expect answer.stderr.starts_with("cardpair: filed.csv: S3 ")
+
+    take_out("job/filed.csv", "S3")
+    for path in mine.words() { remove_file("job/listings/{path}") }
+    preview_and_file()
+    expect pictures("listings") == three_listings
+  })
+}
+
 test "whatever fails, filing again finishes a job whose folder was made first" with scenarios {
   set_time_limit(120s)
   with_box(2, "f1 f2", ". b2 b1", "", () => {
