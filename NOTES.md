@@ -80,9 +80,9 @@
 - An interrupted filing is finished without `--checked`, and into a new `listings/` if that has been
   moved away. One that stopped before it saved `filed.csv` has moved nothing, and counts as not begun.
 - A card in `filed.csv` that has a crop in `crops/`, but no listing and no folder in `.filing`, stops
-  `preview` and `file` with exit code 2, before an interrupted filing is finished. A folder is only its
-  listing if it has both pictures, under the names that a filing gives them. A card whose crops are
-  gone counts as filed, with or without a listing.
+  `preview` and `file` with exit code 2, before an interrupted filing is finished. A listing's pictures
+  have to be files, and not links, under the names that a filing gives them. A crop that's a folder or
+  a link matches none. A card whose crops are gone counts as filed, with or without a listing.
 - The collector's headings in `filed.csv` may be blank or the same as each other, but not one of the
   program's three. A row may leave off the collector's last cells, or have only those, as a row of
   totals does, and keeps its place. A row with more cells than there are headings is refused.

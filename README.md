@@ -32,6 +32,11 @@ it's interrupted, run it again. Keep the hidden `.filing` folder until then, sin
 that was being moved, and perhaps your folder for that card. If it's lost, `preview` and `file` stop
 until you take the rows of the cards that are still in `crops/` out of `filed.csv`.
 
+While a filed card has a crop in `crops/`, its listing only counts if it's a folder with both pictures,
+and that crop has the same bytes as its picture there. Otherwise both commands stop and name the card. To
+file it again, take out its row, and rename whatever is in the way. If the listing is right and the crop
+is a stray, move the crop out of `crops/`.
+
 **You can make the folders first.** Keep a card's description and close-ups in `listings/S1`, before
 or after the preview, and its two pictures are filed beside them. **Don't call a picture of your own
 `front` or `back`,** since a listing has just one of each. `preview` and `file` stop and name it, as
@@ -203,7 +208,8 @@ Proved:
 - Whichever filed cards are taken out of a batch, the job stops until its last leftover is out too.
 - Under `--strict`, however cards are sold, leftovers taken out, missed sides added and scans numbered
   afresh between filings, true lists fit, and every card is filed with its own pictures.
-- The job stops just if a filed card has a crop in `crops/`, no listing, and no filing to finish it.
+- The job stops just if a filed card has a crop in `crops/`, no listing that matches, and no filing to
+  finish it.
 - After a kill, a power cut or a failing disk, filing again finishes the job. After a power cut at
   any point, each new folder has both pictures, none is lost, and no preview is left with its pictures
   gone. Two commands can run at once. A filing is finished even if `listings/` was moved away.

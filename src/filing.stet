@@ -40,35 +40,40 @@ pub fn check_none_stuck(folder: io.Folder, ledger: Ledger) {
   stuck = ledger.listings.filter(listing => is_stuck(folder, listing))
   first = stuck.first() else return
   count = stuck.size.with_noun("such card", "such cards")
-  problem = "{first.stock} has no listing, but still has a crop in {crops_folder}/ ({count} in all)"
-  fail Mistake {
-    origin: listings.ledger_file,
-    message: "{problem}: taking out their rows lets them be filed again",
-  }
+  problem = "{first.stock} still has a crop in {crops_folder}/, and no listing that matches ({count} in all)"
+  refile = "taking out their rows lets them be filed again, once both crops are there and nothing is in the way at {listings_folder}/{first.stock}"
+  strays = [first.front, first.back].filter(crop => has_crop(folder, crop)).join(" and ")
+  keep = "if its listing is right and the crop is a stray, move {strays} out of {crops_folder}/"
+  fail Mistake { origin: listings.ledger_file, message: "{problem}: {refile}; or {keep}" }
 }
 
 // A listing may have been moved away, but then its crops are gone too.
 fn is_stuck(folder: io.Folder, listing: Listing) -> Bool {
   (has_crop(folder, listing.front) or has_crop(folder, listing.back))
+    and kind_of(folder, "{staging_folder}/{listing.stock}") != :folder
+    and kind_of(folder, "{borrowed_folder}/{listing.stock}") != :folder
     and not has_listing(folder, listing)
-    and not folder.exists("{staging_folder}/{listing.stock}")
-    and not folder.exists("{borrowed_folder}/{listing.stock}")
 }
 
-// A folder without both pictures may just be one that the collector made. Anything else in its
-// place, such as a link to where the listing is now, can't be looked into.
+// A front or a back may just be the collector's own, so each has to match any crop that's left.
 fn has_listing(folder: io.Folder, listing: Listing) -> Bool {
-  path = "{listings_folder}/{listing.stock}"
-  if not folders.is_folder(folder, path) { return folder.exists(path) }
-  listing.picture_names()
-    .all(name => folder.stat("{path}/{name}") is some(stat) and stat.kind is not :folder)
+  [(Side.front, listing.front), (Side.back, listing.back)].all(((side, crop)) => {
+    picture = staged_name(crop, side, "{listings_folder}/{listing.stock}")
+    source = "{crops_folder}/{crop}"
+    if kind_of(folder, picture) != :file { return false }
+    kind = kind_of(folder, source) else return true
+    kind is :file and folder.read(source) == folder.read(picture)
+  })
 }
 
-// A filed crop's folder may since have been put elsewhere, with a link in its place.
 fn has_crop(folder: io.Folder, crop: Str) -> Bool {
-  folder.exists("{crops_folder}/{crop}") catch io.Error { reason: :link | :not_folder, .. } {
-    false
-  }
+  kind_of(folder, "{crops_folder}/{crop}") is not none
+}
+
+// Nothing is below a file, or below a link to a folder that has been put elsewhere.
+fn kind_of(folder: io.Folder, path: Str) -> system.FileKind? {
+  stat = folder.stat(path) catch io.Error { reason: :link | :not_folder, .. } { none }
+  stat?.kind
 }
 
 // Whether both pictures have been read in this staging folder, and held what was previewed.

@@ -254,7 +254,7 @@ test "a filed card isn't stuck if its crops' folder has become a link or a file"
   expect not is_stuck(io.Folder.open_to_edit("job"), listing)
 }
 
-test "a filed card whose crop's name is used again isn't stuck, even if its listing is now a link" {
+test "a filed card whose crop's name is used again is stuck, until the stray is moved away" {
   file_both_cards()
   io.save("job/crops/a", "another")
   if each(false, true) {
@@ -263,6 +263,8 @@ test "a filed card whose crop's name is used again isn't stuck, even if its list
   }
 
   listing = Listing { stock: "S0", front: "a", back: "A" }
+  expect is_stuck(io.Folder.open_to_edit("job"), listing)
+  io.rename("job/crops/a", "aside")
   expect not is_stuck(io.Folder.open_to_edit("job"), listing)
 }
 
@@ -275,7 +277,7 @@ fn put(thing: Thing, name: Str, picture: Str) {
     :picture => io.save(in_job(name), picture)
     :other_picture => io.save(in_job(name), "another")
     :folder => io.make_folders(in_job(name))
-    :link => file_details.make_symlink("/sold/{picture}", in_job(name))
+    :link => file_details.make_symlink("elsewhere", in_job(name))
   }
 }
 

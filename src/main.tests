@@ -1229,9 +1229,9 @@ test "a damaged record of the leftovers stops the job" with scenarios {
   })
 }
 
-fn unlisted_refusal(first: Str, count: Str) -> CommandResult {
+fn unlisted_refusal(first: Str, count: Str, left: Str) -> CommandResult {
   refusal(
-    "filed.csv: {first} has no listing, but still has a crop in crops/ ({count} in all): taking out their rows lets them be filed again"
+    "filed.csv: {first} still has a crop in crops/, and no listing that matches ({count} in all): taking out their rows lets them be filed again, once both crops are there and nothing is in the way at listings/{first}; or if its listing is right and the crop is a stray, move {left} out of crops/"
   )
 }
 
@@ -1240,7 +1240,8 @@ test "a card whose crops never reached a listing isn't called filed" with scenar
     write_file("job/filed.csv", "stock,front,back\nS1,f1,b1\nS2,f2,b2\n")
     move_crop("f1", "listings/S1/front")
     move_crop("b1", "listings/S1/back")
-    expect run_command(each("file job", "preview job")) == unlisted_refusal("S2", "1 such card")
+    expect run_command(each("file job", "preview job"))
+      == unlisted_refusal("S2", "1 such card", "f2 and b2")
 
     take_out("job/filed.csv", "S2")
     preview_and_file()
@@ -1254,7 +1255,8 @@ test "a folder that the collector made doesn't make its card count as filed" wit
     make_folder("job/listings/A2")
     mine = each("", "notes.txt", "front.jpg", "front.png back.jpg", "front.jpg/a back.png/b")
     for name in mine.words() { write_file("job/listings/A2/{name}", "mine") }
-    expect run_command(each("file job", "preview job")) == unlisted_refusal("A2", "1 such card")
+    expect run_command(each("file job", "preview job"))
+      == unlisted_refusal("A2", "1 such card", "2.jpg and 5.png")
   })
 }
 
@@ -1284,17 +1286,19 @@ test "wherever the filed cards' pictures are, the job stops just if one is stuck
   set_time_limit(120s)
   with_box(3, "f1 f2 f3", "b3 b2 b1", "", () => {
     write_file("job/filed.csv", "stock,front,back\n")
-    var stuck = List<Text>()
+    var stuck = List<Int>()
     for card in [3, 1, 2] {
       whereabouts = each(Whereabouts.all)
       put_filed_card(Size(card), whereabouts)
-      if whereabouts is :both_crops_left | :front_left | :back_left { stuck.push("S{card}") }
+      if whereabouts is :both_crops_left | :front_left | :back_left { stuck.push(card) }
     }
 
     for command in ["preview job", "file job"] {
       answer = run_command(command)
       if stuck.first() is some(first) {
-        expected = unlisted_refusal(first, stuck.size.with_noun("such card", "such cards"))
+        left = ["f{first}", "b{first}"].filter(crop => read_file("job/crops/{crop}") is not none)
+        count = stuck.size.with_noun("such card", "such cards")
+        expected = unlisted_refusal("S{first}", count, left.join(" and "))
         expect answer.exit_code == 2 and answer.stdout == ""
         expect answer.stderr.ends_with(expected.stderr)
       } else {
