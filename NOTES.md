@@ -1,12 +1,12 @@
 # Notes
 
 ## Open questions
-- **What if a folder that you made already has a `front` or a `back`?** The ticket puts the pictures
-  beside whatever you keep there, but that would overwrite a picture or give the listing two fronts,
-  against rules 6 and 1. So both commands stop, and name the file for you to rename.
-- **May your folder leave `listings/` for a moment while its card is filed?** Two pictures can't be
-  added to it in one step, so for rule 1 it gets them inside `.filing`. After a crash, that one folder
-  may wait there until `file` is run again. Otherwise a crash could leave it with just one picture.
+- **Should an interrupted filing be refused if nothing records its pictures?** Only an earlier version
+  leaves one, and it may have removed the preview too. It's finished with the pictures as they are, so
+  that such a job still opens. That's the one exception to rule 5.
+- **Should a pair with no stock number ever release a leftover?** It does if its other crop isn't a
+  recorded repeat. If that crop is a repeat that no filing saw, both may be a sold card's, and a missed
+  sheet can get them. That's the one exception to rule 17.
 
 ## Rules that must always hold
 1. Every finished listing has exactly one front and one back, even after a crash.

@@ -1,4 +1,5 @@
 # Reviews
+Bugs 1 and 2 of each review have since been mended, and so has the second review's gap 1.
 
 ## 2027-01-07, at 7cee4fb
 
