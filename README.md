@@ -89,7 +89,7 @@ believed.
 
 A batch of 1,000 sheets usually takes under a second to preview, and up to about 4 seconds with
 hundreds of repeats on both sides. With 700 first scans taken out and 300 late scans among them,
-`--strict` took 16. It takes 10 to 45 seconds to file, depending on the disk. `preview`
+`--strict` took 16 seconds. Filing takes 10 to 45 seconds, depending on the disk. `preview`
 reads every ready picture once and `file` three times. For 1.8 GB of them, that added from 0.6 to 3.6
 seconds to a preview, and about 10 seconds to a filing. A card whose folder you made takes about twice
 as long to file, and its pictures are read once more.
