@@ -97,6 +97,13 @@ fn sheets_to_show(outcome: Outcome, settled: Settled) -> List<ShownSheet> {
 
   claim every shown in result { shown.is_marked == settled.trusted.has(shown.sheet) }
 
+  // A ready card has pictures, so it's on one of the sheets.
+  prove every listing in outcome.ready {
+    any sheet in settled.arrangement.sheets, place in sheet.start..sheet.start + sheet.size {
+      plans.belongs_at(listing, place, outcome.batch, settled.arrangement)
+    }
+  }
+
   ready = Set.of(outcome.ready.map(listing => Text(listing.stock)))
   marked = Set.of(settled.trusted)
   settled.arrangement.sheets.map(sheet => ShownSheet {
