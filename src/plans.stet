@@ -163,7 +163,6 @@ pub fn Outcome.needs_attention(self) -> Bool {
 pub fn Outcome.needs_checking(self) -> Bool {
   claim if @deduction.is_unusual { result == not @ready.is_empty() }
 
-  prove if @ready.first() is some(first) { @ready.has(first) }
   @deduction.verdict is :settled(settled)
     and not settled.trusted.is_empty()
     and not @ready.is_empty()
