@@ -1,43 +1,35 @@
 # Notes
 
-## Open questions
-- **Should an interrupted filing be refused if nothing records its pictures?** Only an earlier version
-  leaves one, and it may have removed the preview too. It's finished with the pictures as they are, so
-  that such a job still opens. That's the one exception to rule 5.
-- **Should a pair with no stock number ever release a leftover?** It does if its other crop isn't a
-  recorded repeat. If that crop is a repeat that no filing saw, both may be a sold card's, and a missed
-  sheet can get them. That's the one exception to rule 17.
-
 ## Rules that must always hold
 1. Every finished listing has exactly one front and one back, even after a crash.
 2. No crop is used twice, and no stock number is filed twice.
-3. A missed sheet never shifts later cards onto the wrong stock numbers unnoticed.
+3. A missed sheet never shifts later cards onto the wrong stock numbers unnoticed. Whatever sheets were
+   skipped and repeated, a picture is only filed under another card's number with `--checked`, and a
+   sheet on trust then showed a wrong picture. This is given a true stock list, and true pairs that name
+   one scan of each side of a sheet. A pair with no stock number never takes away the need for
+   `--checked`, whichever scans it names.
+   - The exception: such a pair releases a leftover if its other crop isn't a recorded repeat. If that
+     crop is a repeat that no filing saw, both may be a sold card's, and a missed sheet can get them.
 4. A batch that fits several arrangements waits for another known pair.
 5. Nothing is renamed until the preview has shown it, with the contents that it has now, whatever
    failed before.
-6. No picture is ever lost or overwritten.
-7. True known pairs that name one scan of each side of a sheet are never refused, whenever the
-   rescan was made.
-8. Given a true stock list and such pairs, no mix of skipped and repeated sheets gets a picture
-   filed under another card's stock number, unless the collector said `--checked`.
-9. A scan that a filing left as a repeat never becomes another card's picture because filed cards
-   were taken out of the lists.
-10. If a repeat hides a skip and a ready card is wrong, a marked sheet shows a picture that doesn't
-    belong to its stock number. This is given a true stock list and such pairs, as rule 8 is.
-11. Filing never loses anything that the collector typed into `filed.csv`.
-12. No imported crop gets a wrong pocket, if the boxes are true, the cards fill their pockets, and the
-    sheets lay straight and within half a card of each other.
-13. Importing only adds rows, all of a batch's or none, even if it's interrupted. It loses nothing that
-    the collector typed, and importing again adds nothing.
-14. Importing never brings back a filed card or a leftover that was taken out of the lists.
-15. A folder that the collector made never changes which pictures are paired, and never makes its card
-    count as filed.
-16. A preview leaves the collector's folders as they are, and a filing leaves alone those of the cards
-    that it doesn't file.
-17. A pair with no stock number never lets a missed sheet's numbers get another sheet's pictures
-    without `--checked`.
-18. Taking filed cards and their leftovers out of true lists never stops them fitting, or puts a picture
-    under another card's number. README.md gives the limit, where no filing recorded the first scan.
+   - The exception: an earlier version's interrupted filing may have no record of a card's pictures, in
+     `.filing` or in `preview.html`. It's finished with the pictures as they are.
+6. No picture is ever lost or overwritten, and nor is anything that the collector typed into `filed.csv`
+   or `crops.csv`.
+   - The exception: an edit that's saved in the instant when a filing or an import replaces the file.
+7. True known pairs that name one scan of each side of a sheet are never refused, whenever the rescan was
+   made.
+8. Taking filed cards and their leftovers out of true lists never stops them fitting, or puts a picture
+   under another card's number. A leftover that stays in them never becomes another card's picture, and
+   an import never brings back a filed card or a leftover. Rule 3's exception applies, and README.md
+   gives the limit where no filing recorded a rescan's first scan.
+9. No imported crop gets a wrong pocket, if the boxes are true, the cards fill their pockets, and the
+   sheets lay straight and within half a card of each other.
+10. Importing only adds rows, all of a batch's or none, even if it's interrupted. Importing again adds
+    nothing.
+11. A folder that the collector made never changes which pictures are paired, never makes its card count
+    as filed, and is only touched when its card is filed.
 
 ## Other rules
 - All the sheets of a batch are turned the same way: left to right, or top to bottom.
@@ -86,8 +78,6 @@
 - The collector's headings in `filed.csv` may be blank or the same as each other, but not one of the
   program's three. A row may leave off the collector's last cells, or have only those, as a row of
   totals does, and keeps its place. A row with more cells than there are headings is refused.
-- An edit of `filed.csv` that's saved in the instant when a filing replaces it is the one exception to
-  rule 11.
 - If the cards in `filed.csv` change while `file` is preparing to save it, no new card is filed, and
   it says to run it again.
 - To unfile a card, move its pictures back, and remove its row of `filed.csv`. Its folder may stay.
@@ -103,8 +93,7 @@
   interrupted.
 - If a picture or the row in `filed.csv` of a card that has no listing yet has changed, an interrupted
   filing names it, moves nothing and exits with 2, until it's put back or the card is unfiled. A
-  filing with no record of its pictures, as an earlier version left, goes by `preview.html`, and
-  takes any that aren't recorded there as they are.
+  filing with no record of its pictures, as an earlier version left, goes by `preview.html`.
 - If a card's row has left `filed.csv` while its folder in `.filing` isn't empty, `file` moves nothing,
   names it, and says to put the row back or to move its pictures back.
 - Filing removes `preview.html` before it moves the first picture. A preview that was made for other
@@ -140,7 +129,6 @@
 - New rows end as the first line of `crops.csv` does, and scan 002.50 is written as 2.5. With no row
   to add, the file isn't written or created. One that's blank counts as missing.
 - If `crops.csv` changes while an import is preparing to save it, nothing is added, and it says to run
-  it again. An edit that's saved in the instant when it replaces the file is the one exception to
-  rule 13.
+  it again.
 - A crop that was taken out of `crops.csv` is new again, unless it's filed or recorded as a repeat.
   That includes a repeat that no filing saw. A recorded repeat can only be put back by typing its row.
