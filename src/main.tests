@@ -6,41 +6,18 @@ import server/scenarios {
 }
 import ./collector { Care, Session }
 import ./sheets { Side }
-import ./sittings { Sittings }
-
-// Two sheets, turned left to right, whose backs were scanned in reverse order.
-const stock = "stock,batch,title\nA1,box,Ace\nA2,box,<Two>\nA3,box,\n"
-const crops = """
-  crop,batch,side,scan,row,column
-  1.jpg,box,front,1,1,1
-  2.jpg,box,front,1,1,2
-  3.jpg,box,front,2,2,1
-  4.png,box,back,1,2,3
-  5.png,box,back,2,1,2
-  6.png,box,back,2,1,3
-
-  """
-
-// Each picture holds its own name, so that it can be followed.
-fn with_job(scene: fn()) {
-  var files: List<(Text, Text)> = [("job/stock.csv", stock), ("job/crops.csv", crops)]
-  for crop in ["1.jpg", "2.jpg", "3.jpg", "4.png", "5.png", "6.png"] {
-    files.push(("job/crops/{crop}", crop))
-  }
-
-  scenarios.run(main, autostart: false, files: files.map(file => (file.0[..], file.1.bytes)), scene)
+import ./end_to_end/helpers/answers { preview_and_file, refusal, trust_refusal, unseen }
+import ./end_to_end/helpers/disks {
+  append, keep_in_listings, make_folder, move_crop, pictures, remove_file, remove_folder, retype,
 }
-
-// Adds a batch of two cards that could have been turned either way.
-fn add_unclear_batch() {
-  write_file("job/stock.csv", stock + "B1,tin,\nB2,tin,\n")
-  write_file(
-    "job/crops.csv",
-    crops
-      + "7.jpg,tin,front,1,1,2\n8.jpg,tin,front,1,3,2\n9.jpg,tin,back,1,1,2\n10.jpg,tin,back,1,3,2\n",
-  )
-  for number in 7..=10 { write_file("job/crops/{number}.jpg", "{number}.jpg") }
+import ./end_to_end/helpers/job_lists {
+  add_crops, take_out, take_out_of_lists, write_pairs, write_session,
 }
+import ./end_to_end/helpers/samples {
+  add_unclear_batch, box_crops, box_listings, full_scans, full_sheet_pairs, three_listings,
+  with_box, with_job, with_late_rescan, with_three_cards,
+}
+import ./end_to_end/helpers/sittings { Sittings }
 
 const box_report = """
   Batch box: 3 ready
@@ -73,37 +50,16 @@ test "an unclear batch waits until it has a known pair" with scenarios {
   })
 }
 
-fn refusal(message: Str) -> CommandResult {
-  CommandResult { exit_code: 2, stderr: "cardpair: {message}\n" }
-}
-
 test "mistakes in the folder are refused" with scenarios {
   with_job(() => {
     expect run_command("preview nowhere") == refusal(`"nowhere": no such file or folder`)
-    write_file("job/crops.csv", crops.replace("4.png", "4.gif"))
+    write_file("job/crops.csv", box_crops.replace("4.png", "4.gif"))
     expect run_command("preview job") == refusal(`"job/crops/4.gif": no such file or folder`)
     write_file("job/pairs.csv", "stock,front,back\nA1,6.png,1.jpg\n")
     expect run_command("preview job") == refusal("pairs.csv line 2: 6.png isn't a front")
     expect run_command("").exit_code == 2
   })
 }
-
-// Lists the pictures below a folder, each with the name of the crop that it came from.
-fn pictures(folder: Str) -> List<Text> {
-  paths = main_host().edit_disk(disk => disk.files.keys())
-  var found = List<Text>()
-  for path in paths {
-    (_, some(below)) = path.cut_text("job/{folder}/") else continue
-    found.push("{below}={read_file("job/{folder}/{below}") else "?"}")
-  }
-
-  found.sorted()
-}
-
-const box_listings: List<Text> = [
-  "A1/back.png=6.png", "A1/front.jpg=1.jpg", "A2/back.png=5.png", "A2/front.jpg=2.jpg",
-  "A3/back.png=4.png", "A3/front.jpg=3.jpg",
-]
 
 test "previewed cards are filed, once" with scenarios {
   with_job(() => {
@@ -120,8 +76,6 @@ test "previewed cards are filed, once" with scenarios {
     expect pictures("listings") == box_listings
   })
 }
-
-const unseen = "these cards haven't been previewed: run preview, with the same options"
 
 test "nothing is filed without a preview, or after the pairs have changed" with scenarios {
   with_job(() => {
@@ -198,11 +152,11 @@ test "a waiting batch is left alone, and filed later" with scenarios {
 test "a skipped back that's scanned later completes its card" with scenarios {
   with_job(() => {
     late_row = "4.png,box,back,1,2,3\n"
-    write_file("job/crops.csv", crops.replace(late_row, ""))
+    write_file("job/crops.csv", box_crops.replace(late_row, ""))
     _ = run_command("preview job")
     expect run_command("file job").stdout.starts_with("Batch box: 2 filed, 1 missing a picture\n")
 
-    write_file("job/crops.csv", crops.replace(late_row, "4.png,box,back,1.5,2,3\n"))
+    write_file("job/crops.csv", box_crops.replace(late_row, "4.png,box,back,1.5,2,3\n"))
     _ = run_command("preview job")
     expect run_command("file job").exit_code == 0 and pictures("listings") == box_listings
   })
@@ -254,11 +208,6 @@ fn interrupt_filing() {
   main_host().edit_disk(disk => { disk.folders["job/.filing/A3"] = true })
 }
 
-fn move_crop(crop: Str, to: Str) {
-  write_file("job/{to}", crop)
-  main_host().edit_disk(disk => { _ = disk.files.swap_remove("job/crops/{crop}") })
-}
-
 test "finishing an interrupted filing removes its preview, and counts its cards" with scenarios {
   with_job(() => {
     interrupt_filing()
@@ -304,45 +253,6 @@ test "two commands at once act as if one ran after the other" with scenarios {
     _ = run_command("preview job")
     check_concurrent(each("file job", "preview job"), each("file job", "preview job"))
   })
-}
-
-// Makes a job of one batch, whose cards are numbered from S1. Each scan lists its pockets in
-// reading order, with a dot for an empty one, and a bar comes between scans.
-fn with_box(stock_size: Size, fronts: Str, backs: Str, pairs: Str, scene: fn()) {
-  scenarios.run(main, autostart: false, () => {
-    numbers = List.filled_by(stock_size, at => "S{at + 1},box\n")
-    write_file("job/stock.csv", "stock,batch\n{numbers.join("")}")
-    write_file(
-      "job/crops.csv",
-      "crop,batch,side,scan,row,column\n{add_scans("front", fronts)}{add_scans("back", backs)}",
-    )
-    write_pairs(pairs)
-    scene()
-  })
-}
-
-// Writes the pictures, and returns their rows of crops.csv.
-fn add_scans(side: Str, scans: Str) -> Text {
-  var rows = ""
-  for at, scan in scans.split('|').list() {
-    for pocket, crop in scan.words().list() {
-      if crop == "." { continue }
-      write_file("job/crops/{crop}", crop)
-      rows.add("{crop},box,{side},{at + 1},{pocket / 3 + 1},{pocket % 3 + 1}\n")
-    }
-  }
-
-  rows
-}
-
-fn write_pairs(pairs: Str) {
-  write_file("job/pairs.csv", "stock,front,back\n{pairs.replace(" ", "\n")}\n")
-}
-
-// The first sheet's back was scanned again at the end.
-fn with_late_rescan(scene: fn()) {
-  backs = ". b2 b1 | . b4 b3 | . . b5 | . r2 r1"
-  with_box(5, "f1 f2 | f3 f4 | f5", backs, "S1,f1,r1", scene)
 }
 
 test "a pair that names a later rescan chooses the pictures of its whole sheet" with scenarios {
@@ -430,12 +340,6 @@ fn with_hidden_skip(scene: fn()) {
   with_box(7, "f1 f2 | f3 f4 | f5 f6 | f7", backs, "S1,f1,b1", scene)
 }
 
-fn trust_refusal(names: Str) -> CommandResult {
-  refusal(
-    "sheets were taken on trust in {names}: check the marked sheets in the preview and then use --checked, or add known pairs"
-  )
-}
-
 test "a repeat that hides a skip is previewed, but isn't filed" with scenarios {
   with_hidden_skip(() => {
     stdout = """
@@ -491,8 +395,6 @@ fn add_lookalike_batch(name: Str) {
 
   append("job/pairs.csv", "{name}1,{name}-front1,{name}-back1\n")
 }
-
-fn append(path: Str, rows: Str) { write_file(path, "{read_file(path) else ""}{rows}") }
 
 test "a sheet on trust holds up every batch, until it has a known pair" with scenarios {
   with_job(() => {
@@ -615,24 +517,6 @@ test "the report lists every marked sheet, and no other" with scenarios {
     expect run_command("preview job") == CommandResult { stdout }
     expect marked_sheets() == ["front scan 1, back scan 1", "front scan 2, back scan 2"]
   })
-}
-
-// Gives `with_box` this many full scans, whose crops are numbered from 1, as in f1.jpg.
-fn full_scans(letter: Str, count: Size) -> Text {
-  List
-    .filled_by(9 * count, at => "{letter}{at + 1}.jpg")
-    .chunks(9)
-    .map(scan => scan.join(" "))
-    .join("|")
-}
-
-// The report's lines for full sheets that were turned left to right, from this stock number on.
-fn full_sheet_pairs(count: Size, first_stock: Size = 1) -> Text {
-  lines = List.filled_by(9 * count, at => {
-    "    S{first_stock + at}: f{at + 1}.jpg + b{at / 3 * 3 + 3 - at % 3}.jpg\n"
-  })
-
-  "{lines.join("")}The pictures are in job/preview.html\n"
 }
 
 // The second sheet was missed on both sides, and the third was scanned twice.
@@ -762,31 +646,6 @@ test "an interrupted filing is finished without --checked" with scenarios {
   })
 }
 
-// Writes a simulated collector's lists and pictures.
-fn write_session(folder: Str, session: Session) {
-  numbers = session.batch.stock.map(item => "{item.number},box\n")
-  write_file("{folder}/stock.csv", "stock,batch\n{numbers.join("")}")
-
-  var rows = "crop,batch,side,scan,row,column\n"
-  for side in Side.all {
-    for at, scan in session.batch.scans(side) {
-      for pocket in 0..9 {
-        crop = scan.pockets[pocket] else continue
-        write_file("{folder}/crops/{crop}", crop)
-        rows.add("{crop},box,{side.name},{at},{pocket / 3 + 1},{pocket % 3 + 1}\n")
-      }
-    }
-  }
-
-  write_file("{folder}/crops.csv", rows)
-  pairs = session.batch.known.map(pair => {
-    number = pair.place.map(place => "S{place}") else ""
-    "{number},{pair.card.front else "none"},{pair.card.back else "none"}\n"
-  })
-
-  write_file("{folder}/pairs.csv", "stock,front,back\n{pairs.join("")}")
-}
-
 test "without --checked, no mix of faults files a picture under another card" with scenarios {
   set_time_limit(120s)
   scenarios.run(main, autostart: false, () => {
@@ -815,26 +674,6 @@ test "without --checked, no mix of faults files a picture under another card" wi
 
     expect filed > 20 and refused > 20
   })
-}
-
-// Removes the rows of a list that have any of these words as a cell.
-fn take_out(list: Str, words: Str) {
-  rows = (read_file(list) else panic("the list is there")).lines().map(row => Text(row))
-  kept = rows.filter(row => not row.split(',').any(cell => words.words().has(cell)))
-  write_file(list, kept.map(row => "{row}\n").join(""))
-}
-
-// Takes whatever these words name out of all three lists.
-fn take_out_of_lists(words: Str, folder: Str = "job") {
-  for list in ["stock.csv", "crops.csv", "pairs.csv"] { take_out("{folder}/{list}", words) }
-}
-
-// Adds rows to crops.csv, and writes their pictures.
-fn add_crops(rows: Str) {
-  for row in rows.words() {
-    append("job/crops.csv", "{row}\n")
-    write_file("job/crops/{row.cut(',').0}", row.cut(',').0)
-  }
 }
 
 // S1 to S3 have been filed, and the second scan of the first sheet's back was left unused.
@@ -997,11 +836,6 @@ test "a pair with no stock number doesn't show that two leftovers are a new shee
   })
 }
 
-fn preview_and_file() {
-  expect run_command("preview job").exit_code == 0
-  expect run_command("file job --checked").exit_code == 0
-}
-
 test "a leftover outlasts other batches' filings, and their cards can be taken out" with scenarios {
   with_leftover(() => {
     append("job/stock.csv", "T1,tin\n")
@@ -1032,10 +866,6 @@ test "a batch's cards count whichever filing or version filed them" with scenari
     take_out_of_lists("S{card} f{card} b{card}")
     expect run_command("preview job") == leftover_refusal("again2", "S{card}")
   })
-}
-
-fn remove_file(path: Str) {
-  main_host().edit_disk(disk => { _ = disk.files.swap_remove(path) })
 }
 
 test "a filing reports as usual, though cards that were taken out earlier make its repeat a leftover"
@@ -1124,10 +954,6 @@ test "a front's first scan can be taken out too" with scenarios {
     for list in ["job/stock.csv", "job/crops.csv"] { retype(list, "box", "tin") }
     expect run_command("preview job").stdout.starts_with("Batch tin: 2 filed\n")
   })
-}
-
-fn retype(list: Str, was: Str, now: Str) {
-  write_file(list, (read_file(list) else panic("the list is there")).replace(was, now))
 }
 
 test "a rescan can be given its first scan's number, even if an earlier version filed it"
@@ -1260,10 +1086,6 @@ test "a folder that the collector made doesn't make its card count as filed" wit
   })
 }
 
-fn make_folder(path: Str) {
-  main_host().edit_disk(disk => { disk.folders[path] = true })
-}
-
 type Whereabouts = listed | moved_away | pending | both_crops_left | front_left | back_left
 
 fn put_filed_card(card: Size, whereabouts: Whereabouts) {
@@ -1354,13 +1176,6 @@ test "whenever a price is edited during a filing, it's kept, unless filed.csv is
   })
 }
 
-fn remove_folder(path: Str) {
-  main_host().edit_disk(disk => {
-    disk.files.retain((name, _) => not name.starts_with("{path}/"))
-    disk.folders.retain((name, _) => name != path and not name.starts_with("{path}/"))
-  })
-}
-
 test "an interrupted filing is finished into a new listings folder" with scenarios {
   with_job(() => {
     interrupt_filing()
@@ -1373,17 +1188,6 @@ test "an interrupted filing is finished into a new listings folder" with scenari
   })
 }
 
-// Three cards on a sheet, with nothing in listings/ yet.
-fn with_three_cards(scene: fn()) {
-  scenarios.run(main, autostart: false, () => {
-    write_file("job/stock.csv", "stock,batch\nS1,box\nS2,box\nS3,box\n")
-    write_file("job/crops.csv", "crop,batch,side,scan,row,column\n")
-    add_crops("f1.jpg,box,front,1,1,1 f2.jpg,box,front,1,1,2 f3.jpg,box,front,1,2,1")
-    add_crops("b1.jpg,box,back,1,1,3 b2.jpg,box,back,1,1,2 b3.jpg,box,back,1,2,3")
-    scene()
-  })
-}
-
 const three_notes = """
     It has 3 stock numbers, 3 fronts and 3 backs.
     The sheets were turned left to right.
@@ -1391,17 +1195,6 @@ const three_notes = """
   """
 
 const three_pairs = "    S1: f1.jpg + b1.jpg\n    S2: f2.jpg + b2.jpg\n    S3: f3.jpg + b3.jpg\n"
-
-const three_listings: List<Text> = [
-  "S1/back.jpg=b1.jpg", "S1/front.jpg=f1.jpg", "S2/back.jpg=b2.jpg", "S2/front.jpg=f2.jpg",
-  "S3/back.jpg=b3.jpg", "S3/front.jpg=f3.jpg",
-]
-
-// Writes these files in listings/, and returns them as `pictures` lists them.
-fn keep_in_listings(paths: Str) -> List<Text> {
-  for path in paths.words() { write_file("job/listings/{path}", "mine") }
-  paths.words().map(path => "{path}=mine").sorted()
-}
 
 test "cards are filed into folders that were made first, beside what's there" with scenarios {
   with_three_cards(() => {
@@ -1566,6 +1359,7 @@ fn add_boxes(rows: Str) {
 }
 
 const old_box_stock = "S1,old-box S2,old-box S3,old-box S4,old-box S5,old-box S6,old-box"
+
 const old_box_boxes = """
   f2,old-box-Front-001.png,864,47,748,1052
   f1,old-box-Front-001.png,60,50,750,1050

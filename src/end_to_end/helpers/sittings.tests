@@ -2,9 +2,9 @@
 // leftovers are taken out and missed sides are scanned, and the lists always stay true.
 import random
 import server/scenarios { read_file, write_file }
-import ./batches { Card }
-import ./collector { Session }
-import ./sheets { Side }
+import /src/batches { Card }
+import /src/collector { Session }
+import /src/sheets { Side }
 
 // `whole` is the batch with every scan that will ever be made. `missed` are the crops that aren't
 // scanned yet, and `taken_out` are the crops and stock numbers that have left the lists.
