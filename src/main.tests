@@ -11,11 +11,11 @@ import ./end_to_end/helpers/disks {
   append, keep_in_listings, make_folder, move_crop, pictures, remove_file, remove_folder, retype,
 }
 import ./end_to_end/helpers/job_lists {
-  add_crops, take_out, take_out_of_lists, write_pairs, write_session,
+  add_crops, take_out, take_out_of_lists, write_job, write_lists, write_pairs,
 }
 import ./end_to_end/helpers/samples {
-  add_unclear_batch, box_crops, box_listings, full_scans, full_sheet_pairs, three_listings,
-  with_box, with_job, with_late_rescan, with_three_cards,
+  add_unclear_batch, box_listings, full_scans, full_sheet_pairs, three_listings, with_box, with_job,
+  with_late_rescan, with_machine, with_three_cards,
 }
 import ./end_to_end/helpers/sittings { Sittings }
 
@@ -53,7 +53,7 @@ test "an unclear batch waits until it has a known pair" with scenarios {
 test "mistakes in the folder are refused" with scenarios {
   with_job(() => {
     expect run_command("preview nowhere") == refusal(`"nowhere": no such file or folder`)
-    write_file("job/crops.csv", box_crops.replace("4.png", "4.gif"))
+    retype("job/crops.csv", "4.png", "4.gif")
     expect run_command("preview job") == refusal(`"job/crops/4.gif": no such file or folder`)
     write_file("job/pairs.csv", "stock,front,back\nA1,6.png,1.jpg\n")
     expect run_command("preview job") == refusal("pairs.csv line 2: 6.png isn't a front")
@@ -151,12 +151,11 @@ test "a waiting batch is left alone, and filed later" with scenarios {
 
 test "a skipped back that's scanned later completes its card" with scenarios {
   with_job(() => {
-    late_row = "4.png,box,back,1,2,3\n"
-    write_file("job/crops.csv", box_crops.replace(late_row, ""))
+    take_out("job/crops.csv", "4.png")
     _ = run_command("preview job")
     expect run_command("file job").stdout.starts_with("Batch box: 2 filed, 1 missing a picture\n")
 
-    write_file("job/crops.csv", box_crops.replace(late_row, "4.png,box,back,1.5,2,3\n"))
+    add_crops("4.png,box,back,1.5,2,3")
     _ = run_command("preview job")
     expect run_command("file job").exit_code == 0 and pictures("listings") == box_listings
   })
@@ -648,7 +647,7 @@ test "an interrupted filing is finished without --checked" with scenarios {
 
 test "without --checked, no mix of faults files a picture under another card" with scenarios {
   set_time_limit(120s)
-  scenarios.run(main, autostart: false, () => {
+  with_machine(() => {
     var filed = 0, refused = 0
     for seed in 0..120 {
       folder = "job{seed}"
@@ -659,7 +658,7 @@ test "without --checked, no mix of faults files a picture under another card" wi
         session.identify(question.place)
       }
 
-      write_session(folder, session)
+      write_job(session.batch, folder)
       expect run_command("preview {folder}").exit_code != 2
       is_refused = run_command("file {folder}").exit_code == 2
       if is_refused { refused += 1 } else { filed += 1 }
@@ -738,7 +737,7 @@ fn file_batch_with_repeats(folder: Str, seed: Size) -> Session {
     session.identify(question.place)
   }
 
-  write_session(folder, session)
+  write_job(session.batch, folder)
   expect run_command("preview {folder}").exit_code == 0
   expect run_command("file {folder} --checked").exit_code == 0
   session
@@ -747,7 +746,7 @@ fn file_batch_with_repeats(folder: Str, seed: Size) -> Session {
 test "whichever filed cards are taken out, the job stops just while it lists a crop that was left"
     with scenarios {
   set_time_limit(120s)
-  scenarios.run(main, autostart: false, () => {
+  with_machine(() => {
     var stopped = 0
     for seed in 0..60 {
       folder = "job{seed}"
@@ -1016,7 +1015,7 @@ test "a rescan that could be on either side of a late scan waits for its stock n
 // Answers each question truthfully, until the batch is settled.
 fn preview_until_settled(edit job: Sittings) {
   loop {
-    job.write_lists()
+    write_lists(job.listed(), job.folder)
     answer = run_command("preview {job.folder} --strict")
     expect answer.stderr == "" and not answer.stdout.contains("no arrangement fits")
     if answer.stdout.cut_text(" may be from a rescan") is (before, some(_)) {
@@ -1031,7 +1030,7 @@ fn preview_until_settled(edit job: Sittings) {
 test "whatever is sold and scanned between filings, true lists fit and every card is filed rightly"
     with scenarios {
   set_time_limit(120s)
-  scenarios.run(main, autostart: false, () => {
+  with_machine(() => {
     var job = Sittings(each(0..400))
     for sitting in 1..=3 {
       job.scan_more(is_last: sitting == 3)
@@ -1042,7 +1041,7 @@ test "whatever is sold and scanned between filings, true lists fit and every car
     }
 
     job.expect_all_filed()
-    job.write_lists()
+    write_lists(job.listed(), job.folder)
     expect run_command("preview {job.folder}").exit_code == 0
   })
 }
@@ -1345,7 +1344,7 @@ test "whenever a picture is saved in a card's folder during a filing, nothing is
 
 // Makes a job with a picture for each of these boxes, and no crops.csv.
 fn with_boxes(rows: Str, stock_rows: Str, scene: fn()) {
-  scenarios.run(main, autostart: false, () => {
+  with_machine(() => {
     write_file("job/stock.csv", "stock,batch\n{stock_rows.replace(" ", "\n")}\n")
     write_file("job/boxes.csv", "crop,image,x,y,width,height\n")
     add_boxes(rows)

@@ -1,35 +1,50 @@
 // The jobs that the tests of several subjects start from.
-import server/scenarios { write_file }
+import server/scenarios
+import /src/batches { Batch, StockItem }
 import /src/main
-import ./job_lists { add_crops, add_scans, write_pairs }
+import /src/sheets { Scan, ScanNumber }
+import ./disks { append }
+import ./job_lists { add_crops, write_job, write_pairs }
 
-// Two sheets, turned left to right, whose backs were scanned in reverse order.
-pub const box_stock = "stock,batch,title\nA1,box,Ace\nA2,box,<Two>\nA3,box,\n"
+// Runs the scene on a simulated machine that has the real main, and no files.
+pub fn with_machine(scene: fn()) { scenarios.run(main.main, autostart: false, scene) }
 
-pub const box_crops = """
-  crop,batch,side,scan,row,column
-  1.jpg,box,front,1,1,1
-  2.jpg,box,front,1,1,2
-  3.jpg,box,front,2,2,1
-  4.png,box,back,1,2,3
-  5.png,box,back,2,1,2
-  6.png,box,back,2,1,3
+// Makes a job of one batch, called box, with no pairs.csv.
+fn with_batch(stock: [StockItem], fronts: Str, backs: Str, scene: fn()) {
+  with_machine(() => {
+    write_job(Batch { name: "box", stock, fronts: scans(fronts), backs: scans(backs) })
+    scene()
+  })
+}
 
-  """
+// Each scan lists its pockets in reading order, with a dot for an empty one, and a bar comes
+// between scans.
+fn scans(drawing: Str) -> List<Scan> {
+  var drawn = List<Scan>()
+  for at, words in drawing.split('|').list() {
+    var scan = Scan { number: ScanNumber.units(1000 * (at + 1)), pockets: [none; 9] }
+    for pocket, crop in words.words().list() {
+      if crop != "." { scan.pockets[pocket] = crop }
+    }
 
-// Each picture holds its own name, so that it can be followed.
-pub fn with_job(scene: fn()) {
-  var files: List<(Text, Text)> = [("job/stock.csv", box_stock), ("job/crops.csv", box_crops)]
-  for crop in ["1.jpg", "2.jpg", "3.jpg", "4.png", "5.png", "6.png"] {
-    files.push(("job/crops/{crop}", crop))
+    drawn.push(scan)
   }
 
-  scenarios.run(
-    main.main,
-    autostart: false,
-    files: files.map(file => (file.0[..], file.1.bytes)),
-    scene,
-  )
+  drawn
+}
+
+fn stock_from_s1(size: Size) -> List<StockItem> {
+  List.filled_by(size, at => StockItem { number: "S{at + 1}" })
+}
+
+// Two sheets, turned left to right, whose backs were scanned in reverse order.
+pub fn with_job(scene: fn()) {
+  stock = [
+    StockItem { number: "A1", title: "Ace" },
+    StockItem { number: "A2", title: "<Two>" },
+    StockItem { number: "A3" },
+  ]
+  with_batch(stock, "1.jpg 2.jpg | . . . 3.jpg", ". . . . . 4.png | . 5.png 6.png", scene)
 }
 
 pub const box_listings: List<Text> = [
@@ -39,25 +54,14 @@ pub const box_listings: List<Text> = [
 
 // Adds a batch of two cards that could have been turned either way.
 pub fn add_unclear_batch() {
-  write_file("job/stock.csv", box_stock + "B1,tin,\nB2,tin,\n")
-  write_file(
-    "job/crops.csv",
-    box_crops
-      + "7.jpg,tin,front,1,1,2\n8.jpg,tin,front,1,3,2\n9.jpg,tin,back,1,1,2\n10.jpg,tin,back,1,3,2\n",
-  )
-  for number in 7..=10 { write_file("job/crops/{number}.jpg", "{number}.jpg") }
+  append("job/stock.csv", "B1,tin,\nB2,tin,\n")
+  add_crops("7.jpg,tin,front,1,1,2 8.jpg,tin,front,1,3,2")
+  add_crops("9.jpg,tin,back,1,1,2 10.jpg,tin,back,1,3,2")
 }
 
-// Makes a job of one batch, whose cards are numbered from S1. Each scan lists its pockets in
-// reading order, with a dot for an empty one, and a bar comes between scans.
+// Makes a job of one batch, whose cards are numbered from S1. The sides are drawn as for `scans`.
 pub fn with_box(stock_size: Size, fronts: Str, backs: Str, pairs: Str, scene: fn()) {
-  scenarios.run(main.main, autostart: false, () => {
-    numbers = List.filled_by(stock_size, at => "S{at + 1},box\n")
-    write_file("job/stock.csv", "stock,batch\n{numbers.join("")}")
-    write_file(
-      "job/crops.csv",
-      "crop,batch,side,scan,row,column\n{add_scans("front", fronts)}{add_scans("back", backs)}",
-    )
+  with_batch(stock_from_s1(stock_size), fronts, backs, () => {
     write_pairs(pairs)
     scene()
   })
@@ -89,13 +93,7 @@ pub fn full_sheet_pairs(count: Size, first_stock: Size = 1) -> Text {
 
 // Three cards on a sheet, with nothing in listings/ yet.
 pub fn with_three_cards(scene: fn()) {
-  scenarios.run(main.main, autostart: false, () => {
-    write_file("job/stock.csv", "stock,batch\nS1,box\nS2,box\nS3,box\n")
-    write_file("job/crops.csv", "crop,batch,side,scan,row,column\n")
-    add_crops("f1.jpg,box,front,1,1,1 f2.jpg,box,front,1,1,2 f3.jpg,box,front,1,2,1")
-    add_crops("b1.jpg,box,back,1,1,3 b2.jpg,box,back,1,1,2 b3.jpg,box,back,1,2,3")
-    scene()
-  })
+  with_batch(stock_from_s1(3), "f1.jpg f2.jpg . f3.jpg", ". b2.jpg b1.jpg . . b3.jpg", scene)
 }
 
 pub const three_listings: List<Text> = [

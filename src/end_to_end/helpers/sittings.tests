@@ -1,10 +1,12 @@
 // Acts out a collector whose batch takes several sittings. Between filings, cards are sold,
 // leftovers are taken out and missed sides are scanned, and the lists always stay true.
+import arrays
 import random
-import server/scenarios { read_file, write_file }
-import /src/batches { Card }
+import server/scenarios { read_file }
+import /src/batches { Batch, Card, KnownPair }
 import /src/collector { Session }
-import /src/sheets { Side }
+import /src/sheets { Scan, ScanNumber, Side }
+import ./job_lists { write_pictures }
 
 // `whole` is the batch with every scan that will ever be made. `missed` are the crops that aren't
 // scanned yet, and `taken_out` are the crops and stock numbers that have left the lists.
@@ -20,11 +22,8 @@ pub fn Sittings.new(seed: Size) -> Sittings {
   var whole = collector.scan_batch(u64(seed), 2 + seed % 5, :repeats, :repeats)
   whole.prefer_rescans(u64(seed + 1000))
   var job = Sittings { folder: "job{seed}", rng: random.new(u64(seed + 2000)), whole }
-  for crop in job.crops() {
-    write_file("{job.folder}/crops/{crop}", crop)
-    job.missed.add(crop)
-  }
-
+  write_pictures(job.whole.batch, job.folder)
+  job.missed = Set.of(job.crops())
   job
 }
 
@@ -62,45 +61,38 @@ pub fn Sittings.tidy_up(edit self) {
 
 fn crops_of(card: Card) -> List<Text> { [card.front, card.back].filter_map(crop => crop) }
 
-// The scans may be numbered afresh, in the same order.
-pub fn Sittings.write_lists(edit self) {
-  numbers = @whole.batch.stock.filter(item => not @taken_out.has(item.number))
-  write_file(
-    "{@folder}/stock.csv",
-    "stock,batch\n{numbers.map(item => "{item.number},box\n").join("")}",
-  )
+// Returns what the lists now say. The scans may be numbered afresh, in the same order.
+pub fn Sittings.listed(edit self) -> Batch {
   is_renumbered = @rng.below(2) == 0
-  rows = Side.all.map(side => @crop_rows(side, is_renumbered))
-  write_file("{@folder}/crops.csv", "crop,batch,side,scan,row,column\n{rows.join("")}")
-  write_file("{@folder}/pairs.csv", "stock,front,back\n{@pair_rows()}")
+  Batch {
+    name: @whole.batch.name,
+    stock: @whole.batch.stock.filter(item => not @taken_out.has(item.number)),
+    fronts: @listed_scans(:front, is_renumbered),
+    backs: @listed_scans(:back, is_renumbered),
+    known: @whole.batch.known.filter_map(pair => @listed_pair(pair)),
+  }
 }
 
-fn Sittings.crop_rows(self, side: Side, is_renumbered: Bool) -> Text {
-  var rows = "", number = 0
-  for scan in @whole.batch.scans(side) {
-    listed = scan.crops().filter(crop => not @missed.has(crop) and not @taken_out.has(crop))
-    if not is_renumbered or not listed.is_empty() { number += 1 }
-    for pocket in 0..9 {
-      if scan.pockets[pocket] is some(crop) and listed.has(crop) {
-        rows.add("{crop},box,{side.name},{number},{pocket / 3 + 1},{pocket % 3 + 1}\n")
-      }
-    }
+fn Sittings.listed_scans(self, side: Side, is_renumbered: Bool) -> List<Scan> {
+  var listed = List<Scan>()
+  for whole in @whole.batch.scans(side) {
+    number = if is_renumbered { ScanNumber.units(1000 * (listed.size + 1)) } else { whole.number }
+    scan = Scan { number, pockets: arrays.map(whole.pockets, crop => @if_listed(crop)) }
+    if not scan.crops().is_empty() { listed.push(scan) }
   }
 
-  rows
+  listed
 }
 
-fn Sittings.pair_rows(self) -> Text {
-  var rows = ""
-  for pair in @whole.batch.known {
-    crops = crops_of(pair.card)
-    if crops.any(crop => @taken_out.has(crop)) { continue }
-    if pair.place is none and crops.all(crop => @missed.has(crop)) { continue }
-    cells = crops.map(crop => if @missed.has(crop) { Text("none") } else { Text(crop) })
-    rows.add("{pair.place.map(place => "S{place}") else ""},{cells.join(",")}\n")
-  }
+fn Sittings.listed_pair(self, pair: KnownPair) -> KnownPair? {
+  if crops_of(pair.card).any(crop => @taken_out.has(crop)) { return none }
+  card = Card { front: @if_listed(pair.card.front), back: @if_listed(pair.card.back) }
+  if pair.place is none and card == batches.unscanned { none } else { KnownPair { ..pair, card } }
+}
 
-  rows
+fn Sittings.if_listed(self, crop: Text?) -> Text? {
+  name = try crop
+  if @missed.has(name) or @taken_out.has(name) { none } else { name }
 }
 
 fn Sittings.filed_card(self, place: Size) -> Card {
