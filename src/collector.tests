@@ -2,6 +2,7 @@
 // with the program.
 import random
 import ./batches { Batch, Card, KnownPair, StockItem }
+import ./deduction { Caution, Verdict }
 import ./sheets { Scan, ScanNumber }
 
 // A few patterns, so that sheets are often alike, and often look the same when they're turned.
@@ -49,6 +50,17 @@ pub fn scan_batch(seed: u64, sheet_count: Size, fronts_care: Care, backs_care: C
 // Writes down the truth about one card.
 pub fn Session.identify(edit self, place: Size) {
   @batch.known.push(KnownPair { place, card: @truth[place], origin: "card {place}" })
+}
+
+// Answers each of the batch's questions truthfully, until it has none. No card is asked about
+// twice.
+pub fn Session.answer_questions(edit self, caution: Caution) -> Verdict {
+  loop {
+    verdict = deduction.deduce(@batch, caution).verdict
+    :waiting(question) = verdict else return verdict
+    expect not @batch.known.any(pair => pair.place == question.place)
+    @identify(question.place)
+  }
 }
 
 // Takes some repeats for the better pictures, and names each in a pair, with or without its stock

@@ -118,19 +118,9 @@ test "a pair with no stock number can name a rescan, and waits if it's unclear w
   expect outcome(batch(2, fronts, backs, "?xX 0aA 1bB")) == "impossible 1bB"
 }
 
-// Answers each question truthfully, until the batch is settled.
-fn answer_all(edit session: Session, caution: Caution) -> Settled {
-  loop {
-    match deduce(session.batch, caution).verdict {
-      :settled(settled) => return settled
-      :unplaced(_) => panic("no scan was taken out")
-      :impossible(_) => panic("the truth always fits")
-      :waiting(question) => {
-        expect not session.batch.known.any(pair => pair.place == question.place)
-        session.identify(question.place)
-      }
-    }
-  }
+fn settle(edit session: Session, caution: Caution) -> Settled {
+  :settled(settled) = session.answer_questions(caution) else panic("the truth always fits")
+  settled
 }
 
 type SheetCount = Int where 1 <= it <= 8
@@ -142,7 +132,7 @@ test "when we're strict, no mix of faults puts a picture on the wrong stock numb
   backs: Care,
 ) {
   var session = collector.scan_batch(seed, sheet_count, fronts, backs)
-  expect answer_all(edit session, :strict).arrangement.cards == session.truth
+  expect settle(edit session, :strict).arrangement.cards == session.truth
 }
 
 test "true pairs are never refused and end in the right cards, whenever a rescan was made" {
@@ -154,7 +144,7 @@ test "true pairs are never refused and end in the right cards, whenever a rescan
     for caution in Caution.all {
       var session = collector.scan_batch(u64(seed), 1 + seed % 9, fronts, backs)
       session.prefer_rescans(u64(seed + 2000))
-      settled = answer_all(edit session, caution)
+      settled = settle(edit session, caution)
       if caution is :trust_counts and can_hide_skip and not settled.trusted.is_empty() { continue }
       expect settled.arrangement.cards == session.truth
     }
@@ -167,7 +157,7 @@ test "by default, a batch is only wrong if a repeat hid a skip, and then the rep
     fronts = Care.all[seed % 4]
     backs = Care.all[seed / 4 % 4]
     var session = collector.scan_batch(u64(seed), 1 + seed % 7, fronts, backs)
-    settled = answer_all(edit session, :trust_counts)
+    settled = settle(edit session, :trust_counts)
     cards = settled.arrangement.cards
     if cards == session.truth { continue }
 
@@ -185,7 +175,7 @@ test "if every pair has a stock number, a wrong batch has a wrong sheet on trust
   for seed in 0..1600 {
     var session =
       collector.scan_batch(u64(seed), 1 + seed % 7, Care.all[seed % 4], :skips_and_repeats)
-    settled = answer_all(edit session, :trust_counts)
+    settled = settle(edit session, :trust_counts)
     found = settled.arrangement
     if found.cards == session.truth { continue }
 
@@ -218,12 +208,7 @@ test "whichever scans true pairs with no stock number name, a wrong batch has a 
         :skips_and_repeats,
       )
       for _ in 0..1 + seed % 11 { session.pair_by_eye(edit rng) }
-      while deduce(session.batch, caution).verdict is :waiting(question) {
-        expect not session.batch.known.any(pair => pair.place == question.place)
-        session.identify(question.place)
-      }
-
-      :settled(settled) = deduce(session.batch, caution).verdict else continue
+      :settled(settled) = session.answer_questions(caution) else continue
       found = settled.arrangement
       wrong =
         found.sheets.filter(sheet => collector.is_misplaced(found.cards[sheet.start], sheet.start))
@@ -249,7 +234,7 @@ test "a large batch only settles on the truth, even with any one of its pairs le
     var session = collector.scan_batch(u64(seed), 12 + seed % 29, fronts, Care.all[seed / 4 % 4])
     if seed % 3 == 0 { session.prefer_rescans(u64(seed + 3000)) }
     chosen_count = session.batch.known.size  // These pairs choose which pictures are the truth.
-    expect answer_all(edit session, :strict).arrangement.cards == session.truth
+    expect settle(edit session, :strict).arrangement.cards == session.truth
 
     for at in chosen_count..session.batch.known.size {
       var fewer = copy session.batch
@@ -275,10 +260,10 @@ test "by default, a large batch with nothing on trust is right" {
     fronts = Care.all[seed % 4]
     var session = collector.scan_batch(u64(seed), 12 + seed % 29, fronts, Care.all[seed / 4 % 4])
     if seed % 3 == 0 { session.prefer_rescans(u64(seed + 3000)) }
-    var settled = answer_all(edit session, :trust_counts)
+    var settled = settle(edit session, :trust_counts)
     while not settled.trusted.is_empty() {
       session.identify(settled.trusted[settled.trusted.size / 2].start)
-      settled = answer_all(edit session, :trust_counts)
+      settled = settle(edit session, :trust_counts)
     }
 
     expect settled.arrangement.cards == session.truth
@@ -314,7 +299,7 @@ test "a skipped back among 64 like sheets is found in a few questions" {
       session.batch.backs[session.batch.backs.size - 1].pockets[2] = session.truth[at].back
     }
 
-    expect answer_all(edit session, :trust_counts).arrangement.cards == session.truth
+    expect settle(edit session, :trust_counts).arrangement.cards == session.truth
     expect session.batch.known.size <= 8
   }
 }

@@ -654,10 +654,7 @@ test "without --checked, no mix of faults files a picture under another card" wi
       fronts = Care.all[seed % 4]
       var session = collector.scan_batch(u64(seed), 2 + seed % 5, fronts, :skips_and_repeats)
       if seed % 3 == 0 { session.prefer_rescans(u64(seed + 1000)) }
-      while deduction.deduce(session.batch, :trust_counts).verdict is :waiting(question) {
-        session.identify(question.place)
-      }
-
+      _ = session.answer_questions(:trust_counts)
       write_job(session.batch, folder)
       expect run_command("preview {folder}").exit_code != 2
       is_refused = run_command("file {folder}").exit_code == 2
@@ -733,10 +730,7 @@ fn file_batch_with_repeats(folder: Str, seed: Size) -> Session {
   fronts: Care = if seed % 2 == 0 { :careful } else { :repeats }
   var session = collector.scan_batch(u64(seed), 1 + seed % 5, fronts, :repeats)
   if seed % 3 == 0 { session.prefer_rescans(u64(seed + 1000)) }
-  while deduction.deduce(session.batch, :trust_counts).verdict is :waiting(question) {
-    session.identify(question.place)
-  }
-
+  _ = session.answer_questions(:trust_counts)
   write_job(session.batch, folder)
   expect run_command("preview {folder}").exit_code == 0
   expect run_command("file {folder} --checked").exit_code == 0

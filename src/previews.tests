@@ -31,10 +31,7 @@ test "every ready card is shown once, whatever was skipped or repeated" (
   backs: Care,
 ) {
   var session = collector.scan_batch(seed, 6, fronts, backs)
-  while plan_of(session.batch).outcomes[0].deduction.verdict is :waiting(question) {
-    session.identify(question.place)
-  }
-
+  _ = session.answer_questions(:trust_counts)
   plan = plan_of(session.batch)
   shown = " {contents(plan).replace("%2B", "+")} "
   for listing in plan.ready() {
@@ -138,10 +135,7 @@ test "if a ready card is wrong, a marked sheet shows a picture that isn't its st
       if card != batches.unscanned { session.batch.known.push(KnownPair { place: none, card }) }
     }
 
-    while plan_of(session.batch).outcomes[0].deduction.verdict is :waiting(question) {
-      session.identify(question.place)
-    }
-
+    _ = session.answer_questions(:trust_counts)
     plan = plan_of(session.batch)
     ready = plan.ready().map(card => "{card.stock} {card.front} {card.back}")
     if not has_wrong_picture(ready.join(" ").replace("+", "%2B")) { continue }
