@@ -54,7 +54,8 @@ test "a card is from half to one and a half times the lower median, and has an a
   expect not Layout([flat]).is_card_sized(flat)
 }
 
-// The ticket's rules, word for word. A span is a box's centre and size along one axis.
+// A slow model of the rules under "Importing" in NOTES.md, which shares no code with the program. A
+// span is a box's centre and size along one axis.
 data Span { middle: F64, size: Int }
 
 fn span_of(box: CropBox, is_across: Bool) -> Span {
@@ -103,7 +104,7 @@ fn model_pocket(cuts: [CropBox], box: CropBox) -> Int? {
 }
 
 // The boxes are tiny, so that many distances are just on a limit.
-test "any boxes are placed as the ticket says" {
+test "any boxes are placed as the slow model places them" {
   set_time_limit(120s)
   var by_guides = 0, unplaced = 0
   for seed in 0..1500 {

@@ -543,12 +543,6 @@ test "a pair with no stock number doesn't show that its scan is no repeat" with 
   })
 }
 
-fn unusual_refusal(names: Str) -> CommandResult {
-  refusal(
-    "sheets were taken on trust in {names}: check the marked sheets in the preview and then use --checked, or correct the lists"
-  )
-}
-
 // The pair is S1's.
 test "a batch that only fits with a skip and a repeat isn't filed until it's checked"
     with scenarios {
@@ -570,7 +564,8 @@ test "a batch that only fits with a skip and a repeat isn't filed until it's che
     expect run_command("preview {job}")
       == CommandResult { exit_code: 1, stdout: notes + full_sheet_pairs(1, first_stock: 2) }
     expect marked_sheets() == ["front scan 1, back scan 1"]
-    expect run_command("file {job}") == unusual_refusal("batch box") and pictures("listings") == []
+    expect run_command("file {job}") == trust_refusal("batch box", "correct the lists")
+    expect pictures("listings") == []
 
     filed = run_command("file {job} --checked").stdout
     expect filed.ends_with("Filed 9 new cards.\n") and not filed.contains("on trust")
@@ -585,7 +580,7 @@ test "the refusal doesn't suggest more pairs if they wouldn't do for one of its 
     append("job/stock.csv", "T1,tin,\nT2,tin,\n")
     add_crops("t1,tin,front,1,1,1 t2,tin,front,2,1,1 u1,tin,back,1,1,3")
     _ = run_command("preview job")
-    expect run_command("file job") == unusual_refusal("batch bag, batch tin")
+    expect run_command("file job") == trust_refusal("batch bag, batch tin", "correct the lists")
   })
 }
 

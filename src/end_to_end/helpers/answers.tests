@@ -7,9 +7,9 @@ pub fn refusal(message: Str) -> CommandResult {
 
 pub const unseen = "these cards haven't been previewed: run preview, with the same options"
 
-pub fn trust_refusal(names: Str) -> CommandResult {
+pub fn trust_refusal(names: Str, otherwise: Str = "add known pairs") -> CommandResult {
   refusal(
-    "sheets were taken on trust in {names}: check the marked sheets in the preview and then use --checked, or add known pairs"
+    "sheets were taken on trust in {names}: check the marked sheets in the preview and then use --checked, or {otherwise}"
   )
 }
 
