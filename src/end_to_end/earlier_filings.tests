@@ -1,7 +1,6 @@
 // The cards that are already in filed.csv: when they count as filed, and the collector's columns.
 import sim
 import server/scenarios { CommandResult, read_file, run_command, write_file }
-import /src/batches { Batch }
 import ./helpers/answers { preview_and_file, refusal }
 import ./helpers/disks { append, keep_in_listings, make_folder, move_crop, pictures, remove_file }
 import ./helpers/job_lists { take_out }

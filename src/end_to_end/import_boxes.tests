@@ -4,7 +4,6 @@ import server/scenarios {
   CommandResult, check_all_or_nothing, check_concurrent, main_host, read_file, run_command,
   write_file,
 }
-import /src/batches { Batch }
 import ./helpers/answers { preview_and_file, refusal }
 import ./helpers/disks { append, pictures, remove_file, remove_folder }
 import ./helpers/job_lists { add_crops, take_out, write_pairs }

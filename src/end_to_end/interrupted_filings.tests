@@ -1,6 +1,5 @@
 // Finishing a filing that a crash or an error stopped.
 import server/scenarios { check_all_or_nothing, main_host, read_file, run_command, write_file }
-import /src/batches { Batch }
 import ./helpers/answers { trust_refusal }
 import ./helpers/disks { keep_in_listings, move_crop, pictures, remove_folder }
 import ./helpers/job_lists { write_pairs }

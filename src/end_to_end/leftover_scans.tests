@@ -1,6 +1,5 @@
 // The repeats that a filing leaves unused, which have to leave the lists with their batch's cards.
 import server/scenarios { CommandResult, read_file, run_command, write_file }
-import /src/batches { Batch }
 import /src/collector { Care, Session }
 import ./helpers/answers { preview_and_file, refusal }
 import ./helpers/disks { append, remove_file, remove_folder }

@@ -1,7 +1,6 @@
 // Filing into the folders that the collector made for the cards.
 import sim
 import server/scenarios { CommandResult, read_file, run_command, write_file }
-import /src/batches { Batch }
 import ./helpers/answers { refusal, unseen }
 import ./helpers/disks { append, keep_in_listings, make_folder, pictures }
 import ./helpers/job_lists { add_crops }

@@ -1,6 +1,5 @@
 // Sheets that use a rescan, before and after their first scans are taken out of the lists.
 import server/scenarios { CommandResult, run_command, write_file }
-import /src/batches { Batch }
 import /src/collector
 import ./helpers/answers { preview_and_file }
 import ./helpers/disks { append, pictures, retype }

@@ -1,6 +1,5 @@
 // Which sheets are taken on trust, and how they hold up a filing until they're checked.
 import server/scenarios { CommandResult, read_file, run_command, write_file }
-import /src/batches { Batch }
 import /src/collector { Care }
 import /src/sheets { Side }
 import ./helpers/answers { refusal, trust_refusal, unseen }
