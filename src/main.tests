@@ -3,9 +3,9 @@
 import sim
 import server/scenarios { CommandResult, check_concurrent, read_file, run_command, write_file }
 import ./end_to_end/helpers/answers { refusal, unseen }
-import ./end_to_end/helpers/disks { pictures, retype }
+import ./end_to_end/helpers/disks { append, pictures, retype }
 import ./end_to_end/helpers/job_lists { add_crops, take_out }
-import ./end_to_end/helpers/samples { add_unclear_batch, box_listings, with_job }
+import ./end_to_end/helpers/samples { add_unclear_batch, box_listings, with_box, with_job }
 
 const box_report = """
   Batch box: 3 ready
@@ -154,5 +154,32 @@ test "two commands at once act as if one ran after the other" with scenarios {
   with_job(() => {
     _ = run_command("preview job")
     check_concurrent(each("file job", "preview job"), each("file job", "preview job"))
+  })
+}
+
+test "each batch is reported by itself, and one that doesn't fit says why" with scenarios {
+  with_box(3, "f1.jpg f2.jpg | f3.jpg", ". b2.jpg b1.jpg", "T1,t1.jpg,u2.jpg", () => {
+    append("job/stock.csv", "T1,tin\nT2,tin\nV1,bag\n")
+    add_crops("t1.jpg,tin,front,1,1,1 t2.jpg,tin,front,1,1,2")
+    add_crops("u2.jpg,tin,back,1,1,2 u1.jpg,tin,back,1,1,3")
+    add_crops("v1.jpg,bag,front,1,1,1 v2.jpg,bag,front,1,1,2")
+    add_crops("w2.jpg,bag,back,1,1,2 w1.jpg,bag,back,1,1,3")
+    stdout = """
+      Batch box: 2 ready, 1 missing a picture
+        It has 3 stock numbers, 3 fronts and 2 backs.
+        The sheets were turned left to right.
+        Skipped: the back of the sheet with S3 (front scan 2).
+          S1: f1.jpg + b1.jpg
+          S2: f2.jpg + b2.jpg
+      Batch tin: no arrangement fits
+        It has 2 stock numbers, 2 fronts and 2 backs.
+        Check pairs.csv line 2, which contradicts the scans or an earlier pair.
+      Batch bag: no arrangement fits
+        It has 1 stock number, 2 fronts and 2 backs.
+        The scans don't fit each other and the stock list, even with no known pairs.
+      The pictures are in job/preview.html
+
+      """
+    expect run_command("preview job") == CommandResult { exit_code: 1, stdout }
   })
 }

@@ -1,9 +1,13 @@
 // Finishing a filing that a crash or an error stopped.
-import server/scenarios { check_all_or_nothing, main_host, read_file, run_command, write_file }
+import server/scenarios {
+  CommandResult, check_all_or_nothing, main_host, read_file, run_command, write_file,
+}
 import ./helpers/answers { trust_refusal }
-import ./helpers/disks { keep_in_listings, move_crop, pictures, remove_folder }
+import ./helpers/disks { append, keep_in_listings, move_crop, pictures, remove_folder }
 import ./helpers/job_lists { write_pairs }
-import ./helpers/samples { add_unclear_batch, box_listings, with_box, with_job }
+import ./helpers/samples {
+  add_unclear_batch, box_listings, three_listings, with_box, with_job, with_three_cards,
+}
 
 test "whatever fails, filing again finishes the job" with scenarios {
   set_time_limit(120s)
@@ -94,5 +98,37 @@ test "a filing that stopped before it began leaves the preview valid" with scena
     _ = run_command("preview job")
     main_host().edit_disk(disk => { disk.folders["job/.filing/A1"] = true })
     expect run_command("file job").stdout.ends_with("Filed 3 new cards.\n")
+  })
+}
+
+test "a filing with no record and no preview waits for a missing row, and is then finished"
+    with scenarios {
+  with_three_cards(() => {
+    write_file("job/filed.csv", "stock,front,back\nS1,f1.jpg,b1.jpg\nS2,f2.jpg,b2.jpg\n")
+    move_crop("f1.jpg", "listings/S1/front.jpg")
+    move_crop("b1.jpg", "listings/S1/back.jpg")
+    write_file("job/.filing/.borrowed/S2/description.txt", "mine")
+    move_crop("f2.jpg", ".filing/.borrowed/S2/front.jpg")
+    move_crop("b2.jpg", ".filing/S2/back.jpg")
+    move_crop("f3.jpg", ".filing/S3/front.jpg")
+
+    before = ["crops", ".filing", "listings"].map(folder => pictures(folder))
+    stopped = run_command("file job")
+    expect stopped.exit_code == 2 and stopped.stdout == ""
+    expect stopped.stderr.contains("S3 is out of filed.csv")
+    expect ["crops", ".filing", "listings"].map(folder => pictures(folder)) == before
+
+    append("job/filed.csv", "S3,f3.jpg,b3.jpg\n")
+    stdout = """
+      Batch box: 3 filed
+        It has 3 stock numbers, 3 fronts and 3 backs.
+        The sheets were turned left to right.
+      Filed 2 new cards.
+
+      """
+    expect run_command("file job") == CommandResult { stdout }
+    expect pictures("listings") == (three_listings + ["S2/description.txt=mine"]).sorted()
+    expect not main_host().edit_disk(disk => disk.folders.has("job/.filing"))
+    expect pictures(".filing") == []
   })
 }

@@ -229,3 +229,24 @@ test "a damaged record of the leftovers stops the job" with scenarios {
     expect answer.exit_code == 2 and answer.stderr.starts_with("cardpair: leftovers.json: ")
   })
 }
+
+test "a pair with no stock number releases a leftover if its other crop isn't one" with scenarios {
+  with_box(0, " | f3.jpg f4.jpg", " | . r2.jpg r1.jpg", ",f3.jpg,r1.jpg", () => {
+    append("job/stock.csv", "S3,box\nS4,box\n")
+    write_file("job/filed.csv", "stock,front,back\nS1,f1.jpg,b1.jpg\nS2,f2.jpg,b2.jpg\n")
+    write_file(
+      "job/leftovers.json",
+      `{"batches": {"box": {"fronts": ["f1.jpg", "f2.jpg"], "repeats": [["r2.jpg", "r1.jpg"]]}}}`,
+    )
+    stdout = """
+      Batch box: 2 ready
+        It has 2 stock numbers, 2 fronts and 2 backs.
+        The sheets were turned left to right.
+          S3: f3.jpg + r1.jpg
+          S4: f4.jpg + r2.jpg
+      The pictures are in job/preview.html
+
+      """
+    expect run_command("preview job") == CommandResult { stdout }
+  })
+}

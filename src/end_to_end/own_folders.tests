@@ -145,3 +145,10 @@ test "whenever a picture is saved in a card's folder during a filing, nothing is
     }
   })
 }
+
+test "a picture that's called front is in the way, and a document isn't" with scenarios {
+  with_three_cards(() => {
+    _ = keep_in_listings("S1/front.txt S2/Front.png")
+    expect run_command("preview job") == in_the_way("listings/S2/Front.png")
+  })
+}

@@ -2,7 +2,7 @@
 import server/scenarios { CommandResult, run_command, write_file }
 import /src/collector
 import ./helpers/answers { preview_and_file }
-import ./helpers/disks { append, pictures, retype }
+import ./helpers/disks { append, move_crop, pictures, retype }
 import ./helpers/job_lists { add_crops, take_out_of_lists, write_lists, write_pairs }
 import ./helpers/samples { full_scans, full_sheet_pairs, with_box, with_late_rescan, with_machine }
 import ./helpers/sittings { Sittings }
@@ -235,5 +235,44 @@ test "whatever is sold and scanned between filings, true lists fit and every car
     job.expect_all_filed()
     write_lists(job.listed(), job.folder)
     expect run_command("preview {job.folder}").exit_code == 0
+  })
+}
+
+// S4 has been filed, and then the first sheet's first back scan was taken out, and S3's added.
+test "a stack's order is read from a record that was saved earlier" with scenarios {
+  fronts = "f1.jpg f2.jpg | f3.jpg | . . . f4.jpg"
+  with_box(4, fronts, " | . . b3.jpg | . . . . . b4.jpg | . r2.jpg r1.jpg", "", () => {
+    write_file("job/filed.csv", "stock,front,back\nS4,f4.jpg,b4.jpg\n")
+    move_crop("f4.jpg", "listings/S4/front.jpg")
+    move_crop("b4.jpg", "listings/S4/back.jpg")
+    write_file(
+      "job/leftovers.json",
+      `{"batches": {"box": {"fronts": ["f4.jpg"], "repeats": [["b2.jpg", "b1.jpg"]]}},`
+        + `"retired": [], "stacks": [{"sheets": [["r2.jpg", "r1.jpg"], ["b4.jpg"]],`
+        + `"orders": ["same"], "rescans": ["r2.jpg", "r1.jpg"], "firsts": ["b2.jpg", "b1.jpg"]}]}`,
+    )
+    waiting = """
+      Batch box: waiting for a known pair
+        It has 4 stock numbers, 4 fronts and 4 backs.
+        r2.jpg may be from a rescan of a sheet whose first scan was taken out.
+        Find its card, and add it to pairs.csv with its stock number.
+      The pictures are in job/preview.html
+
+      """
+    expect run_command("preview job") == CommandResult { exit_code: 1, stdout: waiting }
+
+    write_pairs("S2,f2.jpg,r2.jpg")
+    settled = """
+      Batch box: 1 filed, 3 ready
+        It has 4 stock numbers, 4 fronts and 4 backs.
+        The sheets were turned left to right.
+        The backs were scanned in the same order.
+          S1: f1.jpg + r1.jpg
+          S2: f2.jpg + r2.jpg
+          S3: f3.jpg + b3.jpg
+      The pictures are in job/preview.html
+
+      """
+    expect run_command("preview job") == CommandResult { stdout: settled }
   })
 }

@@ -328,3 +328,18 @@ test "without --checked, no mix of faults files a picture under another card" wi
     expect filed > 20 and refused > 20
   })
 }
+
+test "--strict asks about a like sheet whose only pair has no stock number" with scenarios {
+  pairs = "S1,f1.jpg,b1.jpg ,f2.jpg,b2.jpg S3,f3.jpg,b3.jpg"
+  with_box(3, "f1.jpg | f2.jpg | f3.jpg", ". . b1.jpg | . . b2.jpg | . . b3.jpg", pairs, () => {
+    stdout = """
+      Batch box: waiting for a known pair
+        It has 3 stock numbers, 3 fronts and 3 backs.
+        Find S2, and add its front and back to pairs.csv.
+        Some that would fit: f2.jpg + b2.jpg, none + none.
+      The pictures are in job/preview.html
+
+      """
+    expect run_command("--strict preview job") == CommandResult { exit_code: 1, stdout }
+  })
+}
