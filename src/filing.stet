@@ -13,10 +13,10 @@ import error
 import io
 import sha256
 import system
-import ./folders { crops_folder, listings_folder }
+import ./folders { crops_folder, kind_of, listings_folder }
 import ./ledger_files { LedgerFile }
 import ./leftovers
-import ./listings { Ledger, Listing }
+import ./listings { Ledger, Listing, picture_path }
 import ./names
 import ./plans { Plan }
 import ./previews
@@ -58,7 +58,7 @@ fn is_stuck(folder: io.Folder, listing: Listing) -> Bool {
 // A front or a back may just be the collector's own, so each has to match any crop that's left.
 fn has_listing(folder: io.Folder, listing: Listing) -> Bool {
   [(Side.front, listing.front), (Side.back, listing.back)].all(((side, crop)) => {
-    picture = staged_name(crop, side, "{listings_folder}/{listing.stock}")
+    picture = picture_path("{listings_folder}/{listing.stock}", crop, side)
     source = "{crops_folder}/{crop}"
     if kind_of(folder, picture) != :file { return false }
     kind = kind_of(folder, source) else return true
@@ -70,16 +70,10 @@ fn has_crop(folder: io.Folder, crop: Str) -> Bool {
   kind_of(folder, "{crops_folder}/{crop}") is not none
 }
 
-// Nothing is below a file, or below a link to a folder that has been put elsewhere.
-fn kind_of(folder: io.Folder, path: Str) -> system.FileKind? {
-  stat = folder.stat(path) catch io.Error { reason: :link | :not_folder, .. } { none }
-  stat?.kind
-}
-
 // Whether both pictures have been read in this staging folder, and held what was previewed.
 spec fn was_found_in(staged: Str, card: Sighting) -> Bool {
-  was_read(staged_name(card.listing.front, :front, staged), card.front)
-    and was_read(staged_name(card.listing.back, :back, staged), card.back)
+  was_read(picture_path(staged, card.listing.front, :front), card.front)
+    and was_read(picture_path(staged, card.listing.back, :back), card.back)
 }
 
 spec fn was_read(path: Str, digest: Digest) -> Bool {
@@ -182,7 +176,7 @@ fn check_none_left_behind(folder: io.Folder, ledger: Ledger, seen: Sightings) {
   for stock in folder.list_names(staging_folder) {
     staged = "{staging_folder}/{stock}"
     if ledger.has(stock) or not names.is_stock_number(stock) { continue }
-    if not folders.is_folder(folder, staged) or folder.list_names(staged).is_empty() { continue }
+    if kind_of(folder, staged) != :folder or folder.list_names(staged).is_empty() { continue }
 
     moves = seen.cards
       .filter(card => card.listing.stock == stock)
@@ -297,7 +291,7 @@ fn moves_back(folder: io.Folder, listing: Listing) -> List<Text> {
 // Returns where a picture of a pending listing is now.
 fn locate(folder: io.Folder, stock: Str, crop: Str, side: Side) -> Text {
   for parent in [staging_folder, borrowed_folder] {
-    staged = staged_name(crop, side, "{parent}/{stock}")
+    staged = picture_path("{parent}/{stock}", crop, side)
     if folder.exists(staged) { return staged }
   }
 
@@ -431,8 +425,8 @@ fn check_staged(folder: io.Folder, card: Sighting, staged: Str) {
   claim if succeeds { was_found_in(staged, card) }
 
   listing = card.listing
-  check_picture(folder, staged_name(listing.front, :front, staged), card.front, listing)
-  check_picture(folder, staged_name(listing.back, :back, staged), card.back, listing)
+  check_picture(folder, picture_path(staged, listing.front, :front), card.front, listing)
+  check_picture(folder, picture_path(staged, listing.back, :back), card.back, listing)
 }
 
 fn borrow(folder: io.Folder, listing: Listing) {
@@ -453,22 +447,18 @@ fn reveal_listing(folder: io.Folder, staged: Str, stock: Str) {
   folder.rename_new(staged, "{listings_folder}/{stock}")
 }
 
-fn staged_name(crop: Str, side: Side, staged: Str) -> Text {
-  "{staged}/{side.name}{names.extension(crop)}"
-}
-
 // `earlier` is another staging folder, which the picture may have been moved to already.
 fn stage(folder: io.Folder, crop: Str, side: Side, staged: Str, earlier: Str? = none) {
   // It moves just this crop, to this side's name in the staging folder.
   claim before io.Folder.rename_new(_, from, to, _, _) {
-    (from == "crops/{crop}" or (earlier is some(other) and from == staged_name(crop, side, other)))
+    (from == "crops/{crop}" or (earlier is some(other) and from == picture_path(other, crop, side)))
       and to == "{staged}/{side.name}{names.extension(crop)}"
   }
 
   // If it succeeds, the picture is there.
   claim if succeeds {
     io.Folder.rename_new returned _ or any io.Folder.exists(_, name) returned found {
-      found and name == staged_name(crop, side, staged)
+      found and name == picture_path(staged, crop, side)
     }
   }
 
@@ -476,18 +466,18 @@ fn stage(folder: io.Folder, crop: Str, side: Side, staged: Str, earlier: Str? = 
   claim before io.Folder.remove(_, removed, _) {
     any io.Folder.read(_, name, _) returned contents {
       name == removed and any io.Folder.read(_, other, _) returned kept {
-        other == staged_name(crop, side, staged) and kept == contents
+        other == picture_path(staged, crop, side) and kept == contents
       }
     }
   }
 
-  source = if earlier is some(other) and folder.exists(staged_name(crop, side, other)) {
-    staged_name(crop, side, other)
+  source = if earlier is some(other) and folder.exists(picture_path(other, crop, side)) {
+    picture_path(other, crop, side)
   } else {
     "{crops_folder}/{crop}"
   }
 
-  destination = staged_name(crop, side, staged)
+  destination = picture_path(staged, crop, side)
   if not folder.exists(destination) {
     folder.rename_new(source, destination)
     return

@@ -49,7 +49,7 @@ fn check_can_be_filed(folder: io.Folder, listing: listings.Listing) {
 pub fn check_has_room(folder: io.Folder, listing: listings.Listing) {
   path = "{listings_folder}/{listing.stock}"
   if not folder.exists(path) { return }
-  if not is_folder(folder, path) { fail folder.error(path, :exists) }
+  if kind_of(folder, path) != :folder { fail folder.error(path, :exists) }
   check_none_in_the_way(folder, path, listing, [])
 }
 
@@ -76,7 +76,7 @@ pub fn check_none_in_the_way(
     if added.has(name) { continue }
     inside = "{path}/{name}"
     if needed.has(name.lower_ascii())
-        or (names.is_front_or_back(name) and not is_folder(folder, inside)) {
+        or (names.is_front_or_back(name) and kind_of(folder, inside) != :folder) {
       advice = "rename it, since the card's own pictures are called front and back"
       fail error.other(system.unquoted_line("{folder.error(inside, :exists)}: {advice}"))
     }
@@ -87,12 +87,13 @@ pub fn check_none_in_the_way(
 spec fn is_harmless(parent: Str, name: Str, added: [Text]) -> Bool {
   added.has(name)
     or not names.is_front_or_back(name)
-    or is_folder(path: "{parent}/{name}") returned true
+    or kind_of(path: "{parent}/{name}") returned some(:folder)
 }
 
-// A link to a folder isn't one.
-pub fn is_folder(folder: io.Folder, path: Str) -> Bool {
-  folder.stat(path) is some(stat) and stat.kind is :folder
+// Returns none if nothing is there. A link to a folder isn't one, so nothing is below it.
+pub fn kind_of(folder: io.Folder, path: Str) -> system.FileKind? {
+  stat = folder.stat(path) catch io.Error { reason: :link | :not_folder, .. } { none }
+  stat?.kind
 }
 
 pub fn read_if_present(folder: io.Folder, name: Str) -> Text {

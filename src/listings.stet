@@ -3,6 +3,7 @@ import csv
 import ./batches { Card }
 import ./ledger_files
 import ./names
+import ./sheets { Side }
 import ./tables { Mistake }
 
 pub const ledger_file = "filed.csv"
@@ -22,9 +23,15 @@ pub fn of_card(stock: Str, card: Card) -> Listing? {
 
 pub fn Listing.card(self) -> Card { Card { front: @front, back: @back } }
 
-// What the front and the back are called in the listing's folder.
+// What a crop is called once it's in its card's folder.
+fn picture_name(crop: Str, side: Side) -> Text { "{side.name}{names.extension(crop)}" }
+
+pub fn picture_path(card_folder: Str, crop: Str, side: Side) -> Text {
+  "{card_folder}/{picture_name(crop, side)}"
+}
+
 pub fn Listing.picture_names(self) -> List<Text> {
-  ["front{names.extension(@front)}", "back{names.extension(@back)}"]
+  [picture_name(@front, :front), picture_name(@back, :back)]
 }
 
 spec fn shares_nothing(a: Listing, b: Listing) -> Bool {
