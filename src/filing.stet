@@ -3,7 +3,7 @@
 // Each listing is put together in a staging folder, which is renamed into the listings once it has
 // both pictures. The staging folders are made first, and then saving the ledger commits us to the
 // whole filing. So a staging folder that's in the ledger has to be finished, and one that isn't is
-// an empty leftover.
+// still empty, and is removed.
 //
 // A folder that the collector made can't be given both pictures in one step. So once they're
 // staged, it's borrowed from the listings, takes over as the card's staging folder, and goes back
@@ -319,23 +319,25 @@ fn finish(folder: io.Folder, ledger: Ledger, seen: Sightings) -> Size {
   remove_outdated_preview(folder, ledger)
   pending = pending_cards(folder, ledger, seen)
   for card in pending { publish(folder, card) }
-  remove_staging(folder)
+  clean_up(folder)
   pending.size
 }
 
-// This fails, rather than lose a picture, if a listing's folder isn't empty.
-fn remove_staging(folder: io.Folder) {
+// Ends a filing by removing all of .filing. It fails, rather than lose a picture, if a card's
+// folder there isn't empty.
+fn clean_up(folder: io.Folder) {
   claim before io.Folder.remove(_, name, _) { name == ".filing" or name.starts_with(".filing/") }
 
   for name in folder.list_names(staging_folder) {
-    if "{staging_folder}/{name}" != record_file { remove_staged(folder, name) }
+    if "{staging_folder}/{name}" != record_file { remove_from_staging(folder, name) }
   }
 
   folder.remove(record_file)
   folder.remove(staging_folder)
 }
 
-fn remove_staged(folder: io.Folder, name: Str) {
+// Removes one file or empty folder.
+fn remove_from_staging(folder: io.Folder, name: Str) {
   claim before io.Folder.remove(_, removed, _) { removed.starts_with(".filing/") }
 
   folder.remove("{staging_folder}/{name}")
@@ -417,7 +419,7 @@ fn publish(folder: io.Folder, card: Sighting) {
   folders.check_none_in_the_way(folder, borrowed, listing, listing.picture_names())
 
   // This comes first, since a card that has a staging folder is still to be published.
-  remove_staged(folder, listing.stock)
+  remove_from_staging(folder, listing.stock)
   reveal_listing(folder, borrowed, listing.stock)
 }
 

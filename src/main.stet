@@ -40,8 +40,8 @@ claim before io.Folder.save(_, name, _, _, _) {
 claim never uses io.Folder.remove except [
   filing.stage,
   filing.remove_outdated_preview,
-  filing.remove_staged,
-  filing.remove_staging,
+  filing.remove_from_staging,
+  filing.clean_up,
 ]
 
 // Pictures and the collector's folders only move as one of the ledger's listings is published.
