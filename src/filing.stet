@@ -11,7 +11,6 @@
 import bytes
 import error
 import io
-import sha256
 import system
 import ./folders { crops_folder, kind_of, listings_folder }
 import ./ledger_files { LedgerFile }
@@ -21,19 +20,9 @@ import ./names
 import ./plans { Plan }
 import ./previews
 import ./sheets { Side }
-import ./sightings { Digest, Sighting, Sightings }
+import ./sightings { Sighting, Sightings }
+import ./staging { borrowed_folder, record_file, staging_folder, was_found_in }
 import ./tables { Mistake }
-
-const staging_folder = ".filing"
-
-// What the preview showed of the filing's pictures. It's there for as long as any card's staging
-// folder is. No stock number starts with a dot.
-const record_file = ".filing/.previewed"
-
-// Where a folder of the collector's waits while it gets its pictures.
-const borrowed_folder = ".filing/.borrowed"
-
-pub fn is_unfinished(folder: io.Folder) -> Bool { folder.exists(staging_folder) }
 
 // Fails if the ledger has cards that no filing will move, as it does once a staging folder is lost.
 pub fn check_none_stuck(folder: io.Folder, ledger: Ledger) {
@@ -68,18 +57,6 @@ fn has_listing(folder: io.Folder, listing: Listing) -> Bool {
 
 fn has_crop(folder: io.Folder, crop: Str) -> Bool {
   kind_of(folder, "{crops_folder}/{crop}") is not none
-}
-
-// Whether both pictures have been read in this staging folder, and held what was previewed.
-spec fn was_found_in(staged: Str, card: Sighting) -> Bool {
-  was_read(picture_path(staged, card.listing.front, :front), card.front)
-    and was_read(picture_path(staged, card.listing.back, :back), card.back)
-}
-
-spec fn was_read(path: Str, digest: Digest) -> Bool {
-  any io.Folder.read(_, name, _) returned contents {
-    name == path and sha256.sha256(contents) == digest
-  }
 }
 
 // Any earlier filing has to be finished first.
@@ -141,14 +118,14 @@ fn save_ledger(folder: io.Folder, plan: Plan) {
 // Finishes any filing that was interrupted, and returns how many listings that published.
 pub fn resume(folder: io.Folder, ledger: Ledger) -> Size {
   claim before finish(_, _, seen) { last read_record returned recorded and recorded == seen }
-  claim before finish(_, _, _) { check_unchanged returned _ }
+  claim before finish(_, _, _) { staging.check_unchanged returned _ }
 
-  if not is_unfinished(folder) { return 0 }
+  if not staging.is_unfinished(folder) { return 0 }
   check_borrowed_can_go_back(folder, ledger)
   seen = read_record(folder, ledger)
   check_none_left_behind(folder, ledger, seen)
-  pending = pending_cards(folder, ledger, seen)
-  check_unchanged(folder, pending)
+  pending = staging.pending_cards(folder, ledger, seen)
+  staging.check_unchanged(folder, pending)
   for card in pending { folders.check_has_room(folder, card.listing) }
   folder.make_folders(listings_folder)  // It may have been moved away since the interruption.
   finish(folder, ledger, seen)
@@ -156,7 +133,7 @@ pub fn resume(folder: io.Folder, ledger: Ledger) -> Size {
 
 // A borrowed folder only goes back with its card's pictures, and only if its place is still free.
 fn check_borrowed_can_go_back(folder: io.Folder, ledger: Ledger) {
-  for stock in borrowed_names(folder) {
+  for stock in staging.borrowed_names(folder) {
     home = "{listings_folder}/{stock}"
     borrowed = "{borrowed_folder}/{stock}"
     problem = if folder.exists(home) {
@@ -180,7 +157,7 @@ fn check_none_left_behind(folder: io.Folder, ledger: Ledger, seen: Sightings) {
 
     moves = seen.cards
       .filter(card => card.listing.stock == stock)
-      .flat_map(card => moves_back(folder, card.listing))
+      .flat_map(card => staging.moves_back(folder, card.listing))
     otherwise = if moves.is_empty() {
       Text("move what's in it back to where it came from")
     } else {
@@ -204,98 +181,15 @@ fn read_record(folder: io.Folder, ledger: Ledger) -> Sightings {
 
   previewed = previews.read_record(folder)?.seen.cards else []
   numbers = Set.of(previewed.map(card => Text(card.listing.stock)))
-  others = pending_listings(folder, ledger).filter(listing => not numbers.has(listing.stock))
+  others =
+    staging.pending_listings(folder, ledger).filter(listing => not numbers.has(listing.stock))
   Sightings {
     cards: previewed + others.map(listing => Sighting {
       listing,
-      front: sightings.digest(folder, locate(folder, listing.stock, listing.front, :front)),
-      back: sightings.digest(folder, locate(folder, listing.stock, listing.back, :back)),
+      front: sightings.digest(folder, staging.locate(folder, listing.stock, listing.front, :front)),
+      back: sightings.digest(folder, staging.locate(folder, listing.stock, listing.back, :back)),
     }),
   }
-}
-
-// Lists the ledger's listings that are still to be published.
-fn pending_listings(folder: io.Folder, ledger: Ledger) -> List<Listing> {
-  claim if succeeds {
-    every listing in result { ledger.listings.has(listing) }
-  }
-
-  staged = Set.of(folder.list_names(staging_folder) + borrowed_names(folder))
-  ledger.listings.filter(listing => staged.has(listing.stock))
-}
-
-fn borrowed_names(folder: io.Folder) -> List<Text> {
-  folder.list_names(borrowed_folder) catch io.Error { reason: :missing, .. } { [] }
-}
-
-// Returns what was previewed of each of those, and fails if one wasn't.
-fn pending_cards(folder: io.Folder, ledger: Ledger, seen: Sightings) -> List<Sighting> {
-  claim if succeeds {
-    every card in result { seen.cards.has(card) and ledger.listings.has(card.listing) }
-  }
-
-  pending = Set.of(pending_listings(folder, ledger))
-  previewed = Set.of(seen.cards.map(card => card.listing))
-  for listing in pending {
-    if not previewed.has(listing) {
-      was = seen.cards.first_where(card => card.listing.stock == listing.stock)?.listing
-      fail changed(folder, "{listing.stock}'s row of {listings.ledger_file}", was else listing)
-    }
-  }
-
-  seen.cards.filter(card => pending.has(card.listing))
-}
-
-// Fails unless these cards' pictures hold what was previewed, whether or not they've been staged.
-fn check_unchanged(folder: io.Folder, cards: [Sighting]) {
-  for card in cards {
-    for side in Side.all {
-      (crop, digest) = card.picture(side)
-      check_picture(folder, locate(folder, card.listing.stock, crop, side), digest, card.listing)
-    }
-  }
-}
-
-fn check_picture(folder: io.Folder, path: Str, digest: Digest, listing: Listing) {
-  claim if succeeds { was_read(path, digest) }
-
-  if sightings.digest(folder, path) != digest { fail changed(folder, path, listing) }
-}
-
-// A card can only be taken out of a filing once its staged pictures are crops again, and any folder
-// that was borrowed for it is back.
-fn changed(folder: io.Folder, what: Str, listing: Listing) -> error.Error {
-  var steps = moves_back(folder, listing)
-  borrowed = "{borrowed_folder}/{listing.stock}"
-  if folder.exists(borrowed) {
-    steps.push("move {borrowed} to {listings_folder}/{listing.stock}")
-  }
-
-  steps.push("take {listing.stock} out of {listings.ledger_file}")
-  advice = "put it back, or {steps.join(" and ")}"
-  error.other(system.unquoted_line("{what} has changed since the preview: {advice}"))
-}
-
-// Says how to make a card's staged pictures crops again.
-fn moves_back(folder: io.Folder, listing: Listing) -> List<Text> {
-  var steps = List<Text>()
-  for (side, crop) in [(Side.front, listing.front), (Side.back, listing.back)] {
-    path = locate(folder, listing.stock, crop, side)
-    source = "{crops_folder}/{crop}"
-    if path != source { steps.push("move {path} to {source}") }
-  }
-
-  steps
-}
-
-// Returns where a picture of a pending listing is now.
-fn locate(folder: io.Folder, stock: Str, crop: Str, side: Side) -> Text {
-  for parent in [staging_folder, borrowed_folder] {
-    staged = picture_path("{parent}/{stock}", crop, side)
-    if folder.exists(staged) { return staged }
-  }
-
-  "{crops_folder}/{crop}"
 }
 
 fn finish(folder: io.Folder, ledger: Ledger, seen: Sightings) -> Size {
@@ -317,7 +211,7 @@ fn finish(folder: io.Folder, ledger: Ledger, seen: Sightings) -> Size {
   // A run that was killed may have saved the ledger, or moved or removed a folder, without a sync.
   folder.sync_all(["", listings_folder, staging_folder, borrowed_folder])
   remove_outdated_preview(folder, ledger)
-  pending = pending_cards(folder, ledger, seen)
+  pending = staging.pending_cards(folder, ledger, seen)
   for card in pending { publish(folder, card) }
   clean_up(folder)
   pending.size
@@ -396,13 +290,13 @@ fn publish(folder: io.Folder, card: Sighting) {
   listing = card.listing
   staged = "{staging_folder}/{listing.stock}"
   borrowed = "{borrowed_folder}/{listing.stock}"
-  check_unchanged(folder, [card])
+  staging.check_unchanged(folder, [card])
   if not folder.exists(borrowed) {
     stage(folder, listing.front, :front, staged)
     stage(folder, listing.back, :back, staged)
 
     // Another program could have replaced a crop just before it was moved.
-    check_staged(folder, card, staged)
+    staging.check_staged(folder, card, staged)
     if not folder.exists("{listings_folder}/{listing.stock}") {
       reveal_listing(folder, staged, listing.stock)
       return
@@ -413,7 +307,7 @@ fn publish(folder: io.Folder, card: Sighting) {
 
   stage(folder, listing.front, :front, borrowed, earlier: staged)
   stage(folder, listing.back, :back, borrowed, earlier: staged)
-  check_staged(folder, card, borrowed)
+  staging.check_staged(folder, card, borrowed)
 
   // Something could have been put in the folder just before it was borrowed, or since.
   folders.check_none_in_the_way(folder, borrowed, listing, listing.picture_names())
@@ -421,14 +315,6 @@ fn publish(folder: io.Folder, card: Sighting) {
   // This comes first, since a card that has a staging folder is still to be published.
   remove_from_staging(folder, listing.stock)
   reveal_listing(folder, borrowed, listing.stock)
-}
-
-fn check_staged(folder: io.Folder, card: Sighting, staged: Str) {
-  claim if succeeds { was_found_in(staged, card) }
-
-  listing = card.listing
-  check_picture(folder, picture_path(staged, listing.front, :front), card.front, listing)
-  check_picture(folder, picture_path(staged, listing.back, :back), card.back, listing)
 }
 
 fn borrow(folder: io.Folder, listing: Listing) {

@@ -474,7 +474,7 @@ fn interrupt_while_borrowing(moved_count: Size) {
 
 test "if a picture changes while a folder is borrowed, following the advice gives the folder back" {
   interrupt_while_borrowing(each(0, 1, 2))
-  io.save(in_job(locate(io.Folder.open_to_edit("job"), "S0", "a", :front)), "another")
+  io.save(in_job(staging.locate(io.Folder.open_to_edit("job"), "S0", "a", :front)), "another")
   follow_advice(complaint())
   expect listed_files() == ["S0/more/front=my close-up", "S0/notes=my notes"]
 

@@ -12,6 +12,7 @@ import ./plans { Plan }
 import ./previews
 import ./reports
 import ./sightings
+import ./staging
 
 // Files are only changed in these ways, so no rename can replace a picture.
 claim never uses files except [
@@ -136,7 +137,7 @@ fn preview(folder: io.Folder, caution: Caution) -> Plan {
     last sightings.read(ready: shown.ready()) returned seen and recorded == seen
   }
 
-  if filing.is_unfinished(folder) {
+  if staging.is_unfinished(folder) {
     io.print_error("cardpair: a filing was interrupted, so run the file command to finish it")
   }
 
