@@ -1,12 +1,12 @@
 import csv
-import file_details
 import system { FakeDisk }
 import ./drawings { batch }
+import ./filed_cards
 
 const crops: List<Text> = ["a", "b", "A", "B"]
 
 // Each picture holds its own name.
-fn disk_with_crops() -> FakeDisk {
+pub fn disk_with_crops() -> FakeDisk {
   var disk = FakeDisk.new()
   for crop in crops { disk.files["job/crops/{crop}"] = copy crop.bytes }
   disk.files["job/preview.html"] = copy "the preview".bytes
@@ -15,7 +15,7 @@ fn disk_with_crops() -> FakeDisk {
 
 with Fs, Disk, FileInfo, FileControl = disk_with_crops()
 
-fn file_both_cards() {
+pub fn file_both_cards() {
   folder = io.Folder.open_to_edit("job")
   ledger = folders.read_ledger(folder)
   _ = resume(folder, ledger)
@@ -110,7 +110,7 @@ fn follow_advice(complaint: Str) {
   }
 }
 
-fn in_job(name: Str) -> Path {
+pub fn in_job(name: Str) -> Path {
   job: Path = "job"
   job.inside(name) else panic("the advice stays in the job's folder")
 }
@@ -243,75 +243,6 @@ test "the advice for a changed row gives a staged picture the name that it had" 
   expect contents("S0") == ["back=A", "front=a"]
 }
 
-test "a filed card isn't stuck if its crops' folder has become a link or a file" {
-  if each(false, true) {
-    file_details.make_symlink("elsewhere", "job/crops/old")
-  } else {
-    io.save("job/crops/old", "a picture")
-  }
-
-  listing = Listing { stock: "S9", front: "old/a", back: "old/A" }
-  expect not is_stuck(io.Folder.open_to_edit("job"), listing)
-}
-
-test "a filed card whose crop's name is used again is stuck, until the stray is moved away" {
-  file_both_cards()
-  io.save("job/crops/a", "another")
-  if each(false, true) {
-    io.rename("job/listings/S0", "sold")
-    file_details.make_symlink("../../sold", "job/listings/S0")
-  }
-
-  listing = Listing { stock: "S0", front: "a", back: "A" }
-  expect is_stuck(io.Folder.open_to_edit("job"), listing)
-  io.rename("job/crops/a", "aside")
-  expect not is_stuck(io.Folder.open_to_edit("job"), listing)
-}
-
-type Thing = nothing | picture | other_picture | folder | link
-
-// `picture` is what the right picture holds.
-fn put(thing: Thing, name: Str, picture: Str) {
-  match thing {
-    :nothing => {}
-    :picture => io.save(in_job(name), picture)
-    :other_picture => io.save(in_job(name), "another")
-    :folder => io.make_folders(in_job(name))
-    :link => file_details.make_symlink("elsewhere", in_job(name))
-  }
-}
-
-test "whatever is in the place of a card's crops and listing, it's only filed if no picture is left out" {
-  set_time_limit(120s)
-  io.make_folders("job/listings")
-  listing = each(Thing.all)
-  put(listing, "listings/S9", "S9")
-  var has_crops = false, is_listed = true
-  for side in Side.all {
-    crop = each(Thing.all)
-    picture = if listing is :folder { each(Thing.all) } else { Thing.nothing }
-    put(crop, "crops/{side.name}9", side.name)
-    put(picture, "listings/S9/{side.name}", side.name)
-    if crop is not :nothing { has_crops = true }
-    if picture is :nothing | :folder | :link or (crop is not :nothing and crop != picture) {
-      is_listed = false
-    }
-  }
-
-  staged = each(Thing.nothing, Thing.picture, Thing.folder)
-  io.make_folders("job/.filing")
-  put(staged, ".filing/S9", "S9")
-
-  var complained = ""
-  ledger = listings.read_ledger("stock,front,back\nS9,front9,back9\n")
-  check_none_stuck(io.Folder.open_to_edit("job"), ledger) catch e { complained = "{e}" }
-  expect if not has_crops or is_listed or staged is :folder {
-    complained == ""
-  } else {
-    complained.starts_with("filed.csv: S9 ")
-  }
-}
-
 type Position = Int where 0 <= it <= 3
 
 // A column of the collector's: its heading, S0's cell, and the cell of a row that has no card.
@@ -436,7 +367,7 @@ test "after a power cut at any point, a folder that was made first has both pict
   expect crops.all(crop => copies_of(crop) >= 1)
   expect copies_of("my notes") == 1 and copies_of("my close-up") == 1
   folder = io.Folder.open_to_edit("job")
-  check_none_stuck(folder, folders.read_ledger(folder))
+  filed_cards.check_none_stuck(folder, folders.read_ledger(folder))
 
   file_both_cards()
   expect_filed_beside_my_things()

@@ -5,6 +5,7 @@ import error
 import io
 import system
 import ./deduction { Caution }
+import ./filed_cards
 import ./filing
 import ./folders
 import ./importing
@@ -108,7 +109,7 @@ fn run(options: Options) -> Bool {
   folder = io.Folder.open_to_edit(path.path())
   _lock = folder.lock()
   if options.command is not :import(_) {
-    filing.check_none_stuck(folder, folders.read_ledger(folder))
+    filed_cards.check_none_stuck(folder, folders.read_ledger(folder))
   }
 
   plan = match options.command {
