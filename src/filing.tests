@@ -1,4 +1,5 @@
 import csv
+import error
 import system { FakeDisk }
 import ./drawings { batch }
 import ./filed_cards
@@ -24,7 +25,7 @@ pub fn file_both_cards() {
 }
 
 // Lists a listing's files with what they hold.
-fn contents(stock: Str) -> List<Text> {
+pub fn contents(stock: Str) -> List<Text> {
   io.list_names("job/listings/{stock}")
     .map(name => "{name}={io.read_text("job/listings/{stock}/{name}")}")
 }
@@ -55,7 +56,7 @@ test "after a power cut at any point, each listing is whole and no picture is lo
 }
 
 // Stops a filing at the first card, and leaves it as if just that card's front had been moved.
-fn interrupt_filing() {
+pub fn interrupt_filing() {
   folder = io.Folder.open_to_edit("job")
   plan = plans.make([batch(2, "ab./.../...", ".BA/.../...")], Ledger(), :trust_counts)
   seen = sightings.read(folder, plan.ready())
@@ -65,99 +66,14 @@ fn interrupt_filing() {
   io.rename("job/crops/a", "job/.filing/S0/front")
 }
 
-test "a picture that changes while a filing is interrupted isn't filed" {
-  interrupt_filing()
-  crop = each("A", "b", "B")
-  io.save("job/crops/{crop}", "another")
-  expect file_both_cards() fails error.Error { .. }
-  expect io.list_names("job/listings") == [] and io.list_names("job/crops").size == 3
-
-  io.save("job/crops/{crop}", crop)
-  file_both_cards()
-  expect contents("S0") == ["back=A", "front=a"] and contents("S1") == ["back=B", "front=b"]
-}
-
-test "a card whose picture changed can be taken out of an interrupted filing" {
-  interrupt_filing()
-  io.save("job/crops/b", "another")
-  folder = io.Folder.open_to_edit("job")
-  expect resume(folder, listings.read_ledger("stock,front,back\nS0,a,A\n")) == 1
-  expect io.list_names("job/listings") == ["S0"] and io.list_names("job/crops") == ["B", "b"]
-}
-
-test "the advice for a changed picture says to move back the one that's already staged" {
-  interrupt_filing()
-  io.save("job/crops/A", "another")
-  expect complaint().ends_with(
-    "crops/A has changed since the preview: put it back, or move .filing/S0/front to crops/a and take S0 out of filed.csv"
-  )
-}
-
-fn complaint() -> Text {
+pub fn complaint() -> Text {
   file_both_cards() catch e { return "{e}" }
   "filed"
-}
-
-// Makes each move that the complaint asks for, and takes out the row that it names.
-fn follow_advice(complaint: Str) {
-  words = complaint.words().list()
-  for at, word in words {
-    if word == "move" { io.rename_new(in_job(words[at + 1]), in_job(words[at + 3])) }
-    if word == "take" {
-      rows = io.read_text("job/filed.csv").lines().map(row => "{row}\n")
-      io.save("job/filed.csv", rows.filter(row => row.cut(',').0 != words[at + 1]).join(""))
-    }
-  }
 }
 
 pub fn in_job(name: Str) -> Path {
   job: Path = "job"
   job.inside(name) else panic("the advice stays in the job's folder")
-}
-
-test "whatever was staged and whatever changed, following the advice lets the job be finished" {
-  interrupt_filing()
-  var paths: List<Text> = [".filing/S0/front", "crops/A", "crops/b", "crops/B"]
-  for at, staged in [".filing/S0/back", ".filing/S1/front", ".filing/S1/back"] {
-    if each(false, true) {
-      io.rename(in_job(paths[at + 1]), in_job(staged))
-      paths[at + 1] = staged
-    }
-  }
-
-  var held: List<Text> = ["a", "A", "b", "B"]
-  changed_at = each(0..4)
-  held[changed_at] = "another"
-  io.save(in_job(paths[changed_at]), "another")
-
-  follow_advice(complaint())
-  file_both_cards()
-  expect contents("S0") == ["back={held[1]}", "front={held[0]}"]
-  expect contents("S1") == ["back={held[3]}", "front={held[2]}"]
-}
-
-test "a run that fails for a half-moved card's missing row doesn't let a changed picture be filed" {
-  interrupt_filing()
-  rows = io.read_text("job/filed.csv")
-  io.save("job/filed.csv", rows.replace("S0,a,A\n", ""))
-  for _ in 0..each(1, 2) { expect complaint() != "filed" }
-
-  io.save("job/filed.csv", rows)
-  io.save("job/crops/A", "another")
-  expect complaint().contains("crops/A has changed since the preview")
-  expect listed_files() == [] and io.list_names("job/crops") == ["A", "B", "b"]
-}
-
-test "if a half-moved card's row is taken out, the filing names it and says what to do" {
-  interrupt_filing()
-  io.save("job/filed.csv", "stock,front,back\nS1,b,B\n")
-  expect complaint().ends_with(
-    "S0 is out of filed.csv, but .filing/S0 isn't empty: put its row back, or move .filing/S0/front to crops/a"
-  )
-
-  follow_advice(complaint())
-  file_both_cards()
-  expect contents("S0") == ["back=A", "front=a"] and contents("S1") == ["back=B", "front=b"]
 }
 
 // Unlike `file_both_cards`, this takes no fresh look at the pictures.
@@ -188,26 +104,11 @@ test "wherever two runs stop, and whichever rows are out meanwhile, no changed p
   expect_listings_whole()
 }
 
-test "a damaged record stops an interrupted filing" {
-  interrupt_filing()
-  io.save("job/.filing/.previewed", "junk")
-  expect file_both_cards() fails io.Error { reason: :invalid, .. }
-}
-
 test "a new picture under the name of one that was already moved is kept" {
   interrupt_filing()
   io.save("job/crops/a", "another")
   file_both_cards()
   expect contents("S0") == ["back=A", "front=a"] and io.read_text("job/crops/a") == "another"
-}
-
-test "a picture in a staging folder that the ledger doesn't know is kept" {
-  Fs.files["job/.filing/S9/front"] = [1]
-  expect complaint().ends_with(
-    "S9 is out of filed.csv, but .filing/S9 isn't empty: put its row back, or move what's in it back to where it came from"
-  )
-
-  expect Fs.files.has("job/.filing/S9/front")
 }
 
 test "a picture that changes once a filing has begun isn't filed" {
@@ -217,30 +118,6 @@ test "a picture that changes once a filing has begun isn't filed" {
   io.save("job/crops/B", "another")
   expect file(folder, plan, seen) fails error.Error { .. }
   expect io.list_names("job/listings") == ["S0"] and io.list_names("job/crops") == ["B", "b"]
-}
-
-test "a picture that changes in the staging folder isn't filed" {
-  interrupt_filing()
-  io.save("job/.filing/S0/front", "another")
-  expect file_both_cards() fails error.Error { .. }
-  expect io.list_names("job/listings") == [] and io.list_names("job/crops").size == 3
-}
-
-test "an interrupted filing doesn't move a crop that was written into the ledger since" {
-  interrupt_filing()
-  io.save("job/crops/X", "another")
-  folder = io.Folder.open_to_edit("job")
-  edited = listings.read_ledger("stock,front,back\nS0,a,A\nS1,b,X\n")
-  expect resume(folder, edited) fails error.Error { .. }
-  expect io.list_names("job/listings") == [] and io.list_names("job/crops").size == 4
-}
-
-test "the advice for a changed row gives a staged picture the name that it had" {
-  interrupt_filing()
-  io.save("job/filed.csv", "stock,front,back\nS0,X.png,A\nS1,b,B\n")
-  follow_advice(complaint())
-  file_both_cards()
-  expect contents("S0") == ["back=A", "front=a"]
 }
 
 type Position = Int where 0 <= it <= 3
@@ -323,7 +200,7 @@ fn make_folders_first() {
 }
 
 // Lists the files in the listings, with what they hold.
-fn listed_files() -> List<Text> {
+pub fn listed_files() -> List<Text> {
   io
     .walk("job/listings", _ => true)
     .filter(entry => entry.stat.kind is not :folder)
@@ -331,7 +208,7 @@ fn listed_files() -> List<Text> {
     .sorted()
 }
 
-fn expect_filed_beside_my_things() {
+pub fn expect_filed_beside_my_things() {
   expect listed_files() == [
     "S0/back=A",
     "S0/front=a",
@@ -382,17 +259,8 @@ test "wherever a filing stops, folders that are made before it's finished are fi
   expect_filed_beside_my_things()
 }
 
-test "an interrupted filing moves nothing while something is in a later card's way" {
-  interrupt_filing()
-  io.make_folders("job/listings/S1")
-  name = each("front", "back.png")
-  io.save("job/listings/S1/{name}", "mine")
-  expect complaint().contains("S1/{name}\": it already exists")
-  expect listed_files() == ["S1/{name}=mine"] and io.list_names("job/crops").size == 3
-}
-
 // Leaves a filing as if it had just borrowed S0's folder, and moved this many pictures into it.
-fn interrupt_while_borrowing(moved_count: Size) {
+pub fn interrupt_while_borrowing(moved_count: Size) {
   make_folders_first()
   interrupt_filing()
   io.rename("job/crops/A", "job/.filing/S0/back")
@@ -401,46 +269,6 @@ fn interrupt_while_borrowing(moved_count: Size) {
   for side in Side.all[..moved_count] {
     io.rename("job/.filing/S0/{side.name}", "job/.filing/.borrowed/S0/{side.name}")
   }
-}
-
-test "if a picture changes while a folder is borrowed, following the advice gives the folder back" {
-  interrupt_while_borrowing(each(0, 1, 2))
-  io.save(in_job(staging.locate(io.Folder.open_to_edit("job"), "S0", "a", :front)), "another")
-  follow_advice(complaint())
-  expect listed_files() == ["S0/more/front=my close-up", "S0/notes=my notes"]
-
-  io.save("job/crops/a", "a")
-  file_both_cards()
-  expect_filed_beside_my_things()
-}
-
-test "a borrowed folder isn't forgotten if its card is taken out of the ledger" {
-  interrupt_while_borrowing(0)
-  io.rename("job/.filing/S0/front", "job/crops/a")
-  io.rename("job/.filing/S0/back", "job/crops/A")
-  io.save("job/filed.csv", "stock,front,back\nS1,b,B\n")
-  expect complaint().ends_with(
-    "S0 is out of filed.csv, but its folder isn't back: move .filing/.borrowed/S0 to listings/S0"
-  )
-
-  expect listed_files() == []
-  follow_advice(complaint())
-  file_both_cards()
-  expect_filed_beside_my_things()
-}
-
-test "a folder that's made again while the first is borrowed stops the filing, and both are kept" {
-  interrupt_while_borrowing(each(0, 1, 2))
-  io.make_folders("job/listings/S0")
-  io.save("job/listings/S0/notes", "more notes")
-  expect complaint().ends_with(
-    "listings/S0 was made again while your folder was in .filing/.borrowed/S0: put your things there, and remove listings/S0"
-  )
-
-  expect listed_files() == ["S0/notes=more notes"]
-  io.remove_tree("job/listings/S0")
-  file_both_cards()
-  expect_filed_beside_my_things()
 }
 
 test "a second front that's put in a borrowed folder keeps it from becoming a listing" {
