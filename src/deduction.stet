@@ -1,6 +1,7 @@
 // Decides whether a batch is settled, and if not, what to ask the collector.
 import ./audit
 import ./batches { Batch, Card, KnownPair }
+import ./like_sheets
 import ./search { Allowed, Arrangement, Sheet }
 import ./sheets { Side }
 import ./stacks { Faults, Turn }
@@ -23,34 +24,10 @@ pub data Settled { arrangement: Arrangement, turns: List<Turn>, trusted: List<Sh
 // A card that the arrangements disagree about, and some of the things that it could be.
 pub data Question { place: Size, guesses: List<Card> }
 
-// `is_unusual` means that nothing fits unless one side has both a skip and a repeat, which is more
-// often a sign of a mistake in the lists. A plan then puts every sheet with a ready card on trust.
-pub data Deduction { verdict: Verdict, is_unusual: Bool }
-
-// Whether none of these pairs names the scan, and a sheet uses another that's like it.
-pub spec fn is_in_doubt(
-  batch: Batch,
-  laid: [Sheet],
-  pairs: [KnownPair],
-  side: Side,
-  index: Int,
-) -> Bool {
-  batch.scans(side).get(index) is some(scan)
-    and not batches.is_named(scan, side, pairs)
-    and any sheet in laid {
-      sheet.scan(side) is some(used)
-        and used != index
-        and batch.scans(side).get(used) is some(other)
-        and sheets.is_alike(other, scan)
-    }
-}
-
-pub spec fn in_doubt(batch: Batch, laid: [Sheet], pairs: [KnownPair]) -> [Sheet] {
-  laid.filter(sheet => {
-    (sheet.front is some(front) and is_in_doubt(batch, laid, pairs, :front, front))
-      or (sheet.back is some(back) and is_in_doubt(batch, laid, pairs, :back, back))
-  })
-}
+// `needs_skip_and_repeat` means that nothing fits unless one side has both a skip and a repeat,
+// which is more often a sign of a mistake in the lists. A plan then puts every sheet with a ready
+// card on trust.
+pub data Deduction { verdict: Verdict, needs_skip_and_repeat: Bool }
 
 // The harm that trust could do is to give one sheet's pictures to two sheets' stock numbers. Any
 // two like scans could be of one sheet, and either could be the wrong one. So each is on trust,
@@ -73,8 +50,11 @@ pub spec fn marks_like_sheets(batch: Batch, settled: Settled) -> Bool {
 // If the counts were trusted, the sheets on trust are just those that are like another, and that no
 // pair with a stock number names.
 pub spec fn marks_repeats(deduced: Deduction, batch: Batch, caution: Caution) -> Bool {
-  if deduced.verdict is :settled(settled) and caution is :trust_counts and not deduced.is_unusual {
-    settled.trusted == in_doubt(batch, settled.arrangement.sheets, batch.numbered_pairs())
+  if deduced.verdict is :settled(settled)
+      and caution is :trust_counts
+      and not deduced.needs_skip_and_repeat {
+    settled.trusted
+        == like_sheets.unnamed_among(batch, settled.arrangement.sheets, batch.numbered_pairs())
       and marks_like_sheets(batch, settled)
   } else {
     true
@@ -87,7 +67,7 @@ pub fn deduce(batch: Batch, caution: Caution) -> Deduction {
 
   // The search found no other cards. Unless the counts were trusted, it allowed for any faults.
   claim if result.verdict is :settled(settled) {
-    if caution is :trust_counts and not result.is_unusual {
+    if caution is :trust_counts and not result.needs_skip_and_repeat {
       every each in fitting(batch, shown_by_counts(batch)) {
         each.cards == settled.arrangement.cards
       }
@@ -107,18 +87,18 @@ pub fn deduce(batch: Batch, caution: Caution) -> Deduction {
 
 fn propose(batch: Batch, caution: Caution) -> Deduction {
   if unplaced_crop(batch) is some(crop) {
-    return Deduction { verdict: :unplaced(crop), is_unusual: false }
+    return Deduction { verdict: :unplaced(crop), needs_skip_and_repeat: false }
   }
 
   likely = fitting(batch, shown_by_counts(batch))
   if caution is :trust_counts and likely.first() is some(first) {
-    trusted = sheets_in_doubt(batch, first.sheets, batch.numbered_pairs())
-    return Deduction { verdict: judge(likely, trusted), is_unusual: false }
+    trusted = like_sheets.find_unnamed(batch, first.sheets, batch.numbered_pairs())
+    return Deduction { verdict: judge(likely, trusted), needs_skip_and_repeat: false }
   }
 
   found = fitting(batch, any_faults)
   if found.is_empty() {
-    return Deduction { verdict: :impossible(blame(batch)), is_unusual: false }
+    return Deduction { verdict: :impossible(blame(batch)), needs_skip_and_repeat: false }
   }
 
   var verdict = judge(found, trusted: [])
@@ -126,7 +106,7 @@ fn propose(batch: Batch, caution: Caution) -> Deduction {
     verdict = judge(found + rivals(batch, found[0]), trusted: [])
   }
 
-  Deduction { verdict, is_unusual: likely.is_empty() }
+  Deduction { verdict, needs_skip_and_repeat: likely.is_empty() }
 }
 
 // Finds a crop of a scan that has several possible places in its stack, and no pair to choose one.
@@ -147,12 +127,11 @@ fn unplaced_crop(batch: Batch) -> Text? {
 fn rivals(batch: Batch, found: Arrangement) -> List<Arrangement> {
   paired = Set.of(batch.known.map(pair => pair.card))
   named = found.sheets.filter(sheet => found.cards_on(sheet).any(card => paired.has(card)))
-  doubted = Set.of(
-    sheets_in_doubt(batch, named, batch.numbered_pairs()).flat_map(sheet => found.cards_on(sheet))
-  )
-  if doubted.is_empty() { return [] }
+  unnumbered = like_sheets.find_unnamed(batch, named, batch.numbered_pairs())
+  if unnumbered.is_empty() { return [] }
 
-  fewer = Batch { ..batch, known: batch.known.filter(pair => not doubted.has(pair.card)) }
+  set_aside = Set.of(unnumbered.flat_map(sheet => found.cards_on(sheet)))
+  fewer = Batch { ..batch, known: batch.known.filter(pair => not set_aside.has(pair.card)) }
   stacks.all_turns()
     .filter(turn => search.pairs_line_up(batch, turn, any_faults))
     .flat_map(turn => search.extremes(fewer, turn, any_faults))
@@ -212,29 +191,6 @@ fn best_question(found: [Arrangement]) -> Question {
   most = questions.map(question => question.guesses.size).max() else panic("the cards differ")
   best = questions.filter(question => question.guesses.size == most)
   best[best.size / 2]
-}
-
-fn sheets_in_doubt(batch: Batch, laid: [Sheet], pairs: [KnownPair]) -> List<Sheet> {
-  claim result == in_doubt(batch, laid, pairs)
-
-  fronts = scans_in_doubt(batch, laid, pairs, :front)
-  backs = scans_in_doubt(batch, laid, pairs, :back)
-  laid.filter(sheet => {
-    (sheet.front is some(front) and fronts[front]) or (sheet.back is some(back) and backs[back])
-  })
-}
-
-fn scans_in_doubt(batch: Batch, laid: [Sheet], pairs: [KnownPair], side: Side) -> List<Bool> {
-  claim result.size == batch.scans(side).size
-    and every at in 0..result.size { result[at] == is_in_doubt(batch, laid, pairs, side, at) }
-
-  patterns = batch.scans(side).map(scan => scan.pattern())
-  named = batch.named_scans(side, pairs)
-  List.filled_by(patterns.size, at => {
-    not named[at] and laid.any(sheet => {
-      sheet.scan(side) is some(used) and used != at and patterns.get(used) == patterns[at]
-    })
-  })
 }
 
 // Given a batch that nothing fits, finds a known pair such that something fits the pairs before it,

@@ -44,7 +44,7 @@ test "a repeat that hides a skip is taken on trust, or waits if we're strict" {
   expect outcome(batch(3, fronts, backs, "0aA 2cC"), :strict).starts_with("is 1 ")
 
   told = batch(3, fronts, backs, "0aA 2cC 1-B")
-  expect outcome(told) == "aA -B cC" and deduce(told, :trust_counts).is_unusual
+  expect outcome(told) == "aA -B cC" and deduce(told, :trust_counts).needs_skip_and_repeat
 }
 
 fn starts_on_trust(drawn: Batch) -> List<Size> {

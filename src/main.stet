@@ -92,7 +92,8 @@ fn run(options: Options) -> Bool {
   claim before filing.file(_, plan, _) {
     options.checked or options.strict or every outcome in plan.outcomes {
       if outcome.deduction.verdict is :settled(settled) and not outcome.ready.is_empty() {
-        outcome.deduction.is_unusual or deduction.marks_like_sheets(outcome.batch, settled)
+        outcome.deduction.needs_skip_and_repeat
+          or deduction.marks_like_sheets(outcome.batch, settled)
       }
     }
   }
@@ -100,7 +101,7 @@ fn run(options: Options) -> Bool {
   // Nor from one that only fits with both a skip and a repeat, whatever its pairs and the options.
   claim before filing.file(_, plan, _) {
     options.checked or every outcome in plan.outcomes {
-      if outcome.deduction.is_unusual { outcome.ready.is_empty() }
+      if outcome.deduction.needs_skip_and_repeat { outcome.ready.is_empty() }
     }
   }
 

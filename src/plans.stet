@@ -23,7 +23,7 @@ pub type Outcome {
   }
   // If a mistyped pair may be all that makes the batch fit, every ready card is on a sheet on
   // trust.
-  claim if @deduction.is_unusual and @deduction.verdict is :settled(settled) {
+  claim if @deduction.needs_skip_and_repeat and @deduction.verdict is :settled(settled) {
     every listing in @ready {
       any sheet in settled.trusted, place in sheet.start..sheet.start + sheet.size {
         belongs_at(listing, place, @batch, settled.arrangement)
@@ -88,18 +88,18 @@ spec fn marks_ready_sheets(batch: Batch, settled: Settled, filed: Ledger) -> Boo
 
 // One mistyped pair can make a batch fit with a skip and a repeat, so then no pair is relied on.
 fn doubt_if_unusual(batch: Batch, take deduced: Deduction, filed: Ledger) -> Deduction {
-  claim if not (old deduced).is_unusual or (old deduced).verdict is not :settled(_) {
+  claim if not (old deduced).needs_skip_and_repeat or (old deduced).verdict is not :settled(_) {
     result == old deduced
   }
 
-  claim if (old deduced).is_unusual and (old deduced).verdict is :settled(before) {
-    result.is_unusual
+  claim if (old deduced).needs_skip_and_repeat and (old deduced).verdict is :settled(before) {
+    result.needs_skip_and_repeat
       and result.verdict is :settled(settled)
       and settled.arrangement == before.arrangement
       and marks_ready_sheets(batch, settled, filed)
   }
 
-  if deduced.is_unusual and edit deduced.verdict is :settled(settled) {
+  if deduced.needs_skip_and_repeat and edit deduced.verdict is :settled(settled) {
     settled.trusted = settled.arrangement.sheets.filter(
       sheet => has_ready_card(sheet, batch, settled.arrangement, filed)
     )
@@ -125,7 +125,7 @@ fn has_ready_card(sheet: Sheet, batch: Batch, found: Arrangement, filed: Ledger)
 
 fn outcome_of(batch: Batch, take deduced: Deduction, filed: Ledger) -> Outcome {
   proved require if deduced.verdict is :settled(settled) { audit.fits(batch, settled.arrangement) }
-  proved require if deduced.is_unusual and deduced.verdict is :settled(settled) {
+  proved require if deduced.needs_skip_and_repeat and deduced.verdict is :settled(settled) {
     marks_ready_sheets(batch, settled, filed)
   }
 
@@ -161,7 +161,7 @@ pub fn Outcome.needs_attention(self) -> Bool {
 
 // Whether the batch has cards ready, and a sheet that was taken on trust.
 pub fn Outcome.needs_checking(self) -> Bool {
-  claim if @deduction.is_unusual { result == not @ready.is_empty() }
+  claim if @deduction.needs_skip_and_repeat { result == not @ready.is_empty() }
 
   @deduction.verdict is :settled(settled)
     and not settled.trusted.is_empty()

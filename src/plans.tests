@@ -26,7 +26,7 @@ test "if a batch needs a skip and a repeat, just its sheets with a ready card ar
   drawn = batch(9, fronts, "..A...... .CB...... ..G..H...", "0aA 1bB 3d- 6gG 8--")
   filed = listings.read_ledger("stock,front,back\nS0,a,A\nS1,b,B\n")
   deduced = make([drawn], filed, each(Caution.all)).outcomes[0].deduction
-  expect deduced.is_unusual
+  expect deduced.needs_skip_and_repeat
   expect deduced.verdict is :settled(settled)
     and settled.trusted.map(sheet => sheet.start) == [1, 6]
 }

@@ -32,7 +32,7 @@ fn progress(outcome: Outcome) -> Text {
 pub fn notes(outcome: Outcome) -> List<Text> {
   batch = outcome.batch
   var lines: List<Text> = [count_note(batch)]
-  if outcome.deduction.is_unusual {
+  if outcome.deduction.needs_skip_and_repeat {
     lines.push(
       "This only fits if one side has both a skipped sheet and a repeated one. Check the lists."
     )
@@ -162,8 +162,8 @@ pub fn scans_text(batch: Batch, sheet: Sheet) -> Text {
 // Says why nothing is filed, and what to do about it.
 pub fn trust_refusal(unchecked: [Outcome]) -> Text {
   batches = unchecked.map(outcome => "batch {outcome.batch.name}").join(", ")
-  is_unusual = unchecked.any(outcome => outcome.deduction.is_unusual)
-  otherwise = if is_unusual { "correct the lists" } else { "add known pairs" }
+  needs_skip_and_repeat = unchecked.any(outcome => outcome.deduction.needs_skip_and_repeat)
+  otherwise = if needs_skip_and_repeat { "correct the lists" } else { "add known pairs" }
   advice = "check the marked sheets in the preview and then use --checked, or {otherwise}"
   "sheets were taken on trust in {batches}: {advice}"
 }
