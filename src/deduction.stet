@@ -2,7 +2,7 @@
 import ./audit
 import ./batches { Batch, Card, KnownPair }
 import ./like_sheets
-import ./search { Allowed, Arrangement, Sheet }
+import ./search { Allowed, Arrangement }
 import ./sheets { Side }
 import ./stacks { Faults, Turn }
 
@@ -16,54 +16,18 @@ pub type Verdict =
   | unplaced(crop: Text)
   | impossible(blamed: KnownPair?)
 
-// `turns` are all the turns that give this arrangement's cards. `trusted` are the sheets that only
-// the counts show to be neither repeats nor repeated, which the collector has to check. A pair with
-// no stock number doesn't show that its sheet is in the right place, so that may be among them.
-pub data Settled { arrangement: Arrangement, turns: List<Turn>, trusted: List<Sheet> }
+// `turns` are all the turns that give this arrangement's cards.
+pub data Settled { arrangement: Arrangement, turns: List<Turn> }
 
 // A card that the arrangements disagree about, and some of the things that it could be.
 pub data Question { place: Size, guesses: List<Card> }
 
-// `needs_skip_and_repeat` means that nothing fits unless one side has both a skip and a repeat,
-// which is more often a sign of a mistake in the lists. A plan then puts every sheet with a ready
-// card on trust.
+// `needs_skip_and_repeat` means that nothing fits unless one side has both, which is more often a
+// sign of a mistake in the lists.
 pub data Deduction { verdict: Verdict, needs_skip_and_repeat: Bool }
-
-// The harm that trust could do is to give one sheet's pictures to two sheets' stock numbers. Any
-// two like scans could be of one sheet, and either could be the wrong one. So each is on trust,
-// unless a pair gives its place.
-pub spec fn marks_like_sheets(batch: Batch, settled: Settled) -> Bool {
-  every a in settled.arrangement.sheets, b in settled.arrangement.sheets, side: Side {
-    if a.scan(side) is some(i)
-        and b.scan(side) is some(j)
-        and i != j
-        and batch.scans(side).get(i) is some(scan)
-        and batch.scans(side).get(j) is some(other)
-        and sheets.is_alike(scan, other) {
-      settled.trusted.has(a) or any pair in batch.known {
-        pair.place is not none and pair.card.crop(side) is some(crop) and scan.pockets.has(crop)
-      }
-    }
-  }
-}
-
-// If the counts were trusted, the sheets on trust are just those that are like another, and that no
-// pair with a stock number names.
-pub spec fn marks_repeats(deduced: Deduction, batch: Batch, caution: Caution) -> Bool {
-  if deduced.verdict is :settled(settled)
-      and caution is :trust_counts
-      and not deduced.needs_skip_and_repeat {
-    settled.trusted
-        == like_sheets.unnamed_among(batch, settled.arrangement.sheets, batch.numbered_pairs())
-      and marks_like_sheets(batch, settled)
-  } else {
-    true
-  }
-}
 
 pub fn deduce(batch: Batch, caution: Caution) -> Deduction {
   claim if result.verdict is :settled(settled) { audit.fits(batch, settled.arrangement) }
-  claim marks_repeats(result, batch, caution)
 
   // The search found no other cards. Unless the counts were trusted, it allowed for any faults.
   claim if result.verdict is :settled(settled) {
@@ -72,8 +36,7 @@ pub fn deduce(batch: Batch, caution: Caution) -> Deduction {
         each.cards == settled.arrangement.cards
       }
     } else {
-      settled.trusted.is_empty()
-        and every each in fitting(batch, any_faults) { each.cards == settled.arrangement.cards }
+      every each in fitting(batch, any_faults) { each.cards == settled.arrangement.cards }
     }
   }
 
@@ -91,9 +54,8 @@ fn propose(batch: Batch, caution: Caution) -> Deduction {
   }
 
   likely = fitting(batch, shown_by_counts(batch))
-  if caution is :trust_counts and likely.first() is some(first) {
-    trusted = like_sheets.find_unnamed(batch, first.sheets, batch.numbered_pairs())
-    return Deduction { verdict: judge(likely, trusted), needs_skip_and_repeat: false }
+  if caution is :trust_counts and not likely.is_empty() {
+    return Deduction { verdict: judge(likely), needs_skip_and_repeat: false }
   }
 
   found = fitting(batch, any_faults)
@@ -101,10 +63,8 @@ fn propose(batch: Batch, caution: Caution) -> Deduction {
     return Deduction { verdict: :impossible(blame(batch)), needs_skip_and_repeat: false }
   }
 
-  var verdict = judge(found, trusted: [])
-  if verdict is :settled(_) {
-    verdict = judge(found + rivals(batch, found[0]), trusted: [])
-  }
+  var verdict = judge(found)
+  if verdict is :settled(_) { verdict = judge(found + rivals(batch, found[0])) }
 
   Deduction { verdict, needs_skip_and_repeat: likely.is_empty() }
 }
@@ -161,14 +121,13 @@ fn fitting(batch: Batch, allowed: Allowed) -> List<Arrangement> {
   stacks.all_turns().flat_map(turn => search.extremes(batch, turn, allowed))
 }
 
-fn judge(found: [Arrangement], trusted: [Sheet]) -> Verdict {
+fn judge(found: [Arrangement]) -> Verdict {
   require not found.is_empty(), every each in found { each.cards.size == found[0].cards.size }
 
   // A batch is settled just when the arrangements that were found agree on every card.
   claim (result is :settled(_)) == every each in found { each.cards == found[0].cards }
   claim if result is :settled(settled) {
     settled.arrangement == found[0]
-      and settled.trusted == trusted
       and every each in found { each.cards == settled.arrangement.cards }
   }
 
@@ -177,7 +136,7 @@ fn judge(found: [Arrangement], trusted: [Sheet]) -> Verdict {
   if found.any(each => each.cards != found[0].cards) { return :waiting(best_question(found)) }
   var turns = found.map(each => each.turn)
   turns.dedup()
-  :settled(Settled { arrangement: found[0], turns, trusted })
+  :settled(Settled { arrangement: found[0], turns })
 }
 
 // Asks about a card with as many different guesses as any has. Taking the middle one of those

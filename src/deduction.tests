@@ -1,6 +1,9 @@
 import random
 import ./collector { Care, Session }
 import ./drawings { batch, spelled }
+import ./listings { Ledger }
+import ./search { Sheet }
+import ./trust
 
 fn outcome(drawn: Batch, caution: Caution = :trust_counts) -> Text {
   match deduce(drawn, caution).verdict {
@@ -10,6 +13,17 @@ fn outcome(drawn: Batch, caution: Caution = :trust_counts) -> Text {
     :impossible(blamed) => "impossible {blamed?.origin else "scans"}"
   }
 }
+
+// Lists the sheets that are on trust because the counts were believed. A batch that needs a skip
+// and a repeat has to be right if its pairs are true, so its sheets on trust excuse nothing here.
+fn on_trust(drawn: Batch) -> List<Sheet> {
+  deduced = deduce(drawn, :trust_counts)
+  expect deduced.verdict is :settled(_)
+  if deduced.needs_skip_and_repeat { return [] }
+  trust.sheets_on_trust(drawn, deduced, :trust_counts, Ledger())
+}
+
+fn starts_on_trust(drawn: Batch) -> List<Size> { on_trust(drawn).map(sheet => sheet.start) }
 
 test "empty pockets alone can settle the flip and the order" {
   drawn = batch(3, "ab./.../... c../.../...", ".../.../C.. .../.../AB.")
@@ -38,18 +52,11 @@ test "a sheet that was never scanned doesn't shift the next one" {
 test "a repeat that hides a skip is taken on trust, or waits if we're strict" {
   fronts = "a../.../... x../.../... c../.../..."
   backs = "..A/.../... ..B/.../... ..C/.../..."
-  :settled(settled) =
-    deduce(batch(3, fronts, backs, "0aA 2cC"), :trust_counts).verdict else panic("it's settled")
-  expect settled.trusted.map(sheet => sheet.start) == [1]
+  expect starts_on_trust(batch(3, fronts, backs, "0aA 2cC")) == [1]
   expect outcome(batch(3, fronts, backs, "0aA 2cC"), :strict).starts_with("is 1 ")
 
   told = batch(3, fronts, backs, "0aA 2cC 1-B")
   expect outcome(told) == "aA -B cC" and deduce(told, :trust_counts).needs_skip_and_repeat
-}
-
-fn starts_on_trust(drawn: Batch) -> List<Size> {
-  :settled(settled) = deduce(drawn, :trust_counts).verdict else panic("it's settled")
-  settled.trusted.map(sheet => sheet.start)
 }
 
 test "the sheets like a possible repeat are on trust, unless a pair gives their place" {
@@ -145,7 +152,10 @@ test "true pairs are never refused and end in the right cards, whenever a rescan
       var session = collector.scan_batch(u64(seed), 1 + seed % 9, fronts, backs)
       session.prefer_rescans(u64(seed + 2000))
       settled = settle(edit session, caution)
-      if caution is :trust_counts and can_hide_skip and not settled.trusted.is_empty() { continue }
+      if caution is :trust_counts and can_hide_skip and not on_trust(session.batch).is_empty() {
+        continue
+      }
+
       expect settled.arrangement.cards == session.truth
     }
   }
@@ -163,7 +173,7 @@ test "by default, a batch is only wrong if a repeat hid a skip, and then the rep
 
     wrong += 1
     expect fronts is :skips_and_repeats or backs is :skips_and_repeats
-    expect settled.trusted.any(sheet => spelled([cards[sheet.start]]).contains("+"))
+    expect on_trust(session.batch).any(sheet => spelled([cards[sheet.start]]).contains("+"))
   }
 
   expect wrong > 0
@@ -187,7 +197,7 @@ test "if every pair has a stock number, a wrong batch has a wrong sheet on trust
       })
     })
 
-    expect wrong.any(sheet => settled.trusted.has(sheet))
+    expect wrong.any(sheet => on_trust(session.batch).has(sheet))
     wrong_count += 1
   }
 
@@ -215,7 +225,7 @@ test "whichever scans true pairs with no stock number name, a wrong batch has a 
       if wrong.is_empty() {
         right_count += 1
       } else {
-        expect caution is :trust_counts and wrong.any(sheet => settled.trusted.has(sheet))
+        expect caution is :trust_counts and wrong.any(sheet => on_trust(session.batch).has(sheet))
         wrong_count += 1
       }
     }
@@ -261,8 +271,9 @@ test "by default, a large batch with nothing on trust is right" {
     var session = collector.scan_batch(u64(seed), 12 + seed % 29, fronts, Care.all[seed / 4 % 4])
     if seed % 3 == 0 { session.prefer_rescans(u64(seed + 3000)) }
     var settled = settle(edit session, :trust_counts)
-    while not settled.trusted.is_empty() {
-      session.identify(settled.trusted[settled.trusted.size / 2].start)
+    loop {
+      starts = starts_on_trust(session.batch)
+      session.identify(starts.get(starts.size / 2) else break)
       settled = settle(edit session, :trust_counts)
     }
 

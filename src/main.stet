@@ -14,6 +14,7 @@ import ./previews
 import ./reports
 import ./sightings
 import ./staging
+import ./trust
 
 // Files are only changed in these ways, so no rename can replace a picture.
 claim never uses files except [
@@ -82,9 +83,7 @@ fn run(options: Options) -> Bool {
   // Without --checked, no card is filed from a batch that has a sheet taken on trust.
   claim before filing.file(_, plan, _) {
     options.checked or every outcome in plan.outcomes {
-      if outcome.deduction.verdict is :settled(settled) {
-        settled.trusted.is_empty() or outcome.ready.is_empty()
-      }
+      outcome.sheets_on_trust.is_empty() or outcome.ready.is_empty()
     }
   }
 
@@ -93,7 +92,7 @@ fn run(options: Options) -> Bool {
     options.checked or options.strict or every outcome in plan.outcomes {
       if outcome.deduction.verdict is :settled(settled) and not outcome.ready.is_empty() {
         outcome.deduction.needs_skip_and_repeat
-          or deduction.marks_like_sheets(outcome.batch, settled)
+          or trust.covers_like_sheets(outcome.sheets_on_trust, outcome.batch, settled.arrangement)
       }
     }
   }

@@ -4,12 +4,15 @@ import ./batches { Batch }
 import ./deduction { Caution, Deduction, Settled }
 import ./listings { Ledger, Listing }
 import ./search { Arrangement, Sheet }
+import ./trust
 
-// `ready` are the batch's listings that haven't been filed yet.
+// `ready` are the batch's listings that haven't been filed yet. The collector has to check the
+// `sheets_on_trust` before they are.
 pub type Outcome {
   pub readonly batch: Batch,
   pub readonly deduction: Deduction,
   pub readonly ready: List<Listing>,
+  pub readonly sheets_on_trust: List<Sheet>,
   pub readonly filed_count: Size,
 }
   // Nothing is filed from a batch that isn't settled.
@@ -25,7 +28,7 @@ pub type Outcome {
   // trust.
   claim if @deduction.needs_skip_and_repeat and @deduction.verdict is :settled(settled) {
     every listing in @ready {
-      any sheet in settled.trusted, place in sheet.start..sheet.start + sheet.size {
+      any sheet in @sheets_on_trust, place in sheet.start..sheet.start + sheet.size {
         belongs_at(listing, place, @batch, settled.arrangement)
       }
     }
@@ -48,17 +51,15 @@ pub fn make(batches: [Batch], filed: Ledger, caution: Caution) -> Plan {
     and every at, outcome in result.outcomes { outcome.batch == batches[at] }
 
   claim every outcome in result.outcomes {
-    deduction.marks_repeats(outcome.deduction, outcome.batch, caution)
+    trust.follows_rules(outcome.sheets_on_trust, outcome.batch, outcome.deduction, caution, filed)
   }
 
   // The ledger keeps what was filed, and gains just the ready listings. So by its own claims, they
   // share no crop or stock number with each other, or with a filed card.
   claim result.ledger.listings == filed.listings + result.outcomes.flat_map(each => each.ready)
 
-  outcomes = batches.map(batch => {
-    outcome_of(batch, doubt_if_unusual(batch, deduction.deduce(batch, caution), filed), filed)
-  })
-
+  outcomes =
+    batches.map(batch => outcome_of(batch, deduction.deduce(batch, caution), caution, filed))
   var ledger = copy filed
   for listing in outcomes.flat_map(outcome => outcome.ready) {
     if not ledger.add(listing) {
@@ -69,67 +70,10 @@ pub fn make(batches: [Batch], filed: Ledger, caution: Caution) -> Plan {
   Plan { outcomes, ledger }
 }
 
-spec fn is_ready_at(place: Int, batch: Batch, found: Arrangement, filed: Ledger) -> Bool {
-  batch.stock.get(place) is some(item)
-    and found.cards.get(place) is some(card)
-    and card.front is not none
-    and card.back is not none
-    and not any each in filed.listings { each.stock == item.number }
-}
-
-// The sheets on trust are just those with a ready card.
-spec fn marks_ready_sheets(batch: Batch, settled: Settled, filed: Ledger) -> Bool {
-  every sheet in settled.arrangement.sheets {
-    settled.trusted.has(sheet) == any place in sheet.start..sheet.start + sheet.size {
-      is_ready_at(place, batch, settled.arrangement, filed)
-    }
-  }
-}
-
-// One mistyped pair can make a batch fit with a skip and a repeat, so then no pair is relied on.
-fn doubt_if_unusual(batch: Batch, take deduced: Deduction, filed: Ledger) -> Deduction {
-  claim if not (old deduced).needs_skip_and_repeat or (old deduced).verdict is not :settled(_) {
-    result == old deduced
-  }
-
-  claim if (old deduced).needs_skip_and_repeat and (old deduced).verdict is :settled(before) {
-    result.needs_skip_and_repeat
-      and result.verdict is :settled(settled)
-      and settled.arrangement == before.arrangement
-      and marks_ready_sheets(batch, settled, filed)
-  }
-
-  if deduced.needs_skip_and_repeat and edit deduced.verdict is :settled(settled) {
-    settled.trusted = settled.arrangement.sheets.filter(
-      sheet => has_ready_card(sheet, batch, settled.arrangement, filed)
-    )
-  }
-
-  deduced
-}
-
-fn has_ready_card(sheet: Sheet, batch: Batch, found: Arrangement, filed: Ledger) -> Bool {
-  claim result == any place in sheet.start..sheet.start + sheet.size {
-    is_ready_at(place, batch, found, filed)
-  }
-
-  for place in sheet.start..sheet.start + sheet.size {
-    number = batch.stock[place].number
-    if not filed.has(number) and listings.of_card(number, found.cards[place]) is not none {
-      return true
-    }
-  }
-
-  false
-}
-
-fn outcome_of(batch: Batch, take deduced: Deduction, filed: Ledger) -> Outcome {
+fn outcome_of(batch: Batch, take deduced: Deduction, caution: Caution, filed: Ledger) -> Outcome {
   proved require if deduced.verdict is :settled(settled) { audit.fits(batch, settled.arrangement) }
-  proved require if deduced.needs_skip_and_repeat and deduced.verdict is :settled(settled) {
-    marks_ready_sheets(batch, settled, filed)
-  }
-
   claim result.batch == batch and result.deduction == old deduced
+  claim trust.follows_rules(result.sheets_on_trust, batch, result.deduction, caution, filed)
 
   // Each card of a settled batch is ready, unless it lacks a picture or has been filed.
   claim if result.deduction.verdict is :settled(settled) {
@@ -150,8 +94,9 @@ fn outcome_of(batch: Batch, take deduced: Deduction, filed: Ledger) -> Outcome {
     }
   }
 
+  sheets_on_trust = trust.sheets_on_trust(batch, deduced, caution, filed)
   filed_count = batch.stock.count(item => filed.has(item.number))
-  Outcome { batch, deduction: deduced, ready, filed_count }
+  Outcome { batch, deduction: deduced, ready, sheets_on_trust, filed_count }
 }
 
 // Whether the collector has more to do before every card of the batch can be filed.
@@ -163,9 +108,7 @@ pub fn Outcome.needs_attention(self) -> Bool {
 pub fn Outcome.needs_checking(self) -> Bool {
   claim if @deduction.needs_skip_and_repeat { result == not @ready.is_empty() }
 
-  @deduction.verdict is :settled(settled)
-    and not settled.trusted.is_empty()
-    and not @ready.is_empty()
+  not @sheets_on_trust.is_empty() and not @ready.is_empty()
 }
 
 pub fn Plan.ready(self) -> List<Listing> {
@@ -188,7 +131,7 @@ pub fn mark_of(batch: Batch, settled: Settled, sheet: Sheet) -> Mark {
 fn Outcome.marks(self) -> List<Mark> {
   :settled(settled) = @deduction.verdict else return []
   if @ready.is_empty() { return [] }
-  settled.trusted.map(sheet => mark_of(@batch, settled, sheet))
+  @sheets_on_trust.map(sheet => mark_of(@batch, settled, sheet))
 }
 
 // Lists the marked sheets in the batches that have cards ready.
@@ -197,7 +140,7 @@ pub fn Plan.marks(self) -> List<Mark> {
     result.has(mark) == any outcome in @outcomes {
       outcome.deduction.verdict is :settled(settled)
         and not outcome.ready.is_empty()
-        and any sheet in settled.trusted { mark == mark_of(outcome.batch, settled, sheet) }
+        and any sheet in outcome.sheets_on_trust { mark == mark_of(outcome.batch, settled, sheet) }
     }
   }
 

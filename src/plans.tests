@@ -25,8 +25,7 @@ test "if a batch needs a skip and a repeat, just its sheets with a ready card ar
   fronts = "a........ bc....... def...... g..h..... x........"
   drawn = batch(9, fronts, "..A...... .CB...... ..G..H...", "0aA 1bB 3d- 6gG 8--")
   filed = listings.read_ledger("stock,front,back\nS0,a,A\nS1,b,B\n")
-  deduced = make([drawn], filed, each(Caution.all)).outcomes[0].deduction
-  expect deduced.needs_skip_and_repeat
-  expect deduced.verdict is :settled(settled)
-    and settled.trusted.map(sheet => sheet.start) == [1, 6]
+  outcome = make([drawn], filed, each(Caution.all)).outcomes[0]
+  expect outcome.deduction.needs_skip_and_repeat and outcome.deduction.verdict is :settled(_)
+  expect outcome.sheets_on_trust.map(sheet => sheet.start) == [1, 6]
 }

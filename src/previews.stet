@@ -95,7 +95,7 @@ fn sheets_to_show(outcome: Outcome, settled: Settled) -> List<ShownSheet> {
     }
   }
 
-  claim every shown in result { shown.is_marked == settled.trusted.has(shown.sheet) }
+  claim every shown in result { shown.is_marked == outcome.sheets_on_trust.has(shown.sheet) }
 
   // A ready card has pictures, so it's on one of the sheets.
   prove every listing in outcome.ready {
@@ -105,7 +105,7 @@ fn sheets_to_show(outcome: Outcome, settled: Settled) -> List<ShownSheet> {
   }
 
   ready = Set.of(outcome.ready.map(listing => Text(listing.stock)))
-  marked = Set.of(settled.trusted)
+  marked = Set.of(outcome.sheets_on_trust)
   settled.arrangement.sheets.map(sheet => ShownSheet {
     sheet,
     places: places_to_show(outcome.batch, sheet, ready),

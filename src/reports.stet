@@ -39,7 +39,7 @@ pub fn notes(outcome: Outcome) -> List<Text> {
   }
 
   match outcome.deduction.verdict {
-    :settled(settled) => lines.append(settled_notes(batch, settled))
+    :settled(settled) => lines.append(settled_notes(batch, settled) + trust_notes(outcome))
     :waiting(question) => lines.append(miscount_notes(batch) + question_notes(batch, question))
     :unplaced(crop) => {
       lines.push("{crop} may be from a rescan of a sheet whose first scan was taken out.")
@@ -95,13 +95,16 @@ pub fn pair_text(card: Card) -> Text {
 fn settled_notes(batch: Batch, settled: Settled) -> List<Text> {
   var lines = turn_notes(settled) + skip_notes(batch, settled.arrangement)
   for side in Side.all { lines.append(repeat_notes(batch, settled.arrangement, side)) }
-  if not settled.trusted.is_empty() {
-    firsts = settled.trusted.map(sheet => batch.stock[sheet.start].number).join(", ")
-    lines.push("Taken on trust: the sheets starting at {firsts}.")
-    lines.push("Check those in the preview. A repeat could hide a skipped sheet there.")
-  }
-
   lines
+}
+
+fn trust_notes(outcome: Outcome) -> List<Text> {
+  if outcome.sheets_on_trust.is_empty() { return [] }
+  firsts = outcome.sheets_on_trust.map(sheet => outcome.batch.stock[sheet.start].number).join(", ")
+  [
+    "Taken on trust: the sheets starting at {firsts}.",
+    "Check those in the preview. A repeat could hide a skipped sheet there.",
+  ]
 }
 
 // Leaves out whatever makes no difference, such as the order of a single sheet.
