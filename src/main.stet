@@ -152,13 +152,13 @@ fn preview(folder: io.Folder, caution: Caution) -> Plan {
 // Returns the plan for what's left.
 fn file(folder: io.Folder, caution: Caution, is_checked: Bool) -> Plan {
   // A filing only begins if the preview recorded just the listings that it files, and just what
-  // their pictures hold now, and marked every sheet that now has to be checked.
+  // their pictures hold now, and marked every sheet that's now on trust.
   claim before filing.file(_, filed, kept) {
     last sightings.read(ready: filed.ready()) returned seen
       and kept == seen
       and last previews.read_record returned some(record)
       and record.seen == seen
-      and every mark in filed.marks() { record.marks.has(mark) }
+      and every mark in previews.marks_for(filed) { record.marks.has(mark) }
   }
 
   finished_count = filing.resume(folder, folders.read_ledger(folder))
@@ -169,7 +169,7 @@ fn file(folder: io.Folder, caution: Caution, is_checked: Bool) -> Plan {
     var refusals = List<Text>()
     seen = sightings.read(folder, ready)
     is_previewed =
-      previews.read_record(folder) is some(record) and record.covers(seen, plan.marks())
+      previews.read_record(folder) is some(record) and record.covers(seen, previews.marks_for(plan))
     if not is_previewed {
       refusals.push("these cards haven't been previewed: run preview, with the same options")
     }

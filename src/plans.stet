@@ -1,7 +1,7 @@
 // What can be filed now, across all of a job's batches.
 import ./audit
 import ./batches { Batch }
-import ./deduction { Caution, Deduction, Settled }
+import ./deduction { Caution, Deduction }
 import ./listings { Ledger, Listing }
 import ./search { Arrangement, Sheet }
 import ./trust
@@ -118,31 +118,4 @@ pub fn Plan.ready(self) -> List<Listing> {
   }
 
   @outcomes.flat_map(outcome => outcome.ready)
-}
-
-// A sheet that the collector has to check, known by its first card.
-pub data Mark { stock: Text, front: Text?, back: Text? }
-
-pub fn mark_of(batch: Batch, settled: Settled, sheet: Sheet) -> Mark {
-  card = settled.arrangement.cards[sheet.start]
-  Mark { stock: batch.stock[sheet.start].number, front: card.front, back: card.back }
-}
-
-fn Outcome.marks(self) -> List<Mark> {
-  :settled(settled) = @deduction.verdict else return []
-  if @ready.is_empty() { return [] }
-  @sheets_on_trust.map(sheet => mark_of(@batch, settled, sheet))
-}
-
-// Lists the marked sheets in the batches that have cards ready.
-pub fn Plan.marks(self) -> List<Mark> {
-  claim every mark: Mark {
-    result.has(mark) == any outcome in @outcomes {
-      outcome.deduction.verdict is :settled(settled)
-        and not outcome.ready.is_empty()
-        and any sheet in outcome.sheets_on_trust { mark == mark_of(outcome.batch, settled, sheet) }
-    }
-  }
-
-  @outcomes.flat_map(outcome => outcome.marks())
 }

@@ -6,7 +6,7 @@ import markup
 import ./batches { Batch, Card }
 import ./deduction { Question, Settled }
 import ./listings { Ledger }
-import ./plans { Mark, Outcome, Plan }
+import ./plans { Outcome, Plan }
 import ./reports
 import ./search { Sheet }
 import ./sheets { Scan, Side }
@@ -16,7 +16,34 @@ pub const file = "preview.html"
 
 const style: Html = embed "style.html"
 
-// What a page showed: the ready cards, what their pictures held, and the sheets to check.
+// The warning that a page puts on a sheet on trust. The sheet is known by its first card.
+pub data Mark { stock: Text, front: Text?, back: Text? }
+
+pub fn mark_of(batch: Batch, settled: Settled, sheet: Sheet) -> Mark {
+  card = settled.arrangement.cards[sheet.start]
+  Mark { stock: batch.stock[sheet.start].number, front: card.front, back: card.back }
+}
+
+// Lists a mark for each sheet on trust in the batches that have cards ready.
+pub fn marks_for(plan: Plan) -> List<Mark> {
+  claim every mark: Mark {
+    result.has(mark) == any outcome in plan.outcomes {
+      outcome.deduction.verdict is :settled(settled)
+        and not outcome.ready.is_empty()
+        and any sheet in outcome.sheets_on_trust { mark == mark_of(outcome.batch, settled, sheet) }
+    }
+  }
+
+  plan.outcomes.flat_map(outcome => marks_in(outcome))
+}
+
+fn marks_in(outcome: Outcome) -> List<Mark> {
+  :settled(settled) = outcome.deduction.verdict else return []
+  if outcome.ready.is_empty() { return [] }
+  outcome.sheets_on_trust.map(sheet => mark_of(outcome.batch, settled, sheet))
+}
+
+// What a page showed: the ready cards, what their pictures held, and its marks.
 pub data Record { seen: Sightings, marks: List<Mark> }
 pub Record is Bytes { is_saved = true }
 
@@ -30,7 +57,7 @@ pub fn Record.covers(self, seen: Sightings, marks: [Mark]) -> Bool {
 
 // The page ends with a comment that holds its record.
 pub fn page(plan: Plan, seen: Sightings) -> Text {
-  claim record_in(result) == Record { seen, marks: plan.marks() }
+  claim record_in(result) == Record { seen, marks: marks_for(plan) }
 
   sections = plan.outcomes.map(outcome => section(outcome, plan.ledger))
   html: Html = """
@@ -40,7 +67,7 @@ pub fn page(plan: Plan, seen: Sightings) -> Text {
     {sections}</body></html>
 
     """
-  with_record(html.into_text(), Record { seen, marks: plan.marks() })
+  with_record(html.into_text(), Record { seen, marks: marks_for(plan) })
 }
 
 const record_end = " -->\n"
@@ -82,20 +109,22 @@ fn section(outcome: Outcome, ledger: Ledger) -> Html {
 fn list_item(text: Str) -> Html { "<li>{text}</li>" }
 
 // A sheet, and the places in the stock list of the cards that are shown on it.
-data ShownSheet { sheet: Sheet, places: List<Size>, is_marked: Bool }
+data ShownSheet { sheet: Sheet, places: List<Size>, is_on_trust: Bool }
 
 // Filed cards are left out, since their pictures have moved.
 fn sheets_to_show(outcome: Outcome, settled: Settled) -> List<ShownSheet> {
   proved require outcome.deduction.verdict is :settled(same) and same == settled
 
-  // Every ready listing is shown, and just the sheets to check are marked.
+  // Every ready listing is shown, and just the sheets on trust are shown as such.
   claim every listing in outcome.ready {
     any shown in result, place in shown.places {
       plans.belongs_at(listing, place, outcome.batch, settled.arrangement)
     }
   }
 
-  claim every shown in result { shown.is_marked == outcome.sheets_on_trust.has(shown.sheet) }
+  claim every shown in result {
+    shown.is_on_trust == outcome.sheets_on_trust.has(shown.sheet)
+  }
 
   // A ready card has pictures, so it's on one of the sheets.
   prove every listing in outcome.ready {
@@ -105,11 +134,11 @@ fn sheets_to_show(outcome: Outcome, settled: Settled) -> List<ShownSheet> {
   }
 
   ready = Set.of(outcome.ready.map(listing => Text(listing.stock)))
-  marked = Set.of(outcome.sheets_on_trust)
+  on_trust = Set.of(outcome.sheets_on_trust)
   settled.arrangement.sheets.map(sheet => ShownSheet {
     sheet,
     places: places_to_show(outcome.batch, sheet, ready),
-    is_marked: marked.has(sheet),
+    is_on_trust: on_trust.has(sheet),
   })
 }
 
@@ -130,7 +159,12 @@ fn places_to_show(batch: Batch, sheet: Sheet, ready: Set<Text>) -> List<Size> {
 fn sheet_pictures(batch: Batch, settled: Settled, shown: ShownSheet) -> Html {
   if shown.places.is_empty() { return "" }
   cards = shown.places.map(place => card_pictures(batch, place, settled.arrangement.cards[place]))
-  warning: Html = if shown.is_marked { " <mark>Check that this isn't a repeat</mark>" } else { "" }
+  warning: Html = if shown.is_on_trust {
+    " <mark>Check that this isn't a repeat</mark>"
+  } else {
+    ""
+  }
+
   "<h3>Sheet with {reports.scans_text(batch, shown.sheet)}{warning}</h3>\n<div class=\"cards\">{cards}</div>\n"
 }
 
