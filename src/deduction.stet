@@ -3,7 +3,7 @@ import ./audit
 import ./batches { Batch, Card, KnownPair }
 import ./like_sheets
 import ./search { Allowed, Arrangement }
-import ./sheets { Side }
+import ./sheets { Order, Side }
 import ./stacks { Faults, Turn }
 
 // Whether to assume that a repeated sheet isn't hiding a skipped one, as long as something fits.
@@ -18,6 +18,11 @@ pub type Verdict =
 
 // `turns` are all the turns that give this arrangement's cards.
 pub data Settled { arrangement: Arrangement, turns: List<Turn> }
+
+// Lists each order that a side may have been scanned in.
+pub fn Settled.orders(self, side: Side) -> List<Order> {
+  if side is :front { [:same] } else { Set.of(@turns.map(turn => turn.order)).keys() }
+}
 
 // A card that the arrangements disagree about, and some of the things that it could be.
 pub data Question { place: Size, guesses: List<Card> }

@@ -52,8 +52,10 @@ pub fn Leftovers.after(self, plan: Plan) -> Leftovers {
     edit batch = batches.get_or_insert(outcome.batch.name, FiledBatch {})
     batch.fronts.extend(filed)
     batch.repeats.extend(repeats_in(outcome))
-    if outcome.deduction.verdict is :settled(settled) {
-      for side in Side.all { rescans.record(edit stacks, outcome.batch, settled, side) }
+    :settled(settled) = outcome.deduction.verdict else continue
+    for side in Side.all {
+      used = settled.arrangement.used_scans(side)
+      rescans.record(edit stacks, outcome.batch, side, used, settled.orders(side))
     }
   }
 

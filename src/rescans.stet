@@ -3,9 +3,8 @@
 //
 // Scans are known by their crops, since they may be numbered afresh or lose a sold card.
 import ./batches { Batch, OtherPlace }
-import ./deduction { Settled }
-import ./sheets { Side }
-import ./stacks { Order }
+import ./sheets { Order, Side }
+import ./stacks
 
 // One side of a settled batch.
 pub data SeenStack {
@@ -19,16 +18,15 @@ pub data SeenStack {
 }
 
 // Brings the record of this side up to date. It only has one if a sheet may be using a rescan.
-pub fn record(edit records: List<SeenStack>, batch: Batch, settled: Settled, side: Side) {
-  used = settled.arrangement.sheets.filter_map(sheet => sheet.scan(side))
-  var seen = SeenStack {
-    sheets: used.map(at => batch.scans(side)[at].crops()),
-    orders: if side is :front {
-      [:same]
-    } else {
-      Set.of(settled.turns.map(turn => turn.order)).keys()
-    },
-  }
+// `used` are the scans that the sheets use, in the stock list's order.
+pub fn record(
+  edit records: List<SeenStack>,
+  batch: Batch,
+  side: Side,
+  used: [Size],
+  orders: [Order],
+) {
+  var seen = SeenStack { sheets: used.map(at => batch.scans(side)[at].crops()), orders }
 
   // Only an earlier record can tell a rescan whose first scan is already gone.
   scan_of = batch.scan_of_crops(side)

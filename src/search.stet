@@ -46,8 +46,13 @@ pub fn Arrangement.cards_on(self, sheet: Sheet) -> List<Card> {
   @cards[sheet.start..sheet.start + sheet.size]
 }
 
+// Lists the indexes of the scans that the sheets use, in the stock list's order.
+pub fn Arrangement.used_scans(self, side: Side) -> List<Size> {
+  @sheets.filter_map(sheet => sheet.scan(side))
+}
+
 pub fn Arrangement.unused_scans(self, batch: Batch, side: Side) -> List<Scan> {
-  used = Set.of(@sheets.filter_map(sheet => sheet.scan(side)))
+  used = Set.of(@used_scans(side))
   var unused = List<Scan>()
   for index, scan in batch.scans(side) {
     if not used.has(index) { unused.push(scan) }

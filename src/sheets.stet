@@ -31,6 +31,12 @@ claim every flip: Flip, a: Pocket, b: Pocket {
   if a != b { flip.behind(a) != flip.behind(b) }
 }
 
+// How a side's scans compare with the stock list.
+pub table Order | description: Str {
+  same          | "in the same order"
+  reversed      | "in reverse order"
+}
+
 // A scan's number only gives its order. It can have a fraction, so that a sheet that was scanned
 // late can be put between two others.
 pub type ScanNumber = Decimal(3)

@@ -1,11 +1,6 @@
 // One side's scans, put in the stock list's order and seen from the front.
 import ./batches { Batch, KnownPair }
-import ./sheets { Flip, Scan, ScanNumber, Side }
-
-pub table Order | description: Str {
-  same          | "in the same order"
-  reversed      | "in reverse order"
-}
+import ./sheets { Flip, Order, Scan, ScanNumber, Side }
 
 // How the collector got from the fronts to the backs.
 pub data Turn { flip: Flip, order: Order }
