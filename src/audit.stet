@@ -159,7 +159,7 @@ fn check_stock(found: Arrangement) -> Bool {
 pub spec fn follows_scans(batch: Batch, found: Arrangement, side: Side) -> Bool {
   every sheet in found.sheets { uses_right_scan(batch, side, sheet) }
     and is_in_order(
-      in_one_place(batch, found.sheets, side),
+      in_one_slot(batch, found.sheets, side),
       side,
       side is :back and found.turn.order is :reversed,
     )
@@ -172,7 +172,7 @@ fn check_scans(batch: Batch, found: Arrangement, side: Side) -> Bool {
 
   check_rescans(batch, found.sheets, side)
     and check_order(
-      in_one_place(batch, found.sheets, side),
+      in_one_slot(batch, found.sheets, side),
       side,
       side is :back and found.turn.order is :reversed,
     )
@@ -180,9 +180,11 @@ fn check_scans(batch: Batch, found: Arrangement, side: Side) -> Bool {
     and check_repeats(batch.scans(side), found.sheets, side)
 }
 
-// Leaves out the sheets whose place in the stack went with a first scan that's out of the lists.
-fn in_one_place(batch: Batch, laid: [Sheet], side: Side) -> List<Sheet> {
-  laid.filter(sheet => not batch.has_other_places(side, sheet.first_scan(side)))
+// Leaves out the sheets that have several possible slots in the stack.
+fn in_one_slot(batch: Batch, laid: [Sheet], side: Side) -> List<Sheet> {
+  laid.filter(sheet => {
+    not batch.other_slots.any(slot => slot.side == side and sheet.first_scan(side) == slot.scan)
+  })
 }
 
 // A sheet uses its first scan, unless the known pairs name a later one that's like it instead.

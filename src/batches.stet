@@ -1,5 +1,5 @@
 // What the collector tells us about one stack of sheets.
-import ./sheets { Scan, ScanNumber, Side }
+import ./sheets { Scan, Side }
 
 // A card's two crops, by name. A side that wasn't scanned is none.
 pub data Card { front: Text?, back: Text? }
@@ -19,9 +19,9 @@ pub data StockItem { number: Text, title: Text = "" }
 // that's known too, and `origin` says where it was written down.
 pub data KnownPair { place: Size?, card: Card, origin: Text = "" }
 
-// A rescan whose first scan is out of the lists may belong just before this other scan of its side,
-// and not where it is.
-pub data OtherPlace { side: Side, scan: ScanNumber, before: ScanNumber }
+// A point in one side's stack where a scan may belong, just before another. Both are indexes into
+// that side's scans. A stack has slots, and only the stock list has places.
+pub data Slot { side: Side, scan: Size, before: Size }
 
 // The stock list is in the order of the fronts' first scans. Each side's scans are in the order
 // that they were made, except that a rescan stands in for a first scan that's out of the lists. No
@@ -32,7 +32,8 @@ pub data Batch {
   fronts: List<Scan>,
   backs: List<Scan>,
   known: List<KnownPair> = [],
-  other_places: List<OtherPlace> = [],
+  // Where such a rescan may belong, if not where it is. rescans.stet works these out.
+  other_slots: List<Slot> = [],
 }
 
 pub fn Batch.scans(self, side: Side) -> [Scan] {
@@ -40,21 +41,6 @@ pub fn Batch.scans(self, side: Side) -> [Scan] {
     :front => @fronts
     :back => @backs
   }
-}
-
-// Each move has a scan's index, and that of the scan to put it before. Those that go before the
-// same scan end up in the order of their moves.
-pub fn Batch.move_scans(edit self, side: Side, moves: [(Size, Size)]) {
-  edit scans = if side is :front { @fronts } else { @backs }
-  var ranks = List.filled_by(scans.size, at => (at, moves.size))
-  for nth, (at, before) in moves { ranks[at] = (before, nth) }
-  scans = List.filled_by(scans.size, at => at).sorted_by(at => ranks[at]).map(at => scans[at])
-}
-
-pub fn Batch.has_other_places(self, side: Side, index: Size?) -> Bool {
-  index is some(at)
-    and @scans(side).get(at) is some(scan)
-    and @other_places.any(other => other.side == side and other.scan == scan.number)
 }
 
 // No crop is in two pockets.

@@ -2,6 +2,7 @@
 import ./audit
 import ./batches { Batch, Card, KnownPair }
 import ./like_sheets
+import ./rescans
 import ./search { Allowed, Arrangement }
 import ./sheets { Order, Side }
 import ./stacks { Faults, Turn }
@@ -9,11 +10,11 @@ import ./stacks { Faults, Turn }
 // Whether to assume that a repeated sheet isn't hiding a skipped one, as long as something fits.
 pub type Caution = trust_counts | strict
 
-// An unplaced batch waits for a pair that gives this crop's stock number.
+// A batch with an unclear rescan waits for a pair that gives this crop's stock number.
 pub type Verdict =
   | settled(Settled)
   | waiting(Question)
-  | unplaced(crop: Text)
+  | unclear_rescan(crop: Text)
   | impossible(blamed: KnownPair?)
 
 // `turns` are all the turns that give this arrangement's cards.
@@ -54,8 +55,8 @@ pub fn deduce(batch: Batch, caution: Caution) -> Deduction {
 }
 
 fn propose(batch: Batch, caution: Caution) -> Deduction {
-  if unplaced_crop(batch) is some(crop) {
-    return Deduction { verdict: :unplaced(crop), needs_skip_and_repeat: false }
+  if rescans.crop_to_identify(batch) is some(crop) {
+    return Deduction { verdict: :unclear_rescan(crop), needs_skip_and_repeat: false }
   }
 
   likely = fitting(batch, shown_by_counts(batch))
@@ -72,18 +73,6 @@ fn propose(batch: Batch, caution: Caution) -> Deduction {
   if verdict is :settled(_) { verdict = judge(found + rivals(batch, found[0])) }
 
   Deduction { verdict, needs_skip_and_repeat: likely.is_empty() }
-}
-
-// Finds a crop of a scan that has several possible places in its stack, and no pair to choose one.
-fn unplaced_crop(batch: Batch) -> Text? {
-  for side in Side.all {
-    pinned = batch.named_scans(side, batch.numbered_pairs())
-    for at, scan in batch.scans(side) {
-      if not pinned[at] and batch.has_other_places(side, at) { return scan.crops()[0] }
-    }
-  }
-
-  none
 }
 
 // The search takes two like scans that pairs name for two sheets, but a pair with no stock number

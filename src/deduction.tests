@@ -9,7 +9,7 @@ fn outcome(drawn: Batch, caution: Caution = :trust_counts) -> Text {
   match deduce(drawn, caution).verdict {
     :settled(settled) => spelled(settled.arrangement.cards)
     :waiting(question) => "is {question.place} {spelled(question.guesses)}?"
-    :unplaced(crop) => "where is {crop}?"
+    :unclear_rescan(crop) => "where is {crop}?"
     :impossible(blamed) => "impossible {blamed?.origin else "scans"}"
   }
 }
@@ -255,7 +255,7 @@ test "a large batch only settles on the truth, even with any one of its pairs le
           settled_count += 1
         }
         :waiting(_) => waiting_count += 1
-        :unplaced(_) => panic("no scan was taken out")
+        :unclear_rescan(_) => panic("no scan was taken out")
         :impossible(_) => panic("the truth always fits")
       }
     }

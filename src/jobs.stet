@@ -130,13 +130,8 @@ fn Job.add_crops(edit self, text: Str) {
   }
 }
 
-// A stack is known by its rescans' crops, whatever its batch is called now.
 pub fn Job.restore_stacks(edit self, records: [SeenStack]) {
-  for seen in records {
-    for entry in Set.of(seen.rescans.filter_map(crop => @crops.get(crop))) {
-      seen.restore(edit @batches[entry.batch], entry.side)
-    }
-  }
+  rescans.restore(edit @batches, records)
 }
 
 pub fn check_crop_name(crop: Str, origin: Str) {

@@ -99,7 +99,7 @@ fn section(outcome: Outcome, ledger: Ledger) -> Html {
     :settled(settled) =>
       sheets_to_show(outcome, settled).map(shown => sheet_pictures(outcome.batch, settled, shown))
     :waiting(question) => [guesses(outcome.batch, question), all_scans(outcome.batch, ledger)]
-    :unplaced(_) | :impossible(_) => [all_scans(outcome.batch, ledger)]
+    :unclear_rescan(_) | :impossible(_) => [all_scans(outcome.batch, ledger)]
   }
 
   kind = if outcome.needs_attention() { "attention" } else { "fine" }

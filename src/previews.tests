@@ -78,7 +78,7 @@ test "whatever becomes of a partly filed batch, its page only shows crops that a
     expect not filed.listings.any(listing => shown.has(listing.front) or shown.has(listing.back))
     verdicts.add(match plan.outcomes[0].deduction.verdict {
       :settled(_) => "settled"
-      :waiting(_) | :unplaced(_) => "waiting"
+      :waiting(_) | :unclear_rescan(_) => "waiting"
       :impossible(_) => "impossible"
     })
   }

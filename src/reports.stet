@@ -12,7 +12,7 @@ import ./sheets { Side }
 pub fn headline(outcome: Outcome) -> Text {
   state = match outcome.deduction.verdict {
     :settled(_) => progress(outcome)
-    :waiting(_) | :unplaced(_) => "waiting for a known pair"
+    :waiting(_) | :unclear_rescan(_) => "waiting for a known pair"
     :impossible(_) => "no arrangement fits"
   }
 
@@ -41,7 +41,7 @@ pub fn notes(outcome: Outcome) -> List<Text> {
   match outcome.deduction.verdict {
     :settled(settled) => lines.append(settled_notes(batch, settled) + trust_notes(outcome))
     :waiting(question) => lines.append(miscount_notes(batch) + question_notes(batch, question))
-    :unplaced(crop) => {
+    :unclear_rescan(crop) => {
       lines.push("{crop} may be from a rescan of a sheet whose first scan was taken out.")
       lines.push("Find its card, and add it to {jobs.pairs_file} with its stock number.")
     }

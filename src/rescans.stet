@@ -1,8 +1,11 @@
-// A sheet's place in its stack is that of its first scan. If the sheet uses a rescan, the first is
-// a leftover, which may be taken out of the lists. So filings remember the order of such a stack.
+// Keeps a rescanned sheet in its slot in the stack, which is that of its first scan. That scan is a
+// leftover, and may be taken out of the lists. So a filing records the order of such a stack, and
+// the rescan is later moved to where its first scan was. If the record leaves it several slots, the
+// search gets them all, and a pair with a stock number has to choose.
 //
-// Scans are known by their crops, since they may be numbered afresh or lose a sold card.
-import ./batches { Batch, OtherPlace }
+// A record knows scans by their crops, since they may be numbered afresh or lose a sold card.
+// Everything else here knows them by their indexes in the batch.
+import ./batches { Batch, Slot }
 import ./sheets { Order, Side }
 import ./stacks
 
@@ -16,6 +19,8 @@ pub data SeenStack {
   rescans: Set<Text> = Set(),
   firsts: Set<Text> = Set(),
 }
+
+// Recording a stack
 
 // Brings the record of this side up to date. It only has one if a sheet may be using a rescan.
 // `used` are the scans that the sheets use, in the stock list's order.
@@ -80,31 +85,50 @@ fn SeenStack.is_rescan(self, batch: Batch, side: Side, at: Size) -> Bool {
   batch.scans(side)[at].crops().any(crop => @rescans.has(crop))
 }
 
+// Restoring its order
+
+// A stack is known by its rescans' crops, whatever its batch is called now.
+pub fn restore(edit batches: List<Batch>, records: [SeenStack]) {
+  if records.is_empty() { return }
+
+  var stack_of = Map<Text, (Size, Side)>()
+  for at, batch in batches {
+    for side in Side.all {
+      for crop in batch.scans(side).flat_map(scan => scan.crops()) { stack_of[crop] = (at, side) }
+    }
+  }
+
+  for seen in records {
+    for (at, side) in Set.of(seen.rescans.filter_map(crop => stack_of.get(crop))) {
+      seen.restore_side(edit batches[at], side)
+    }
+  }
+}
+
 // Once a first scan is out of the lists, moves each rescan ahead of the sheets that followed its
-// own. Where the record leaves it more than one place, the search gets them all.
-pub fn SeenStack.restore(self, edit batch: Batch, side: Side) {
+// own, and notes any other slots that it may have.
+fn SeenStack.restore_side(self, edit batch: Batch, side: Side) {
   scan_of = batch.scan_of_crops(side)
   if not @has_lost_a_first(scan_of) { return }
 
-  numbers = batch.scans(side).map(scan => scan.number)
   listed = @sheets.filter_map(crops => crops.filter_map(crop => scan_of.get(crop)).min())
   recorded = Set.of(listed + @firsts.filter_map(crop => scan_of.get(crop)))
   added = Set.of(scan_of.values()).difference(recorded).keys()
-  var moves = List<(Size, Size)>()
+  var moves = List<Slot>()
   for order in @orders {
     for Leeway { at, earliest, latest } in @leeways(batch, side, as_scanned(listed, order)) {
-      var places = added.filter(other => earliest <= other < latest)
-      if latest < at {
-        if @orders.size == 1 { moves.push((at, latest)) } else { places.push(latest) }
+      for before in added {
+        if earliest <= before < latest { batch.other_slots.push(Slot { side, scan: at, before }) }
       }
 
-      for place in places {
-        batch.other_places.push(OtherPlace { side, scan: numbers[at], before: numbers[place] })
+      if latest < at {
+        last = Slot { side, scan: at, before: latest }
+        if @orders.size == 1 { moves.push(last) } else { batch.other_slots.push(last) }
       }
     }
   }
 
-  batch.move_scans(side, moves)
+  move_scans(edit batch, side, moves)
 }
 
 // The rescan at `at` belongs just before one of the scans from `earliest` to `latest`.
@@ -122,4 +146,57 @@ fn SeenStack.leeways(self, batch: Batch, side: Side, used: [Size]) -> List<Leewa
   }
 
   found
+}
+
+// Moves each scan to its slot. Those that go before the same scan end up in the order of their
+// moves.
+fn move_scans(edit batch: Batch, side: Side, moves: [Slot]) {
+  edit scans = if side is :front { batch.fronts } else { batch.backs }
+  var ranks = List.filled_by(scans.size, at => (at, moves.size))
+  for nth, slot in moves { ranks[slot.scan] = (slot.before, nth) }
+  old_indexes = List.filled_by(scans.size, at => at).sorted_by(at => ranks[at])
+  scans = old_indexes.map(at => scans[at])
+
+  // The other slots have to go on naming the same scans.
+  new_indexes = List.filled_by(old_indexes.size, at => at).sorted_by(at => old_indexes[at])
+  for edit slot in batch.other_slots {
+    if slot.side == side {
+      slot = Slot { side, scan: new_indexes[slot.scan], before: new_indexes[slot.before] }
+    }
+  }
+}
+
+// Choosing among several slots
+
+pub fn with_several_slots(batch: Batch, side: Side) -> List<Size> {
+  var has_several = List.filled(batch.scans(side).size, false)
+  for slot in batch.other_slots {
+    if slot.side == side { has_several[slot.scan] = true }
+  }
+
+  List.filled_by(has_several.size, at => Size(at)).filter(at => has_several[at])
+}
+
+// Lists a side's scans in the stack's order. A rescan is there once for each slot that it may have.
+pub fn scan_in_each_slot(batch: Batch, side: Side) -> List<Size> {
+  var groups = List.filled(batch.scans(side).size, List<Size>())
+  for slot in batch.other_slots {
+    if slot.side == side { groups[slot.before].push(slot.scan) }
+  }
+
+  for at in 0..groups.size { groups[at].push(at) }
+  groups.flat_map(group => group)
+}
+
+// Finds a crop of a rescan that has several slots, and no pair with a stock number. Only such a
+// pair keeps the search from using the rescan in more than one, so the batch has to wait for it.
+pub fn crop_to_identify(batch: Batch) -> Text? {
+  for side in Side.all {
+    pinned = batch.named_scans(side, batch.numbered_pairs())
+    for at in with_several_slots(batch, side) {
+      if not pinned[at] { return batch.scans(side)[at].crops()[0] }
+    }
+  }
+
+  none
 }

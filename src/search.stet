@@ -15,7 +15,7 @@ import ./stacks { Faults, Stack, Step, Turn }
 pub data Allowed { fronts: Faults, backs: Faults }
 
 // A sheet's scans, as indexes into the batch's, and the part of the stock list that it holds. Its
-// pictures come from `front` and `back`, and its first scans give it its place in the stacks.
+// pictures come from `front` and `back`, and its first scans give it its slots in the stacks.
 pub data Sheet {
   front: Size?,
   back: Size?,

@@ -154,7 +154,7 @@ test "whatever the pairs say, a lone arrangement passes the audit" {
   expect audited > 500
 }
 
-test "a pinned scan with other places fits just as brute force says it does in any one of them" {
+test "a pinned scan with other slots fits just as brute force says it does in any one of them" {
   set_time_limit(120s)
   var counts = [0; 3]
   faults = [faultless, skips, repeats, Faults { skips: true, repeats: true }]
@@ -172,10 +172,10 @@ test "a pinned scan with other places fits just as brute force says it does in a
     for at in 0..drawn.backs.size - 1 {
       if rng.below(2) == 0 { continue }
       var way = copy ways[0]
-      way.move_scans(:back, [(drawn.backs.size - 1, at)])
+      _ = way.backs.pop()
+      way.backs.insert(at, rescan)
       ways.push(way)
-      before = drawn.backs[at].number
-      drawn.other_places.push(batches.OtherPlace { side: :back, scan: rescan.number, before })
+      drawn.other_slots.push(batches.Slot { side: :back, scan: drawn.backs.size - 1, before: at })
     }
 
     // A scan that's added ahead of a rescan is a missed sheet's, and never a repeat of it.

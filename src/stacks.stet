@@ -1,6 +1,7 @@
 // One side's scans, put in the stock list's order and seen from the front.
 import ./batches { Batch, KnownPair }
-import ./sheets { Flip, Order, Scan, ScanNumber, Side }
+import ./rescans
+import ./sheets { Flip, Order, Scan, Side }
 
 // How the collector got from the fronts to the backs.
 pub data Turn { flip: Flip, order: Order }
@@ -18,8 +19,8 @@ pub data Faults { skips: Bool, repeats: Bool }
 pub type Naming = unnamed | loose | pinned
 
 // A scan in a stack. `index` is its position among the batch's own scans of that side. A spare
-// has no place of its own in the stack, though a known pair may choose its pictures. A scan with
-// other places has a layer in each, and all but one of them are spare.
+// has no slot of its own in the stack, though a known pair may choose its pictures. A scan with
+// several slots has a layer in each, and all but one of them are spare.
 pub data Layer { index: Size, crops: List<Text>, pattern: Int, naming: Naming, may_be_spare: Bool }
 
 // A layer of each stack, or none for a side that has no scan.
@@ -74,26 +75,17 @@ fn layers_of(batch: Batch, side: Side, scans: [Scan], faults: Faults) -> List<La
     if naming is :unnamed { seen_unnamed.add(pattern) }
   }
 
-  with_other_places(batch, side, layers)
-}
-
-// Only a pin makes sure that just one of a scan's layers is used, so no batch is settled without
-// one.
-fn with_other_places(batch: Batch, side: Side, take layers: List<Layer>) -> List<Layer> {
-  var index_of = Map<ScanNumber, Size>()
-  for index, scan in batch.scans(side) { index_of[scan.number] = index }
-
-  var groups = List.filled(layers.size, List<Layer>())
-  for other in batch.other_places {
-    if other.side != side { continue }
-    edit layer = layers[index_of[other.scan]]
+  for index in rescans.with_several_slots(batch, side) {
+    edit layer = layers[index]
     layer.may_be_spare = true
+
+    // The clues tie a loose pair to one layer, so the scan's other layers would be on no known
+    // sheet. Ignoring the pair settles nothing, since the batch waits until the scan is pinned. It
+    // only happens when a search for the pair to blame leaves the pin out.
     if layer.naming is :loose { layer.naming = :unnamed }
-    groups[index_of[other.before]].push(layer)
   }
 
-  for layer in take layers { groups[layer.index].push(layer) }
-  groups.flat_map(group => group)
+  rescans.scan_in_each_slot(batch, side).map(index => layers[index])
 }
 
 fn naming_by(pairs: [KnownPair]) -> Naming {
