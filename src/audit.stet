@@ -157,12 +157,10 @@ fn check_stock(found: Arrangement) -> Bool {
 // The order of the scans
 
 pub spec fn follows_scans(batch: Batch, found: Arrangement, side: Side) -> Bool {
+  is_reversed = side is :back and found.turn.order is :reversed
   every sheet in found.sheets { uses_right_scan(batch, side, sheet) }
-    and is_in_order(
-      in_one_slot(batch, found.sheets, side),
-      side,
-      side is :back and found.turn.order is :reversed,
-    )
+    and is_in_order(in_one_slot(batch, found.sheets, side), side, is_reversed)
+    and keeps_to_slots(batch, found.sheets, side, is_reversed)
     and shares_no_scan(found.sheets, side)
     and leaves_only_repeats(batch.scans(side), found.sheets, side)
 }
@@ -170,17 +168,15 @@ pub spec fn follows_scans(batch: Batch, found: Arrangement, side: Side) -> Bool 
 fn check_scans(batch: Batch, found: Arrangement, side: Side) -> Bool {
   claim result == follows_scans(batch, found, side)
 
+  is_reversed = side is :back and found.turn.order is :reversed
   check_rescans(batch, found.sheets, side)
-    and check_order(
-      in_one_slot(batch, found.sheets, side),
-      side,
-      side is :back and found.turn.order is :reversed,
-    )
+    and check_order(in_one_slot(batch, found.sheets, side), side, is_reversed)
+    and check_slots(batch, found.sheets, side, is_reversed)
     and check_sharing(found.sheets, side)
     and check_repeats(batch.scans(side), found.sheets, side)
 }
 
-// Leaves out the sheets that have several possible slots in the stack.
+// Leaves out the sheets that have several possible slots, which `keeps_to_slots` is about.
 fn in_one_slot(batch: Batch, laid: [Sheet], side: Side) -> List<Sheet> {
   laid.filter(sheet => {
     not batch.other_slots.any(slot => slot.side == side and sheet.first_scan(side) == slot.scan)
@@ -237,6 +233,97 @@ fn check_order(laid: [Sheet], side: Side, is_reversed: Bool) -> Bool {
   }
 
   true
+}
+
+// Numbers a scan's slots in the order of scanning. Its own is odd, and those between scans are
+// even.
+spec fn ranks_of(batch: Batch, side: Side, scan: Size) -> [Int] {
+  others = batch.other_slots.filter(slot => slot.side == side and slot.scan == scan)
+  [2 * scan + 1] + others.map(slot => 2 * slot.before)
+}
+
+// Whether the sheet, in the slot with this rank, is in order with some slot of each other sheet.
+spec fn lies_at(
+  batch: Batch,
+  laid: [Sheet],
+  side: Side,
+  is_reversed: Bool,
+  sheet: Sheet,
+  rank: Int,
+) -> Bool {
+  every other in laid {
+    if other.first_scan(side) is some(first) {
+      any its in ranks_of(batch, side, first) {
+        if (other.start < sheet.start) == is_reversed { its >= rank } else { its <= rank }
+      }
+    }
+  }
+}
+
+// A sheet that has several possible slots lies in one of them, or a pair with a stock number names
+// it.
+pub spec fn keeps_to_slots(batch: Batch, laid: [Sheet], side: Side, is_reversed: Bool) -> Bool {
+  every sheet in laid {
+    if sheet.first_scan(side) is some(first)
+        and any slot in batch.other_slots { slot.side == side and slot.scan == first } {
+      any rank in ranks_of(batch, side, first) {
+        lies_at(batch, laid, side, is_reversed, sheet, rank)
+      }
+        or any pair in batch.known {
+          pair.place is some(place) and sheet.start <= place < sheet.start + sheet.size
+        }
+    }
+  }
+}
+
+fn check_slots(batch: Batch, laid: [Sheet], side: Side, is_reversed: Bool) -> Bool {
+  claim result == keeps_to_slots(batch, laid, side, is_reversed)
+
+  for sheet in laid {
+    first = sheet.first_scan(side) else continue
+    if not batch.other_slots.any(slot => slot.side == side and slot.scan == first) { continue }
+    end = sheet.start + sheet.size
+    if batch.known.any(pair => pair.place is some(place) and sheet.start <= place < end) {
+      continue
+    }
+
+    ranks = list_ranks(batch, side, first)
+    if not ranks.any(rank => check_rank(batch, laid, side, is_reversed, sheet, rank)) {
+      return false
+    }
+  }
+
+  true
+}
+
+fn check_rank(
+  batch: Batch,
+  laid: [Sheet],
+  side: Side,
+  is_reversed: Bool,
+  sheet: Sheet,
+  rank: Int,
+) -> Bool {
+  claim result == lies_at(batch, laid, side, is_reversed, sheet, rank)
+
+  for other in laid {
+    ranks = list_ranks(batch, side, other.first_scan(side) else continue)
+    is_later = (other.start < sheet.start) == is_reversed
+    if not ranks.any(its => if is_later { its >= rank } else { its <= rank }) { return false }
+  }
+
+  true
+}
+
+fn list_ranks(batch: Batch, side: Side, scan: Size) -> List<Int> {
+  claim result == ranks_of(batch, side, scan)
+
+  var ranks: List<Int> = [2 * scan + 1]
+  for slot in batch.other_slots {
+    if slot.side == side and slot.scan == scan { ranks.push(2 * slot.before) }
+  }
+
+  ranks
 }
 
 pub spec fn is_scan_of(sheet: Sheet, side: Side, at: Size) -> Bool {

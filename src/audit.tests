@@ -1,3 +1,4 @@
+import ./batches { Slot }
 import ./drawings { batch }
 import ./stacks { Turn }
 
@@ -72,4 +73,45 @@ test "a rescan is only used if a pair names it, and only by one sheet" {
   expect not passes(batch(2, two_fronts, three_backs), found)
   twice = arranged("aX bX", [rescanned, sheet(1, 2, 1, 1)])
   expect not passes(batch(2, two_fronts, three_backs, "0aX"), twice)
+}
+
+const three_fronts = "a../.../... b../.../... c../.../..."
+
+// Gives the three fronts these backs. Each other slot has a back scan, and one that it may be
+// before.
+fn passes_with_slots(
+  used: [Size],
+  other_slots: [(Size, Size)],
+  known: Str = "",
+  order: sheets.Order = :same,
+) -> Bool {
+  var drawn = batch(3, three_fronts, three_backs, known)
+  drawn.other_slots = other_slots.map(((scan, before)) => Slot { side: :back, scan, before })
+  spelling = List.filled_by(3, at => "{"abc"[at..at + 1]}{drawn.backs[used[at]].crops()[0]}")
+  laid = List.filled_by(3, at => sheet(at, used[at], at, 1))
+  var found = arranged(spelling.join(" "), laid)
+  found.turn.order = order
+  passes(drawn, found)
+}
+
+test "a rescan with several slots has to lie in one of them" {
+  expect passes_with_slots([0, 1, 2], [(2, 1)]) and passes_with_slots([0, 2, 1], [(2, 1)])
+  expect not passes_with_slots([2, 0, 1], [(2, 1)])
+  expect passes_with_slots([2, 0, 1], [(2, 0)]) and not passes_with_slots([0, 2, 1], [(2, 0)])
+}
+
+test "its slots are reversed along with the backs" {
+  expect passes_with_slots([2, 1, 0], [(2, 1)], order: :reversed)
+  expect passes_with_slots([1, 2, 0], [(2, 1)], order: :reversed)
+  expect not passes_with_slots([1, 0, 2], [(2, 1)], order: :reversed)
+}
+
+test "two such rescans have to be in an order that their slots allow" {
+  expect passes_with_slots([2, 1, 0], [(1, 0), (2, 0)])
+  expect not passes_with_slots([0, 2, 1], [(1, 0), (2, 0)])
+}
+
+test "it may lie elsewhere just if a pair with a stock number names it" {
+  expect passes_with_slots([2, 0, 1], [(2, 1)], "0aX")
+  expect not passes_with_slots([2, 0, 1], [(2, 1)], each("?aX", "1bA"))
 }

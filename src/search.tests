@@ -186,6 +186,10 @@ test "a pinned scan with other slots fits just as brute force says it does in an
       found = Set.of(ends_found.map(arrangement => arrangement.cards))
       expect found.all(cards => all.has(cards)) and found.size == min(all.size, 2)
       expect ends_found.all(arrangement => audit.passes(drawn, arrangement))
+
+      // Without its stock number, the pair doesn't excuse the rescan from lying in a slot.
+      loose = Batch { ..drawn, known: drawn.known.map(pair => KnownPair { ..pair, place: none }) }
+      expect ends_found.all(arrangement => audit.passes(loose, arrangement))
       counts[found.size] += 1
     }
   }
