@@ -145,30 +145,6 @@ pub fn Job.find_batch(self, name: Str, origin: Str) -> Size {
     else fail Mistake { origin, message: "{stock_file} has no batch \"{name}\"" }
 }
 
-// Adds rows to the text of crops.csv, under its own headings.
-pub fn with_crops(text: Str, rows: [CropRow]) -> Text {
-  claim if succeeds and not text.is_blank() { result.starts_with(text) }
-
-  kept = if text.is_blank() { "{csv.column_names<CropRow>().join(",")}\n" } else { Text(text) }
-  headings = csv.named_reader(kept, ',').names.map(heading => tables.column_name(heading))
-  line_ending: csv.LineEnding = if kept.cut('\n').0.ends_with("\r") { :crlf } else { :lf }
-  var writer = csv.Writer.for_programs(',', line_ending)
-  for row in rows { writer.write_row(headings.map(heading => row.cell(heading))) }
-  "{kept}{if kept.ends_with("\n") { "" } else { line_ending.text() }}{writer.take_text()}"
-}
-
-fn CropRow.cell(self, heading: Str) -> Text {
-  match heading {
-    "crop" => @crop
-    "batch" => @batch
-    "side" => @side.name
-    "scan" => @scan.text().without_trailing_zeros()
-    "row" => "{@row}"
-    "column" => "{@column}"
-    else => ""
-  }
-}
-
 // Names that differ only in case are the same file on many disks.
 pub fn refuse_duplicate(edit seen: Map<Text, Text>, name: Str, origin: Str) {
   key = unicode.name_key(name)

@@ -8,7 +8,7 @@ import ./deduction { Caution }
 import ./filed_cards
 import ./filing
 import ./folders
-import ./importing
+import ./import_command
 import ./plans { Plan }
 import ./previews
 import ./reports
@@ -123,7 +123,7 @@ fn run(options: Options) -> Bool {
 
 // Returns whether a batch is held.
 fn import_boxes(folder: io.Folder) -> Bool {
-  tallies = importing.add_new_crops(folder).tallies
+  tallies = import_command.add_new_crops(folder).tallies
   io.write_stdout(reports.for_import(tallies))
   tallies.any(tally => tally.hold is not none)
 }

@@ -2,7 +2,7 @@
 import printf
 import ./batches { Batch, Card }
 import ./deduction { Question, Settled }
-import ./imports { Hold, Tally }
+import ./import_plans { Hold, Tally }
 import ./jobs
 import ./names
 import ./plans { Outcome }

@@ -2,7 +2,8 @@
 import io
 import ./boxes { CropBox }
 import ./folders { crops_folder }
-import ./imports { Import, KnownCrops }
+import ./import_plans { Import, KnownCrops }
+import ./import_rows
 import ./jobs { Job, crops_file }
 import ./tables { Mistake }
 
@@ -15,16 +16,16 @@ pub fn add_new_crops(folder: io.Folder) -> Import {
   claim before io.Folder.save(_, _, saved, _, _) {
     last folders.read_if_present(name: crops_file) returned had
       and (had.is_blank() or saved.starts_with(had))
-      and last imports.plan returned made
-      and last jobs.with_crops(text: had, rows: made.rows) returned updated
+      and last import_plans.plan returned made
+      and last import_rows.with_crops(text: had, rows: made.rows) returned updated
       and saved == updated
   }
 
   // No filed card or leftover comes back, in any case.
-  claim before jobs.with_crops(_, rows) {
+  claim before import_rows.with_crops(_, rows) {
     last folders.read_ledger returned ledger
       and last folders.read_leftovers returned left
-      and every row in rows { not imports.is_filed_or_left(row.crop, ledger, left) }
+      and every row in rows { not import_plans.is_filed_or_left(row.crop, ledger, left) }
   }
 
   all = boxes.read(folder.read_text(boxes.file))
@@ -35,11 +36,11 @@ pub fn add_new_crops(folder: io.Folder) -> Import {
     if known.is_new(box.crop) { check_new_crop(folder, job, box) }
   }
 
-  planned = imports.plan(all, job.batches, known)
+  planned = import_plans.plan(all, job.batches, known)
   if planned.rows.is_empty() {
     folder.sync()  // A run that was killed may have saved its rows without syncing them.
   } else {
-    save_crops(folder, typed, jobs.with_crops(typed, planned.rows))
+    save_crops(folder, typed, import_rows.with_crops(typed, planned.rows))
   }
 
   planned
