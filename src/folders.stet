@@ -3,9 +3,10 @@ import error
 import io
 import system
 import ./deduction { Caution }
-import ./jobs
+import ./jobs { Job }
 import ./leftovers { Leftovers }
 import ./listings { Ledger }
+import ./lists
 import ./names
 import ./plans { Plan }
 
@@ -23,20 +24,23 @@ pub fn read_leftovers(folder: io.Folder) -> Leftovers {
 
 pub fn read_plan(folder: io.Folder, caution: Caution, left: Leftovers) -> Plan {
   ledger = read_ledger(folder)
-  stock = folder.read_text(jobs.stock_file)
-  crops = folder.read_text(jobs.crops_file)
-  pairs = read_if_present(folder, jobs.pairs_file)
-
-  // This comes first, since a leftover can cause other mistakes, such as a crop with no batch.
-  if left.has_repeats() { left.check(ledger, jobs.listed(stock, crops, pairs)) }
-
-  var job = jobs.read(stock, crops)
-  job.restore_stacks(left.stacks)
-  job.add_filed(ledger)
-  job.add_pairs(pairs)
+  job = read_job(folder, ledger, left)
   plan = plans.make(job.batches, ledger, caution)
   for listing in plan.ready() { check_can_be_filed(folder, listing) }
   plan
+}
+
+fn read_job(folder: io.Folder, ledger: Ledger, left: Leftovers) -> Job {
+  listed = lists.parse(
+    folder.read_text(lists.stock_file),
+    folder.read_text(lists.crops_file),
+    read_if_present(folder, lists.pairs_file),
+  )
+
+  // This comes first, since a leftover can cause other mistakes, such as a crop with no batch.
+  if left.has_repeats() { left.check(ledger, listed) }
+
+  Job(listed, ledger, left.stacks)
 }
 
 // Finds what would otherwise stop the filing halfway.

@@ -4,7 +4,9 @@ import ./boxes { CropBox }
 import ./folders { crops_folder }
 import ./import_plans { Import, KnownCrops }
 import ./import_rows
-import ./jobs { Job, crops_file }
+import ./jobs { Job }
+import ./listings { Ledger }
+import ./lists { crops_file }
 import ./tables { Mistake }
 
 pub fn add_new_crops(folder: io.Folder) -> Import {
@@ -30,7 +32,10 @@ pub fn add_new_crops(folder: io.Folder) -> Import {
 
   all = boxes.read(folder.read_text(boxes.file))
   typed = folders.read_if_present(folder, crops_file)
-  job = jobs.read(folder.read_text(jobs.stock_file), typed)
+
+  // The pairs, and whether the filed cards agree with the lists, are left to the other commands.
+  listed = lists.parse(folder.read_text(lists.stock_file), typed, pairs: "")
+  job = Job(listed, filed: Ledger(), stacks: [])
   known = KnownCrops(job.batches, folders.read_ledger(folder), folders.read_leftovers(folder))
   for box in all {
     if known.is_new(box.crop) { check_new_crop(folder, job, box) }

@@ -2,10 +2,10 @@
 import unicode
 import ./batches { Batch }
 import ./boxes { CropBox, Image }
-import ./jobs { CropRow }
 import ./layouts { Layout }
 import ./leftovers { Leftovers }
 import ./listings { Ledger }
+import ./lists { CropRow }
 import ./sheets { Pocket, Side }
 
 // The crops that aren't new, in any case.

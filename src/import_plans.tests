@@ -1,3 +1,4 @@
+import ./jobs { Job }
 import ./leftovers { FiledBatch }
 import ./reports
 
@@ -9,10 +10,12 @@ fn table_of(heading: Str, rows: Str) -> Text { "{heading}\n{rows.words().list().
 
 // Returns the report, and then the rows. In each list, a space comes between rows.
 fn outcome(cuts: Str, crops: Str = "", filed: Str = "", repeat: List<Text> = []) -> List<Text> {
-  job = jobs.read(
+  listed = lists.parse(
     "stock,batch\nS1,box\nS2,tin\n",
     table_of("crop,batch,side,scan,row,column", crops),
+    pairs: "",
   )
+  job = Job(listed, Ledger(), [])
   ledger = listings.read_ledger(table_of("stock,front,back", filed))
   left = Leftovers { batches: Map.of_pairs([("gone", FiledBatch { repeats: Set.of([repeat]) })]) }
   all = boxes.read(table_of("crop,image,x,y,width,height", cuts))

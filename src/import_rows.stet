@@ -1,6 +1,6 @@
 // Writes an import's rows at the end of the text of crops.csv.
 import csv
-import ./jobs { CropRow }
+import ./lists { CropRow }
 import ./tables
 
 // Adds rows to the text of crops.csv, under its own headings.

@@ -25,5 +25,5 @@ test "added rows start on a line of their own, and end as the first line does" {
 test "any rows read back as they were added" (drawn: List<CropRow>) {
   rows = drawn.map(row => CropRow { ..row, crop: row.crop.trim(), batch: row.batch.trim() })
   text = with_crops(each("", "Note,column,row,scan,side,batch,crop\r\n"), rows)
-  expect tables.read<CropRow>(jobs.crops_file, text).map(row => row.cells) == rows
+  expect tables.read<CropRow>(lists.crops_file, text).map(row => row.cells) == rows
 }

@@ -1,59 +1,12 @@
 // Turns the collector's three lists into batches, and refuses lists that contradict themselves.
-import csv
 import unicode
 import ./batches { Batch, Card, KnownPair, StockItem }
-import ./listings { Ledger, Listing }
+import ./listings { Ledger }
+import ./lists { CropRow, Lists, PairRow, StockRow, crops_file, stock_file }
 import ./names
 import ./rescans { SeenStack }
 import ./sheets { Scan, ScanNumber, Side }
-import ./tables { Mistake }
-
-pub const stock_file = "stock.csv"
-pub const crops_file = "crops.csv"
-pub const pairs_file = "pairs.csv"
-
-type RowOrColumn = Int where 1 <= it <= 3, "has to be 1, 2 or 3"
-
-data StockRow { stock: Text, batch: Text, title: Text = "" }
-
-pub data CropRow {
-  crop: Text,
-  batch: Text,
-  side: Side,
-  scan: ScanNumber,
-  row: RowOrColumn,
-  column: RowOrColumn,
-}
-
-data PairRow { stock: Text, front: Text, back: Text }
-
-StockRow is csv.Csv
-CropRow is csv.Csv
-PairRow is csv.Csv
-
-// The names in the lists, in order, whether or not the lists agree with each other.
-pub data Listed { stock: Set<Text>, crops: Set<Text>, pairs: List<ListedPair> }
-pub data ListedPair { has_stock_number: Bool, crops: List<Text> }
-
-pub fn listed(stock: Str, crops: Str, pairs: Str) -> Listed {
-  Listed {
-    stock: Set.of(stock_rows(stock).map(row => Text(row.cells.stock))),
-    crops: Set.of(tables.read<CropRow>(crops_file, crops).map(row => Text(row.cells.crop))),
-    pairs: tables.read<PairRow>(pairs_file, pairs).map(row => ListedPair {
-      has_stock_number: not row.cells.stock.is_empty(),
-      crops: [row.cells.front, row.cells.back].filter_map(cell => crop_or_none(cell)),
-    }),
-  }
-}
-
-// Whether the lists have any of a filed card's three names.
-pub fn Listed.has(self, listing: Listing) -> Bool {
-  @stock.has(listing.stock) or @crops.has(listing.front) or @crops.has(listing.back)
-}
-
-fn stock_rows(text: Str) -> List<tables.Row<StockRow>> {
-  tables.read<StockRow>(stock_file, text, optional: ["title"])
-}
+import ./tables { Mistake, Row }
 
 // Each `batch` is an index into the job's batches.
 data StockEntry { batch: Size, place: Size }
@@ -66,16 +19,22 @@ pub type Job {
   crops: Map<Text, CropEntry> = Map(),
 }
 
-pub fn read(stock: Str, crops: Str) -> Job {
+// This is the only way to make or change a job, so every job is complete.
+pub fn Job.new(listed: Lists, filed: Ledger, stacks: [SeenStack]) -> Job {
   var job = Job {}
-  job.add_stock(stock)
-  job.add_crops(crops)
+  job.add_stock(listed.stock.rows())
+  job.add_crops(listed.crops.rows())
+  rescans.restore(edit job.batches, stacks)
+
+  // The filed cards come first, so that a pair which contradicts one gets the blame.
+  job.add_filed(listed, filed)
+  job.add_pairs(listed.pairs.rows())
   job
 }
 
-fn Job.add_stock(edit self, text: Str) {
+fn Job.add_stock(edit self, rows: [Row<StockRow>]) {
   var seen = Map<Text, Text>()
-  for row in stock_rows(text) {
+  for row in rows {
     number = row.cells.stock
     if not names.is_stock_number(number) {
       fail Mistake { origin: row.origin, message: "\"{number}\" can't be the name of a folder" }
@@ -97,9 +56,9 @@ fn Job.add_stock(edit self, text: Str) {
   }
 }
 
-fn Job.add_crops(edit self, text: Str) {
+fn Job.add_crops(edit self, rows: [Row<CropRow>]) {
   var seen = Map<Text, Text>(), scans = Map<(CropEntry, ScanNumber), Scan>()
-  for row in tables.read<CropRow>(crops_file, text) {
+  for row in rows {
     origin = row.origin
     cells = row.cells
     check_crop_name(cells.crop, origin)
@@ -130,10 +89,6 @@ fn Job.add_crops(edit self, text: Str) {
   }
 }
 
-pub fn Job.restore_stacks(edit self, records: [SeenStack]) {
-  rescans.restore(edit @batches, records)
-}
-
 pub fn check_crop_name(crop: Str, origin: Str) {
   if not names.is_crop(crop) {
     fail Mistake { origin, message: "\"{crop}\" can't be the name of a crop" }
@@ -155,37 +110,33 @@ pub fn refuse_duplicate(edit seen: Map<Text, Text>, name: Str, origin: Str) {
   seen[key] = origin
 }
 
-pub fn Job.add_pairs(edit self, text: Str) {
-  for row in tables.read<PairRow>(pairs_file, text) {
+fn Job.add_pairs(edit self, rows: [Row<PairRow>]) {
+  for row in rows {
     cells = row.cells
     if cells.front.is_empty() or cells.back.is_empty() {
       message = "it needs a front and a back, or \"{names.no_scan}\" for a side with no scan"
       fail Mistake { origin: row.origin, message }
     }
 
-    card = Card { front: crop_or_none(cells.front), back: crop_or_none(cells.back) }
-    @add_known(if cells.stock.is_empty() { none } else { cells.stock }, card, row.origin)
+    @add_known(if cells.stock.is_empty() { none } else { cells.stock }, cells.card(), row.origin)
   }
-}
-
-fn crop_or_none(cell: Str) -> Text? {
-  if cell == names.no_scan { none } else { Text(cell) }
 }
 
 // Filed cards count as known pairs, so that nothing can be arranged in a way that contradicts them.
 // A card that has been taken out of the lists altogether only keeps its names from being used
 // again.
-pub fn Job.add_filed(edit self, ledger: Ledger) {
+fn Job.add_filed(edit self, listed: Lists, ledger: Ledger) {
+  if ledger.listings.is_empty() { return }
+
+  is_listed = listed.still_listed(ledger)
   new_numbers = by_key(@stock.keys().filter(number => not ledger.has(number)))
   new_crops = by_key(@crops.keys().filter(crop => not ledger.has_crop(crop)))
-  for listing in ledger.listings {
+  for at, listing in ledger.listings {
     origin = "{listings.ledger_file}'s {listing.stock} ({listing.front} and {listing.back})"
     refuse_respelling(listing.stock, new_numbers, stock_file, origin)
     refuse_respelling(listing.front, new_crops, crops_file, origin)
     refuse_respelling(listing.back, new_crops, crops_file, origin)
-    if @stock.has(listing.stock) or @crops.has(listing.front) or @crops.has(listing.back) {
-      @add_known(listing.stock, listing.card(), origin)
-    }
+    if is_listed[at] { @add_known(listing.stock, listing.card(), origin) }
   }
 }
 

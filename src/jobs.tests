@@ -8,15 +8,14 @@ const crops = """
 
   """
 
-fn read_all(stock_text: Str, crops_text: Str, pairs_text: Str) -> Job {
-  var job = read(stock_text, crops_text)
-  job.add_pairs(pairs_text)
-  job
+fn read(stock_text: Str, crops_text: Str, pairs_text: Str = "", filed_rows: Str = "") -> Job {
+  filed = listings.read_ledger("stock,front,back\n{filed_rows}")
+  Job(lists.parse(stock_text, crops_text, pairs_text), filed, [])
 }
 
 // Returns the complaint about the lists above with these rows added.
 fn complaint(more_stock: Str = "", more_crops: Str = "", pairs: Str = "") -> Text {
-  _ = read_all(stock + more_stock, crops + more_crops, "stock,front,back\n{pairs}") catch mistake {
+  _ = read(stock + more_stock, crops + more_crops, "stock,front,back\n{pairs}") catch mistake {
     return "{mistake}"
   }
 
@@ -24,7 +23,7 @@ fn complaint(more_stock: Str = "", more_crops: Str = "", pairs: Str = "") -> Tex
 }
 
 test "rows are gathered into batches, and scans are sorted by number" {
-  job = read_all(stock, crops, "stock,front,back\nS2,1.jpg,none\n,2.jpg,3.jpg\n")
+  job = read(stock, crops, "stock,front,back\nS2,1.jpg,none\n,2.jpg,3.jpg\n")
   expect job.batches.map(batch => batch.name) == ["a", "b"]
   batch = job.batches[0]
   expect batch.stock.map(item => "{item.number} {item.title}") == ["S1 Ace", "S2 Two"]
@@ -41,9 +40,9 @@ test "rows are gathered into batches, and scans are sorted by number" {
 }
 
 test "titles, and the pairs' stock numbers, may be left out" {
-  job = read_all("stock,batch\nS1,a\nT1,b\n", crops, "stock,front,back\n,1.jpg,3.jpg\n")
+  job = read("stock,batch\nS1,a\nT1,b\n", crops, "stock,front,back\n,1.jpg,3.jpg\n")
   expect job.batches[0].known.size == 1
-  expect read_all(stock, crops, "").batches[0].known == []
+  expect read(stock, crops, "").batches[0].known == []
 }
 
 test "a bad stock list is refused" {
@@ -75,6 +74,12 @@ test "a bad pair is refused" {
   expect complaint(pairs: "S1,1.jpg,").contains("it needs a front and a back")
 }
 
+test "a mistake in an earlier list is reported before a later list that can't be read" {
+  expect complaint("S3,,", "5.jpg,b,edge,1,2,2", "\"").starts_with("stock.csv")
+  expect complaint("", "5.jpg,c,back,1,1,1", "\"").starts_with("crops.csv")
+  expect complaint("", "", "\"").starts_with("pairs.csv")
+}
+
 test "damaged lists are refused or read, and never crash" (position: u16, new_byte: u8?) {
   var damaged = copy crops.bytes
   index = Int(position) % damaged.size
@@ -83,21 +88,19 @@ test "damaged lists are refused or read, and never crash" (position: u16, new_by
 }
 
 test "filed cards are known pairs for as long as they're in the lists" {
-  var job = read(stock, crops)
-  job.add_filed(listings.read_ledger("stock,front,back\nOLD,8.jpg,9.jpg\nS1,2.jpg,3.jpg\n"))
+  job = read(stock, crops, filed_rows: "OLD,8.jpg,9.jpg\nS1,2.jpg,3.jpg\n")
   expect job.batches[0].known.map(pair => pair.origin) == ["filed.csv's S1 (2.jpg and 3.jpg)"]
 }
 
 test "a filed crop's name can't be given to another card" {
-  var job = read(stock, crops)
-  ledger = listings.read_ledger("stock,front,back\nOLD,1.jpg,9.jpg\n")
-  expect job.add_filed(ledger) fails Mistake { message: "stock.csv has no OLD", .. }
+  expect read(stock, crops, filed_rows: "OLD,1.jpg,9.jpg\n") fails Mistake {
+    message: "stock.csv has no OLD",
+    ..,
+  }
 }
 
 test "a filed stock number can't be used again in another case" {
-  var job = read(stock, crops)
-  ledger = listings.read_ledger("stock,front,back\ns1,8.jpg,9.jpg\n")
-  expect job.add_filed(ledger) fails Mistake {
+  expect read(stock, crops, filed_rows: "s1,8.jpg,9.jpg\n") fails Mistake {
     origin: "filed.csv's s1 (8.jpg and 9.jpg)",
     message: "stock.csv has S1, which has to differ from it by more than case",
   }
@@ -108,12 +111,10 @@ fn spellings(name: Str) -> List<Text> {
 }
 
 fn is_accepted(stock_number: Str, front: Str, back: Str, filed_rows: Str) -> Bool {
-  var job = read(
-    "stock,batch\n{stock_number},a\n",
-    "crop,batch,side,scan,row,column\n{front},a,front,1,1,1\n{back},a,back,1,1,1\n",
-  )
-
-  job.add_filed(listings.read_ledger("stock,front,back\n{filed_rows}")) catch _ { return false }
+  stock_text = "stock,batch\n{stock_number},a\n"
+  crops_text = "crop,batch,side,scan,row,column\n{front},a,front,1,1,1\n{back},a,back,1,1,1\n"
+  expect read(stock_text, crops_text) succeeds
+  _ = read(stock_text, crops_text, filed_rows: filed_rows) catch _ { return false }
   true
 }
 

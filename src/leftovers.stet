@@ -2,12 +2,12 @@
 // of the lists, nothing else tells it from the first scan of a new sheet.
 import json { Json }
 import unicode
-import ./jobs { Listed, ListedPair }
 import ./listings { Ledger }
+import ./lists { Lists, PairRow }
 import ./plans { Outcome, Plan }
 import ./rescans { SeenStack }
 import ./sheets { Side }
-import ./tables { Mistake }
+import ./tables { Mistake, Row }
 
 // It isn't hidden, so that a copy of the job's files takes it along.
 pub const file = "leftovers.json"
@@ -86,12 +86,13 @@ pub fn Leftovers.repeated_crops(self) -> List<Text> {
 
 // Fails if the lists have a leftover's crop, but lack a card that was filed from its batch. Names
 // that differ only in case are the same file on many disks, so they count as the same crop.
-pub fn Leftovers.check(self, ledger: Ledger, listed: Listed) fails Mistake {
-  var named = @vouched_for(listed.pairs)
+pub fn Leftovers.check(self, ledger: Ledger, listed: Lists) fails Mistake {
+  is_listed = listed.still_listed(ledger)
+  var named = @vouched_for(listed.pairs.rows())
   var taken_out = Map<Text, Text>()
-  for listing in ledger.listings {
+  for at, listing in ledger.listings {
     named.extend([unicode.name_key(listing.front), unicode.name_key(listing.back)])
-    if not listed.has(listing) { taken_out[listing.front] = listing.stock }
+    if not is_listed[at] { taken_out[listing.front] = listing.stock }
   }
 
   var reasons = Map<Text, Text>()
@@ -105,11 +106,12 @@ pub fn Leftovers.check(self, ledger: Ledger, listed: Listed) fails Mistake {
     }
   }
 
-  for crop in listed.crops {
+  for row in listed.crops.rows() {
+    crop = row.cells.crop
     reason = reasons.get(unicode.name_key(crop)) else continue
     advice = "take the leftovers out too, or put the cards back"
     fail Mistake {
-      origin: jobs.crops_file,
+      origin: lists.crops_file,
       message: "{crop} is a leftover repeat {reason}: {advice}",
     }
   }
@@ -117,12 +119,14 @@ pub fn Leftovers.check(self, ledger: Ledger, listed: Listed) fails Mistake {
 
 // Returns the keys of the crops that these pairs show to be a listed card's. A pair with no stock
 // number that only names repeats is just as true of a card that's out of the lists.
-fn Leftovers.vouched_for(self, pairs: [ListedPair]) -> Set<Text> {
+fn Leftovers.vouched_for(self, pairs: [Row<PairRow>]) -> Set<Text> {
   repeated = Set.of(@repeated_crops().map(crop => unicode.name_key(crop)))
   var found = Set<Text>()
   for pair in pairs {
-    keys = pair.crops.map(crop => unicode.name_key(crop))
-    if pair.has_stock_number or keys.any(key => not repeated.has(key)) { found.extend(keys) }
+    card = pair.cells.card()
+    keys = Side.all.filter_map(side => unicode.name_key(try card.crop(side)))
+    has_stock_number = not pair.cells.stock.is_empty()
+    if has_stock_number or keys.any(key => not repeated.has(key)) { found.extend(keys) }
   }
 
   found

@@ -3,7 +3,7 @@ import printf
 import ./batches { Batch, Card }
 import ./deduction { Question, Settled }
 import ./import_plans { Hold, Tally }
-import ./jobs
+import ./lists
 import ./names
 import ./plans { Outcome }
 import ./search { Arrangement, Sheet }
@@ -43,7 +43,7 @@ pub fn notes(outcome: Outcome) -> List<Text> {
     :waiting(question) => lines.append(miscount_notes(batch) + question_notes(batch, question))
     :unclear_rescan(crop) => {
       lines.push("{crop} may be from a rescan of a sheet whose first scan was taken out.")
-      lines.push("Find its card, and add it to {jobs.pairs_file} with its stock number.")
+      lines.push("Find its card, and add it to {lists.pairs_file} with its stock number.")
     }
     :impossible(some(pair)) =>
       lines.push("Check {pair.origin}, which contradicts the scans or an earlier pair.")
@@ -83,7 +83,7 @@ fn question_notes(batch: Batch, question: Question) -> List<Text> {
   title = if item.title.is_empty() { "" } else { " ({item.title})" }
   guesses = question.guesses.map(card => pair_text(card)).join(", ")
   [
-    "Find {item.number}{title}, and add its front and back to {jobs.pairs_file}.",
+    "Find {item.number}{title}, and add its front and back to {lists.pairs_file}.",
     "Some that would fit: {guesses}.",
   ]
 }

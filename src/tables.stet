@@ -42,6 +42,22 @@ pub fn read<T: csv.Csv + Owned>(file: Str, text: Str, optional: [Str] = []) -> L
   rows
 }
 
+// A file's rows, or the mistake that kept them from being read. That's only reported once they're
+// asked for, so a mistake in a list that's used earlier comes first.
+pub type Table<T> = readable(List<Row<T>>) | unreadable(Mistake)
+
+pub fn parse<T: csv.Csv + Owned>(file: Str, text: Str, optional: [Str] = []) -> Table<T> {
+  rows = read<T>(file, text, optional) catch mistake { return :unreadable(mistake) }
+  :readable(rows)
+}
+
+pub fn Table.rows(self) -> [Row<T>] fails Mistake {
+  match self {
+    :readable(rows) => rows
+    :unreadable(mistake) => fail mistake
+  }
+}
+
 pub fn column_name(heading: Str) -> Text { heading.trim().lower_ascii() }
 
 pub fn missing_column(file: Str, column: Str) -> Mistake {
