@@ -76,7 +76,7 @@ fn Job.add_crops(edit self, rows: [Row<CropRow>]) {
     scan.pockets[pocket] = cells.crop
   }
 
-  for (entry, _), scan in scans {
+  for (entry, _), scan in take scans {
     match entry.side {
       :front => @batches[entry.batch].fronts.push(scan)
       :back => @batches[entry.batch].backs.push(scan)
@@ -129,8 +129,8 @@ fn Job.add_filed(edit self, listed: Lists, ledger: Ledger) {
   if ledger.listings.is_empty() { return }
 
   is_listed = listed.still_listed(ledger)
-  new_numbers = by_key(@stock.keys().filter(number => not ledger.has(number)))
-  new_crops = by_key(@crops.keys().filter(crop => not ledger.has_crop(crop)))
+  new_numbers = by_key(@stock, number => not ledger.has(number))
+  new_crops = by_key(@crops, crop => not ledger.has_crop(crop))
   for at, listing in ledger.listings {
     origin = "{listings.ledger_file}'s {listing.stock} ({listing.front} and {listing.back})"
     refuse_respelling(listing.stock, new_numbers, stock_file, origin)
@@ -140,8 +140,13 @@ fn Job.add_filed(edit self, listed: Lists, ledger: Ledger) {
   }
 }
 
-fn by_key(spellings: [Text]) -> Map<Text, Text> {
-  Map.of(spellings, name => (unicode.name_key(name), Text(name)))
+fn by_key<V>(entries: Map<Text, V>, is_new: fn(Str) -> Bool) -> Map<Text, Text> {
+  var spellings = Map<Text, Text>()
+  for name, _ in entries {
+    if is_new(name) { spellings[unicode.name_key(name)] = name }
+  }
+
+  spellings
 }
 
 fn refuse_respelling(filed_name: Str, new_names: Map<Text, Text>, file: Str, origin: Str) {

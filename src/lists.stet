@@ -49,9 +49,8 @@ pub fn parse(stock: Str, crops: Str, pairs: Str) -> Lists {
 
 // Says, for each of the ledger's cards, whether the lists still have any of its three names.
 pub fn Lists.still_listed(self, ledger: Ledger) -> List<Bool> {
-  var numbers = Set<Text>(), crops = Set<Text>()
-  for row in @stock.rows() { numbers.add(row.cells.stock) }
-  for row in @crops.rows() { crops.add(row.cells.crop) }
+  numbers = Set.of(@stock.rows().map(row => row.cells.stock[..]))
+  crops = Set.of(@crops.rows().map(row => row.cells.crop[..]))
   ledger.listings.map(
     card => numbers.has(card.stock) or crops.has(card.front) or crops.has(card.back)
   )
