@@ -35,7 +35,7 @@ pub data Deduction { verdict: Verdict, needs_skip_and_repeat: Bool }
 pub fn deduce(batch: Batch, caution: Caution) -> Deduction {
   claim if result.verdict is :settled(settled) { audit.fits(batch, settled.arrangement) }
 
-  // The search found no other cards. Unless the counts were trusted, it allowed for any faults.
+  // The search found no other cards. Unless the counts were believed, it allowed for any faults.
   claim if result.verdict is :settled(settled) {
     if caution is :trust_counts and not result.needs_skip_and_repeat {
       every each in fitting(batch, shown_by_counts(batch)) {

@@ -100,7 +100,7 @@ test "a stock list that's too short fits nothing" {
   expect outcome(batch(0, "ab./.../...", ".BA/.../...")) == "impossible scans"
 }
 
-test "a sheet's place is that of its first scan, whichever scan a pair names" {
+test "a sheet's slot is that of its first scan, whichever scan a pair names" {
   caution = each(Caution.all)
   fronts = "ab./.../... cd./.../... ef./.../..."
   backs = ".BA/.../... .DC/.../... .FE/.../... .YX/.../..."

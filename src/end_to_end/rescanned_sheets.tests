@@ -86,7 +86,7 @@ test "a front can be rescanned too, with the backs in reverse order" with scenar
   })
 }
 
-test "a sheet that was filed from a rescan keeps its place once its first scan is taken out"
+test "a sheet that was filed from a rescan keeps its slot once its first scan is taken out"
     with scenarios {
   pairs = "S1,f1.jpg,b30.jpg S10,f10.jpg,b12.jpg S19,f19.jpg,b21.jpg"
   with_box(27, full_scans("f", 3), full_scans("b", 4), pairs, () => {
