@@ -42,7 +42,9 @@ scan binder back 1   12 11 10   - - 13   - - -
 scan binder back 2   3 2 1   6 5 4   9 8 7
 scan binder back 3   3 2 1   6 5 4   9 8 7
 
-# Turned top to bottom, but a full sheet can't show that.
-stock shoebox 14 22
+# Turned top to bottom, but full sheets can't show that. They're alike, so one ends up on trust.
+stock shoebox 14 31
 scan shoebox front 1   14 15 16   17 18 19   20 21 22
+scan shoebox front 2   23 24 25   26 27 28   29 30 31
 scan shoebox back 1   20 21 22   17 18 19   14 15 16
+scan shoebox back 2   29 30 31   26 27 28   23 24 25

@@ -26,20 +26,32 @@ expect_exit 1 "$PROGRAM" preview demo
 expect_text out 'Batch binder: 13 ready'
 expect_text out 'Repeated: back scan 3'
 expect_text out 'Batch shoebox: waiting for a known pair'
-expect_text out 'Find S19 (Card 19)'
+expect_text out 'Find S23 (Card 23)'
 
-echo S19,41.svg,50.svg >> demo/pairs.csv
+echo S23,45.svg,69.svg >> demo/pairs.csv
 expect_exit 0 "$PROGRAM" preview demo
-expect_exit 0 "$PROGRAM" file demo
-expect_text out 'Filed 22 new cards.'
-for card in $(seq 22); do
-  [ "$(ls "demo/listings/S$card" | tr '\n' ' ')" = 'back.svg front.svg ' ]
-  expect_text "demo/listings/S$card/front.svg" ">front of $card<"
-  expect_text "demo/listings/S$card/back.svg" ">back of $card<"
-done
+expect_text out 'Taken on trust: the sheets starting at S14.'
+expect_exit 2 "$PROGRAM" file demo
+expect_text err 'sheets were taken on trust in batch shoebox'
 
-# Only the repeated scan's crops are left.
-[ "$(ls demo/crops | wc -l)" -eq 9 ]
+# The sheet on trust can be checked, or given a known pair of its own.
+cp -R demo paired
+expect_exit 0 "$PROGRAM" file demo --checked
+expect_text out 'Filed 31 new cards.'
+echo S14,36.svg,60.svg >> paired/pairs.csv
+expect_exit 0 "$PROGRAM" file paired
+expect_text out 'Filed 31 new cards.'
+
+for job in demo paired; do
+  for card in $(seq 31); do
+    [ "$(ls "$job/listings/S$card" | tr '\n' ' ')" = 'back.svg front.svg ' ]
+    expect_text "$job/listings/S$card/front.svg" ">front of $card<"
+    expect_text "$job/listings/S$card/back.svg" ">back of $card<"
+  done
+
+  # Only the repeated scan's crops are left.
+  [ "$(ls "$job/crops" | wc -l)" -eq 9 ]
+done
 
 expect_exit 2 "$PROGRAM" preview missing
 expect_text err 'no such file or folder'
