@@ -1,112 +1,147 @@
 # cardpair
 
-Pairs the separately scanned fronts and backs of trading cards, and files them under their stock
-numbers. From the empty pockets and a few known pairs, it works out how each batch of nine-pocket
-sheets was turned over, whether the backs were scanned in reverse, and which sheets were skipped or
-scanned twice. If several arrangements fit, the batch waits, and you're told which card to look up.
+cardpair is a command for collectors who scan trading cards in nine-pocket sheets, first the fronts and
+then the backs. It matches each card's front with its back, shows you the pairs, and moves the two
+pictures into a folder that's named after the card's stock number.
 
-## Try it
+From the empty pockets and a few cards that you identify, it works out how you turned the sheets over,
+whether you scanned the backs in reverse order, and which sheets you skipped or scanned twice. If it
+can't tell, it waits, and says which card to look up.
 
-    stet build                               # writes tmp/main
-    sh example/make.sh tmp/demo
-    tmp/main preview tmp/demo                # one batch is ready, and the other asks about S19
-    echo S19,41.svg,50.svg >> tmp/demo/pairs.csv
-    tmp/main preview tmp/demo                # open tmp/demo/preview.html, and check the pictures
-    tmp/main file tmp/demo                   # makes listings/S1/front.svg, back.svg and so on
+## What you give it
+A **scan** is an image of one side of one sheet. Your cropping program, the **cropper**, cuts it into
+**crops**, which are the pictures of its filled pockets. A **batch** is a stack of sheets that you scanned
+together and turned over in the same way, either left to right or top to bottom. A **known pair** is a
+front and a back that you've seen to be of one card.
 
-The exit code is 0 if every card is ready or filed, 1 if a batch needs you, and 2 for an error.
+A **job** is a folder with the crops of one or more batches, and these **lists** of them.
 
-## A job's folder
-
-| You provide | Columns | |
+| File | Columns | What it holds |
 |-|-|-|
-| `crops/` | | The pictures, in any format that a browser shows. |
-| `crops.csv` | `crop,batch,side,scan,row,column` | A row for each picture: its name in `crops/`, `front` or `back`, the scan's number, and its pocket as that scan shows it, from 1,1 at the top left to 3,3. |
-| `stock.csv` | `stock,batch,title` | A row for each card, **in the order of the fronts' first scans**, and row by row within a sheet. The title is optional. |
-| `pairs.csv` | `stock,front,back` | The known pairs, if any. The stock number may be blank. Write `none` for a side that wasn't scanned. |
-| `boxes.csv` | `crop,image,x,y,width,height` | Only for `import`: where the cropper cut each picture, in whole pixels from 0 to a million. `x,y` is the top left corner. `image` names the batch, the side and the scan, as in `old-box-Back-002.5.png`. |
+| `crops/` | | This folder has the crops, in any format that a browser shows. |
+| `crops.csv` | `crop,batch,side,scan,row,column` | Each row gives a crop's name in `crops/`, its batch, `front` or `back`, and its scan's number. It ends with the pocket as that scan shows it, from 1,1 at the top left to 3,3. You can [import](#importing-the-croppers-boxes) these rows. |
+| `stock.csv` | `stock,batch,title` | Each row gives a card's stock number, its batch and, if you like, its title. The cards go **in the order in which you first scanned their fronts**, and row by row within a sheet. |
+| `pairs.csv` | `stock,front,back` | Each row is a known pair, and you can start with none. The stock number may be blank. Write `none` for a side that wasn't scanned. |
 
-`preview` writes `preview.html`. `file` renames the previewed cards' crops into `listings/`, and
-records them in `filed.csv`. It refuses if one of their pictures has changed since the preview. If
-it's interrupted, run it again. Keep the hidden `.filing` folder until then, since it holds the card
-that was being moved, and perhaps your folder for that card. If it's lost, `preview` and `file` stop
-until you take the rows of the cards that are still in `crops/` out of `filed.csv`.
+## Previewing and filing a job
+Run these commands from the project's folder. They build the program as `tmp/main`, make a sample job
+with two batches, and preview it.
 
-While a filed card has a crop in `crops/`, its listing only counts if it's a folder with both pictures,
-and that crop has the same bytes as its picture there. Otherwise both commands stop and name the card. To
-file it again, take out its row, and rename whatever is in the way. If the listing is right and the crop
-is a stray, move the crop out of `crops/`.
+```sh
+stet build
+sh example/make.sh tmp/demo
+tmp/main preview tmp/demo
+```
 
-**You can make the folders first.** Keep a card's description and close-ups in `listings/S1`, before
-or after the preview, and its two pictures are filed beside them. **Don't call a picture of your own
-`front` or `back`,** since a listing has just one of each. `preview` and `file` stop and name it, as
-they do for a plain file or a link in the place of a ready card's folder. Names such as
-`front-corner.jpg`, `front.txt` and `close-ups/front.jpg` are fine.
+`preview` prints a report on each batch, and puts the pictures in `preview.html` in the job's folder. The
+13 cards of the first batch are **ready**, which means that both pictures of each have been found. The
+second batch has two full sheets, so no empty pocket shows how they were turned:
 
-So that your folder never has just one of its two pictures, `file` moves it to `.filing/.borrowed` for
-a moment, adds both, and moves it back. **If a folder is missing after a crash, run `file` again,** and
-don't make it anew.
+```text
+Batch shoebox: waiting for a known pair
+  It has 18 stock numbers, 18 fronts and 18 backs.
+  Find S23 (Card 23), and add its front and back to pairs.csv.
+```
 
-You can add columns of your own to `filed.csv`, such as a price, and edit them between or during
-commands. A filing keeps their headings and cells, puts them after its own three, and leaves them
-blank for new cards. It can only miss an edit that's saved in the instant when it replaces the file.
+Open `tmp/demo/preview.html` in a browser, and you'll see that card 23's crops are `45.svg` and `69.svg`.
+Add that pair, and preview the job again.
 
-To add a sheet that was skipped, give its scan a number that puts it in its place, such as 2.5, and
+```sh
+echo S23,45.svg,69.svg >> tmp/demo/pairs.csv
+tmp/main preview tmp/demo
+```
+
+Now every card is ready, but the report adds a warning:
+
+```text
+  Taken on trust: the sheets starting at S14.
+  Check those in the preview. A repeat could hide a skipped sheet there.
+```
+
+A sheet is **on trust** when it fits, but the program can't be sure that its cards have the right stock
+numbers. Nearly every real batch has some. The preview marks them, and `file` refuses to go ahead until
+you've compared their pictures with their titles. Say that you have with `--checked`.
+
+```sh
+tmp/main file tmp/demo --checked
+```
+
+```text
+Filed 31 new cards.
+```
+
+`file` moves each ready card's crops into a folder of its own, which is called a **listing**. So S1's are
+now `listings/S1/front.svg` and `listings/S1/back.svg`. It records the cards in `filed.csv`. It only files
+what the preview showed, so preview again if you've changed a picture, or changed which cards are ready.
+
+The exit code is 0 if every card is ready or filed, 1 if a batch needs you, and 2 for an error or a
+refusal.
+
+## Sheets on trust
+A **skip** is a side of a sheet that you missed, and a **repeat** is a second scan of one. Two scans are
+**alike** if they're of the same side and have the same pockets filled. If you skip one sheet and repeat
+a like one, the counts still add up, and the pockets can't show the mistake. So whenever two sheets use
+like scans, each is on trust, unless a filed card or a known pair with a stock number names it.
+
+While a batch with cards ready has a sheet on trust, `file` files no new card in any batch, and exits
+with 2. You have three ways to go on.
+- Check the marked sheets against their titles, and run `file --checked`.
+- Add a known pair, with its stock number, for each marked sheet.
+- Give `--strict` to both `preview` and `file`. The batch then asks for pairs until no repeat could be
+  hiding a skip, which takes about one for each full sheet.
+
+If a batch only fits with both a skip and a repeat on one side, a pair may be mistyped. The report says
+to check the lists, and every sheet with a ready card is on trust, even if pairs name it, and even under
+`--strict`. More pairs won't help. Correct the lists, or check those sheets and run `file --checked`.
+
+## Correcting scans and removing cards
+**To add a sheet that you skipped,** give its scan a number that puts it in order, such as 2.5, and
 correct any pair that says `none` for it.
 
-**Rescans.** If a scan is blurred, scan that sheet again at any later time, and name one of the
-better pictures in a known pair, with its stock number. All of that sheet's cards then use that scan.
+**To replace a blurred scan,** scan that sheet again at any later time. Name one crop of this **rescan**
+in a known pair, with its stock number, and all of the sheet's cards will use the rescan.
 
-**Leftovers.** The scans that a filing leaves unused as repeats are recorded in `leftovers.json`. You
-can take filed cards out of the lists, but take their batch's leftovers out of `crops.csv` too.
-`preview` and `file` stop until you do, or put the cards back. A scan isn't a leftover while a known
-pair or a filed card names one of its crops, but a pair that only names leftovers needs a stock number.
-**A repeat that no filing saw, or that only an earlier version saw, can't be known,** and may be taken
-for a new sheet's scan.
+**To remove filed cards,** as when you've sold them, take them and their crops out of the lists. A repeat
+that a filing leaves unused is a **leftover**, and is recorded in `leftovers.json`. Take the batch's
+leftovers out of `crops.csv` too, since they could otherwise pass for new sheets. `preview` and `file`
+stop until you do, or until you put the cards back. A scan isn't a leftover while a known pair or a filed
+card names one of its crops, but a pair that only names leftovers needs a stock number.
 
-A sheet that uses a rescan keeps its place when you take its first scan out as a leftover, since the
-filing recorded the order of its stack. If that leaves it several places, as when you add a missed sheet
-next to it, the batch waits unless a filed card or a pair with a stock number names the rescan. **There's
-no such record if you took the first scan out before a filing saw the sheet use the rescan, or if only an
-earlier version saw that.** The batch may then not fit, or give cards the wrong numbers. So put the first
-scan's rows back, or give the rescan that scan's number in `crops.csv`.
+A sheet's **slot** is where it lies in its stack, and its first scan shows that. If the sheet uses a
+rescan, its first scan becomes a leftover, so the filing records the stack's order, and the sheet keeps
+its slot when you take that scan out. The record may leave it several possible slots, as when you add a
+missed sheet next to it. The batch then waits, unless a filed card or a pair with a stock number names
+the rescan.
 
-**Sheets taken on trust.** If you skip one full sheet and scan another twice, the counts still add
-up, and positions can't show the mistake. So each sheet that could be such a repeat is taken on trust,
-and so is each sheet with the same pockets filled on that side, unless a filed card or a known pair
-with a stock number names it. The report lists them, and the preview marks them. While a batch with
-cards ready has a sheet on trust, `file` files no new card in any batch, and exits with 2. Either add
-known pairs, or check the marked sheets against their titles and run `file --checked`.
-**Under `--checked`, only your own eyes catch a repeat that hides a skip.** With `--strict`, on both
-`preview` and `file`, the batch waits for enough pairs with stock numbers to rule that out, which is
-about one for each full sheet.
+**To unfile a card,** move its pictures back to `crops/`, under the names in its row of `filed.csv`, and
+remove that row. Its folder may stay.
 
-**Mistyped pairs.** If a batch only fits with both a skip and a repeat on one side, a pair may be
-mistyped. The report says to check the lists, and every sheet with a ready card is on trust, even if
-pairs name it, and even under `--strict`. More pairs won't help. Correct the lists, or check those sheets
-and run `file --checked`. **Otherwise a mistyped pair that fits can go unnoticed,** since pairs are
-believed.
+## Your own folders and columns
+You can make a card's folder yourself, before or after the preview. If you keep a description and
+close-ups in `listings/S1`, the two pictures are filed beside them. Don't call a picture of your own
+`front` or `back`, since a listing has just one of each. `preview` and `file` stop and name it, as they do
+for a plain file or a link in the place of a ready card's folder. Names such as `front-corner.jpg`,
+`front.txt` and `close-ups/front.jpg` are fine.
 
-A batch of 1,000 sheets usually takes under a second to preview, and up to about 4 seconds with
-hundreds of repeats on both sides. With 700 first scans taken out and 300 late scans among them,
-`--strict` took 16 seconds. Filing takes 10 to 45 seconds, depending on the disk. `preview`
-reads every ready picture once and `file` three times. For 1.8 GB of them, that added from 0.6 to 3.6
-seconds to a preview, and about 10 seconds to a filing. A card whose folder you made takes about twice
-as long to file, and its pictures are read once more.
+You can also add columns to `filed.csv`, such as a price, and edit them between or during commands. A
+filing keeps their headings and cells, puts them after its own three, and leaves them blank for new cards.
 
 ## Importing the cropper's boxes
+A **box** is the rectangle that the cropper cut a crop from. If you put the boxes in the job's
+`boxes.csv`, `tmp/main import FOLDER` works out their pockets for you. That file has the columns
+`crop,image,x,y,width,height`. The numbers are whole pixels from 0 to a million, and `x,y` is the top left
+corner. `image` names the batch, the side and the scan, as in `old-box-Back-002.5.png`.
 
-`import FOLDER` adds a row to the end of `crops.csv` for each new crop in `boxes.csv`, and makes that
-file if it's missing. Your own columns are left blank. A crop is new unless its name, in any case, is
-in `crops.csv` or `filed.csv`, or a filing recorded it as an unused repeat. So a crop that you take out
-of `crops.csv` for any other reason comes back, unless you take it out of `boxes.csv` too.
+The import adds a row to the end of `crops.csv` for each new crop, and makes that file if it's missing.
+It leaves your own columns blank. A crop is new unless its name, in any case, is in `crops.csv` or
+`filed.csv`, or a filing recorded it as a leftover. So a crop that you take out of `crops.csv` for any
+other reason comes back, unless you take it out of `boxes.csv` too.
 
-A scan whose boxes make three columns and three rows is a guide, and is placed by itself. Any other
-box is placed by the guides of its batch and side. **The pockets are only sure to be right if the boxes
-are true, the cards fill their pockets, and the sheets lay straight and within half a card of each
-other.** A part-filled sheet that lay further off can get the next column or row without a warning.
+A scan whose boxes make three columns and three rows is a **guide**, and shows its own pockets. Any other
+box gets its pocket from the guides of its batch and side.
 
-A batch with a new crop is held, and gets no rows, for the first of these reasons. The others go ahead.
+A batch with a new crop is **held**, which means that it gets no rows, for the first of these reasons that
+applies. The other batches go ahead.
 
 | The report says | What to do |
 |-|-|
@@ -115,29 +150,111 @@ A batch with a new crop is held, and gets no rows, for the first of these reason
 | `f3's pocket is taken` | A listed crop or an earlier new one is there. Correct or remove the wrong one. |
 
 A mistake in a list stops the import, with nothing written. So does an edit of `crops.csv` while it's
-running. It can only miss an edit that's saved in the instant when it replaces the file. Importing
-2,000 sheets takes about 0.3 seconds.
+running, and then you only need to run it again.
+
+## If a filing is interrupted
+Run `file` again, and it finishes the filing. Keep the job's hidden `.filing` folder until then, since it
+holds the pictures of the card that was being moved.
+
+It may hold your folder for that card too. So that a folder of yours never has just one of its two
+pictures, `file` moves it to `.filing/.borrowed` for a moment, adds both, and moves it back. If a folder
+is missing after a crash, don't make it anew. Running `file` brings it back.
+
+While a filed card still has a crop in `crops/`, its listing only counts if it's a folder with both
+pictures, and that crop has the same bytes as its picture there. Otherwise, unless an interrupted filing
+will finish it, `preview` and `file` stop and name the card. To file it again, take its row out of
+`filed.csv`, and rename whatever is in the way. If the listing is right and the crop is a stray, move the
+crop out of `crops/`.
+
+## Limits
+
+### Cards can be misfiled with no sheet on trust
+- **A missed sheet is scanned last.** If that happens on both sides, the cards are no longer in the stock
+  list's order. Give those scans numbers that put them in order, or reorder `stock.csv`.
+- **The cropper misses a card on both sides.** That looks like an empty pocket, so the cards after it can
+  each get the next one's pictures, and the report calls another card skipped. If it reports a skip that
+  you don't expect, compare the crops with the sheets, and crop the missing card.
+- **One sheet is turned differently from the rest,** or one scan is rotated. Its cards can get each
+  other's backs, even under `--strict`. Look at a corner card of each sheet in the preview. Scan an odd
+  sheet again in place of its old scan, or give it a batch of its own.
+- **A mistyped pair happens to fit.** Pairs are believed, so look at each paired card in the preview.
+- **A repeat was never recorded.** Once its cards are out of the lists, it can pass for a new sheet's
+  scan. A `file` with no new card records no repeat, even one that it reports, and early versions recorded
+  none. Take such a repeat out of `crops.csv` and `boxes.csv` yourself.
+- **Rows are taken out of `filed.csv`.** That frees those cards' leftovers, which can then pass for new
+  sheets too. Keep the rows of the cards that you've sold, or take their leftovers out first.
+- **A pair with no stock number releases a leftover,** if its other crop isn't a recorded repeat. Both
+  crops may be a sold card's, and a missed sheet can then get them. Give such a pair its stock number.
+- **A rescan's slot was never recorded.** That's so if you took its first scan out before a filing saw the
+  sheet use the rescan, or if only an earlier version saw that. The batch may also not fit at all. Put the
+  first scan's rows back, or give the rescan that scan's number in `crops.csv`.
+
+### Other things that go unnoticed
+- **`--checked` takes your word.** Only your own eyes then catch a repeat that hides a skip. If you'd
+  rather not rely on them, use `--strict`.
+- **A cropper reuses names before you've filed.** The new crops replace the old ones, `import` says that
+  they aren't new, and the earlier batch gets the later one's pictures. Crop each batch under names of its
+  own, or into its own folder inside `crops/`.
+- **A crop is an empty file.** It's filed like any other. Look for broken pictures in the preview, and
+  crop those again.
+- **Your folder's name is in another case,** such as `listings/s2` for S2. On a disk that tells those
+  apart, the pictures go to a new `listings/S2`. Spell the folder just as `stock.csv` does.
+- **An edit is saved in the instant when the program replaces the file.** A filing can lose that edit of
+  `filed.csv`, and an import that edit of `crops.csv`. To be safe, save between commands.
+
+### Interrupted filings
+- **Ctrl-C doesn't call off a filing.** The next `file` finishes it as it was previewed, even if you've
+  corrected a pair since. Let it finish, unfile the wrong cards, and preview again.
+- **Losing `.filing` can lose a card's pictures, or your folder for it, unnoticed.** The card can still
+  count as filed. Take `.filing` along when you copy or move a job. If it's lost, `preview` and `file` stop
+  until you take the rows of the cards that are still in `crops/` out of `filed.csv`. Then check the
+  listing of the last card that's left there, and crop or restore whatever it lacks.
+- **A stray file in one of `.filing`'s folders can stop a filing,** and leave your folder hidden there. A
+  file browser may put a `.DS_Store` in one, for example. Remove it, and run `file` again.
+- **An earlier version's interrupted filing may have no record of what was previewed.** If `preview.html`
+  doesn't have a card either, its pictures are filed as they are. Look at those listings afterward.
+
+### Spreadsheets
+- **A filing moves the columns of `filed.csv` and drops blank rows.** A formula such as `=B5*0.9` keeps
+  its text, and may then point at another cell. Put your columns after the first three and leave no blank
+  rows, or keep formulas in another file.
+- **Saving a copy of `filed.csv` that you opened before a filing drops the new rows.** Open it afresh
+  after each filing.
+
+### Speed
+A batch of 1,000 sheets usually takes under a second to preview, and up to about 4 seconds with hundreds
+of repeats on both sides. With 700 first scans taken out and 300 late scans among them, `--strict` took 16
+seconds. With every sheet scanned twice and a wrong pair, a preview took 32. Smaller batches are quicker.
+
+Filing 1,000 sheets takes 5 to 45 seconds, depending on the disk, and a card whose folder you made takes
+about twice as long. `preview` reads every ready picture once, and `file` three or four times. For 1.8 GB
+of pictures, that added up to 4 seconds to a preview, and about 10 to a filing. Importing 2,000 sheets
+takes about 0.3 seconds.
 
 ## What's proved, and what's tested
+The compiler checks what's proved for every possible input. What's only tested has been tried on examples
+and in simulations.
+
 The proofs start from the lists and records as the program has read them. Reading them is only tested.
 That includes putting the scans in order, counting filed cards as known pairs, and refusing lists that
 have a crop twice.
 
 ### Arranging a batch
-An arrangement says which crops belong to each stock number. A batch is settled once one has been
-chosen. Two scans are alike if they're of the same side and have the same pockets filled.
+An **arrangement** says which crops belong to each stock number. The program searches for those that fit
+a batch, and the batch is **settled** once one has been chosen.
 
-Checked on every run, by checks that are proved to be exact and that no path can skip. Only a bug
-could fail one, and the command then stops with exit code 101 before it files any new card.
+These rules are checked on every run, by checks that are proved to be exact and that no path can skip.
+Only a bug could fail one, and the command then stops with exit code 101 before it files any new card.
 - A settled arrangement keeps every known pair. Each card's back is from the pocket behind its
   front's, **assuming that all the batch's sheets were turned the same way.**
 - A sheet's cards are in reading order. The sheets are in the order of their first scans, which may be
   reversed for the backs. No scan serves two sheets, and only a scan that has a like one is left out.
-  A rescan whose first scan was taken out is checked in the place that the record gives it. If that
-  gives it several, its order isn't checked. Working out those places is only tested.
+- A rescan whose first scan was taken out is in the slot that the record gives it. If that gives it
+  several, its sheet lies in one of them, or a pair with a stock number names it. Working out those slots
+  is only tested, and so is that a sheet with such a pair lies in one too.
 - The cards about to be filed share no crop or stock number with each other or with filed ones.
 
-Proved:
+These rules are proved.
 - Turning a sheet over mirrors its pockets, and never puts one back behind two fronts.
 - An arrangement that passes those checks uses no crop twice.
 - A batch is only settled if all the arrangements that the search found agree on every card. That
@@ -152,7 +269,7 @@ Proved:
 - Without `--checked`, no new filing starts while a batch with cards ready has a sheet on trust.
 
 ### Previewing and filing
-Proved:
+These rules are proved.
 - The preview shows every ready card, and marks a sheet that it shows exactly when that's on trust.
   That it also shows the sheets with a side missing, and the HTML itself, are only tested.
 - A new filing only starts if `preview.html` records exactly its cards, with the contents that `file`
@@ -178,7 +295,7 @@ The proofs let a filing delete anything in `.filing`. So it's only tested that t
 things in your folder, are kept while they're there. Recovery from a crash is only tested too.
 
 ### Importing
-Proved:
+These rules are proved.
 - A box gets its own pocket or none, if the pockets are at least a card apart, and the centres in each
   column and each row vary by less than half a card across that side of the batch. That it gets one
   when the guides allow, grouping the boxes by batch and side, and turning a pocket into a row of
@@ -222,4 +339,25 @@ Proved:
   `.filing/.previewed`. If an earlier version left none, and `preview.html` doesn't have the card either,
   its pictures are taken as they are.
 - Your own columns in `filed.csv` survive a filing, whatever text they hold.
-- The wording of reports.
+- The reports are worded as expected.
+
+## Finding your way in the code
+The program is written in Stet. Before you commit a change, run `stet prove --thorough` and then
+`stet test --thorough --scripts`. NOTES.md has the rules that a change has to keep.
+
+| Modules in `src/` | What they do |
+|-|-|
+| `main` | It runs the three commands. |
+| `folders`, `tables`, `lists`, `names`, `jobs` | They read a job's files, and turn its lists into batches. |
+| `sheets`, `batches` | They define scans and batches. |
+| `stacks`, `clues`, `search`, `deduction` | They find a batch's arrangements, and settle it or ask a question. |
+| `audit` | It checks a settled arrangement, with none of the search's logic. |
+| `like_sheets`, `trust`, `plans` | They decide which sheets are on trust, and which cards are ready. |
+| `reports`, `previews`, `sightings` | They write the report and the page, and record what the page showed. |
+| `filing`, `staging`, `interruptions` | They move the pictures, look into `.filing`, and diagnose an interrupted filing. |
+| `listings`, `ledger_files`, `filed_cards` | They keep `filed.csv`, which the code calls the ledger, and check its cards. |
+| `leftovers`, `rescans` | They remember unused scans, and keep each rescan in its slot. |
+| `boxes`, `layouts`, `import_plans`, `import_rows`, `import_command` | They read the boxes, find their pockets, choose the new rows, write them as text and save them. |
+
+A module's tests are beside it. `src/main.tests` runs whole commands on an ordinary job, and
+`src/end_to_end/` has a file for each other subject. The scripts in `test/` run the built program.
