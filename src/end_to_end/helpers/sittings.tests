@@ -1,6 +1,5 @@
 // Acts out a collector whose batch takes several sittings. Between filings, cards are sold,
 // leftovers are taken out and missed sides are scanned, and the lists always stay true.
-import arrays
 import random
 import server/scenarios { read_file }
 import /src/batches { Batch, Card, KnownPair }
@@ -77,7 +76,8 @@ fn Sittings.listed_scans(self, side: Side, is_renumbered: Bool) -> List<Scan> {
   var listed = List<Scan>()
   for whole in @whole.batch.scans(side) {
     number = if is_renumbered { ScanNumber.units(1000 * (listed.size + 1)) } else { whole.number }
-    scan = Scan { number, pockets: arrays.map(whole.pockets, crop => @if_listed(crop)) }
+    var scan = Scan { number, pockets: [none; 9] }
+    for pocket, crop in whole.pockets { scan.pockets[pocket] = @if_listed(crop) }
     if not scan.crops().is_empty() { listed.push(scan) }
   }
 
